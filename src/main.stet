@@ -1,0 +1,39 @@
+// slowdown --author-port PORT [--data DIR]
+//
+// Collects anonymous scroll reports, and shows a blog's author where her readers slow down.
+import cli
+import net
+import system
+import tasks
+import server/listener
+import server/saved_state
+import ./state { database }
+import ./talk
+
+data Options is cli.Cli {
+  author_port: net.Port,  // the TCP port for the author's commands, on this machine only
+  data: cli.File?,        // the folder to save in (data by default)
+}
+
+fn serve(options: Options) {
+  has_listened = listener.serve(
+    "127.0.0.1",
+    options.author_port,
+    talk.options,
+    port => Console.line("ready for the author on port {port}"),
+    connection => talk.handle_connection(edit connection),
+    talk.send_goodbye,
+  )
+  if not has_listened { tasks.quit(1) }
+}
+
+// The exit code is 2 for a bad option, 3 if the data is in use, 4 if it's damaged, and 1 for any
+// other failure.
+fn main() {
+  system.private_file_modes()  // so that this machine's other users can't read what it saves
+  options = cli.read<Options>("slowdown")
+  data: Path = options.data?.path() else "data"
+  with saved_state.Store = database.open_in(data, saved_state.Options {}) {
+    database.upkeep().run(() => serve(options))
+  }
+}

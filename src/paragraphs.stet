@@ -1,0 +1,89 @@
+// Splits an article's Markdown into paragraphs, and says how long each usually takes to read.
+import sha256
+import unicode
+
+pub const max_article_size = 1 << 20
+
+pub type Kind = prose | code | picture
+
+// `text` has one space between words, so wrapping or indenting it again doesn't change it.
+pub data Paragraph { kind: Kind, text: Text }
+
+// Paragraphs have the same fingerprint if they have the same kind and the same words.
+pub type Fingerprint = [u8; 32]
+
+pub type UsualMs = Int where min_usual_ms <= it <= code_ms_per_word * max_article_size
+
+const prose_ms_per_word = 250  // 240 words a minute
+const code_ms_per_word = 500
+const picture_ms = 10_000
+const min_usual_ms = 1_000  // Even a heading of one word takes a glance.
+
+pub fn Paragraph.fingerprint(self) -> Fingerprint { sha256.sha256("{@kind.name} {@text}") }
+
+pub fn Paragraph.usual_ms(self) -> UsualMs {
+  require @text.size <= max_article_size
+
+  words = @text.words().count()
+  match @kind {
+    :prose => max(words * prose_ms_per_word, min_usual_ms)
+    :code => max(words * code_ms_per_word, min_usual_ms)
+    :picture => picture_ms
+  }
+}
+
+// Blank lines separate paragraphs. A fenced code block is one paragraph, whatever it holds.
+pub fn split(markdown: Str) -> List<Paragraph> {
+  var found = List<Paragraph>(), words = List<Str>(), open_fence: Str? = none
+  for line in markdown.lines() {
+    trimmed = unicode.trim(line)
+    if open_fence is some(fence) {
+      if closes(fence, trimmed) {
+        found.push(code_block(words))
+        words.clear()
+        open_fence = none
+      } else {
+        words.extend(unicode.words(trimmed))
+      }
+    } else {
+      open_fence = opening_fence(trimmed)
+      if open_fence is none and not trimmed.is_empty() {
+        words.extend(unicode.words(trimmed))
+      } else if not words.is_empty() {
+        found.push(plain_block(words))
+        words.clear()
+      }
+    }
+  }
+
+  if open_fence is not none {
+    found.push(code_block(words))
+  } else if not words.is_empty() {
+    found.push(plain_block(words))
+  }
+
+  found
+}
+
+fn code_block(words: [Str]) -> Paragraph { Paragraph { kind: :code, text: words.join(" ") } }
+
+fn plain_block(words: [Str]) -> Paragraph {
+  text = words.join(" ")
+  is_picture = text.starts_with("![") and text.ends_with(")")
+  Paragraph { kind: if is_picture { :picture } else { :prose }, text }
+}
+
+// Returns the three or more backticks or tildes that open a code block.
+fn opening_fence(line: Str) -> Str? {
+  mark = try line.chars.first()
+  if mark is not '`' | '~' { return none }
+  (fence, rest) = unicode.split_prefix_where(line, c => c == mark)
+
+  // With more backticks after it, it's code inside a sentence.
+  if fence.size < 3 or (mark == '`' and rest.has('`')) { return none }
+  fence
+}
+
+fn closes(fence: Str, line: Str) -> Bool {
+  line.starts_with(fence) and line.bytes.all(c => c == fence[0])
+}

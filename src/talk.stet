@@ -1,0 +1,68 @@
+// Handles one of the author's connections. README.md lists the commands.
+import error
+import net
+import server/listener
+import server/rules
+import ./names { Slug }
+import ./paragraphs { max_article_size }
+import ./refusal { Refusal }
+import ./state { database }
+
+const max_line_size = 1_024
+
+pub const options: listener.Options = listener.Options {
+  idle_timeout: 5m,
+  request_read_timeout: 30s,
+  shutdown_timeout: 4s,
+}
+
+type ArticleSize = Int where 0 <= it <= max_article_size
+type Command = publish(slug: Slug, size: ArticleSize) | quit
+
+fn parse_command(line: [u8]) -> Command? {
+  match (try line.utf8()).words().list() {
+    ["PUBLISH", slug, size] => :publish(try Slug.of(slug), try ArticleSize.of(try size.to_int()))
+    ["QUIT"] => :quit
+    else => none
+  }
+}
+
+pub fn handle_connection(edit connection: listener.Connection) {
+  loop {
+    connection.mark_idle()  // A shutdown doesn't wait for a connection that is between requests.
+    line = connection.read_line(max_line_size)
+    if line.trim().is_empty() { continue }
+
+    // What follows a bad line may be an article or another protocol, and mustn't run as commands.
+    command = parse_command(line) else return connection.send(refused(:unknown_command))
+    reply = match command {
+      :publish(slug, size) => publish(slug, connection.read_exact(size))
+      :quit => return
+    }
+
+    connection.send(reply)
+  }
+}
+
+// The protocol has no message for the end of a connection.
+pub fn send_goodbye(_socket: net.Conn, _reason: listener.EndReason) {}
+
+fn refused(reason: Refusal) -> Text { "ERR {reason.name} {reason.explanation}\n" }
+
+// The reply comes only once the revision is on disk.
+fn publish(slug: Slug, markdown: [u8]) -> Text {
+  content = paragraphs.split(markdown.utf8() else return refused(:bad_article))
+  number = database.change(rules.no_caller(), (state, _) => {
+    state.articles.publish(slug, content)
+  }) catch e {
+    match e {
+      Refusal(reason) => return refused(reason)
+      error.Error(failure) => {
+        Log.line("can't save a revision: {failure}")
+        return "ERR down it may not have been saved, so publish it again\n"
+      }
+    }
+  }
+
+  "OK 1\nrevision {number} paragraphs {content.size}\n"
+}
