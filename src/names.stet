@@ -6,7 +6,17 @@ pub const max_revisions = 1_000
 // An article's name, which can be the path of its page.
 pub type Slug = Text where is_name(it)
 
+// A page makes this up at random each time it's loaded, so it says nothing about the reader.
+pub type VisitId = Text where is_name(it) and it.size <= 64
+
 pub type RevisionNumber = Int where 1 <= it <= max_revisions
+
+// A paragraph's place in its revision, counted from 0. Both protocols count from 1.
+pub type Position = Int where 0 <= it < max_paragraphs
+
+pub fn parse_revision(word: Str) -> RevisionNumber? { RevisionNumber.of(try word.parse_digits(10)) }
+
+pub fn parse_position(word: Str) -> Position? { Position.of((try word.parse_digits(10)) - 1) }
 
 fn is_name(text: Str) -> Bool {
   1 <= text.size <= 200 and text.bytes.all(c => c is '!'..='~')

@@ -1,0 +1,59 @@
+test "a report is read line by line" {
+  report = parse("scroll/1 post 2 k3J\r\nactive 4200 1 3:40\nquiet 7\nhidden 900\n")
+  expect report == Report {
+    slug: "post",
+    revision: 2,
+    visit: "k3J",
+    stretches: [
+      Stretch {
+        activity: :active,
+        ms: 4_200,
+        screen: [Sight { position: 0, percent: 100 }, Sight { position: 2, percent: 40 }],
+      },
+      Stretch { activity: :quiet, ms: 7, screen: [] },
+      Stretch { activity: :hidden, ms: 900, screen: [] },
+    ],
+  }
+
+  expect report?.duration_ms() == 5_107
+}
+
+test "a report needs a whole first line, and at least one stretch" {
+  heading = each(
+    "",
+    "scroll/2 post 1 v",
+    "scroll/1 post 1",
+    "scroll/1 post 0 v",
+    "scroll/1 post 1 v extra",
+    "scroll/1 post 1 {"v".repeat(65)}",
+  )
+  expect parse("{heading}\nactive 5 1") is none
+  expect parse("scroll/1 post 1 v\n") is none
+  expect parse([]) is none and parse([0xff]) is none
+}
+
+test "one bad stretch spoils the report" {
+  line = each(
+    "",
+    "active",
+    "reading 5 1",
+    "active -5 1",
+    "active 86400001 1",
+    "active 99999999999999999999 1",
+    "active 5 0",
+    "active 5 1001",
+    "active 5 1:0",
+    "active 5 1:101",
+    "active 5 1:",
+    "active 5 2 2",
+    "active 5 2 1",
+    "hidden 5 1",
+  )
+  expect parse("scroll/1 post 1 v\n{line}\nactive 5 1") is none
+}
+
+test "a visit of over a day has no duration" {
+  expect parse("scroll/1 post 1 v\nhidden 86399999\nactive 1 1000")?.duration_ms() == 86_400_000
+  expect parse("scroll/1 post 1 v\nhidden 86399999\nactive 2 1") is some(report)
+    and report.duration_ms() is none
+}
