@@ -7,14 +7,24 @@ const max_pause_ms = 60_000
 // These are percentages of a paragraph's usual reading time.
 const min_read_percent = 40
 const min_slow_percent = 150
+const min_return_percent = 25
+
+const min_return_ms = 1_000  // Less than this is only scrolling past.
 
 pub type Pace = skimmed | read | slow
 
-// What one visit shows about one paragraph.
-pub data Reading { pace: Pace, ms: Size }
+// What one visit shows about one paragraph. `pace` is for the first time through, and `ms` includes
+// any returns.
+pub data Reading { pace: Pace, has_returned: Bool, ms: Size }
 
 // What's known about a paragraph partway through a visit.
-type Trace { ms: Size = 0, is_seen: Bool = false, is_interrupted: Bool = false }
+type Trace {
+  first_ms: Size = 0,
+  again_ms: Size = 0,
+  sitting: Size? = none,  // The sitting that its time is from, if it has been seen.
+  is_revisited: Bool = false,
+  is_interrupted: Bool = false,
+}
 
 // Returns a reading for each paragraph, or none if it wasn't seen or its reading was interrupted.
 // `usual` has each paragraph's usual reading time.
@@ -22,14 +32,20 @@ pub fn measure(stretches: [Stretch], usual: [UsualMs]) -> List<Reading?> {
   require stretches.all(stretch => stretch.screen.all(sight => sight.position < usual.size))
 
   var traces = List.filled(usual.size, Trace {})
+  var sitting: Size = 0  // A sitting lasts from one break to the next, and is named by its start.
+  var previous_top = 0
   for at, stretch in stretches {
     if is_attended(stretches, at) {
       shares = share(stretch.ms, stretch.screen, usual)
       for i, sight in stretch.screen {
-        traces[sight.position].is_seen = true
-        traces[sight.position].ms += shares[i]
+        is_from_below = sight.position < previous_top
+        traces[sight.position].credit(shares[i], usual[sight.position], sitting, is_from_below)
       }
+
+      if stretch.screen.first() is some(top) { previous_top = top.position }
     } else {
+      sitting = at + 1
+
       // Nobody knows how much of this time was reading. Counting any of it could make these
       // paragraphs look hard, and counting none could make them look skimmed.
       for sight in stretch.screen { traces[sight.position].is_interrupted = true }
@@ -63,9 +79,30 @@ fn share(ms: Ms, screen: [Sight], usual: [UsualMs]) -> List<Size> {
   shares
 }
 
+// `is_from_below` says that the reader has just scrolled up to this paragraph.
+fn Trace.credit(edit self, ms: Size, usual_ms: UsualMs, sitting: Size, is_from_below: Bool) {
+  if @sitting != sitting {
+    // After a break, people go back to pick up the thread, however easy the text was. So what
+    // they'd read gets no more time, and what they'd only skimmed starts again.
+    if @was_read(usual_ms) { return }
+    @sitting = sitting
+    @first_ms = 0
+  }
+
+  // Going back to something that was only skimmed is reading it for the first time.
+  if is_from_below and @was_read(usual_ms) { @is_revisited = true }
+  if @is_revisited { @again_ms += ms } else { @first_ms += ms }
+}
+
+fn Trace.was_read(self, usual_ms: UsualMs) -> Bool { pace_of(@first_ms, usual_ms) is not :skimmed }
+
 fn Trace.reading(self, usual_ms: UsualMs) -> Reading? {
-  if @is_interrupted or not @is_seen { return none }
-  Reading { pace: pace_of(@ms, usual_ms), ms: @ms }
+  if @is_interrupted or @sitting is none { return none }
+  Reading {
+    pace: pace_of(@first_ms, usual_ms),
+    has_returned: @again_ms >= max(usual_ms * min_return_percent / 100, min_return_ms),
+    ms: @first_ms + @again_ms,
+  }
 }
 
 fn pace_of(ms: Size, usual_ms: UsualMs) -> Pace {

@@ -1,4 +1,5 @@
-import ./report { Activity, Percent }
+import random
+import ./report { Activity }
 
 // Each of these paragraphs usually takes ten seconds.
 const four_paragraphs: List<UsualMs> = [10_000, 10_000, 10_000, 10_000]
@@ -9,7 +10,8 @@ fn described(lines: Str, usual: [UsualMs] = four_paragraphs) -> Text {
   measure(parsed.stretches, usual)
     .map(found => match found {
       none => "-"
-      some(reading) => "{reading.pace.name} {reading.ms}"
+      some(reading) =>
+        "{reading.pace.name} {reading.ms}{if reading.has_returned { " again" } else { "" }}"
     })
     .join(", ")
 }
@@ -50,28 +52,67 @@ test "a tab that's opened in the background is measured from when it's shown" {
   expect described("hidden 3600000; active 9000 1") == "read 9000, -, -, -"
 }
 
-// A stretch on four paragraphs, each of which may be on screen.
-data Drawn { activity: Activity, ms: Int, percents: [Percent?; 4] } where 0 <= ms <= 70_000
+test "scrolling up to reread a paragraph is a return, and scrolling past one isn't" {
+  down = "active 9000 1; active 9000 2; active 9000 3"
+  expect described("{down}; active 300 2; active 8000 1; active 300 2; active 9000 4")
+    == "read 17000 again, read 9600, read 9000, read 9000"
+}
 
-fn Drawn.stretch(self) -> Stretch {
-  var screen = List<Sight>()
-  for position, found in @percents {
-    if found is some(percent) and @activity is not :hidden {
-      screen.push(Sight { position, percent })
+test "a return takes a quarter of the usual time, and at least a second" {
+  expect described("active 9000 1; active 9000 2; active 0 3; active 2500 2; active 2499 1")
+    == "read 11499, read 11500 again, skimmed 0, -"
+  expect described("active 900 1; active 0 2; active 999 1", [1_000, 1_000])
+    == "read 1899, skimmed 0"
+}
+
+test "a return is noticed across a screen with no paragraphs" {
+  expect described("active 9000 1; active 9000 2; active 2000; active 9000 1")
+    == "read 18000 again, read 9000, -, -"
+}
+
+test "looking ahead and then starting from the top is no return" {
+  expect described("active 200 1; active 200 2; active 200 3; active 9000 1; active 9000 2")
+    == "read 9200, read 9200, skimmed 200, -"
+}
+
+test "picking up the thread after a break is neither a return nor slow reading" {
+  pause = each("active 600000 3", "quiet 5 3; active 5 3", "active 5 3; hidden 5")
+  expect described("active 9000 1; active 9000 2; {pause}; active 30000 2; active 30000 1")
+    == "read 9000, read 9000, -, -"
+}
+
+test "what was only skimmed before a break is measured afresh" {
+  expect described("active 3000 1; active 600000 2; active 14000 1") == "read 14000, -, -, -"
+}
+
+// Stretches that are drawn evenly seldom add up to a return, so this makes most of them active and
+// of a likely length. It can still make any stretch on four paragraphs.
+fn random_visit(seed: u64) -> List<Stretch> {
+  var rng = random.new(seed), stretches = List<Stretch>()
+  for _ in 0..rng.below(16) {
+    activity = if rng.below(6) > 0 { :active } else { Activity.all[rng.below(3)] }
+    longest_ms = if rng.below(10) > 0 { 20_000 } else { report.max_visit_ms >> rng.below(12) }
+    var screen = List<Sight>()
+    for position in 0..4 {
+      if activity is not :hidden and rng.below(3) == 0 {
+        screen.push(Sight { position, percent: 1 + rng.below(100) })
+      }
     }
+
+    stretches.push(Stretch { activity, ms: rng.below(longest_ms + 1), screen })
   }
 
-  Stretch { activity: @activity, ms: @ms, screen }
+  stretches
 }
 
-test "no more time is shared than the page was visible" (drawn: List<Drawn>, usual: [UsualMs; 4]) {
-  readings = measure(drawn.map(step => step.stretch()), usual)
-  visible_ms = drawn.sum(step => if step.activity is :hidden { 0 } else { step.ms })
-  expect readings.sum(reading => reading?.ms else 0) <= visible_ms
+test "no more time is shared than the page was visible" (seed: u64, usual: [UsualMs; 4]) {
+  stretches = random_visit(seed)
+  visible_ms = stretches.sum(stretch => if stretch.activity is :hidden { 0 } else { stretch.ms })
+  expect measure(stretches, usual).sum(reading => reading?.ms else 0) <= visible_ms
 }
 
-test "how long a tab was left idle changes nothing" (drawn: List<Drawn>, idle_ms: Ms) {
-  stretches = drawn.map(step => step.stretch())
+test "how long a tab was left idle changes nothing" (seed: u64, idle_ms: Ms) {
+  stretches = random_visit(seed)
   var changed = copy stretches
   for edit stretch in changed {
     if stretch.activity is not :active {
@@ -82,4 +123,20 @@ test "how long a tab was left idle changes nothing" (drawn: List<Drawn>, idle_ms
   }
 
   expect measure(changed, four_paragraphs) == measure(stretches, four_paragraphs)
+}
+
+test "nothing that follows a break changes a paragraph that was read" (first: u64, second: u64) {
+  earlier = random_visit(first) + [Stretch { activity: :active, ms: 600_000, screen: [] }]
+  later = measure(earlier + random_visit(second), four_paragraphs)
+  for position, found in measure(earlier, four_paragraphs) {
+    if found is some(reading) and reading.pace is not :skimmed {
+      expect later[position] is none or later[position] == reading
+    }
+  }
+}
+
+test "only a paragraph that was read can be returned to" (seed: u64) {
+  for found in measure(random_visit(seed), four_paragraphs) {
+    if found is some(reading) and reading.has_returned { expect reading.pace is not :skimmed }
+  }
 }
