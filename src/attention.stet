@@ -26,10 +26,15 @@ type Trace {
   is_interrupted: Bool = false,
 }
 
+// Returns whether the stretches show only paragraphs that exist.
+pub fn fits(stretches: [Stretch], paragraph_count: Size) -> Bool {
+  stretches.all(stretch => stretch.screen.all(sight => sight.position < paragraph_count))
+}
+
 // Returns a reading for each paragraph, or none if it wasn't seen or its reading was interrupted.
 // `usual` has each paragraph's usual reading time.
 pub fn measure(stretches: [Stretch], usual: [UsualMs]) -> List<Reading?> {
-  require stretches.all(stretch => stretch.screen.all(sight => sight.position < usual.size))
+  require fits(stretches, usual.size)
 
   var traces = List.filled(usual.size, Trace {})
   var sitting: Size = 0  // A sitting lasts from one break to the next, and is named by its start.

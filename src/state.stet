@@ -2,8 +2,9 @@
 import server/saved_state
 import server/store
 import ./articles { Articles }
+import ./evidence { Evidence }
 
-pub type State { pub articles: Articles = Articles() }
+pub type State { pub articles: Articles = Articles(), pub evidence: Evidence = Evidence() }
 
 pub State is store.Tables
 

@@ -1,0 +1,126 @@
+import random
+
+// A blog with one article, in which a paragraph of one word usually takes a second to read.
+type Blog { articles: Articles = Articles(), evidence: Evidence = Evidence() }
+
+fn Blog.of(words: [Str]) -> Blog {
+  var blog = Blog {}
+  _ = blog.publish(words)
+  blog
+}
+
+fn Blog.publish(edit self, words: [Str]) -> RevisionNumber {
+  @articles.publish("post", paragraphs.split(words.join("\n\n"))) catch _ { panic("refused") }
+}
+
+// `lines` has "; " between them, and starts with the revision and the visit.
+fn datagram(lines: Str) -> Text { "scroll/1 post {lines.replace("; ", "\n")}" }
+
+fn Blog.hear(edit self, lines: Str) -> Outcome { @evidence.receive(@articles, datagram(lines)) }
+
+fn Blog.tally_at(self, number: RevisionNumber, position: Size) -> Tally {
+  revision = @articles.revisions.get(("post", number)) else panic("no such revision")
+  @evidence.tally("post", revision.slots[position].fingerprint)
+}
+
+test "a tally adds up its visits, and someone who is slow and returns struggles once" {
+  var blog = Blog.of(["a", "b"])
+  expect blog.hear("1 skims; active 100 1") == :new_visit
+  expect blog.hear("1 reads; active 1000 1") == :new_visit
+  expect blog.hear("1 slow; active 2000 1") == :new_visit
+  expect blog.hear("1 returns; active 1000 1; active 0 2; active 1000 1") == :new_visit
+  expect blog.hear("1 both; active 2000 1; active 0 2; active 1000 1") == :new_visit
+  expect blog.tally_at(1, 0)
+    == Tally { skimmers: 1, readers: 4, slow: 2, returned: 2, struggled: 3, ms: 8_100 }
+}
+
+test "a later report takes back what an earlier one said" {
+  var blog = Blog.of(["a"])
+  expect blog.hear("1 v; active 2000 1") == :new_visit
+  expect blog.hear("1 v; active 2000 1") == :repeated
+  expect blog.tally_at(1, 0).slow == 1
+  expect blog.hear("1 v; active 2000 1; quiet 90000 1") == :updated_visit
+  expect blog.hear("1 v; active 2000 1") == :repeated
+  expect blog.tally_at(1, 0) == Tally {}
+}
+
+test "a report that can't be used changes no tally, and is counted" {
+  var blog = Blog.of(["a"])
+  (lines, outcome) = each(
+    ("1 v; active 1000 one", Outcome.malformed),
+    ("2 v; active 1000 1", Outcome.unknown_revision),
+    ("1 v; active 1000 1; quiet 5 2", Outcome.unknown_paragraph),
+    ("1 v; hidden 86400000; active 1000 1", Outcome.too_old),
+  )
+  expect blog.hear(lines) == outcome and blog.evidence.count_of(outcome) == 1
+  expect blog.tally_at(1, 0) == Tally {}
+}
+
+test "with no room for another visit, known ones are still updated" {
+  var blog = Blog.of(["a"])
+  sent = ["1 v; active 5 1", "1 w; active 5 1", "1 v; active 6 1"]
+  for i, expected in [Outcome.new_visit, :no_room, :updated_visit] {
+    parsed = report.parse(datagram(sent[i])) else panic("a bad report")
+    expect blog.evidence.record(blog.articles, parsed, room: 1) == expected
+  }
+}
+
+test "copies of a paragraph share a history, in which a visit counts once" {
+  var blog = Blog.of(["a", "b", "a"])
+  _ = blog.hear("1 v; active 1000 1; active 2000 3")
+  _ = blog.hear("1 w; active 1100 3")
+  expect blog.tally_at(1, each(0, 2)) == Tally { readers: 2, ms: 2_100 }
+}
+
+test "articles don't share histories" {
+  var blog = Blog.of(["a"])
+  _ = blog.articles.publish("other", paragraphs.split("a"))
+  expect blog.evidence.receive(blog.articles, "scroll/1 other 1 v\nactive 1000 1") == :new_visit
+  expect blog.tally_at(1, 0) == Tally {}
+}
+
+// Each step publishes some of six paragraphs in a new order, and has someone read one paragraph of
+// any revision so far. The model counts the readers of each word.
+test "a paragraph keeps its history as it moves, goes and comes back" (seed: u64) {
+  var rng = random.new(seed), blog = Blog {}
+  var published = Map<RevisionNumber, List<Str>>(), model = Map<Str, Int>()
+  for step in 0..12 {
+    var words: List<Str> = ["a", "b", "c", "d", "e", "f"]
+    rng.shuffle(edit words)
+    words.truncate(1 + rng.below(6))
+    number = blog.publish(words)
+    published[number] = words
+
+    visited = 1 + rng.below(number)
+    shown = published.get(visited) else panic("revisions are numbered from 1")
+    position = rng.below(shown.size)
+    _ = blog.hear("{visited} v{step}; active 1000 {position + 1}")
+    model.increment(shown[position])
+
+    for i, word in words {
+      expect blog.tally_at(number, i).readers == (model.get(word) else 0)
+    }
+  }
+}
+
+test "reports that are lost, repeated or reordered leave what the last would alone" (seed: u64) {
+  var rng = random.new(seed), sent = List<Text>(), tidy = Blog.of(["a", "b", "c"])
+  for visit in 0..3 {
+    var lines = "1 v{visit}"
+    for _ in 0..8 {
+      activity = if rng.below(8) == 0 { "quiet" } else { "active" }
+      lines.add("; {activity} {1 + rng.below(2_000)} {1 + rng.below(3)}")
+      for _ in 0..rng.below(3) { sent.push(lines) }
+    }
+
+    sent.push(lines)
+    _ = tidy.hear(lines)
+  }
+
+  rng.shuffle(edit sent)
+  var untidy = Blog.of(["a", "b", "c"])
+  for lines in sent { _ = untidy.hear(lines) }
+  for position in 0..3 {
+    expect untidy.tally_at(1, position) == tidy.tally_at(1, position)
+  }
+}

@@ -1,0 +1,24 @@
+// The sum of many visits' readings of one paragraph.
+import ./attention { Reading }
+
+pub data Tally {
+  skimmers: Size = 0,
+  readers: Size = 0,
+  slow: Size = 0,
+  returned: Size = 0,
+  struggled: Size = 0,  // those who were slow, or returned, or both
+  ms: Size = 0,         // the time that skimmers and readers spent, in all
+}
+
+pub fn Tally.add(edit self, reading: Reading) { @count(reading, 1) }
+
+// Takes back a reading that was added before.
+pub fn Tally.remove(edit self, reading: Reading) { @count(reading, -1) }
+
+fn Tally.count(edit self, reading: Reading, change: Int) {
+  if reading.pace is :skimmed { @skimmers += change } else { @readers += change }
+  if reading.pace is :slow { @slow += change }
+  if reading.has_returned { @returned += change }
+  if reading.pace is :slow or reading.has_returned { @struggled += change }
+  @ms += change * reading.ms
+}
