@@ -1,11 +1,13 @@
 // These tests run the real main on a simulated network, disk and clock.
 import tasks
-import server/scenarios { power_loss, set_disk_fault, start, write_bytes }
+import server/scenarios {
+  power_loss, send_sigterm, set_disk_fault, start, udp_connect_to, wait, write_bytes,
+}
 
 with scenarios
 
 fn with_server(scenario: fn()) {
-  scenarios.run(main, settings: ["--author-port", "8090"], scenario)
+  scenarios.run(main, settings: ["--author-port", "8090", "--reports", "127.0.0.1:8091"], scenario)
 }
 
 // Sends a command on the named connection, and returns the reply, which is empty if there's none.
@@ -15,6 +17,17 @@ fn ask(command: Str, connection: Str = "author") -> Text {
 
 fn publish(markdown: Str, connection: Str = "author") -> Text {
   ask("PUBLISH post {markdown.size}\n{markdown}", connection)
+}
+
+// Sends a datagram, as the web server would, and checks that nothing comes back.
+fn forward(datagram: Str, sender: Str = "web") {
+  udp_connect_to(sender, 8091)
+  expect write_bytes(sender, datagram, 100ms).bytes().is_empty()
+}
+
+// Returns the lines of STATUS whose count isn't 0.
+fn outcomes(connection: Str = "author") -> Text {
+  ask("STATUS", connection).lines()[1..].filter(line => not line.ends_with(" 0")).join(", ")
 }
 
 test "only a change to the words makes a new revision" {
@@ -72,5 +85,64 @@ test "whatever fails, a confirmed revision is kept" {
     if reply.starts_with("OK") {
       expect publish("b", "later") == "OK 1\nrevision 2 paragraphs 1"
     }
+  })
+}
+
+test "each datagram is counted by what became of it, and none can publish" {
+  with_server(() => {
+    _ = publish("a")
+    for ms in [5, 6, 6] { forward("scroll/1 post 1 v\nactive {ms} 1") }
+    forward("PUBLISH post 1\nb")
+    forward("scroll/1 post 2 v\nactive 5 1")
+    expect ask("STATUS") == """
+      OK 8
+      new_visit 1
+      updated_visit 1
+      repeated 1
+      malformed 1
+      unknown_revision 1
+      unknown_paragraph 0
+      too_old 0
+      no_room 0
+      """
+  })
+}
+
+test "copies of a report that arrive at once count once, even after a power failure" {
+  with_server(() => {
+    _ = publish("a")
+    report = "scroll/1 post 1 v\nactive 5 1"
+    _ = simulate(only: [], () => tasks.map_index(3, i => forward(report, "web-{i}")))
+    wait(1s)
+    expect outcomes() == "new_visit 1, repeated 2"
+
+    power_loss()
+    start([])
+    forward(report)
+    expect outcomes("later") == "new_visit 1, repeated 3"
+  })
+}
+
+test "a shutdown saves the reports that have been taken in" {
+  with_server(() => {
+    _ = publish("a")
+    set_disk_fault(:slow(1s))
+    for visit in ["v", "w"] { forward("scroll/1 post 1 {visit}\nactive 5 1") }
+    send_sigterm()
+    set_disk_fault(:ok)
+    start([])
+    expect outcomes("later") == "new_visit 2"
+  })
+}
+
+test "collecting goes on after the disk has been full" {
+  with_server(() => {
+    _ = publish("a")
+    set_disk_fault(:full)
+    forward("scroll/1 post 1 v\nactive 5 1")
+    expect outcomes() == ""
+    set_disk_fault(:ok)
+    forward("scroll/1 post 1 v\nactive 5 1")
+    expect outcomes() == "new_visit 1"
   })
 }

@@ -7,6 +7,7 @@ import ./names { Slug }
 import ./paragraphs { max_article_size }
 import ./refusal { Refusal }
 import ./state { database }
+import ./views
 
 const max_line_size = 1_024
 
@@ -17,11 +18,12 @@ pub const options: listener.Options = listener.Options {
 }
 
 type ArticleSize = Int where 0 <= it <= max_article_size
-type Command = publish(slug: Slug, size: ArticleSize) | quit
+type Command = publish(slug: Slug, size: ArticleSize) | status | quit
 
 fn parse_command(line: [u8]) -> Command? {
   match (try line.utf8()).words().list() {
     ["PUBLISH", slug, size] => :publish(try Slug.of(slug), try ArticleSize.of(try size.to_int()))
+    ["STATUS"] => :status
     ["QUIT"] => :quit
     else => none
   }
@@ -37,6 +39,7 @@ pub fn handle_connection(edit connection: listener.Connection) {
     command = parse_command(line) else return connection.send(refused(:unknown_command))
     reply = match command {
       :publish(slug, size) => publish(slug, connection.read_exact(size))
+      :status => listing(views.status(database.state()))
       :quit => return
     }
 
@@ -46,6 +49,8 @@ pub fn handle_connection(edit connection: listener.Connection) {
 
 // The protocol has no message for the end of a connection.
 pub fn send_goodbye(_socket: net.Conn, _reason: listener.EndReason) {}
+
+fn listing(lines: [Text]) -> Text { "OK {lines.size}\n{lines.map(line => "{line}\n").join("")}" }
 
 fn refused(reason: Refusal) -> Text { "ERR {reason.name} {reason.explanation}\n" }
 
@@ -64,5 +69,5 @@ fn publish(slug: Slug, markdown: [u8]) -> Text {
     }
   }
 
-  "OK 1\nrevision {number} paragraphs {content.size}\n"
+  listing(["revision {number} paragraphs {content.size}"])
 }

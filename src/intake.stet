@@ -1,0 +1,51 @@
+// Takes reports from the UDP socket and saves what they show. It never replies, so a forged sender
+// can't use it to flood someone else, and it never looks at who sent a report.
+import net
+import tasks
+import server/rules
+import ./state { database }
+
+const max_datagram_size = 65_536  // This is more than UDP can carry, so none is dropped unseen.
+
+// Reports that are waiting together are saved together, with one write to the disk.
+const max_batch_size = 64
+const max_batches_at_once = 16
+
+type Batch = List<List<u8>>
+
+// Runs until it's canceled or the socket fails.
+pub fn collect(socket: net.Socket) {
+  tasks.workers<Batch>(
+    max_tasks: max_batches_at_once,
+    limits: tasks.request_limits,
+    () => next_batch(socket),
+    batch => save(batch),
+  )
+}
+
+fn next_batch(socket: net.Socket) -> tasks.Next<Batch> {
+  var first = List<u8>()
+  match Udp.receive(socket, edit first, max_datagram_size) {
+    :ok(_, _) => {}
+    :refused | :timed_out => return :not_yet
+    :closed | :canceled | :malformed => return :done
+  }
+
+  var batch: Batch = [first]
+  while batch.size < max_batch_size {
+    var next = List<u8>()
+    if Udp.receive_now(socket, edit next, max_datagram_size) is not :ok(_, _) { break }
+    batch.push(next)
+  }
+
+  :ok(batch)
+}
+
+// Nobody sends a datagram again, so a shutdown lets this finish.
+fn save(batch: Batch) {
+  tasks.uncanceled(5s, () => database.change(rules.no_caller(), (state, _) => {
+    for datagram in batch { _ = state.evidence.receive(state.articles, datagram) }
+  })) catch e {
+    Log.line("{batch.size.with_noun("report", "reports")} may not have been saved: {e}")
+  }
+}
