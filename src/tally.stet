@@ -1,6 +1,9 @@
 // The sum of many visits' readings of one paragraph.
 import ./attention { Reading }
 
+// Any one reader may have been distracted, so nothing is concluded from fewer than this.
+const min_readers = 20
+
 pub data Tally {
   skimmers: Size = 0,
   readers: Size = 0,
@@ -21,4 +24,12 @@ fn Tally.count(edit self, reading: Reading, change: Int) {
   if reading.has_returned { @returned += change }
   if reading.pace is :slow or reading.has_returned { @struggled += change }
   @ms += change * reading.ms
+}
+
+pub type Verdict = too_few | hard | skimmed | fine
+
+pub fn Tally.verdict(self) -> Verdict {
+  if @readers >= min_readers and @struggled * 3 >= @readers { return :hard }
+  if @skimmers + @readers >= min_readers and @skimmers > @readers { return :skimmed }
+  if @readers >= min_readers { :fine } else { :too_few }
 }

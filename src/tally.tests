@@ -1,0 +1,85 @@
+import random
+import ./paragraphs { UsualMs }
+import ./report { Sight, Stretch }
+
+test "a paragraph is hard once a third of twenty or more readers struggle" {
+  expect Tally { readers: 19, struggled: 19 }.verdict() == :too_few
+  expect Tally { readers: 21, struggled: 7, skimmers: 99 }.verdict() == :hard
+  expect Tally { readers: 22, struggled: 7, skimmers: 22 }.verdict() == :fine
+  expect Tally { readers: 9, struggled: 9, skimmers: 11 }.verdict() == :skimmed
+  expect Tally { readers: 10, skimmers: 10 }.verdict() == :too_few
+  expect Tally {}.verdict() == :too_few
+}
+
+// ## A simulated audience
+// These readers go through an article line by line, on screens of different heights, and scroll as
+// their eyes move down. The collector sees only their screens.
+
+const line_ms = 2_500
+const paragraph_lines: List<Int> = [5, 8, 4, 7, 6, 9, 5, 6, 8, 4, 7, 6]
+
+fn screen_at(top: Int, height: Int) -> List<Sight> {
+  var screen = List<Sight>(), start = 0
+  for position, lines in paragraph_lines {
+    shown = min(start + lines, top + height) - max(start, top)
+    if shown > 0 {
+      screen.push(Sight { position, percent: shown * 100 / lines })
+    }
+
+    start += lines
+  }
+
+  screen
+}
+
+// The paragraph at `hard` takes three times as long, and the tab is left idle at `idle`.
+fn simulated_visit(edit rng: random.Rng, hard: Int?, idle: Int?) -> List<Stretch> {
+  height = 12 + rng.below(14)
+  lowest_eye_line = height * (40 + rng.below(50)) / 100
+  step = 2 + rng.below(6)
+  own_line_ms = line_ms * (70 + rng.below(60)) / 100
+  var stretches = List<Stretch>(), top = 0, line = 0, ms = 0
+  for position, lines in paragraph_lines {
+    if idle == position { ms += 61_000 + rng.below(600_000) }
+    for _ in 0..lines {
+      if line >= top + lowest_eye_line {
+        stretches.push(Stretch { activity: :active, ms, screen: screen_at(top, height) })
+        top += step
+        ms = 0
+      }
+
+      ms += own_line_ms * (if hard == position { 3 } else { 1 })
+      line += 1
+    }
+  }
+
+  stretches + [Stretch { activity: :active, ms, screen: screen_at(top, height) }]
+}
+
+// Every other visitor leaves the tab idle at `idle`.
+fn audience(hard: Int?, idle: Int?) -> List<Tally> {
+  usual: List<UsualMs> = paragraph_lines.map(lines => lines * line_ms)
+  var rng = random.new(1), tallies = List.filled(usual.size, Tally {})
+  for visit in 0..200 {
+    stretches = simulated_visit(edit rng, hard, if visit % 2 == 0 { idle } else { none })
+    for position, found in attention.measure(stretches, usual) {
+      if found is some(reading) { tallies[position].add(reading) }
+    }
+  }
+
+  tallies
+}
+
+// Scrolling can't tell apart the paragraphs that share a screen, so neighbors may be blamed too.
+test "a hard paragraph is found, and nothing over a screen away is blamed" {
+  hard = each(1..12)
+  tallies = audience(hard, idle: none)
+  expect tallies[hard].verdict() == :hard
+  for position, tally in tallies {
+    if (position - hard).abs() > 2 { expect tally.verdict() == :fine }
+  }
+}
+
+test "nothing is hard where half of the audience leaves the tab idle" {
+  expect audience(hard: none, idle: each(0..12)).all(tally => tally.verdict() == :fine)
+}
