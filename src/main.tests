@@ -146,3 +146,36 @@ test "collecting goes on after the disk has been full" {
     expect outcomes() == "new_visit 1"
   })
 }
+
+test "the author sees each paragraph's history, wherever it has moved" {
+  with_server(() => {
+    _ = publish("# Monads\n\nA monad is a monoid in the category of endofunctors.")
+    forward("scroll/1 post 1 v\nactive 900 1\nactive 5000 2\nactive 1100 1")
+    _ = publish(
+      "A monad is a monoid\nin the category of endofunctors.\n\nNew \u{1b}[2J\n\n# Monads"
+    )
+
+    // The first of these readers still has the old page open.
+    forward("scroll/1 post 1 w\nactive 100 1\nactive 2500 2")
+    forward("scroll/1 post 2 x\nactive 1500 1\nactive 900000 2")
+    expect ask("SHOW post") == """
+      OK 4
+      #  readers  skimmers  slow  returned  time  usual  verdict  paragraph
+      1        3         0   33%        0%  3.0s   2.5s  too_few  A monad is a monoid in the category of …
+      2        0         0     -         -     -   1.0s  too_few  New \u{fffd}[2J
+      3        1         1    0%      100%  1.1s   1.0s  too_few  # Monads
+      """
+    expect ask("SHOW post 1").lines()[2].ends_with("100%  1.1s   1.0s  too_few  # Monads")
+  })
+}
+
+test "only what has been published can be shown" {
+  with_server(() => {
+    expect ask("ARTICLES") == "OK 0"
+    for text in ["a", "b"] { _ = publish(text) }
+    _ = ask("PUBLISH other 1\na")
+    expect ask("ARTICLES") == "OK 2\nother 1\npost 2"
+    expect ask("SHOW pos") == "ERR no_article no article has that name"
+    expect ask("SHOW post 3") == "ERR no_revision the article has no such revision"
+  })
+}

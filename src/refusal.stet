@@ -3,4 +3,6 @@ pub table Refusal | explanation: Str {
   unknown_command | "that isn't a command"
   bad_article     | "an article is 1 to 1000 paragraphs of UTF-8"
   full            | "there's no room for another revision"
+  no_article      | "no article has that name"
+  no_revision     | "the article has no such revision"
 }

@@ -3,10 +3,10 @@ import error
 import net
 import server/listener
 import server/rules
-import ./names { Slug }
+import ./names { parse_revision, RevisionNumber, Slug }
 import ./paragraphs { max_article_size }
 import ./refusal { Refusal }
-import ./state { database }
+import ./state { database, State }
 import ./views
 
 const max_line_size = 1_024
@@ -18,12 +18,16 @@ pub const options: listener.Options = listener.Options {
 }
 
 type ArticleSize = Int where 0 <= it <= max_article_size
-type Command = publish(slug: Slug, size: ArticleSize) | status | quit
+type Command = publish(slug: Slug, size: ArticleSize) | ask(Question) | quit
+type Question = articles | show(slug: Slug, number: RevisionNumber?) | status
 
 fn parse_command(line: [u8]) -> Command? {
   match (try line.utf8()).words().list() {
     ["PUBLISH", slug, size] => :publish(try Slug.of(slug), try ArticleSize.of(try size.to_int()))
-    ["STATUS"] => :status
+    ["ARTICLES"] => :ask(:articles)
+    ["SHOW", slug] => :ask(:show(try Slug.of(slug), none))
+    ["SHOW", slug, number] => :ask(:show(try Slug.of(slug), try parse_revision(number)))
+    ["STATUS"] => :ask(:status)
     ["QUIT"] => :quit
     else => none
   }
@@ -39,7 +43,7 @@ pub fn handle_connection(edit connection: listener.Connection) {
     command = parse_command(line) else return connection.send(refused(:unknown_command))
     reply = match command {
       :publish(slug, size) => publish(slug, connection.read_exact(size))
-      :status => listing(views.status(database.state()))
+      :ask(question) => listing(answer(database.state(), question)) catch reason { refused(reason) }
       :quit => return
     }
 
@@ -53,6 +57,14 @@ pub fn send_goodbye(_socket: net.Conn, _reason: listener.EndReason) {}
 fn listing(lines: [Text]) -> Text { "OK {lines.size}\n{lines.map(line => "{line}\n").join("")}" }
 
 fn refused(reason: Refusal) -> Text { "ERR {reason.name} {reason.explanation}\n" }
+
+fn answer(state: State, question: Question) -> List<Text> {
+  match question {
+    :articles => views.article_list(state)
+    :show(slug, number) => views.show(state, slug, number)
+    :status => views.status(state)
+  }
+}
 
 // The reply comes only once the revision is on disk.
 fn publish(slug: Slug, markdown: [u8]) -> Text {
