@@ -3,14 +3,16 @@ import server/store
 import ./names { max_paragraphs, RevisionNumber, Slug }
 import ./paragraphs { Fingerprint, Paragraph, UsualMs }
 import ./refusal { Refusal }
+import ./rewrites { Originals }
 
 // One paragraph's place in a revision.
 pub data Slot { fingerprint: Fingerprint, usual_ms: UsualMs }
 
 pub data Revision { slots: List<Slot> } where 1 <= slots.size <= max_paragraphs
 
-// A paragraph's words, and the revision in which they first appeared.
-pub data Wording { paragraph: Paragraph, since: RevisionNumber }
+// A paragraph's words, and the revision in which they first appeared. If they were a rewrite,
+// `original` is a wording from the revision before that.
+pub data Wording { paragraph: Paragraph, since: RevisionNumber, original: Fingerprint? }
 
 pub type Articles {
   pub readonly revisions: store.Table<(Slug, RevisionNumber), Revision> = store.Table(),
@@ -43,6 +45,13 @@ pub fn Articles.wording(self, slug: Slug, fingerprint: Fingerprint) -> Wording {
   @wordings.get((slug, fingerprint)) else panic("every published paragraph has a wording")
 }
 
+// Returns a wording, the one that it's a rewrite of, and so on back.
+pub fn Articles.lineage(self, slug: Slug, fingerprint: Fingerprint) -> List<Fingerprint> {
+  var found: List<Fingerprint> = [fingerprint]
+  while @wording(slug, found[found.size - 1]).original is some(original) { found.push(original) }
+  found
+}
+
 // Returns the revision's number. If nothing has changed since the latest one, no revision is added,
 // so it's safe to publish again after a lost reply, or at every build of the blog.
 pub fn Articles.publish(edit self, slug: Slug, content: [Paragraph]) -> RevisionNumber {
@@ -53,11 +62,18 @@ pub fn Articles.publish(edit self, slug: Slug, content: [Paragraph]) -> Revision
   })
 
   latest = @latest_number(slug)
-  if latest is some(number) and @revisions.get((slug, number))?.slots == slots { return number }
+  previous = latest.map(number => @revision(slug, number).slots) else []
+  if latest is some(number) and previous == slots { return number }
   number = RevisionNumber.of((latest else 0) + 1) else fail Refusal.full
+
+  kept = Set.of(slots.map(slot => slot.fingerprint))
+  dropped = previous.map(slot => slot.fingerprint).filter(fingerprint => not kept.has(fingerprint))
+  originals = Originals(dropped.map(fingerprint => @wording(slug, fingerprint).paragraph))
   for position, paragraph in content {
     key = (slug, slots[position].fingerprint)
-    if not @wordings.has(key) { @wordings.insert(key, Wording { paragraph, since: number }) }
+    if @wordings.has(key) { continue }
+    original = originals.closest_to(paragraph).map(index => dropped[index])
+    @wordings.insert(key, Wording { paragraph, since: number, original })
   }
 
   @revisions.insert((slug, number), Revision { slots })

@@ -1,0 +1,37 @@
+fn original_of(markdown: Str, dropped: Str) -> Size? {
+  Originals(paragraphs.split(dropped)).closest_to(paragraphs.split(markdown)[0])
+}
+
+const article = """
+  A closure captures the variables of its enclosing scope, and keeps them alive after it returns.
+
+  The borrow checker rejects a mutable reference while any shared reference is live.
+  """
+
+test "a rewrite is matched by its words, whatever their order, case and punctuation" {
+  expect original_of("Shared reference still live? The BORROW checker says no.", article) == 1
+  expect original_of("Even after its scope returns, a closure can use those variables.", article)
+    == 0
+}
+
+test "both halves of a split paragraph are matched to it" {
+  expect original_of("A closure captures the variables around it.", article) == 0
+  expect original_of("It keeps them alive after the scope returns.", article) == 0
+}
+
+test "common words, punctuation or another kind of paragraph make no match" {
+  expect original_of("It is the end of the post, and that is all.", article) is none
+  expect original_of("---", "***") is none
+  expect original_of("```\nred green\n```", "red green") is none
+  expect original_of("red", "") is none
+}
+
+test "a third of the words have to be shared" {
+  expect original_of("red green blue", "red pink gray") == 0
+  expect original_of("red green blue", "red pink gray tan") is none
+}
+
+test "the most similar wins, and then the first" {
+  expect original_of("red green blue", "red green\n\nred green blue tan\n\nblue green red gray")
+    == 1
+}
