@@ -160,12 +160,12 @@ test "the author sees each paragraph's history, wherever it has moved" {
     forward("scroll/1 post 2 x\nactive 1500 1\nactive 900000 2")
     expect ask("SHOW post") == """
       OK 4
-      #  readers  skimmers  slow  returned  time  usual  verdict  paragraph
-      1        3         0   33%        0%  3.0s   2.5s  too_few  A monad is a monoid in the category of …
-      2        0         0     -         -     -   1.0s  too_few  New \u{fffd}[2J
-      3        1         1    0%      100%  1.1s   1.0s  too_few  # Monads
+      #  readers  skimmers  slow  returned  struggled  time  usual  verdict  rewrite  paragraph
+      1        3         0   33%        0%        33%  3.0s   2.5s  too_few  -        A monad is a monoid in the cate…
+      2        0         0     -         -          -     -   1.0s  too_few  -        New \u{fffd}[2J
+      3        1         1    0%      100%       100%  1.1s   1.0s  too_few  -        # Monads
       """
-    expect ask("SHOW post 1").lines()[2].ends_with("100%  1.1s   1.0s  too_few  # Monads")
+    expect ask("SHOW post 1").lines()[2].ends_with("100%  1.1s   1.0s  too_few  -        # Monads")
   })
 }
 
@@ -177,5 +177,32 @@ test "only what has been published can be shown" {
     expect ask("ARTICLES") == "OK 2\nother 1\npost 2"
     expect ask("SHOW pos") == "ERR no_article no article has that name"
     expect ask("SHOW post 3") == "ERR no_revision the article has no such revision"
+    expect ask("HISTORY post 1 3").starts_with("ERR no_revision")
+    expect ask("HISTORY post 2") == "ERR no_paragraph the revision has no such paragraph"
+  })
+}
+
+test "the author sees that a rewrite helped" {
+  with_server(() => {
+    _ = publish("Monads compose effectful computations.")
+    for i in 0..20 {
+      forward("scroll/1 post 1 v{i}\nactive {if i < 12 { 2_000 } else { 1_000 }} 1")
+    }
+
+    _ = publish("Hello.\n\nMonads chain computations.")
+    expect ask("SHOW post").contains("too_few  too_few  Monads chain")
+
+    for i in 0..20 {
+      forward("scroll/1 post 2 w{i}\nactive {if i < 2 { 2_000 } else { 1_000 }} 2")
+    }
+
+    expect ask("SHOW post").contains("fine     helped   Monads chain")
+    expect ask("HISTORY post 2") == """
+      OK 3
+      since  readers  skimmers  slow  returned  struggled  time  usual  verdict  rewrite  paragraph
+          1       20         0   60%        0%        60%  1.6s   1.0s  hard     -        Monads compose effectful comput…
+          2       20         0   10%        0%        10%  1.1s   1.0s  fine     helped   Monads chain computations.
+      """
+    expect ask("HISTORY post 1 1").starts_with("OK 2\n")
   })
 }

@@ -5,4 +5,5 @@ pub table Refusal | explanation: Str {
   full            | "there's no room for another revision"
   no_article      | "no article has that name"
   no_revision     | "the article has no such revision"
+  no_paragraph    | "the revision has no such paragraph"
 }

@@ -3,7 +3,7 @@ import error
 import net
 import server/listener
 import server/rules
-import ./names { parse_revision, RevisionNumber, Slug }
+import ./names { parse_position, parse_revision, Position, RevisionNumber, Slug }
 import ./paragraphs { max_article_size }
 import ./refusal { Refusal }
 import ./state { database, State }
@@ -19,7 +19,12 @@ pub const options: listener.Options = listener.Options {
 
 type ArticleSize = Int where 0 <= it <= max_article_size
 type Command = publish(slug: Slug, size: ArticleSize) | ask(Question) | quit
-type Question = articles | show(slug: Slug, number: RevisionNumber?) | status
+
+type Question =
+  | articles
+  | show(slug: Slug, number: RevisionNumber?)
+  | history(slug: Slug, position: Position, number: RevisionNumber?)
+  | status
 
 fn parse_command(line: [u8]) -> Command? {
   match (try line.utf8()).words().list() {
@@ -27,6 +32,9 @@ fn parse_command(line: [u8]) -> Command? {
     ["ARTICLES"] => :ask(:articles)
     ["SHOW", slug] => :ask(:show(try Slug.of(slug), none))
     ["SHOW", slug, number] => :ask(:show(try Slug.of(slug), try parse_revision(number)))
+    ["HISTORY", slug, place] => :ask(:history(try Slug.of(slug), try parse_position(place), none))
+    ["HISTORY", slug, place, number] =>
+      :ask(:history(try Slug.of(slug), try parse_position(place), try parse_revision(number)))
     ["STATUS"] => :ask(:status)
     ["QUIT"] => :quit
     else => none
@@ -62,6 +70,7 @@ fn answer(state: State, question: Question) -> List<Text> {
   match question {
     :articles => views.article_list(state)
     :show(slug, number) => views.show(state, slug, number)
+    :history(slug, position, number) => views.history(state, slug, position, number)
     :status => views.status(state)
   }
 }

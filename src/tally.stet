@@ -33,3 +33,20 @@ pub fn Tally.verdict(self) -> Verdict {
   if @skimmers + @readers >= min_readers and @skimmers > @readers { return :skimmed }
   if @readers >= min_readers { :fine } else { :too_few }
 }
+
+pub type Effect = too_few | helped | hurt | unclear
+
+// Says what a rewrite did to the share of readers who struggle. `earlier` has the tallies of the
+// earlier wordings, newest first. One with too few readers, such as a typo that was soon mended, is
+// passed over.
+pub fn Tally.effect(self, earlier: [Tally]) -> Effect {
+  before = earlier.first_where(tally => tally.readers >= min_readers) else return :too_few
+  if @readers < min_readers { return :too_few }
+
+  // This is the two-proportion z-test, at 95%.
+  change = F64(@struggled) / F64(@readers) - F64(before.struggled) / F64(before.readers)
+  pooled = F64(@struggled + before.struggled) / F64(@readers + before.readers)
+  variance = pooled * (1.0 - pooled) * (1.0 / F64(@readers) + 1.0 / F64(before.readers))
+  if change.abs() <= 1.96 * variance.sqrt() { return :unclear }
+  if change < 0.0 { :helped } else { :hurt }
+}

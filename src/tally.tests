@@ -11,6 +11,23 @@ test "a paragraph is hard once a third of twenty or more readers struggle" {
   expect Tally {}.verdict() == :too_few
 }
 
+fn of(struggled: Size, readers: Size) -> Tally { Tally { readers, struggled } }
+
+// From 50 in 100, the z-scores of 36 and 37 are -2.00 and -1.85.
+test "a rewrite helped or hurt only if the change is more than chance" {
+  expect of(36, 100).effect([of(50, 100)]) == :helped
+  expect of(37, 100).effect([of(50, 100)]) == :unclear
+  expect of(50, 100).effect([of(36, 100)]) == :hurt
+  expect of(0, 20).effect([of(0, 20)]) == :unclear
+  expect of(20, 20).effect([of(20, 20)]) == :unclear
+}
+
+test "a rewrite is compared with the latest wording that had enough readers" {
+  expect of(0, 20).effect([of(0, 19), of(20, 20), of(0, 20)]) == :helped
+  expect of(0, 20).effect([of(19, 19)]) == :too_few
+  expect of(0, 19).effect([of(20, 20)]) == :too_few
+}
+
 // ## A simulated audience
 // These readers go through an article line by line, on screens of different heights, and scroll as
 // their eyes move down. The collector sees only their screens.

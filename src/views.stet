@@ -1,15 +1,18 @@
 // What the author is shown. Each function returns the lines of one reply.
 import unicode
-import ./articles { Slot }
 import ./evidence { Outcome }
-import ./names { RevisionNumber, Slug }
+import ./names { Position, RevisionNumber, Slug }
+import ./paragraphs { Fingerprint }
+import ./refusal { Refusal }
 import ./state { State }
 
-const excerpt_width = 40
+const excerpt_width = 32
 
-const headings: List<Text> = [
-  "readers", "skimmers", "slow", "returned", "time", "usual", "verdict", "paragraph",
+const number_headings: List<Text> = [
+  "readers", "skimmers", "slow", "returned", "struggled", "time", "usual",
 ]
+
+const headings: List<Text> = number_headings + ["verdict", "rewrite", "paragraph"]
 
 pub fn article_list(state: State) -> List<Text> {
   state.articles.all_latest().map((slug, number) => "{slug} {number}")
@@ -23,26 +26,48 @@ pub fn status(state: State) -> List<Text> {
 pub fn show(state: State, slug: Slug, number: RevisionNumber?) -> List<Text> {
   var rows: List<List<Text>> = [["#"] + headings]
   for position, slot in state.articles.revision(slug, number).slots {
-    rows.push(["{position + 1}"] + cells(state, slug, slot))
+    rows.push(["{position + 1}"] + cells(state, slug, slot.fingerprint))
+  }
+
+  aligned(rows)
+}
+
+// Has a row for each wording that led to a paragraph, oldest first.
+pub fn history(
+  state: State,
+  slug: Slug,
+  position: Position,
+  number: RevisionNumber?,
+) -> List<Text> {
+  slots = state.articles.revision(slug, number).slots
+  slot = slots.get(position) else fail Refusal.no_paragraph
+  var rows: List<List<Text>> = [["since"] + headings]
+  for fingerprint in state.articles.lineage(slug, slot.fingerprint).reversed() {
+    since = state.articles.wording(slug, fingerprint).since
+    rows.push(["{since}"] + cells(state, slug, fingerprint))
   }
 
   aligned(rows)
 }
 
 // Returns what goes under `headings`.
-fn cells(state: State, slug: Slug, slot: Slot) -> List<Text> {
-  wording = state.articles.wording(slug, slot.fingerprint)
-  tally = state.evidence.tally(slug, slot.fingerprint)
+fn cells(state: State, slug: Slug, fingerprint: Fingerprint) -> List<Text> {
+  paragraph = state.articles.wording(slug, fingerprint).paragraph
+  tallies = state.articles.lineage(slug, fingerprint).map(each => state.evidence.tally(slug, each))
+  tally = tallies[0]
+  earlier = tallies[1..]
   visits = tally.readers + tally.skimmers
   [
     "{tally.readers}",
     "{tally.skimmers}",
     percent(tally.slow, tally.readers),
     percent(tally.returned, tally.readers),
+    percent(tally.struggled, tally.readers),
     if visits == 0 { "-" } else { seconds(tally.ms / visits) },
-    seconds(slot.usual_ms),
+    seconds(paragraph.usual_ms()),
     tally.verdict().name,
-    unicode.truncate(wording.paragraph.text, excerpt_width),
+    if earlier.is_empty() { "-" } else { tally.effect(earlier).name },
+    unicode.truncate(paragraph.text, excerpt_width),
   ]
 }
 
@@ -52,7 +77,7 @@ fn percent(part: Size, whole: Size) -> Text {
 
 fn seconds(ms: Size) -> Text { "{(F64(ms) / 1_000.0).to_fixed(1)}s" }
 
-// The first seven columns are numbers.
 fn aligned(rows: [List<Text>]) -> List<Text> {
-  unicode.format_table(rows, List.filled(7, unicode.Align.right)).lines().map(line => copy line)
+  alignments = List.filled(1 + number_headings.size, unicode.Align.right)
+  unicode.format_table(rows, alignments).lines().map(line => copy line)
 }
