@@ -9,6 +9,10 @@ import ./tally { Tally }
 
 const max_visits = 500_000
 
+// A page's reports are taken for a day after it's loaded, and this leaves another for delays. So a
+// visit isn't counted again after it has been forgotten.
+const visit_memory = 2 * Duration.from_ms(report.max_visit_ms)
+
 // What became of a datagram.
 pub type Outcome =
   | new_visit
@@ -21,13 +25,19 @@ pub type Outcome =
   | no_room  // There are too many recent visits to remember another.
 
 data Mark { position: Position, reading: Reading }
-data Visit { duration_ms: Ms, marks: List<Mark> }
+data Visit { heard: Moment, duration_ms: Ms, marks: List<Mark> }
 type VisitKey = (Slug, RevisionNumber, VisitId)
+
+data VisitIndexes { heard: store.Index<Moment> }
+
+VisitIndexes is store.Indexes<VisitKey, Visit> {
+  fn add_keys(edit self, _key: VisitKey, visit: Visit) { @heard.add(visit.heard) }
+}
 
 pub type Evidence {
   // A tally is found by a paragraph's words and not its place, so it follows the paragraph around.
   tallies: store.Table<(Slug, Fingerprint), Tally> = store.Table(),
-  visits: store.Table<VisitKey, Visit> = store.Table(),
+  visits: store.Table<VisitKey, Visit, store.InMemory, VisitIndexes> = store.Table(),
   outcomes: store.Table<Text, Size> = store.Table(),
 }
 
@@ -41,9 +51,9 @@ pub fn Evidence.tally(self, slug: Slug, fingerprint: Fingerprint) -> Tally {
 
 pub fn Evidence.count_of(self, outcome: Outcome) -> Size { @outcomes.get(outcome.name) else 0 }
 
-pub fn Evidence.receive(edit self, articles: Articles, datagram: [u8]) -> Outcome {
+pub fn Evidence.receive(edit self, articles: Articles, datagram: [u8], now: Moment) -> Outcome {
   outcome = match report.parse(datagram) {
-    some(parsed) => @record(articles, parsed, max_visits)
+    some(parsed) => @record(articles, parsed, now, max_visits)
     none => :malformed
   }
 
@@ -51,8 +61,20 @@ pub fn Evidence.receive(edit self, articles: Articles, datagram: [u8]) -> Outcom
   outcome
 }
 
+// Forgets up to `limit` visits that are over, and returns how many. The tallies keep what they
+// showed.
+pub fn Evidence.forget_visits(edit self, now: Moment, limit: Size) -> Size {
+  @visits.remove_range_by(it => it.heard, :before(now - visit_memory), limit).size
+}
+
 // Of a visit's reports, the one that covers the most time counts, in place of the others.
-fn Evidence.record(edit self, articles: Articles, latest: Report, room: Size) -> Outcome {
+fn Evidence.record(
+  edit self,
+  articles: Articles,
+  latest: Report,
+  now: Moment,
+  room: Size,
+) -> Outcome {
   slug = latest.slug
   revision = articles.revisions.get((slug, latest.revision)) else return :unknown_revision
   if not attention.fits(latest.stretches, revision.slots.size) { return :unknown_paragraph }
@@ -70,7 +92,7 @@ fn Evidence.record(edit self, articles: Articles, latest: Report, room: Size) ->
 
   marks = marks_for(revision, latest)
   @edit_tallies(slug, revision, marks, (tally, reading) => tally.add(reading))
-  @visits.put(key, Visit { duration_ms, marks })
+  @visits.put(key, Visit { heard: now, duration_ms, marks })
   if known is none { :new_visit } else { :updated_visit }
 }
 

@@ -1,5 +1,7 @@
 import random
 
+const start = Moment.epoch()
+
 // A blog with one article, in which a paragraph of one word usually takes a second to read.
 type Blog { articles: Articles = Articles(), evidence: Evidence = Evidence() }
 
@@ -16,7 +18,9 @@ fn Blog.publish(edit self, words: [Str]) -> RevisionNumber {
 // `lines` has "; " between them, and starts with the revision and the visit.
 fn datagram(lines: Str) -> Text { "scroll/1 post {lines.replace("; ", "\n")}" }
 
-fn Blog.hear(edit self, lines: Str) -> Outcome { @evidence.receive(@articles, datagram(lines)) }
+fn Blog.hear(edit self, lines: Str) -> Outcome {
+  @evidence.receive(@articles, datagram(lines), start)
+}
 
 fn Blog.tally_at(self, number: RevisionNumber, position: Size) -> Tally {
   revision = @articles.revisions.get(("post", number)) else panic("no such revision")
@@ -61,8 +65,19 @@ test "with no room for another visit, known ones are still updated" {
   sent = ["1 v; active 5 1", "1 w; active 5 1", "1 v; active 6 1"]
   for i, expected in [Outcome.new_visit, :no_room, :updated_visit] {
     parsed = report.parse(datagram(sent[i])) else panic("a bad report")
-    expect blog.evidence.record(blog.articles, parsed, room: 1) == expected
+    expect blog.evidence.record(blog.articles, parsed, start, room: 1) == expected
   }
+}
+
+test "a visit is forgotten after two days, and what it showed is kept" {
+  var blog = Blog.of(["a"])
+  for visit in ["u", "v", "w"] { _ = blog.hear("1 {visit}; active 1000 1") }
+  expect blog.evidence.forget_visits(start + 48h, limit: 2) == 0
+  for expected in [2, 1, 0] {
+    expect blog.evidence.forget_visits(start + 48h + 1ms, limit: 2) == expected
+  }
+
+  expect blog.tally_at(1, 0).readers == 3
 }
 
 test "copies of a paragraph share a history, in which a visit counts once" {
@@ -75,7 +90,8 @@ test "copies of a paragraph share a history, in which a visit counts once" {
 test "articles don't share histories" {
   var blog = Blog.of(["a"])
   _ = blog.articles.publish("other", paragraphs.split("a"))
-  expect blog.evidence.receive(blog.articles, "scroll/1 other 1 v\nactive 1000 1") == :new_visit
+  expect blog.evidence.receive(blog.articles, "scroll/1 other 1 v\nactive 1000 1", start)
+    == :new_visit
   expect blog.tally_at(1, 0) == Tally {}
 }
 

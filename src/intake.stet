@@ -11,10 +11,17 @@ const max_datagram_size = 65_536  // This is more than UDP can carry, so none is
 const max_batch_size = 64
 const max_batches_at_once = 16
 
+const sweep_interval = 10m
+const max_sweep_size = 2_000  // Reports wait while a sweep's change is made.
+
 type Batch = List<List<u8>>
 
 // Runs until it's canceled or the socket fails.
 pub fn collect(socket: net.Socket) {
+  tasks.cancel_when(() => receive_reports(socket), sweep_regularly)
+}
+
+fn receive_reports(socket: net.Socket) {
   tasks.workers<Batch>(
     max_tasks: max_batches_at_once,
     limits: tasks.request_limits,
@@ -43,9 +50,26 @@ fn next_batch(socket: net.Socket) -> tasks.Next<Batch> {
 
 // Nobody sends a datagram again, so a shutdown lets this finish.
 fn save(batch: Batch) {
-  tasks.uncanceled(5s, () => database.change(rules.no_caller(), (state, _) => {
-    for datagram in batch { _ = state.evidence.receive(state.articles, datagram) }
+  tasks.uncanceled(5s, () => database.change(rules.no_caller(), (state, tx) => {
+    for datagram in batch { _ = state.evidence.receive(state.articles, datagram, tx.now) }
   })) catch e {
     Log.line("{batch.size.with_noun("report", "reports")} may not have been saved: {e}")
+  }
+}
+
+fn sweep_regularly() {
+  while tasks.sleep(sweep_interval) is :woke {
+    sweep() catch e { Log.line("can't forget old visits: {e}") }
+  }
+}
+
+fn sweep() {
+  loop {
+    forgotten = database.change(rules.no_caller(), (state, tx) => {
+      tx.allow_when_full()
+      state.evidence.forget_visits(tx.now, max_sweep_size)
+    })
+
+    if forgotten < max_sweep_size { return }
   }
 }

@@ -1,7 +1,7 @@
 // These tests run the real main on a simulated network, disk and clock.
 import tasks
 import server/scenarios {
-  power_loss, send_sigterm, set_disk_fault, start, udp_connect_to, wait, write_bytes,
+  move_clock, power_loss, send_sigterm, set_disk_fault, start, udp_connect_to, wait, write_bytes,
 }
 
 with scenarios
@@ -204,5 +204,22 @@ test "the author sees that a rewrite helped" {
           2       20         0   10%        0%        10%  1.1s   1.0s  fine     helped   Monads chain computations.
       """
     expect ask("HISTORY post 1 1").starts_with("OK 2\n")
+  })
+}
+
+test "a visit's id is forgotten after two days, when its page is too old to count again" {
+  with_server(() => {
+    _ = publish("a")
+    for id in ["v", "w"] { forward("scroll/1 post 1 {id}\nactive 1000 1") }
+    move_clock(47h)
+    wait(11m, jumps: 2)
+    forward("scroll/1 post 1 v\nactive 1000 1")
+    expect outcomes("next day") == "new_visit 2, repeated 1"
+
+    move_clock(1h)
+    wait(11m, jumps: 2)
+    forward("scroll/1 post 1 v\nactive 1000 1\nactive 1 1\nhidden 86399000")
+    forward("scroll/1 post 1 w\nactive 1000 1")  // Only a new page could send this now.
+    expect outcomes("two days on") == "new_visit 3, repeated 1, too_old 1"
   })
 }
