@@ -2,9 +2,10 @@
 import unicode
 import ./evidence { Outcome }
 import ./names { Position, RevisionNumber, Slug }
-import ./paragraphs { Fingerprint }
+import ./paragraphs { Paragraph }
 import ./refusal { Refusal }
 import ./state { State }
+import ./tally { Tally }
 
 const excerpt_width = 32
 
@@ -26,7 +27,10 @@ pub fn status(state: State) -> List<Text> {
 pub fn show(state: State, slug: Slug, number: RevisionNumber?) -> List<Text> {
   var rows: List<List<Text>> = [["#"] + headings]
   for position, slot in state.articles.revision(slug, number).slots {
-    rows.push(["{position + 1}"] + cells(state, slug, slot.fingerprint))
+    lineage = state.articles.lineage(slug, slot.fingerprint)
+    tallies = lineage.map(fingerprint => state.evidence.tally(slug, fingerprint))
+    wording = state.articles.wording(slug, slot.fingerprint)
+    rows.push(["{position + 1}"] + cells(wording.paragraph, tallies[0], tallies[1..]))
   }
 
   aligned(rows)
@@ -42,20 +46,18 @@ pub fn history(
   slots = state.articles.revision(slug, number).slots
   slot = slots.get(position) else fail Refusal.no_paragraph
   var rows: List<List<Text>> = [["since"] + headings]
-  for fingerprint in state.articles.lineage(slug, slot.fingerprint).reversed() {
-    since = state.articles.wording(slug, fingerprint).since
-    rows.push(["{since}"] + cells(state, slug, fingerprint))
+  lineage = state.articles.lineage(slug, slot.fingerprint)
+  tallies = lineage.map(fingerprint => state.evidence.tally(slug, fingerprint))
+  for i, fingerprint in reverse lineage {
+    wording = state.articles.wording(slug, fingerprint)
+    rows.push(["{wording.since}"] + cells(wording.paragraph, tallies[i], tallies[i + 1..]))
   }
 
   aligned(rows)
 }
 
-// Returns what goes under `headings`.
-fn cells(state: State, slug: Slug, fingerprint: Fingerprint) -> List<Text> {
-  paragraph = state.articles.wording(slug, fingerprint).paragraph
-  tallies = state.articles.lineage(slug, fingerprint).map(each => state.evidence.tally(slug, each))
-  tally = tallies[0]
-  earlier = tallies[1..]
+// Returns what goes under `headings`. `earlier` is for the earlier wordings, newest first.
+fn cells(paragraph: Paragraph, tally: Tally, earlier: [Tally]) -> List<Text> {
   visits = tally.readers + tally.skimmers
   [
     "{tally.readers}",

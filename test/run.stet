@@ -1,0 +1,77 @@
+// Tries the built collector on real sockets, with the largest article and the largest datagram.
+// It starts in an empty folder, with the program's path in PROGRAM and a free port in PORT.
+import exec
+import net
+import settings
+import tasks
+
+const max_datagram_size = 65_507
+
+fn start(port: net.Port) -> exec.Child {
+  program = Env.get("PROGRAM") else panic("PROGRAM isn't set")
+  arguments: List<Text> = ["--reports", "127.0.0.1:{port}", "--author-port", "{port}"]
+  options = exec.Start { output: :pipe, error: :inherit }
+  :started(server) = exec.start(exec.any_program(program, arguments), options)
+    else panic("the collector didn't start")
+  if Exec.stream(server, :output)?.next() is none { panic("the collector isn't ready") }
+  server
+}
+
+fn ask(port: net.Port, command: Str) -> Text {
+  connection = net.connect("127.0.0.1", port)
+  connection.add("{command}\nQUIT\n".bytes)
+  var reply = List<u8>()
+  while connection.next() is some(bytes) { reply.extend(bytes) }
+  reply.utf8_lossy()
+}
+
+fn expect_reply(port: net.Port, command: Str, part: Str) {
+  for _ in 0..200 {
+    if ask(port, command).contains(part) { return }
+    _ = tasks.sleep(50ms)
+  }
+
+  panic("{command.first_bytes(20)} never gave {part}")
+}
+
+// This has 1000 paragraphs and 1 MiB. They're nearly alike, which makes matching them slowest.
+fn largest_article(draft: Str) -> Text {
+  words = List.filled_by(225, i => "w{i}").join(" ")
+  List.filled_by(1_000, i => "{draft}{i} {words}").join("\n\n").pad_end(1 << 20)
+}
+
+// This has every paragraph on screen for a minute at a time.
+fn largest_report() -> Text {
+  stretch = "\nactive 60000 {List.filled_by(1_000, i => "{i + 1}").join(" ")}"
+  "scroll/1 post 2 large{stretch.repeat(16)}".pad_end(max_datagram_size)
+}
+
+fn main() {
+  port = settings.port("PORT") else panic("PORT isn't set")
+  server = start(port)
+  for i, draft in ["old", "new"] {
+    expect_reply(port, "PUBLISH post 1048576\n{largest_article(draft)}", "revision {i + 1} ")
+  }
+
+  :ok(web) = Udp.connect("127.0.0.1", port) else panic("there's no UDP socket")
+  _ = Udp.write(web, largest_report())
+  expect_reply(port, "STATUS", "new_visit 1\n")
+
+  // These come in bursts that fit in the system's buffer.
+  for burst in 1..=20 {
+    for i in 0..50 {
+      _ = Udp.write(web, "scroll/1 post 2 v{burst}-{i}\nactive 50000 7")
+    }
+
+    expect_reply(port, "STATUS", "new_visit {1 + 50 * burst}\n")
+  }
+
+  shown = ask(port, "SHOW post")
+  if shown.lines().size != 1_002 { panic("SHOW should have a row for each paragraph") }
+  if shown.lines()[8].words().list()[..3] != ["7", "1000", "1"] { panic("the tally is wrong") }
+
+  _ = exec.stop(server, :kill, 10s)
+  restarted = start(port)
+  if ask(port, "SHOW post") != shown { panic("the figures didn't survive a kill") }
+  if exec.stop(restarted, :term, 10s) is not :exited(0) { panic("it didn't stop cleanly") }
+}
