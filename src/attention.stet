@@ -26,6 +26,29 @@ type Trace {
   is_interrupted: Bool = false,
 }
 
+// These are for claims, and are written from the rules in NOTES.md.
+spec fn total_ms(readings: [Reading?]) -> Int { readings.sum(reading => reading?.ms else 0) }
+
+spec fn credited_ms(traces: [Trace]) -> Int { traces.sum(trace => trace.first_ms + trace.again_ms) }
+
+pub spec fn visible_ms(stretches: [Stretch]) -> Int {
+  stretches.sum(stretch => if stretch.activity is :hidden { 0 } else { stretch.ms })
+}
+
+spec fn busy_ms(stretches: [Stretch]) -> Int {
+  stretches.sum(stretch => if is_idle(stretch) { 0 } else { stretch.ms })
+}
+
+spec fn is_idle(stretch: Stretch) -> Bool { stretch.activity is not :active or stretch.ms > 60_000 }
+
+spec fn shows(screen: [Sight], position: Int) -> Bool {
+  any sight in screen { sight.position == position }
+}
+
+pub spec fn was_left_idle(stretches: [Stretch], position: Int) -> Bool {
+  any stretch in stretches { is_idle(stretch) and shows(stretch.screen, position) }
+}
+
 // Returns whether the stretches show only paragraphs that exist.
 pub fn fits(stretches: [Stretch], paragraph_count: Size) -> Bool {
   stretches.all(stretch => stretch.screen.all(sight => sight.position < paragraph_count))
@@ -36,13 +59,32 @@ pub fn fits(stretches: [Stretch], paragraph_count: Size) -> Bool {
 pub fn measure(stretches: [Stretch], usual: [UsualMs]) -> List<Reading?> {
   require fits(stretches, usual.size)
 
+  claim result.size == usual.size
+
+  // **Time.** No more is shared than the page was visible, and none of it is idle time.
+  claim total_ms(result) <= visible_ms(stretches)
+  claim total_ms(result) <= busy_ms(stretches)
+
+  // **Idle tabs.** Nothing is concluded about a paragraph that was on an idle screen.
+  claim every position in 0..usual.size {
+    if was_left_idle(stretches, position) { result[position] is none }
+  }
+
   var traces = List.filled(usual.size, Trace {})
   var sitting: Size = 0  // A sitting lasts from one break to the next, and is named by its start.
   var previous_top = 0
   for at, stretch in stretches {
+    invariant traces.size == usual.size
+    invariant credited_ms(traces) <= busy_ms(stretches[..at])
+    invariant every position in 0..usual.size {
+      if was_left_idle(stretches[..at], position) { traces[position].is_interrupted }
+    }
+
     if is_attended(stretches, at) {
       shares = share(stretch.ms, stretch.screen, usual)
       for i, sight in stretch.screen {
+        invariant credited_ms(traces) <= busy_ms(stretches[..at]) + shares[..i].sum()
+
         is_from_below = sight.position < previous_top
         traces[sight.position].credit(shares[i], usual[sight.position], sitting, is_from_below)
       }
@@ -50,10 +92,7 @@ pub fn measure(stretches: [Stretch], usual: [UsualMs]) -> List<Reading?> {
       if stretch.screen.first() is some(top) { previous_top = top.position }
     } else {
       sitting = at + 1
-
-      // Nobody knows how much of this time was reading. Counting any of it could make these
-      // paragraphs look hard, and counting none could make them look skimmed.
-      for sight in stretch.screen { traces[sight.position].is_interrupted = true }
+      interrupt(edit traces, stretch.screen)
     }
   }
 
@@ -69,13 +108,33 @@ fn is_attended(stretches: [Stretch], at: Size) -> Bool {
     and stretches.get(at + 1)?.activity != :hidden
 }
 
+// Nobody knows how much of an idle stretch was reading. Counting any of it could make its
+// paragraphs look hard, and counting none could make them look skimmed, so they're set aside.
+fn interrupt(edit traces: [Trace], screen: [Sight]) {
+  claim credited_ms(traces) == credited_ms(old traces)
+  claim every position in 0..traces.size {
+    traces[position].is_interrupted
+      == ((old traces)[position].is_interrupted or shows(screen, position))
+  }
+
+  for sight in screen { traces[sight.position].is_interrupted = true }
+}
+
 // Shares a stretch among the paragraphs on screen, by how much of each there was to read. What one
 // share loses by rounding is carried to the next.
 fn share(ms: Ms, screen: [Sight], usual: [UsualMs]) -> List<Size> {
+  claim result.size == screen.size
+  claim result.sum() == if screen.is_empty() { 0 } else { ms }
+
   weights = screen.map(sight => usual[sight.position] * sight.percent)
   total = weights.sum()
   var shares = List<Size>(), carry = 0
-  for weight in weights {
+  for at, weight in weights {
+    invariant shares.size == at
+    invariant if total > 0 {
+      0 <= carry < total and shares.sum() * total + carry == ms * weights[..at].sum()
+    }
+
     due = ms * weight + carry
     shares.push(due / total)
     carry = due % total
@@ -86,6 +145,8 @@ fn share(ms: Ms, screen: [Sight], usual: [UsualMs]) -> List<Size> {
 
 // `is_from_below` says that the reader has just scrolled up to this paragraph.
 fn Trace.credit(edit self, ms: Size, usual_ms: UsualMs, sitting: Size, is_from_below: Bool) {
+  claim @first_ms + @again_ms <= old @first_ms + old @again_ms + ms
+
   if @sitting != sitting {
     // After a break, people go back to pick up the thread, however easy the text was. So what
     // they'd read gets no more time, and what they'd only skimmed starts again.
