@@ -55,6 +55,18 @@ pub fn Articles.lineage(self, slug: Slug, fingerprint: Fingerprint) -> List<Fing
 // Returns the revision's number. If nothing has changed since the latest one, no revision is added,
 // so it's safe to publish again after a lost reply, or at every build of the blog.
 pub fn Articles.publish(edit self, slug: Slug, content: [Paragraph]) -> RevisionNumber {
+  // **History.** Each paragraph gets the fingerprint of its own words, wherever it stands, and its
+  // tally is kept under that. Wordings that the article has had keep their lineage.
+  claim if succeeds {
+    @revisions.row((slug, result)) is some(revision)
+      and revision.slots.size == content.size
+      and every i in 0..content.size { revision.slots[i].fingerprint == content[i].fingerprint() }
+  }
+
+  claim every key: (Slug, Fingerprint) {
+    if (old @wordings).row(key) is some(wording) { @wordings.row(key) == wording }
+  }
+
   if not (1 <= content.size <= max_paragraphs) { fail Refusal.bad_article }
   slots = content.map(paragraph => Slot {
     fingerprint: paragraph.fingerprint(),

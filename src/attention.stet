@@ -27,7 +27,7 @@ type Trace {
 }
 
 // These are for claims, and are written from the rules in NOTES.md.
-spec fn total_ms(readings: [Reading?]) -> Int { readings.sum(reading => reading?.ms else 0) }
+pub spec fn total_ms(readings: [Reading?]) -> Int { readings.sum(reading => reading?.ms else 0) }
 
 spec fn credited_ms(traces: [Trace]) -> Int { traces.sum(trace => trace.first_ms + trace.again_ms) }
 

@@ -5,7 +5,7 @@ import ./attention { Reading }
 import ./names { Position, RevisionNumber, Slug, VisitId }
 import ./paragraphs { Fingerprint }
 import ./report { Ms, Report }
-import ./tally { Tally }
+import ./tally { Sign, Tally }
 
 const max_visits = 500_000
 
@@ -75,6 +75,16 @@ fn Evidence.record(
   now: Moment,
   room: Size,
 ) -> Outcome {
+  // **Time.** A report adds no more time to all of the tallies than its page was visible.
+  claim @tallies.sum_change(old @tallies, tally => tally.ms) is some(added_ms)
+    and added_ms <= attention.visible_ms(latest.stretches)
+
+  // **Repeats.** A report that covers no more than an earlier one of its visit changes no tally.
+  claim if (old @visits).row((latest.slug, latest.revision, latest.visit)) is some(visit)
+      and latest.stretches.sum(stretch => stretch.ms) <= visit.duration_ms {
+    identical(@tallies, old @tallies)
+  }
+
   slug = latest.slug
   revision = articles.revisions.get((slug, latest.revision)) else return :unknown_revision
   if not attention.fits(latest.stretches, revision.slots.size) { return :unknown_paragraph }
@@ -85,23 +95,30 @@ fn Evidence.record(
   match known {
     some(visit) => {
       if duration_ms <= visit.duration_ms { return :repeated }
-      @edit_tallies(slug, revision, visit.marks, (tally, reading) => tally.remove(reading))
+      @count(slug, revision, visit.marks, -1)
     }
     none => if @visits.size() >= room { return :no_room }
   }
 
   marks = marks_for(revision, latest)
-  @edit_tallies(slug, revision, marks, (tally, reading) => tally.add(reading))
+  @count(slug, revision, marks, 1)
   @visits.put(key, Visit { heard: now, duration_ms, marks })
   if known is none { :new_visit } else { :updated_visit }
 }
 
+spec fn marked_ms(marks: [Mark]) -> Int { marks.sum(mark => mark.reading.ms) }
+
 // Copies of a paragraph share a tally, so only the first that was measured counts. Otherwise one
 // reader could pass for many.
 fn marks_for(revision: Revision, latest: Report) -> List<Mark> {
+  claim marked_ms(result) <= attention.visible_ms(latest.stretches)
+  claim every mark in result { not attention.was_left_idle(latest.stretches, mark.position) }
+
   readings = attention.measure(latest.stretches, revision.slots.map(slot => slot.usual_ms))
   var marks = List<Mark>(), counted = Set<Fingerprint>()
   for position, found in readings {
+    invariant marked_ms(marks) <= attention.total_ms(readings[..position])
+
     if found is some(reading) and counted.add(revision.slots[position].fingerprint) {
       marks.push(Mark { position, reading })
     }
@@ -110,17 +127,15 @@ fn marks_for(revision: Revision, latest: Report) -> List<Mark> {
   marks
 }
 
-fn Evidence.edit_tallies(
-  edit self,
-  slug: Slug,
-  revision: Revision,
-  marks: [Mark],
-  make_edit: fn(edit Tally, Reading),
-) {
-  for mark in marks {
+fn Evidence.count(edit self, slug: Slug, revision: Revision, marks: [Mark], sign: Sign) {
+  claim @tallies.sum_change(old @tallies, tally => tally.ms) == sign * marked_ms(marks)
+
+  for at, mark in marks {
+    invariant @tallies.sum_change(old @tallies, tally => tally.ms) == sign * marked_ms(marks[..at])
+
     fingerprint = revision.slots[mark.position].fingerprint
     var tally = @tally(slug, fingerprint)
-    make_edit(edit tally, mark.reading)
+    tally.count(mark.reading, sign)
     @tallies.put((slug, fingerprint), tally)
   }
 }

@@ -25,6 +25,8 @@ pub data Report { slug: Slug, revision: RevisionNumber, visit: VisitId, stretche
 
 // Returns how long the page had been open, or none if that's over a day.
 pub fn Report.duration_ms(self) -> Ms? {
+  claim result is none or result == @stretches.sum(stretch => stretch.ms)
+
   var total: Ms = 0
   for stretch in @stretches { total = try Ms.of(total + stretch.ms) }
   total

@@ -13,17 +13,15 @@ pub data Tally {
   ms: Size = 0,         // the time that skimmers and readers spent, in all
 }
 
-pub fn Tally.add(edit self, reading: Reading) { @count(reading, 1) }
+// 1 adds a reading, and -1 takes back one that was added before.
+pub type Sign = Int where it == 1 or it == -1
 
-// Takes back a reading that was added before.
-pub fn Tally.remove(edit self, reading: Reading) { @count(reading, -1) }
-
-fn Tally.count(edit self, reading: Reading, change: Int) {
-  if reading.pace is :skimmed { @skimmers += change } else { @readers += change }
-  if reading.pace is :slow { @slow += change }
-  if reading.has_returned { @returned += change }
-  if reading.pace is :slow or reading.has_returned { @struggled += change }
-  @ms += change * reading.ms
+pub fn Tally.count(edit self, reading: Reading, sign: Sign) {
+  if reading.pace is :skimmed { @skimmers += sign } else { @readers += sign }
+  if reading.pace is :slow { @slow += sign }
+  if reading.has_returned { @returned += sign }
+  if reading.pace is :slow or reading.has_returned { @struggled += sign }
+  @ms += sign * reading.ms
 }
 
 pub type Verdict = too_few | hard | skimmed | fine

@@ -80,7 +80,7 @@ fn audience(hard: Int?, idle: Int?) -> List<Tally> {
   for visit in 0..200 {
     stretches = simulated_visit(edit rng, hard, if visit % 2 == 0 { idle } else { none })
     for position, found in attention.measure(stretches, usual) {
-      if found is some(reading) { tallies[position].add(reading) }
+      if found is some(reading) { tallies[position].count(reading, 1) }
     }
   }
 
