@@ -55,7 +55,8 @@ test "a line that isn't a command closes the connection, and the lines after it 
   with_server(() => {
     line = each("HELLO", "PUBLISH post", "PUBLISH post -1", "PUBLISH post 1048577", "PUBLISH é 1")
     reply = write_bytes("stranger", "{line}\nPUBLISH post 1\na", 1s)
-    expect reply.bytes() == "ERR unknown_command that isn't a command\n" and reply.is_closed()
+    expect reply.bytes() == "ERR unknown_command the command or one of its arguments isn't valid\n"
+    expect reply.is_closed()
     expect publish("b") == "OK 1\nrevision 1 paragraphs 1"
     expect write_bytes("author", "QUIT\n", 1s).is_closed()
   })

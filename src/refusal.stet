@@ -1,6 +1,6 @@
 // Why one of the author's commands was refused. She gets "ERR", the name and the explanation.
 pub table Refusal | explanation: Str {
-  unknown_command | "that isn't a command"
+  unknown_command | "the command or one of its arguments isn't valid"
   bad_article     | "an article is 1 to 1000 paragraphs of UTF-8"
   full            | "there's no room for another revision"
   no_article      | "no article has that name"
