@@ -14,3 +14,23 @@
 3. A tab left idle is never taken as evidence of a difficult passage.
 4. A visit counts once, however often and in whatever order its reports arrive.
 5. A revision that I was told is published is never lost or changed.
+
+## Other rules
+- A paragraph is unchanged if only its spacing differs. Any other edit, even of a comma, starts new
+  figures, and the old ones stay in its history.
+- A paragraph that's removed and later restored gets its history back. A history never moves to
+  another article.
+- A visit counts once for a paragraph that has several copies, by the first copy that was measured.
+- A new paragraph is a rewrite of the most similar one of its kind (prose, code or picture) that the
+  same revision dropped, if they share a third of their words, leaving out common English ones. Both
+  halves of a split are rewrites of the whole, and a merge is a rewrite of its closest part.
+- A rewrite is compared with the latest earlier wording that had 20 readers.
+- A report for an old revision still counts, for the paragraphs that it showed.
+- Words are counted at spaces, and no paragraph's usual time is under a second.
+- A return takes at least a second. Going back to a paragraph that was only skimmed isn't one.
+- After a break, a paragraph that had been read gets no more time, and one that had only been
+  skimmed is measured afresh.
+- A report is dropped whole if any line is bad, if it names a revision or a paragraph that doesn't
+  exist, or if its page had been open for over a day. The visit's earlier report still stands.
+- While 500,000 visits are remembered, reports of new ones are dropped and counted as `no_room`.
+- A report that can't be saved, as on a full disk, is logged and dropped.

@@ -1,3 +1,131 @@
 # Where Readers Slow Down
 
-A collector of anonymous scroll reports. SPEC.md says what it's for.
+This collects anonymous scroll reports for a blog, and shows its author which paragraphs people
+skim, read slowly or go back to. It follows each paragraph through edits, and says whether a rewrite
+helped. Reports come from her web server over UDP, and she gives commands over TCP.
+
+## Try it
+
+    stet build
+    tmp/main --reports 127.0.0.1:7001 --author-port 7000 --data data
+
+Then, in bash, publish an article, send a report and look at the result:
+
+```bash
+ask() { exec 3<> /dev/tcp/127.0.0.1/7000; { cat; printf '\nQUIT\n'; } >&3; cat <&3; }
+
+printf '# Monads\n\nA monad is a monoid in the category of endofunctors.\n' > post.md
+{ echo "PUBLISH monads $(wc -c < post.md)"; cat post.md; } | ask
+
+cat > /dev/udp/127.0.0.1/7001 <<< $'scroll/1 monads 1 k3Jx9\nactive 900 1\nactive 6000 2'
+sleep 1
+echo 'SHOW monads' | ask
+```
+
+    OK 1
+    revision 1 paragraphs 2
+    OK 3
+    #  readers  skimmers  slow  returned  struggled  time  usual  verdict  rewrite  paragraph
+    1        1         0    0%        0%         0%  0.9s   1.0s  too_few  -        # Monads
+    2        1         0  100%        0%       100%  6.0s   2.5s  too_few  -        A monad is a monoid in the cate…
+
+There's no sign-in. The author's port listens only on this machine, so use an SSH tunnel from
+elsewhere. Let only the web server reach the UDP port, and have it limit each client's rate, since
+an anonymous report can be made up.
+
+## The author's commands
+
+A command is one line. The reply is `OK n` and then n lines, or `ERR name explanation`. After a line
+that isn't a valid command, the connection is closed.
+
+| Command | What it does |
+|-|-|
+| `PUBLISH article size` | Reads `size` bytes of Markdown, and replies with the revision's number and its count of paragraphs. Publishing the same words again changes nothing |
+| `SHOW article [revision]` | Gives each paragraph's figures |
+| `HISTORY article paragraph [revision]` | Gives the figures for each wording that led to a paragraph |
+| `ARTICLES` | Lists the articles, with their latest revisions |
+| `STATUS` | Counts the datagrams by what became of them. Look here if reports don't show up |
+| `QUIT` | Closes the connection |
+
+Blank lines separate paragraphs, and a fenced code block is one. They're numbered from 1, and the
+page has to number them in the same way, so publish only what it shows, with no front matter. An
+article may have 1 MiB, 1,000 paragraphs and 1,000 revisions. Its name is up to 200 characters of
+ASCII with no spaces.
+
+## Reading the figures
+
+- **usual** is the time that the paragraph should take, at 240 words a minute for prose, 120 for
+  code and ten seconds for a picture. **time** is the average that it got.
+- **skimmers** gave it under 40% of the usual time, and **readers** gave it more.
+- Of the readers, the **slow** took at least 150% the first time through, and those who **returned**
+  scrolled back up and gave it another 25%. Anyone who did either **struggled**.
+- The **verdict** is `hard` if a third of at least 20 readers struggled, and `skimmed` if most of at
+  least 20 visitors skimmed it. Otherwise it's `fine`, or `too_few` with under 20 readers.
+- **rewrite** compares the share who struggled with that for the paragraph's earlier wording. It's
+  `helped` or `hurt` if the change is significant at 95%, and otherwise `unclear` or `too_few`.
+
+Time is shared among the paragraphs on screen by how much of each there was to read. Scrolling
+doesn't show where the eyes are, so a hard paragraph raises its neighbors' figures too. Read a run
+of `hard` rows as one passage. Trouble in the very first paragraph tends to show in the next two.
+
+## Reports
+
+A report is one datagram of text, and gets no reply.
+
+    scroll/1 monads 2 k3Jx9aQe
+    active 4200 1 2 3:40
+    active 9000 2:10 3 4
+    quiet 1500 3 4 5:75
+    hidden 60000
+
+The first line has the article, the revision that the page shows, and an id of up to 64 characters
+that the page makes up at random each time it's loaded. Each later line is a stretch in which the
+screen stood still. It has a kind, a length in milliseconds, and the paragraphs on screen in order,
+where `3:40` is 40% of the third.
+
+| Kind | Meaning |
+|-|-|
+| `active` | The reader ended it, by a scroll, a key, the pointer, a touch or leaving the page |
+| `quiet` | Something else ended it, such as the tab being hidden, or it's still going on |
+| `hidden` | The page wasn't visible, so it lists no paragraphs |
+
+A page may report as often as it likes, and each report has the whole visit so far. The one that
+covers the most time counts. To keep within a datagram, end a stretch at most about once a second.
+
+A stretch is **idle** unless it's `active` and lasts at most a minute. So is one that comes just
+after a `quiet` one or just before a `hidden` one. A visit says nothing about a paragraph that was on
+an idle screen, and rereading after a break doesn't count.
+
+No address or other detail of a reader is stored. A visit's id and its times for each paragraph are
+dropped two days after its last report, which leaves only the totals.
+
+## How sure it is
+
+**Proved,** for any report that has been parsed:
+- It adds no more time to the paragraphs' totals than its page was visible.
+- A paragraph that was on screen in a `quiet` stretch, or in one of over a minute, gets no reading
+  from it, and none of that time goes to other paragraphs. The rest of the idle rule is only tested.
+- It changes no total if a report that covers as much of the same visit is remembered.
+
+It's also proved that publishing files each paragraph under the fingerprint of its own words,
+wherever it stands, and never changes what an earlier wording is a rewrite of. That the fingerprint
+depends on just the words, and that the figures shown are the ones kept under it, is only tested.
+
+**Checked at every change:** a published revision is never changed or removed.
+
+**Only tested:** the rest. That includes parsing, skimming and returns, adding readings to the right
+totals, one report replacing another, matching rewrites, verdicts, and surviving crashes and a full
+disk. The thresholds have been tried on simulated readers, and not on real ones.
+
+On one core it took in 10,000 reports a second for an article of 50 paragraphs, and held 500,000
+such visits in 240 MB.
+
+## The code
+
+| In src/ | |
+|-|-|
+| main, talk, intake | Starting up, the author's connections, and the UDP socket |
+| paragraphs, rewrites, articles | Splitting Markdown, matching rewrites, and the stored revisions |
+| report, attention | Parsing a report, and what one visit shows |
+| tally, evidence | A paragraph's totals and verdict, and the stored totals and visits |
+| state, views, names, refusal | All that's saved, the replies, and the protocols' small types |
