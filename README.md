@@ -40,7 +40,7 @@ that isn't a valid command, the connection is closed.
 
 | Command | What it does |
 |-|-|
-| `PUBLISH article size` | Reads `size` bytes of Markdown, and replies with the revision's number and its count of paragraphs. Publishing the same words again changes nothing |
+| `PUBLISH article size` | Reads `size` bytes of Markdown, and replies with the revision's number and its count of paragraphs. If the words are those of the latest revision, nothing changes |
 | `SHOW article [revision]` | Gives each paragraph's figures |
 | `HISTORY article paragraph [revision]` | Gives the figures for each wording that led to a paragraph |
 | `ARTICLES` | Lists the articles, with their latest revisions |
@@ -104,7 +104,8 @@ dropped two days after its last report, which leaves only the totals.
 **Proved,** for any report that has been parsed:
 - It adds no more time to the paragraphs' totals than its page was visible.
 - A paragraph that was on screen in a `quiet` stretch, or in one of over a minute, gets no reading
-  from it, and none of that time goes to other paragraphs. The rest of the idle rule is only tested.
+  from it, and no more time is shared out than its other visible stretches lasted. The rest of the
+  idle rule is only tested.
 - It changes no total if a report that covers as much of the same visit is remembered.
 
 It's also proved that publishing files each paragraph under the fingerprint of its own words,

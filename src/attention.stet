@@ -61,7 +61,7 @@ pub fn measure(stretches: [Stretch], usual: [UsualMs]) -> List<Reading?> {
 
   claim result.size == usual.size
 
-  // **Time.** No more is shared than the page was visible, and none of it is idle time.
+  // **Time.** No more is shared than the page was visible, even with idle time left out.
   claim total_ms(result) <= visible_ms(stretches)
   claim total_ms(result) <= busy_ms(stretches)
 
