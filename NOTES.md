@@ -1,13 +1,5 @@
 # Notes
 
-## Open questions
-- **When is a tab idle?** The spec doesn't say. Here it's idle after a minute with no scroll, key,
-  pointer or touch, or whenever a pause doesn't end in one. A shorter absence that ends in a scroll
-  looks just like slow reading, so no paragraph is judged on a few readers. Someone who really does
-  stare at one screen for over a minute isn't measured there, which is the safer mistake.
-- **Do two paragraphs with the same words have one history or two?** One. Words are all that
-  paragraphs are matched by, so with two, a move could hand one copy the other's history.
-
 ## Rules that must always hold
 1. The time shared among paragraphs never exceeds the time the page was visible.
 2. An unchanged paragraph keeps its history when it moves.
@@ -16,6 +8,10 @@
 5. A revision that I was told is published is never lost or changed.
 
 ## Other rules
+- A tab is idle after a minute with no scroll, key, pointer or touch, or whenever a pause doesn't
+  end in one. A shorter absence that ends in a scroll looks just like slow reading, so no paragraph
+  is judged on a few readers. Someone who stares at one screen for longer isn't measured there.
+- Identical paragraphs in an article share one history.
 - A paragraph is unchanged if only its spacing differs. Any other edit, even of a comma, starts new
   figures, and the old ones stay in its history.
 - A paragraph that's removed and later restored gets its history back. A history never moves to
