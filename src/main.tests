@@ -208,6 +208,18 @@ test "the author sees that a rewrite helped" {
   })
 }
 
+test "a picture with a caption isn't hard for readers who give it its usual time" {
+  with_server(() => {
+    _ = publish("![The stack](stack.png)\n*Figure 1: two frames*")
+    for i in 0..20 { forward("scroll/1 post 1 v{i}\nactive 11000 1") }
+    expect ask("SHOW post") == """
+      OK 2
+      #  readers  skimmers  slow  returned  struggled   time  usual  verdict  rewrite  paragraph
+      1       20         0    0%        0%         0%  11.0s  11.0s  fine     -        ![The stack](stack.png) *Figure…
+      """
+  })
+}
+
 test "a visit's id is forgotten after two days, when its page is too old to count again" {
   with_server(() => {
     _ = publish("a")

@@ -29,3 +29,18 @@ test "the usual time depends on the kind and the number of words" {
   expect only("![](a.png)").usual_ms() == 10_000
   expect only(each("Hi", "```\n```")).usual_ms() == 1_000
 }
+
+fn usual(markdown: Str) -> Int { only(markdown).usual_ms() }
+
+test "a picture takes ten seconds, with a caption, a link, other words or another picture" {
+  expect usual("![The stack](stack.png)\n*Figure 1: two frames*") == 11_000
+  expect usual("[![The stack](stack.png)](big.png)") == 10_000
+  expect usual(`<img src="stack.png" alt="The stack" width="400">`) == 10_000
+  expect usual("![Tip](tip.png) {"word ".repeat(198)}(see above)") == 60_000
+  expect usual("![Before](a.png) ![After](b.png)") == 20_000
+}
+
+test "nothing in code is a picture" {
+  expect usual("Write `![alt](a.png)` to show one of your pictures") == 2_000
+  expect usual("```\n![alt](a.png)\n```") == 1_000
+}
