@@ -1,3 +1,5 @@
+import sim
+
 fn outline(markdown: Str) -> List<Text> {
   split(markdown).map(paragraph => "{paragraph.kind.name}: {paragraph.text}")
 }
@@ -43,4 +45,84 @@ test "a picture takes ten seconds, with a caption, a link, other words or anothe
 test "nothing in code is a picture" {
   expect usual("Write `![alt](a.png)` to show one of your pictures") == 2_000
   expect usual("```\n![alt](a.png)\n```") == 1_000
+}
+
+// ## Drawn paragraphs
+// A paragraph is put together from parts whose pictures and words are known, so nothing here has to
+// parse it. In a sample, "~" marks a place where space is optional.
+
+const picture_samples: List<Text> = [
+  "![]()",
+  "![~Two frames, é~](~stack.png~)",
+  "![The `map` of a[i]](maps/a_(1).png)",
+  `![A \] mark](it's.png "1) Don't :("~)`,
+  "![An ![inner](a.png) one](b.png 'see [this](c)')",
+  "<img src=a.png~>",
+  `<IMG alt~=~"a > b, it's ![not](one)" width='400'~/>`,
+  "[~![A chart](a.png)~](~big.png~)",
+  "[~![A chart](a.png)~][big]",
+  `[~<img src="a.png">~](big.png "A larger copy")`,
+  `<a href="big.png"~>~<img src="a.png">~</a~>`,
+  "<A href=big.png>~![A chart](a.png)~</A>",
+]
+
+// The words in these are what's between the spaces.
+const word_samples: List<Text> = [
+  "one two three four five",
+  "*Figure 1: naïve frames*",
+  "(see above)",
+  "[a link](page.html)",
+  `<a href="page.html">a link</a>`,
+  "`![alt](a.png)`",
+  "``a ` <img src=a.png> b``",
+  `\![escaped](a.png)`,
+  "![by name][name]",
+  "<imgur>",
+  "![unclosed",
+  "a[i] < b, it's :)",
+]
+
+type Part = picture(u8) | words(u8)
+
+fn Part.sample(self) -> Text {
+  match self {
+    :picture(n) => picture_samples[Int(n) % picture_samples.size]
+    :words(n) => word_samples[Int(n) % word_samples.size]
+  }
+}
+
+const gaps: List<Text> = [" ", "   ", "\t", "\n", "  \r\n    ", "\u{a0}"]
+
+// Writes out the parts, wrapped and spaced at random. A picture needs no space beside it.
+fn written(parts: [Part]) -> Text {
+  var outline = "", markdown = ""
+  for i, part in parts {
+    if i > 0 {
+      outline.add(if part is :words(_) and parts[i - 1] is :words(_) { " " } else { "~" })
+    }
+
+    outline.add(part.sample())
+  }
+
+  for c in outline.chars {
+    if c == ' ' or (c == '~' and Sim.below(2) == 0) {
+      markdown.add(sim.one_of(gaps))
+    } else if c != '~' {
+      markdown.push_char(c)
+    }
+  }
+
+  markdown
+}
+
+test "pictures and words get their time, in any order and spacing" (first: Part, rest: List<Part>) {
+  parts = [first] + rest
+  ms = parts.sum(part => match part {
+    :picture(_) => 10_000
+    :words(_) => 250 * part.sample().words().count()
+  })
+
+  markdown = written(parts)
+  expect usual(markdown) == max(ms, 1_000)
+  expect usual("~~~\n{markdown}\n~~~") == max(500 * unicode.words(markdown).size, 1_000)
 }
