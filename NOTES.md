@@ -6,6 +6,7 @@
 3. A tab left idle is never taken as evidence of a difficult passage.
 4. A visit counts once, however often and in whatever order its reports arrive.
 5. A revision that I was told is published is never lost or changed.
+6. A picture gets its ten seconds, and the words beside it get theirs, in whatever order they stand.
 
 ## Other rules
 - A tab is idle after a minute with no scroll, key, pointer or touch, or whenever a pause doesn't
@@ -22,7 +23,11 @@
   halves of a split are rewrites of the whole, and a merge is a rewrite of its closest part.
 - A rewrite is compared with the latest earlier wording that had 20 readers.
 - A report for an old revision still counts, for the paragraphs that it showed.
-- Words are counted at spaces, and no paragraph's usual time is under a second.
+- Words are counted at spaces and at the edges of pictures, so a period just after one is a word. No
+  paragraph's usual time is under a second.
+- As in Markdown, a backslash makes the next mark plain text, and backticks make code only if a run
+  of just as many follows. A picture that's never closed is words, and one in another's text is part
+  of that one. Unlike in Markdown, a target may have spaces, as `{{ site.url }}/a.png` does.
 - A return takes at least a second. Going back to a paragraph that was only skimmed isn't one.
 - After a break, a paragraph that had been read gets no more time, and one that had only been
   skimmed is measured afresh.

@@ -54,8 +54,8 @@ ASCII with no spaces.
 
 ## Reading the figures
 
-- **usual** is the time that the paragraph should take, at 240 words a minute for prose, 120 for
-  code and ten seconds for a picture. **time** is the average that it got.
+- **usual** is the time that the paragraph should take. That's ten seconds for each picture, plus
+  its other words at 240 a minute, or 120 in a code block. **time** is the average that it got.
 - **skimmers** gave it under 40% of the usual time, and **readers** gave it more.
 - Of the readers, the **slow** took at least 150% the first time through, and those who **returned**
   scrolled back up and gave it another 25%. Anyone who did either **struggled**.
@@ -67,6 +67,11 @@ ASCII with no spaces.
 Time is shared among the paragraphs on screen by how much of each there was to read. Scrolling
 doesn't show where the eyes are, so a hard paragraph raises its neighbors' figures too. Read a run
 of `hard` rows as one passage. Trouble in the very first paragraph tends to show in the next two.
+
+A **picture** is `![text](target)` or an `<img …>` tag, anywhere but between backticks or in a fenced
+block. Its own text adds no words, and nor does a link that wraps only it, whether that's
+`[…](target)`, `[…][label]` or `<a …>…</a>`. Any other way of showing one, such as `![text][label]`
+or `<svg>`, counts as words. The text can't tell an icon from a diagram, so they count alike.
 
 ## Reports
 
@@ -114,9 +119,10 @@ depends on just the words, and that the figures shown are the ones kept under it
 
 **Checked at every change:** a published revision is never changed or removed.
 
-**Only tested:** the rest. That includes parsing, skimming and returns, adding readings to the right
-totals, one report replacing another, matching rewrites, verdicts, and surviving crashes and a full
-disk. The thresholds have been tried on simulated readers, and not on real ones.
+**Only tested:** the rest. That includes parsing, finding pictures, usual times, skimming and
+returns, adding readings to the right totals, one report replacing another, matching rewrites,
+verdicts, and surviving crashes and a full disk. The thresholds have been tried on simulated
+readers, and not on real ones.
 
 On one core it took in 10,000 reports a second for an article of 50 paragraphs, and held 500,000
 such visits in 240 MB.
@@ -126,7 +132,8 @@ such visits in 240 MB.
 | In src/ | |
 |-|-|
 | main, talk, intake | Starting up, the author's connections, and the UDP socket |
-| paragraphs, rewrites, articles | Splitting Markdown, matching rewrites, and the stored revisions |
+| paragraphs, pictures | Splitting Markdown, each paragraph's usual time, and finding its pictures |
+| rewrites, articles | Matching rewrites, and the stored revisions |
 | report, attention | Parsing a report, and what one visit shows |
 | tally, evidence | A paragraph's totals and verdict, and the stored totals and visits |
 | state, views, names, refusal | All that's saved, the replies, and the protocols' small types |

@@ -1,6 +1,7 @@
 // Splits an article's Markdown into paragraphs, and says how long each usually takes to read.
 import sha256
 import unicode
+import ./pictures
 
 pub const max_article_size = 1 << 20
 
@@ -12,7 +13,7 @@ pub data Paragraph { kind: Kind, text: Text }
 // Paragraphs have the same fingerprint if they have the same kind and the same words.
 pub type Fingerprint = [u8; 32]
 
-pub type UsualMs = Int where min_usual_ms <= it <= code_ms_per_word * max_article_size
+pub type UsualMs = Int where min_usual_ms <= it <= picture_ms * max_article_size
 
 const prose_ms_per_word = 250  // 240 words a minute
 const code_ms_per_word = 500
@@ -24,12 +25,15 @@ pub fn Paragraph.fingerprint(self) -> Fingerprint { sha256.sha256("{@kind.name} 
 pub fn Paragraph.usual_ms(self) -> UsualMs {
   require @text.size <= max_article_size
 
-  words = @text.words().count()
-  match @kind {
-    :prose => max(words * prose_ms_per_word, min_usual_ms)
-    :code => max(words * code_ms_per_word, min_usual_ms)
-    :picture => picture_ms
+  ms = match @kind {
+    :code => @text.words().count() * code_ms_per_word
+    :prose | :picture => pictures.separate(@text).sum(piece => match piece {
+      :words(words) => words.words().count() * prose_ms_per_word
+      :picture(_) => picture_ms
+    })
   }
+
+  max(ms, min_usual_ms)
 }
 
 // Blank lines separate paragraphs. A fenced code block is one paragraph, whatever it holds.
