@@ -46,6 +46,33 @@ fn largest_report() -> Text {
   "scroll/1 post 2 large{stretch.repeat(16)}".pad_end(max_datagram_size)
 }
 
+// Each of these is one paragraph of about 1 MiB, with its usual time. The marks that are never
+// closed would take minutes if each were followed to the end.
+fn crowded_paragraphs() -> List<(Text, Text)> {
+  ever_longer_backticks = List.filled_by(1_000, i => "`".repeat(i + 2)).join("a")
+  [
+    ("![a](b)".repeat(100_000), "1000000.0s"),
+    ("<img>".repeat(209_715), "2097150.0s"),
+    ("{"[".repeat(200_000)}<img>{"](a)".repeat(200_000)}", "10.0s"),
+    ("![".repeat(500_000), "1.0s"),
+    ("![](".repeat(250_000), "1.0s"),
+    (`![]( "a`.repeat(139_999), "35000.0s"),
+    ("[<img>][".repeat(124_999), "1281240.0s"),
+    ("<img/".repeat(200_000), "1.0s"),
+    (`<img/"a="`.repeat(110_000), "1.0s"),
+    ("{ever_longer_backticks}{"a`".repeat(250_000)}", "1.0s"),
+  ]
+}
+
+fn try_crowded_paragraphs(port: net.Port) {
+  for i, (markdown, usual) in crowded_paragraphs() {
+    started = Clock.monotonic()
+    shown = ask(port, "PUBLISH crowded{i} {markdown.size}\n{markdown}\nSHOW crowded{i}")
+    if not shown.contains(" {usual} ") { panic("crowded{i} should take {usual}: {shown}") }
+    if Clock.monotonic() - started > 10s { panic("crowded{i} took over ten seconds") }
+  }
+}
+
 fn main() {
   port = settings.port("PORT") else panic("PORT isn't set")
   server = start(port)
@@ -65,6 +92,8 @@ fn main() {
 
     expect_reply(port, "STATUS", "new_visit {1 + 50 * burst}\n")
   }
+
+  try_crowded_paragraphs(port)
 
   shown = ask(port, "SHOW post")
   if shown.lines().size != 1_002 { panic("SHOW should have a row for each paragraph") }
