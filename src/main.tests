@@ -220,6 +220,20 @@ test "a picture with a caption isn't hard for readers who give it its usual time
   })
 }
 
+test "adding a caption or a picture keeps the earlier wording in the history" {
+  with_server(() => {
+    (before, added, usual_times) = each(
+      ("![The stack](stack.png)", "\n*Figure 1: two frames*", "1 10.0s, 2 11.0s"),
+      ("Each call pushes a frame on the stack.", " ![Frames](f.png)", "1 2.0s, 2 12.0s"),
+    )
+    _ = publish(before)
+    _ = publish("{before}{added}")
+    reply = ask("HISTORY post 1")
+    rows = reply.lines()[2..].map(line => line.words().list())
+    expect rows.map(cells => "{cells[0]} {cells[7]}").join(", ") == usual_times
+  })
+}
+
 test "a visit's id is forgotten after two days, when its page is too old to count again" {
   with_server(() => {
     _ = publish("a")
