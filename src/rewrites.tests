@@ -35,3 +35,27 @@ test "the most similar wins, and then the first" {
   expect original_of("red green blue", "red green\n\nred green blue tan\n\nblue green red gray")
     == 1
 }
+
+type Form = plain | link | picture | tag | linked_picture
+
+fn Form.of_words(self, words: Str) -> Text {
+  match self {
+    :plain => copy words
+    :link => "[{words}](a)"
+    :picture => "![{words}](a)"
+    :tag => "<img alt='{words}'>"
+    :linked_picture => "[![{words}](a)](a)"
+  }
+}
+
+// Every draft has the same four words.
+type Draft { first: Form, second: Form, is_code: Bool }
+
+fn Draft.markdown(self) -> Text {
+  text = "{@first.of_words("red green")} {@second.of_words("blue pink")}"
+  if @is_code { "```\n{text}\n```" } else { text }
+}
+
+test "shared words make a rewrite in any form, but code is one only of code" (a: Draft, b: Draft) {
+  expect (original_of(b.markdown(), a.markdown()) == 0) == (a.is_code == b.is_code)
+}
