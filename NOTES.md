@@ -18,9 +18,10 @@
 - A paragraph that's removed and later restored gets its history back. A history never moves to
   another article.
 - A visit counts once for a paragraph that has several copies, by the first copy that was measured.
-- A new paragraph is a rewrite of the most similar one of its kind (prose, code or picture) that the
-  same revision dropped, if they share a third of their words, leaving out common English ones. Both
-  halves of a split are rewrites of the whole, and a merge is a rewrite of its closest part.
+- A new paragraph is a rewrite of the most similar one of its kind (a code block, or anything else)
+  that the same revision dropped, if they share a third of their words, leaving out common English
+  ones. Here the words in a picture or a link count too. Both halves of a split are rewrites of the
+  whole, and a merge is a rewrite of its closest part.
 - A rewrite is compared with the latest earlier wording that had 20 readers.
 - A report for an old revision still counts, for the paragraphs that it showed.
 - Words are counted at spaces and at the edges of pictures, so a period just after one is a word. No

@@ -1,11 +1,14 @@
 // Splits an article's Markdown into paragraphs, and says how long each usually takes to read.
+import bytes { Bytes }
 import sha256
 import unicode
 import ./pictures
 
 pub const max_article_size = 1 << 20
 
-pub type Kind = prose | code | picture
+pub type Kind = prose | code
+
+pub Kind is Bytes { removed = ["picture"] }
 
 // `text` has one space between words, so wrapping or indenting it again doesn't change it.
 pub data Paragraph { kind: Kind, text: Text }
@@ -27,7 +30,7 @@ pub fn Paragraph.usual_ms(self) -> UsualMs {
 
   ms = match @kind {
     :code => @text.words().count() * code_ms_per_word
-    :prose | :picture => pictures.separate(@text).sum(piece => match piece {
+    :prose => pictures.separate(@text).sum(piece => match piece {
       :words(words) => words.words().count() * prose_ms_per_word
       :picture(_) => picture_ms
     })
@@ -71,11 +74,7 @@ pub fn split(markdown: Str) -> List<Paragraph> {
 
 fn code_block(words: [Str]) -> Paragraph { Paragraph { kind: :code, text: words.join(" ") } }
 
-fn plain_block(words: [Str]) -> Paragraph {
-  text = words.join(" ")
-  is_picture = text.starts_with("![") and text.ends_with(")")
-  Paragraph { kind: if is_picture { :picture } else { :prose }, text }
-}
+fn plain_block(words: [Str]) -> Paragraph { Paragraph { kind: :prose, text: words.join(" ") } }
 
 // Returns the three or more backticks or tildes that open a code block.
 fn opening_fence(line: Str) -> Str? {

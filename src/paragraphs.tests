@@ -8,7 +8,7 @@ fn only(markdown: Str) -> Paragraph { split(markdown)[0] }
 
 test "blank lines separate paragraphs" {
   expect outline("\n# Title\r\n\r\nOne\n  two.\n \n\n![A cat](cat.png)")
-    == ["prose: # Title", "prose: One two.", "picture: ![A cat](cat.png)"]
+    == ["prose: # Title", "prose: One two.", "prose: ![A cat](cat.png)"]
   expect outline(" \n\u{a0}\n").is_empty()
 }
 
