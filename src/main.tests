@@ -40,6 +40,13 @@ test "only a change to the words makes a new revision" {
   })
 }
 
+test "putting a picture on a line of its own makes no new revision" {
+  with_server(() => {
+    _ = publish("<a href=big.png><img src=a.png></a>")
+    expect publish("<a href=big.png>\n  <img src=a.png>\n</a>") == "OK 1\nrevision 1 paragraphs 1"
+  })
+}
+
 test "an article has to be 1 to 1000 paragraphs of UTF-8" {
   with_server(() => {
     expect publish("").starts_with("ERR bad_article")
