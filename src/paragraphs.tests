@@ -126,3 +126,18 @@ test "pictures and words get their time, in any order and spacing" (first: Part,
   expect usual(markdown) == max(ms, 1_000)
   expect usual("~~~\n{markdown}\n~~~") == max(500 * unicode.words(markdown).size, 1_000)
 }
+
+test "a fingerprint follows the parts, and not their spacing" (first: Part, rest: List<Part>) {
+  original = only(written([first] + rest)).fingerprint()
+  expect only(written([first] + rest)).fingerprint() == original
+
+  moved = rest + [first]
+  is_same = moved.map(part => part.sample()) == ([first] + rest).map(part => part.sample())
+  expect (only(written(moved)).fingerprint() == original) == is_same
+}
+
+test "any edit to a picture but its spacing changes the fingerprint" {
+  edited = each("![b](c) d", "![a](b) d", "[![a](c)](c) d", "![a] (c) d", "![a](c)", "d")
+  expect only(edited).fingerprint() != only("![a](c) d").fingerprint()
+  expect only("<img a>").fingerprint() != only("<imga>").fingerprint()
+}
