@@ -7,14 +7,16 @@
 4. A visit counts once, however often and in whatever order its reports arrive.
 5. A revision that I was told is published is never lost or changed.
 6. A picture gets its ten seconds, and the words beside it get theirs, in whatever order they stand.
+7. Wrapping or spacing a paragraph differently changes neither its usual time nor its history.
 
 ## Other rules
 - A tab is idle after a minute with no scroll, key, pointer or touch, or whenever a pause doesn't
   end in one. A shorter absence that ends in a scroll looks just like slow reading, so no paragraph
   is judged on a few readers. Someone who stares at one screen for longer isn't measured there.
 - Identical paragraphs in an article share one history.
-- A paragraph is unchanged if only its spacing differs. Any other edit, even of a comma, starts new
-  figures, and the old ones stay in its history.
+- A paragraph is unchanged if only its spacing differs: how much space is between its words, or
+  whether there's any in or beside a picture. Any other edit, even of a comma, starts new figures,
+  and the old ones stay in its history.
 - A paragraph that's removed and later restored gets its history back. A history never moves to
   another article.
 - A visit counts once for a paragraph that has several copies, by the first copy that was measured.

@@ -2,7 +2,7 @@
 import bytes { Bytes }
 import sha256
 import unicode
-import ./pictures
+import ./pictures { Piece }
 
 pub const max_article_size = 1 << 20
 
@@ -13,7 +13,7 @@ pub Kind is Bytes { removed = ["picture"] }
 // `text` has one space between words, so wrapping or indenting it again doesn't change it.
 pub data Paragraph { kind: Kind, text: Text }
 
-// Paragraphs have the same fingerprint if they have the same kind and the same words.
+// Paragraphs have the same fingerprint if they have the same kind, words and pictures.
 pub type Fingerprint = [u8; 32]
 
 pub type UsualMs = Int where min_usual_ms <= it <= picture_ms * max_article_size
@@ -23,20 +23,33 @@ const code_ms_per_word = 500
 const picture_ms = 10_000
 const min_usual_ms = 1_000  // Even a heading of one word takes a glance.
 
-pub fn Paragraph.fingerprint(self) -> Fingerprint { sha256.sha256("{@kind.name} {@text}") }
+pub fn Paragraph.fingerprint(self) -> Fingerprint {
+  // No piece has a line break, so a picture can't be mistaken for words.
+  lines = @pieces().map(piece => match piece {
+    :words(words) => copy words.trim()
+    :picture(picture) => picture.replace(" ", "")
+  })
+
+  sha256.sha256("{@kind.name} {lines.join("\n")}")
+}
 
 pub fn Paragraph.usual_ms(self) -> UsualMs {
   require @text.size <= max_article_size
 
-  ms = match @kind {
-    :code => @text.words().count() * code_ms_per_word
-    :prose => pictures.separate(@text).sum(piece => match piece {
-      :words(words) => words.words().count() * prose_ms_per_word
-      :picture(_) => picture_ms
-    })
-  }
+  ms_per_word = if @kind is :code { code_ms_per_word } else { prose_ms_per_word }
+  ms = @pieces().sum(piece => match piece {
+    :words(words) => words.words().count() * ms_per_word
+    :picture(_) => picture_ms
+  })
 
   max(ms, min_usual_ms)
+}
+
+fn Paragraph.pieces(self) -> List<Piece> {
+  match @kind {
+    :prose => pictures.separate(@text)
+    :code => [:words(@text)]
+  }
 }
 
 // Blank lines separate paragraphs. A fenced code block is one paragraph, whatever it holds.
