@@ -68,8 +68,8 @@ Time is shared among the paragraphs on screen by how much of each there was to r
 doesn't show where the eyes are, so a hard paragraph raises its neighbors' figures too. Read a run
 of `hard` rows as one passage. Trouble in the very first paragraph tends to show in the next two.
 
-A **picture** is `![text](target)` or an `<img …>` tag, anywhere but between backticks or in a fenced
-block. Its own text adds no words, and nor does a link that wraps only it, whether that's
+A **picture** is `![text](target)` or an `<img …>` tag, anywhere but between backticks or in a
+fenced block. Its own text adds no words, and nor does a link that wraps only it, whether that's
 `[…](target)`, `[…][label]` or `<a …>…</a>`. Any other way of showing one, such as `![text][label]`
 or `<svg>`, counts as words. The text can't tell an icon from a diagram, so they count alike.
 
@@ -115,7 +115,8 @@ dropped two days after its last report, which leaves only the totals.
 
 It's also proved that publishing files each paragraph under the fingerprint of its own words,
 wherever it stands, and never changes what an earlier wording is a rewrite of. That the fingerprint
-depends on just the words, and that the figures shown are the ones kept under it, is only tested.
+depends on just the words and pictures, however they're spaced, and that the figures shown are the
+ones kept under it, is only tested.
 
 **Checked at every change:** a published revision is never changed or removed.
 

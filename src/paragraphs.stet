@@ -8,6 +8,7 @@ pub const max_article_size = 1 << 20
 
 pub type Kind = prose | code
 
+// saved/ records a case that's no longer read, so it has to be named here.
 pub Kind is Bytes { removed = ["picture"] }
 
 // `text` has one space between words, so wrapping or indenting it again doesn't change it.
