@@ -35,18 +35,35 @@ pub spec fn visible_ms(stretches: [Stretch]) -> Int {
   stretches.sum(stretch => if stretch.activity is :hidden { 0 } else { stretch.ms })
 }
 
-spec fn busy_ms(stretches: [Stretch]) -> Int {
-  stretches.sum(stretch => if is_idle(stretch) { 0 } else { stretch.ms })
+spec fn is_idle(stretches: [Stretch], at: Int) -> Bool {
+  stretches.get(at) is some(stretch)
+    and (stretch.activity is not :active
+      or stretch.ms > 60_000
+      or (at > 0 and stretches[at - 1].activity is :quiet)
+      or (at + 1 < stretches.size and stretches[at + 1].activity is :hidden))
 }
 
-spec fn is_idle(stretch: Stretch) -> Bool { stretch.activity is not :active or stretch.ms > 60_000 }
+// The time in the first `count` stretches that wasn't idle, and had a paragraph on screen.
+spec fn busy_ms(stretches: [Stretch], count: Int) -> Int {
+  claim if 0 <= count <= stretches.size { result <= visible_ms(stretches[..count]) }
+
+  stretch = stretches.get(count - 1) else return 0
+  is_busy = not is_idle(stretches, count - 1) and not stretch.screen.is_empty()
+  busy_ms(stretches, count - 1) + if is_busy { stretch.ms } else { 0 }
+}
 
 spec fn shows(screen: [Sight], position: Int) -> Bool {
   any sight in screen { sight.position == position }
 }
 
+pub spec fn was_shown(stretches: [Stretch], position: Int) -> Bool {
+  any stretch in stretches { shows(stretch.screen, position) }
+}
+
 pub spec fn was_left_idle(stretches: [Stretch], position: Int) -> Bool {
-  any stretch in stretches { is_idle(stretch) and shows(stretch.screen, position) }
+  any at in 0..stretches.size {
+    is_idle(stretches, at) and shows(stretches[at].screen, position)
+  }
 }
 
 // Returns whether the stretches show only paragraphs that exist.
@@ -63,11 +80,18 @@ pub fn measure(stretches: [Stretch], usual: [UsualMs]) -> List<Reading?> {
 
   // **Time.** No more is shared than the page was visible, even with idle time left out.
   claim total_ms(result) <= visible_ms(stretches)
-  claim total_ms(result) <= busy_ms(stretches)
+  claim total_ms(result) <= busy_ms(stretches, stretches.size)
 
-  // **Idle tabs.** Nothing is concluded about a paragraph that was on an idle screen.
+  // **Idle tabs.** Nothing is concluded about a paragraph that was on an idle screen. Every other
+  // paragraph that was shown gets a reading.
   claim every position in 0..usual.size {
-    if was_left_idle(stretches, position) { result[position] is none }
+    (result[position] is not none)
+      == (was_shown(stretches, position) and not was_left_idle(stretches, position))
+  }
+
+  // In a visit with no break, no time is lost.
+  claim if every at in 0..stretches.size { not is_idle(stretches, at) } {
+    total_ms(result) == busy_ms(stretches, stretches.size)
   }
 
   var traces = List.filled(usual.size, Trace {})
@@ -75,15 +99,54 @@ pub fn measure(stretches: [Stretch], usual: [UsualMs]) -> List<Reading?> {
   var previous_top = 0
   for at, stretch in stretches {
     invariant traces.size == usual.size
-    invariant credited_ms(traces) <= busy_ms(stretches[..at])
+    invariant credited_ms(traces) <= busy_ms(stretches, at)
     invariant every position in 0..usual.size {
-      if was_left_idle(stretches[..at], position) { traces[position].is_interrupted }
+      traces[position].is_interrupted == any k in 0..at {
+        is_idle(stretches, k) and shows(stretches[k].screen, position)
+      }
     }
+
+    invariant every position in 0..usual.size {
+      traces[position].is_interrupted
+        or (traces[position].sitting is not none)
+          == any k in 0..at { shows(stretches[k].screen, position) }
+    }
+
+    invariant every position in 0..usual.size {
+      traces[position].sitting is not none
+        or traces[position].first_ms + traces[position].again_ms == 0
+    }
+
+    spec is_unbroken = every k in 0..at { not is_idle(stretches, k) }
+
+    invariant if is_unbroken {
+      sitting == 0 and every position in 0..usual.size { (traces[position].sitting else 0) == 0 }
+    }
+
+    invariant if is_unbroken { credited_ms(traces) == busy_ms(stretches, at) }
 
     if is_attended(stretches, at) {
       shares = share(stretch.ms, stretch.screen, usual)
+      spec earlier = traces
       for i, sight in stretch.screen {
-        invariant credited_ms(traces) <= busy_ms(stretches[..at]) + shares[..i].sum()
+        invariant credited_ms(traces) <= busy_ms(stretches, at) + shares[..i].sum()
+        invariant every position in 0..usual.size {
+          (traces[position].sitting is not none)
+            == (earlier[position].sitting is not none or shows(stretch.screen[..i], position))
+        }
+
+        invariant every position in 0..usual.size {
+          traces[position].sitting is not none
+            or traces[position].first_ms + traces[position].again_ms == 0
+        }
+
+        invariant if is_unbroken {
+          every position in 0..usual.size { (traces[position].sitting else 0) == 0 }
+        }
+
+        invariant if is_unbroken {
+          credited_ms(traces) == busy_ms(stretches, at) + shares[..i].sum()
+        }
 
         is_from_below = sight.position < previous_top
         traces[sight.position].credit(shares[i], usual[sight.position], sitting, is_from_below)
