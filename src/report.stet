@@ -19,6 +19,7 @@ pub type Activity =
 
 // A length of time in which the screen didn't change. `screen` goes from top to bottom.
 pub data Stretch { activity: Activity, ms: Ms, screen: List<Sight> }
+  where every i in 1..screen.size { screen[i - 1].position < screen[i].position }
 
 // A report covers all of its visit so far, so a lost one is made up for by the next.
 pub data Report { slug: Slug, revision: RevisionNumber, visit: VisitId, stretches: List<Stretch> }
@@ -26,6 +27,7 @@ pub data Report { slug: Slug, revision: RevisionNumber, visit: VisitId, stretche
 // Returns how long the page had been open, or none if that's over a day.
 pub fn Report.duration_ms(self) -> Ms? {
   claim result is none or result == @stretches.sum(stretch => stretch.ms)
+  claim (result is none) == (@stretches.sum(stretch => stretch.ms) > 86_400_000)
 
   var total: Ms = 0
   for stretch in @stretches { total = try Ms.of(total + stretch.ms) }
@@ -33,6 +35,9 @@ pub fn Report.duration_ms(self) -> Ms? {
 }
 
 pub fn parse(datagram: [u8]) -> Report? {
+  claim never panics
+  claim terminates
+
   lines = (try datagram.utf8()).trim().lines()
   ["scroll/1", slug, revision, visit] = (try lines.first()).words().list()[..] else return none
   var stretches = List<Stretch>()
