@@ -1,4 +1,6 @@
 // Works out from one visit's stretches how the reader took each paragraph.
+part specs/attention
+
 import ./paragraphs { UsualMs }
 import ./report { Ms, Sight, Stretch }
 
@@ -26,44 +28,15 @@ type Trace {
   is_interrupted: Bool = false,
 }
 
-// These are for claims, and are written from the rules in NOTES.md.
-pub spec fn total_ms(readings: [Reading?]) -> Int { readings.sum(reading => reading?.ms else 0) }
-
 spec fn credited_ms(traces: [Trace]) -> Int { traces.sum(trace => trace.first_ms + trace.again_ms) }
 
-pub spec fn visible_ms(stretches: [Stretch]) -> Int {
-  stretches.sum(stretch => if stretch.activity is :hidden { 0 } else { stretch.ms })
-}
-
-spec fn is_idle(stretches: [Stretch], at: Int) -> Bool {
-  stretches.get(at) is some(stretch)
-    and (stretch.activity is not :active
-      or stretch.ms > 60_000
-      or (at > 0 and stretches[at - 1].activity is :quiet)
-      or (at + 1 < stretches.size and stretches[at + 1].activity is :hidden))
-}
-
-// The time in the first `count` stretches that wasn't idle, and had a paragraph on screen.
-spec fn busy_ms(stretches: [Stretch], count: Int) -> Int {
-  claim if 0 <= count <= stretches.size { result <= visible_ms(stretches[..count]) }
-
-  stretch = stretches.get(count - 1) else return 0
-  is_busy = not is_idle(stretches, count - 1) and not stretch.screen.is_empty()
-  busy_ms(stretches, count - 1) + if is_busy { stretch.ms } else { 0 }
-}
-
-spec fn shows(screen: [Sight], position: Int) -> Bool {
-  any sight in screen { sight.position == position }
-}
-
-pub spec fn was_shown(stretches: [Stretch], position: Int) -> Bool {
-  any stretch in stretches { shows(stretch.screen, position) }
-}
-
-pub spec fn was_left_idle(stretches: [Stretch], position: Int) -> Bool {
-  any at in 0..stretches.size {
-    is_idle(stretches, at) and shows(stretches[at].screen, position)
-  }
+// Whether a trace holds what the rules say, while the reader is in this sitting.
+spec fn Trace.follows(self, progress: Progress, sitting: Int) -> Bool {
+  @first_ms == progress.first_ms
+    and @again_ms == progress.again_ms
+    and @is_revisited == progress.is_revisited
+    and (@sitting == sitting) == progress.is_in_sitting
+    and (@sitting else 0) <= sitting
 }
 
 // Returns whether the stretches show only paragraphs that exist.
@@ -92,6 +65,13 @@ pub fn measure(stretches: [Stretch], usual: [UsualMs]) -> List<Reading?> {
   // In a visit with no break, no time is lost.
   claim if every at in 0..stretches.size { not is_idle(stretches, at) } {
     total_ms(result) == busy_ms(stretches, stretches.size)
+  }
+
+  // Each reading is the one that the rules give.
+  claim every position in 0..usual.size {
+    if result[position] is some(reading) {
+      progress(stretches, usual, position, stretches.size).is_told_by(reading, usual[position])
+    }
   }
 
   var traces = List.filled(usual.size, Trace {})
@@ -125,6 +105,11 @@ pub fn measure(stretches: [Stretch], usual: [UsualMs]) -> List<Reading?> {
 
     invariant if is_unbroken { credited_ms(traces) == busy_ms(stretches, at) }
 
+    invariant sitting <= at and previous_top == top_before(stretches, at)
+    invariant every position in 0..usual.size {
+      traces[position].follows(progress(stretches, usual, position, at), sitting)
+    }
+
     if is_attended(stretches, at) {
       shares = share(stretch.ms, stretch.screen, usual)
       spec earlier = traces
@@ -148,6 +133,16 @@ pub fn measure(stretches: [Stretch], usual: [UsualMs]) -> List<Reading?> {
           credited_ms(traces) == busy_ms(stretches, at) + shares[..i].sum()
         }
 
+        invariant every position in 0..usual.size {
+          if shows(stretch.screen[..i], position) {
+            traces[position].follows(progress(stretches, usual, position, at + 1), sitting)
+          } else {
+            traces[position] == earlier[position]
+          }
+        }
+
+        prove stretch.screen.find_where(each => each.position == sight.position) == i
+        prove not shows(stretch.screen[..i], sight.position)
         is_from_below = sight.position < previous_top
         traces[sight.position].credit(shares[i], usual[sight.position], sitting, is_from_below)
       }
@@ -188,6 +183,7 @@ fn interrupt(edit traces: [Trace], screen: [Sight]) {
 fn share(ms: Ms, screen: [Sight], usual: [UsualMs]) -> List<Size> {
   claim result.size == screen.size
   claim result.sum() == if screen.is_empty() { 0 } else { ms }
+  claim every i in 0..screen.size { result[i] == portion_ms(ms, screen, usual, i) }
 
   weights = screen.map(sight => usual[sight.position] * sight.percent)
   total = weights.sum()
@@ -198,9 +194,20 @@ fn share(ms: Ms, screen: [Sight], usual: [UsualMs]) -> List<Size> {
       0 <= carry < total and shares.sum() * total + carry == ms * weights[..at].sum()
     }
 
+    invariant weights[..at].sum() == amount_to_read(screen[..at], usual)
+    invariant shares.sum() == ms_for_top(ms, screen, usual, at)
+    invariant every i in 0..at { shares[i] == portion_ms(ms, screen, usual, i) }
+
     due = ms * weight + carry
     shares.push(due / total)
     carry = due % total
+    prove total == amount_to_read(screen, usual) and total > 0
+    prove weights[..at + 1].sum() == amount_to_read(screen[..at + 1], usual)
+    prove shares.sum() * total + carry == ms * weights[..at + 1].sum()
+    prove shares.sum() == ms_for_top(ms, screen, usual, at + 1)
+    prove shares[at] == portion_ms(ms, screen, usual, at) by {
+      unfold portion_ms(ms, screen, usual, at)
+    }
   }
 
   shares

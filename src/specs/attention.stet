@@ -1,0 +1,117 @@
+// The terms that attention's claims use. They're written from README.md and NOTES.md, with their
+// own copies of the thresholds, and mustn't call the code that they judge.
+part of attention
+
+pub spec fn total_ms(readings: [Reading?]) -> Int { readings.sum(reading => reading?.ms else 0) }
+
+pub spec fn visible_ms(stretches: [Stretch]) -> Int {
+  stretches.sum(stretch => if stretch.activity is :hidden { 0 } else { stretch.ms })
+}
+
+spec fn is_idle(stretches: [Stretch], at: Int) -> Bool {
+  stretches.get(at) is some(stretch)
+    and (stretch.activity is not :active
+      or stretch.ms > 60_000
+      or (at > 0 and stretches[at - 1].activity is :quiet)
+      or (at + 1 < stretches.size and stretches[at + 1].activity is :hidden))
+}
+
+// The time in the first `count` stretches that wasn't idle, and had a paragraph on screen.
+spec fn busy_ms(stretches: [Stretch], count: Int) -> Int {
+  claim if 0 <= count <= stretches.size { result <= visible_ms(stretches[..count]) }
+
+  stretch = stretches.get(count - 1) else return 0
+  is_busy = not is_idle(stretches, count - 1) and not stretch.screen.is_empty()
+  busy_ms(stretches, count - 1) + if is_busy { stretch.ms } else { 0 }
+}
+
+spec fn shows(screen: [Sight], position: Int) -> Bool {
+  any sight in screen { sight.position == position }
+}
+
+pub spec fn was_shown(stretches: [Stretch], position: Int) -> Bool {
+  any stretch in stretches { shows(stretch.screen, position) }
+}
+
+pub spec fn was_left_idle(stretches: [Stretch], position: Int) -> Bool {
+  any at in 0..stretches.size {
+    is_idle(stretches, at) and shows(stretches[at].screen, position)
+  }
+}
+
+// ## Sharing a stretch
+
+spec fn amount_to_read(screen: [Sight], usual: [UsualMs]) -> Int {
+  screen.sum(sight => (usual.get(sight.position) else 1_000) * sight.percent)
+}
+
+// What the top `count` paragraphs on a screen get between them.
+spec fn ms_for_top(ms: Int, screen: [Sight], usual: [UsualMs], count: Int) -> Int {
+  whole = amount_to_read(screen, usual)
+  if whole <= 0 or not (0 <= count <= screen.size) { return 0 }
+  ms * amount_to_read(screen[..count], usual) / whole
+}
+
+spec fn portion_ms(ms: Int, screen: [Sight], usual: [UsualMs], i: Int) -> Int {
+  opaque
+  ms_for_top(ms, screen, usual, i + 1) - ms_for_top(ms, screen, usual, i)
+}
+
+// ## Following one paragraph
+
+spec data Progress {
+  first_ms: Int = 0,
+  again_ms: Int = 0,
+  is_revisited: Bool = false,
+  is_in_sitting: Bool = false,  // It has had time since the latest break.
+}
+
+spec fn Progress.was_read(self, usual_ms: Int) -> Bool { 100 * @first_ms >= 40 * usual_ms }
+
+spec fn Progress.is_told_by(self, reading: Reading, usual_ms: Int) -> Bool {
+  reading.ms == @first_ms + @again_ms
+    and (reading.pace is :skimmed) == not @was_read(usual_ms)
+    and (reading.pace is :slow) == (100 * @first_ms >= 150 * usual_ms)
+    and reading.has_returned == (@again_ms >= usual_ms / 4 and @again_ms >= 1_000)
+}
+
+// The top paragraph of the latest screen before `at` that had any, and wasn't idle.
+spec fn top_before(stretches: [Stretch], at: Int) -> Int {
+  stretch = stretches.get(at - 1) else return 0
+  if is_idle(stretches, at - 1) or stretch.screen.is_empty() {
+    return top_before(stretches, at - 1)
+  }
+
+  stretch.screen[0].position
+}
+
+// How far the reader has got with a paragraph after the first `count` stretches.
+spec fn progress(stretches: [Stretch], usual: [UsualMs], position: Int, count: Int) -> Progress {
+  claim if result.is_revisited {
+    usual.get(position) is some(usual_ms) and result.was_read(usual_ms)
+  } else {
+    result.again_ms == 0
+  }
+
+  at = count - 1
+  stretch = stretches.get(at) else return Progress {}
+  usual_ms = usual.get(position) else return Progress {}
+  earlier = progress(stretches, usual, position, at)
+  if is_idle(stretches, at) { return Progress { ..earlier, is_in_sitting: false } }
+  i = stretch.screen.find_where(sight => sight.position == position) else return earlier
+
+  ms = portion_ms(stretch.ms, stretch.screen, usual, i)
+  if not earlier.was_read(usual_ms) {
+    Progress {
+      ..earlier,
+      first_ms: ms + if earlier.is_in_sitting { earlier.first_ms } else { 0 },
+      is_in_sitting: true,
+    }
+  } else if not earlier.is_in_sitting {
+    earlier
+  } else if earlier.is_revisited or position < top_before(stretches, at) {
+    Progress { ..earlier, again_ms: earlier.again_ms + ms, is_revisited: true }
+  } else {
+    Progress { ..earlier, first_ms: earlier.first_ms + ms }
+  }
+}
