@@ -1,6 +1,7 @@
 // Works out from one visit's stretches how the reader took each paragraph.
-part specs/attention
+part specs/attention, specs/breaks
 
+import ./names { max_paragraphs }
 import ./paragraphs { UsualMs }
 import ./report { Ms, Sight, Stretch }
 
@@ -48,7 +49,9 @@ pub fn fits(stretches: [Stretch], paragraph_count: Size) -> Bool {
 // `usual` has each paragraph's usual reading time.
 pub fn measure(stretches: [Stretch], usual: [UsualMs]) -> List<Reading?> {
   require fits(stretches, usual.size)
+  proved require is_within_a_day(stretches)
 
+  claim never panics
   claim result.size == usual.size
 
   // **Time.** No more is shared than the page was visible, even with idle time left out.
@@ -111,6 +114,7 @@ pub fn measure(stretches: [Stretch], usual: [UsualMs]) -> List<Reading?> {
     }
 
     if is_attended(stretches, at) {
+      prove every i in 0..stretch.screen.size { stretch.screen[i].position >= i }
       shares = share(stretch.ms, stretch.screen, usual)
       spec earlier = traces
       for i, sight in stretch.screen {
@@ -181,6 +185,10 @@ fn interrupt(edit traces: [Trace], screen: [Sight]) {
 // Shares a stretch among the paragraphs on screen, by how much of each there was to read. What one
 // share loses by rounding is carried to the next.
 fn share(ms: Ms, screen: [Sight], usual: [UsualMs]) -> List<Size> {
+  proved require ms <= max_pause_ms and screen.size <= max_paragraphs
+  proved require every sight in screen { sight.position < usual.size }
+
+  claim never panics
   claim result.size == screen.size
   claim result.sum() == if screen.is_empty() { 0 } else { ms }
   claim every i in 0..screen.size { result[i] == portion_ms(ms, screen, usual, i) }

@@ -111,6 +111,8 @@ spec fn marked_ms(marks: [Mark]) -> Int { marks.sum(mark => mark.reading.ms) }
 // Copies of a paragraph share a tally, so only the first that was measured counts. Otherwise one
 // reader could pass for many.
 fn marks_for(revision: Revision, latest: Report) -> List<Mark> {
+  proved require attention.is_within_a_day(latest.stretches)
+
   claim marked_ms(result) <= attention.visible_ms(latest.stretches)
   claim every mark in result { not attention.was_left_idle(latest.stretches, mark.position) }
 

@@ -19,10 +19,16 @@ spec fn is_idle(stretches: [Stretch], at: Int) -> Bool {
 // The time in the first `count` stretches that wasn't idle, and had a paragraph on screen.
 spec fn busy_ms(stretches: [Stretch], count: Int) -> Int {
   claim if 0 <= count <= stretches.size { result <= visible_ms(stretches[..count]) }
+  claim result <= stretches.sum(stretch => stretch.ms)
 
   stretch = stretches.get(count - 1) else return 0
   is_busy = not is_idle(stretches, count - 1) and not stretch.screen.is_empty()
   busy_ms(stretches, count - 1) + if is_busy { stretch.ms } else { 0 }
+}
+
+// `Evidence.record` drops a longer visit, so no total of its time can overflow.
+pub spec fn is_within_a_day(stretches: [Stretch]) -> Bool {
+  every count in 0..=stretches.size { busy_ms(stretches, count) <= 86_400_000 }
 }
 
 spec fn shows(screen: [Sight], position: Int) -> Bool {
@@ -54,6 +60,9 @@ spec fn ms_for_top(ms: Int, screen: [Sight], usual: [UsualMs], count: Int) -> In
 
 spec fn portion_ms(ms: Int, screen: [Sight], usual: [UsualMs], i: Int) -> Int {
   opaque
+
+  claim if ms >= 0 and 0 <= i < screen.size { 0 <= result <= ms }
+
   ms_for_top(ms, screen, usual, i + 1) - ms_for_top(ms, screen, usual, i)
 }
 

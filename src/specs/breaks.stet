@@ -1,0 +1,142 @@
+// The harm that a break must never do. These claims are about `measure`'s answers alone, so they'd
+// fail if `progress` and the code shared a mistake.
+part of attention
+
+spec fn can_be_measured(stretches: [Stretch], usual: [UsualMs]) -> Bool {
+  is_within_a_day(stretches) and every stretch in stretches {
+    every sight in stretch.screen { sight.position < usual.size }
+  }
+}
+
+// How long a tab was left idle changes no reading.
+pub proof fn idle_time_is_ignored(a: [Stretch], b: [Stretch], usual: [UsualMs]) {
+  require can_be_measured(a, usual), can_be_measured(b, usual), differ_only_in_idle_time(a, b)
+
+  claim every position in 0..usual.size {
+    measure(a, usual)[position] == measure(b, usual)[position]
+  }
+
+  prove every at in 0..a.size { is_idle(a, at) == is_idle(b, at) }
+  prove every position in 0..usual.size {
+    progress(a, usual, position, a.size) == progress(b, usual, position, a.size)
+  } by {
+    progress_needs_only_busy_stretches(a, b, usual, position, a.size)
+  }
+}
+
+spec fn differ_only_in_idle_time(a: [Stretch], b: [Stretch]) -> Bool {
+  a.size == b.size and every at in 0..a.size {
+    a[at].activity == b[at].activity
+      and a[at].screen == b[at].screen
+      and (a[at].ms == b[at].ms or (is_idle(a, at) and is_idle(b, at)))
+  }
+}
+
+// Whatever follows a break, a paragraph that had been read keeps its reading or is set aside. So
+// picking up the thread is never a return or slow reading.
+pub proof fn rereading_is_ignored(
+  earlier: [Stretch],
+  whole: [Stretch],
+  usual: [UsualMs],
+  position: Size,
+) {
+  require can_be_measured(earlier, usual), can_be_measured(whole, usual), position < usual.size
+  require earlier.is_prefix_of(whole), is_idle(earlier, earlier.size - 1)
+
+  claim if measure(earlier, usual)[position] is some(reading) and reading.pace is not :skimmed {
+    measure(whole, usual)[position] is none or measure(whole, usual)[position] == reading
+  }
+
+  progress_needs_only_busy_stretches(earlier, whole, usual, position, earlier.size)
+  if progress(whole, usual, position, earlier.size).was_read(usual[position]) {
+    progress_stops(whole, usual, position, earlier.size, whole.size)
+  }
+}
+
+// A paragraph's time from before a break is never added to its time from after it, and it gets
+// none while it's off screen.
+pub proof fn sittings_never_add_up(
+  stretches: [Stretch],
+  usual: [UsualMs],
+  position: Size,
+  pause: Size,
+) {
+  require can_be_measured(stretches, usual), position < usual.size, is_idle(stretches, pause)
+
+  claim if measure(stretches, usual)[position] is some(reading) {
+    reading.ms <= on_screen_ms(stretches, position, 0, pause)
+      or reading.ms <= on_screen_ms(stretches, position, pause, stretches.size)
+  }
+
+  progress_is_from_one_side(stretches, usual, position, pause, stretches.size)
+}
+
+spec fn on_screen_ms(stretches: [Stretch], position: Int, start: Int, end: Int) -> Int {
+  claim result >= 0
+
+  if end <= start { return 0 }
+  stretch = stretches.get(end - 1) else return 0
+  on_screen_ms(stretches, position, start, end - 1)
+    + if shows(stretch.screen, position) { stretch.ms } else { 0 }
+}
+
+// ## Lemmas
+
+proof fn progress_needs_only_busy_stretches(
+  a: [Stretch],
+  b: [Stretch],
+  usual: [UsualMs],
+  position: Int,
+  count: Size,
+) {
+  require count <= a.size, count <= b.size
+  require every at in 0..count {
+    is_idle(a, at) == is_idle(b, at)
+      and (is_idle(a, at) or (a[at].ms == b[at].ms and a[at].screen == b[at].screen))
+  }
+
+  claim top_before(a, count) == top_before(b, count)
+  claim progress(a, usual, position, count) == progress(b, usual, position, count)
+
+  if count > 0 {
+    progress_needs_only_busy_stretches(a, b, usual, position, count - 1)
+  }
+}
+
+proof fn progress_stops(
+  stretches: [Stretch],
+  usual: [UsualMs],
+  position: Size,
+  start: Size,
+  count: Size,
+) {
+  require position < usual.size, start <= count <= stretches.size, is_idle(stretches, start - 1)
+  require progress(stretches, usual, position, start).was_read(usual[position])
+
+  claim progress(stretches, usual, position, count) == progress(stretches, usual, position, start)
+
+  if count > start { progress_stops(stretches, usual, position, start, count - 1) }
+}
+
+proof fn progress_is_from_one_side(
+  stretches: [Stretch],
+  usual: [UsualMs],
+  position: Size,
+  pause: Size,
+  count: Size,
+) {
+  require position < usual.size, count <= stretches.size, is_idle(stretches, pause)
+
+  spec found = progress(stretches, usual, position, count)
+  spec ms = found.first_ms + found.again_ms
+  claim if count <= pause {
+    ms <= on_screen_ms(stretches, position, 0, count)
+  } else {
+    ms <= on_screen_ms(stretches, position, pause, count)
+      or (not found.is_in_sitting and ms <= on_screen_ms(stretches, position, 0, pause))
+  }
+
+  if count > 0 {
+    progress_is_from_one_side(stretches, usual, position, pause, count - 1)
+  }
+}
