@@ -49,9 +49,10 @@ pub fn fits(stretches: [Stretch], paragraph_count: Size) -> Bool {
 // `usual` has each paragraph's usual reading time.
 pub fn measure(stretches: [Stretch], usual: [UsualMs]) -> List<Reading?> {
   require fits(stretches, usual.size)
-  proved require is_within_a_day(stretches)
+  proved require can_be_measured(stretches, usual.size)
 
   claim never panics
+  claim terminates
   claim result.size == usual.size
 
   // **Time.** No more is shared than the page was visible, even with idle time left out.

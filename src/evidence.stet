@@ -1,11 +1,13 @@
 // What the reports have shown: a tally for each paragraph, and what each recent visit added to it.
+part specs/evidence
+
 import server/store
 import ./articles { Articles, Revision }
 import ./attention { Reading }
 import ./names { Position, RevisionNumber, Slug, VisitId }
 import ./paragraphs { Fingerprint }
 import ./report { Ms, Report }
-import ./tally { Sign, Tally }
+import ./tally { Figure, Sign, Tally }
 
 const max_visits = 500_000
 
@@ -46,12 +48,25 @@ pub Evidence is store.Tables
 pub fn Evidence.new() -> Evidence { Evidence {} }
 
 pub fn Evidence.tally(self, slug: Slug, fingerprint: Fingerprint) -> Tally {
+  claim every figure: Figure {
+    result.figure(figure) == @total(Counter { slug, fingerprint, figure })
+  }
+
   @tallies.get((slug, fingerprint)) else Tally {}
 }
 
 pub fn Evidence.count_of(self, outcome: Outcome) -> Size { @outcomes.get(outcome.name) else 0 }
 
 pub fn Evidence.receive(edit self, articles: Articles, datagram: [u8], now: Moment) -> Outcome {
+  claim match report.parse(datagram) {
+    some(latest) => result == (old self).outcome_for(articles, latest, 500_000)
+    none => result is :malformed
+  }
+
+  claim if result is not :new_visit | :updated_visit {
+    identical(@tallies, old @tallies) and identical(@visits, old @visits)
+  }
+
   outcome = match report.parse(datagram) {
     some(parsed) => @record(articles, parsed, now, max_visits)
     none => :malformed
@@ -64,6 +79,8 @@ pub fn Evidence.receive(edit self, articles: Articles, datagram: [u8], now: Mome
 // Forgets up to `limit` visits that are over, and returns how many. The tallies keep what they
 // showed.
 pub fn Evidence.forget_visits(edit self, now: Moment, limit: Size) -> Size {
+  claim identical(@tallies, old @tallies)
+
   @visits.remove_range_by(it => it.heard, :before(now - visit_memory), limit).size
 }
 
@@ -75,7 +92,47 @@ fn Evidence.record(
   now: Moment,
   room: Size,
 ) -> Outcome {
-  // **Time.** A report adds no more time to all of the tallies than its page was visible.
+  // **Acceptance.** A report is dropped only for the reasons in NOTES.md, and then changes nothing.
+  claim result == (old self).outcome_for(articles, latest, room)
+  claim if result is not :new_visit | :updated_visit { identical(self, old self) }
+
+  // **Counting once.** A report that's accepted takes the place of its visit's earlier one.
+  spec is_accepted = result is :new_visit | :updated_visit
+  claim if is_accepted {
+    @visits.differs_only_at(old @visits, key_of(latest))
+      and @visits.row(key_of(latest)) is some(visit)
+      and visit.heard == now
+      and visit.duration_ms == latest.stretches.sum(stretch => stretch.ms)
+  }
+
+  claim every counter: Counter {
+    @total(counter) - @added_by(articles, key_of(latest), counter)
+      == (old self).total(counter) - (old self).added_by(articles, key_of(latest), counter)
+  }
+
+  // **History.** The visit then counts toward each paragraph's words by their reading, and toward
+  // nothing else.
+  claim if is_accepted {
+    articles.revisions.row((latest.slug, latest.revision)) is some(revision)
+      and every counter: Counter {
+        @added_by(articles, key_of(latest), counter)
+          == if counter.slug == latest.slug {
+            due(readings_of(revision, latest), revision, counter, revision.slots.size)
+          } else {
+            0
+          }
+      }
+  }
+
+  // **Time.** All that the visit has then added, with its earlier report taken back, is no more
+  // than its page was visible.
+  claim if is_accepted {
+    @tallies.sum_change(old @tallies, tally => tally.ms) is some(added_ms)
+      and @visit_ms(key_of(latest)) == (old self).visit_ms(key_of(latest)) + added_ms
+      and @visit_ms(key_of(latest)) <= attention.visible_ms(latest.stretches)
+  }
+
+  // A report adds no more time to all of the tallies than its page was visible.
   claim @tallies.sum_change(old @tallies, tally => tally.ms) is some(added_ms)
     and added_ms <= attention.visible_ms(latest.stretches)
 
@@ -106,20 +163,31 @@ fn Evidence.record(
   if known is none { :new_visit } else { :updated_visit }
 }
 
-spec fn marked_ms(marks: [Mark]) -> Int { marks.sum(mark => mark.reading.ms) }
-
 // Copies of a paragraph share a tally, so only the first that was measured counts. Otherwise one
 // reader could pass for many.
 fn marks_for(revision: Revision, latest: Report) -> List<Mark> {
-  proved require attention.is_within_a_day(latest.stretches)
+  proved require attention.can_be_measured(latest.stretches, revision.slots.size)
 
   claim marked_ms(result) <= attention.visible_ms(latest.stretches)
   claim every mark in result { not attention.was_left_idle(latest.stretches, mark.position) }
+  claim every mark in result { mark.position < revision.slots.size }
+  claim every counter: Counter {
+    marked(result, counter.slug, revision, counter)
+      == due(readings_of(revision, latest), revision, counter, revision.slots.size)
+  }
 
   readings = attention.measure(latest.stretches, revision.slots.map(slot => slot.usual_ms))
   var marks = List<Mark>(), counted = Set<Fingerprint>()
   for position, found in readings {
     invariant marked_ms(marks) <= attention.total_ms(readings[..position])
+    invariant every fingerprint: Fingerprint {
+      counted.has(fingerprint)
+        == (first_reading(readings, revision, fingerprint, position) is not none)
+    }
+
+    invariant every counter: Counter {
+      marked(marks, counter.slug, revision, counter) == due(readings, revision, counter, position)
+    }
 
     if found is some(reading) and counted.add(revision.slots[position].fingerprint) {
       marks.push(Mark { position, reading })
@@ -131,9 +199,16 @@ fn marks_for(revision: Revision, latest: Report) -> List<Mark> {
 
 fn Evidence.count(edit self, slug: Slug, revision: Revision, marks: [Mark], sign: Sign) {
   claim @tallies.sum_change(old @tallies, tally => tally.ms) == sign * marked_ms(marks)
+  claim every counter: Counter {
+    @total(counter) == (old self).total(counter) + sign * marked(marks, slug, revision, counter)
+  }
 
   for at, mark in marks {
     invariant @tallies.sum_change(old @tallies, tally => tally.ms) == sign * marked_ms(marks[..at])
+    invariant every counter: Counter {
+      @total(counter)
+        == (old self).total(counter) + sign * marked(marks[..at], slug, revision, counter)
+    }
 
     fingerprint = revision.slots[mark.position].fingerprint
     var tally = @tally(slug, fingerprint)

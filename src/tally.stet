@@ -16,7 +16,39 @@ pub data Tally {
 // 1 adds a reading, and -1 takes back one that was added before.
 pub type Sign = Int where it == 1 or it == -1
 
+// These let a claim speak of all of a tally's fields at once.
+pub type Figure = skimmers | readers | slow | returned | struggled | ms
+
+pub spec fn Tally.figure(self, figure: Figure) -> Int {
+  match figure {
+    :skimmers => @skimmers
+    :readers => @readers
+    :slow => @slow
+    :returned => @returned
+    :struggled => @struggled
+    :ms => @ms
+  }
+}
+
+// What one reading is worth in a figure.
+pub spec fn worth(reading: Reading, figure: Figure) -> Int {
+  claim result >= 0
+
+  match figure {
+    :skimmers => Int(reading.pace is :skimmed)
+    :readers => Int(reading.pace is :read | :slow)
+    :slow => Int(reading.pace is :slow)
+    :returned => Int(reading.has_returned)
+    :struggled => Int(reading.pace is :slow or reading.has_returned)
+    :ms => reading.ms
+  }
+}
+
 pub fn Tally.count(edit self, reading: Reading, sign: Sign) {
+  claim every figure: Figure {
+    @figure(figure) == (old self).figure(figure) + sign * worth(reading, figure)
+  }
+
   if reading.pace is :skimmed { @skimmers += sign } else { @readers += sign }
   if reading.pace is :slow { @slow += sign }
   if reading.has_returned { @returned += sign }

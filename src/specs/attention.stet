@@ -26,9 +26,12 @@ spec fn busy_ms(stretches: [Stretch], count: Int) -> Int {
   busy_ms(stretches, count - 1) + if is_busy { stretch.ms } else { 0 }
 }
 
-// `Evidence.record` drops a longer visit, so no total of its time can overflow.
-pub spec fn is_within_a_day(stretches: [Stretch]) -> Bool {
-  every count in 0..=stretches.size { busy_ms(stretches, count) <= 86_400_000 }
+// `Evidence.record` drops any other visit. With at most a day, no total of time can overflow.
+pub spec fn can_be_measured(stretches: [Stretch], paragraph_count: Int) -> Bool {
+  (every count in 0..=stretches.size { busy_ms(stretches, count) <= 86_400_000 })
+    and every stretch in stretches {
+      every sight in stretch.screen { sight.position < paragraph_count }
+    }
 }
 
 spec fn shows(screen: [Sight], position: Int) -> Bool {

@@ -2,15 +2,11 @@
 // fail if `progress` and the code shared a mistake.
 part of attention
 
-spec fn can_be_measured(stretches: [Stretch], usual: [UsualMs]) -> Bool {
-  is_within_a_day(stretches) and every stretch in stretches {
-    every sight in stretch.screen { sight.position < usual.size }
-  }
-}
-
 // How long a tab was left idle changes no reading.
 pub proof fn idle_time_is_ignored(a: [Stretch], b: [Stretch], usual: [UsualMs]) {
-  require can_be_measured(a, usual), can_be_measured(b, usual), differ_only_in_idle_time(a, b)
+  require can_be_measured(a, usual.size),
+    can_be_measured(b, usual.size),
+    differ_only_in_idle_time(a, b)
 
   claim every position in 0..usual.size {
     measure(a, usual)[position] == measure(b, usual)[position]
@@ -40,7 +36,9 @@ pub proof fn rereading_is_ignored(
   usual: [UsualMs],
   position: Size,
 ) {
-  require can_be_measured(earlier, usual), can_be_measured(whole, usual), position < usual.size
+  require can_be_measured(earlier, usual.size),
+    can_be_measured(whole, usual.size),
+    position < usual.size
   require earlier.is_prefix_of(whole), is_idle(earlier, earlier.size - 1)
 
   claim if measure(earlier, usual)[position] is some(reading) and reading.pace is not :skimmed {
@@ -61,7 +59,7 @@ pub proof fn sittings_never_add_up(
   position: Size,
   pause: Size,
 ) {
-  require can_be_measured(stretches, usual), position < usual.size, is_idle(stretches, pause)
+  require can_be_measured(stretches, usual.size), position < usual.size, is_idle(stretches, pause)
 
   claim if measure(stretches, usual)[position] is some(reading) {
     reading.ms <= on_screen_ms(stretches, position, 0, pause)

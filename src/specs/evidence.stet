@@ -1,0 +1,81 @@
+// The terms that evidence's claims use.
+part of evidence
+
+spec fn key_of(latest: Report) -> VisitKey { (latest.slug, latest.revision, latest.visit) }
+
+// One figure of the tally that's kept for a paragraph's words.
+pub data Counter { slug: Slug, fingerprint: Fingerprint, figure: Figure }
+
+pub spec fn Evidence.total(self, counter: Counter) -> Int {
+  found = @tallies.row((counter.slug, counter.fingerprint)) else return 0
+  found.figure(counter.figure)
+}
+
+spec fn marked_ms(marks: [Mark]) -> Int { marks.sum(mark => mark.reading.ms) }
+
+spec fn Evidence.visit_ms(self, key: VisitKey) -> Int {
+  if @visits.row(key) is some(visit) { marked_ms(visit.marks) } else { 0 }
+}
+
+// What some marks on a revision of the article `slug` are worth to a counter.
+spec fn marked(marks: [Mark], slug: Slug, revision: Revision, counter: Counter) -> Int {
+  claim result >= 0
+
+  marks.sum(
+    mark => if slug == counter.slug
+        and revision.slots.get(mark.position)?.fingerprint == counter.fingerprint {
+      tally.worth(mark.reading, counter.figure)
+    } else {
+      0
+    }
+  )
+}
+
+// What a visit that's remembered is worth to a counter.
+spec fn Evidence.added_by(self, articles: Articles, key: VisitKey, counter: Counter) -> Int {
+  visit = @visits.row(key) else return 0
+  revision = articles.revisions.row((key.0, key.1)) else return 0
+  marked(visit.marks, key.0, revision, counter)
+}
+
+spec fn readings_of(revision: Revision, latest: Report) -> [Reading?] {
+  if not attention.can_be_measured(latest.stretches, revision.slots.size) { return [] }
+  attention.measure(latest.stretches, revision.slots.map(slot => slot.usual_ms))
+}
+
+// The reading of the first copy of a paragraph that has one, among the top `count` of a revision.
+spec fn first_reading(
+  readings: [Reading?],
+  revision: Revision,
+  fingerprint: Fingerprint,
+  count: Int,
+) -> Reading? {
+  slot = revision.slots.get(count - 1) else return none
+  if first_reading(readings, revision, fingerprint, count - 1) is some(reading) { return reading }
+  if slot.fingerprint == fingerprint and count <= readings.size {
+    readings[count - 1]
+  } else {
+    none
+  }
+}
+
+spec fn due(readings: [Reading?], revision: Revision, counter: Counter, count: Int) -> Int {
+  reading = first_reading(readings, revision, counter.fingerprint, count) else return 0
+  tally.worth(reading, counter.figure)
+}
+
+spec fn Evidence.outcome_for(self, articles: Articles, latest: Report, room: Size) -> Outcome {
+  revision = articles.revisions.row((latest.slug, latest.revision)) else return :unknown_revision
+  if any stretch in latest.stretches {
+    any sight in stretch.screen { sight.position >= revision.slots.size }
+  } {
+    return :unknown_paragraph
+  }
+
+  duration_ms = latest.stretches.sum(stretch => stretch.ms)
+  if duration_ms > 86_400_000 { return :too_old }
+  match @visits.row(key_of(latest)) {
+    some(visit) => if duration_ms > visit.duration_ms { :updated_visit } else { :repeated }
+    none => if @visits.count_in(:all) < room { :new_visit } else { :no_room }
+  }
+}
