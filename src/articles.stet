@@ -67,6 +67,10 @@ pub fn Articles.publish(edit self, slug: Slug, content: [Paragraph]) -> Revision
     if (old @wordings).row(key) is some(wording) { @wordings.row(key) == wording }
   }
 
+  claim every key: (Slug, RevisionNumber) {
+    (old @revisions).row(key) is none or identical(@revisions.row(key), (old @revisions).row(key))
+  }
+
   if not (1 <= content.size <= max_paragraphs) { fail Refusal.bad_article }
   slots = content.map(paragraph => Slot {
     fingerprint: paragraph.fingerprint(),

@@ -67,6 +67,8 @@ pub fn Evidence.receive(edit self, articles: Articles, datagram: [u8], now: Mome
     identical(@tallies, old @tallies) and identical(@visits, old @visits)
   }
 
+  claim if (old self).is_valid(articles) { @is_valid(articles) }
+
   outcome = match report.parse(datagram) {
     some(parsed) => @record(articles, parsed, now, max_visits)
     none => :malformed
@@ -80,8 +82,22 @@ pub fn Evidence.receive(edit self, articles: Articles, datagram: [u8], now: Mome
 // showed.
 pub fn Evidence.forget_visits(edit self, now: Moment, limit: Size) -> Size {
   claim identical(@tallies, old @tallies)
+  claim every articles: Articles {
+    if (old self).is_valid(articles) { @is_valid(articles) }
+  }
 
-  @visits.remove_range_by(it => it.heard, :before(now - visit_memory), limit).size
+  // A proof can follow a total through `remove`, and not through `remove_range_by`.
+  keys = @visits.all_by(it => it.heard).before(now - visit_memory).limit(limit).keys()
+  for key in keys {
+    invariant identical(@tallies, old @tallies)
+    invariant every articles: Articles {
+      if (old self).is_valid(articles) { @is_valid(articles) }
+    }
+
+    @visits.remove(key)
+  }
+
+  keys.size
 }
 
 // Of a visit's reports, the one that covers the most time counts, in place of the others.
@@ -141,6 +157,8 @@ fn Evidence.record(
       and latest.stretches.sum(stretch => stretch.ms) <= visit.duration_ms {
     identical(@tallies, old @tallies)
   }
+
+  claim if (old self).is_valid(articles) { @is_valid(articles) }
 
   slug = latest.slug
   revision = articles.revisions.get((slug, latest.revision)) else return :unknown_revision

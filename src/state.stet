@@ -3,6 +3,8 @@ import server/saved_state
 import server/store
 import ./articles { Articles }
 import ./evidence { Evidence }
+import ./names { RevisionNumber, Slug }
+import ./paragraphs { Paragraph }
 
 pub type State { pub articles: Articles = Articles(), pub evidence: Evidence = Evidence() }
 
@@ -10,10 +12,32 @@ pub State is store.Tables
 
 pub const database = saved_state.Database<State>.new()
 
+// Nothing tests this as the collector runs. It's true at first, and every change keeps it true.
+pub spec fn State.is_valid(self) -> Bool { @evidence.is_valid(@articles) }
+
+pub proof fn new_state_is_valid() { claim State {}.is_valid() }
+
+pub fn State.publish(edit self, slug: Slug, content: [Paragraph]) -> RevisionNumber {
+  claim identical(@evidence, old @evidence)
+  claim if succeeds and (old self).is_valid() { @is_valid() }
+
+  number = @articles.publish(slug, content)
+  proof if (old self).is_valid() {
+    evidence.more_revisions_are_harmless(@evidence, old @articles, @articles)
+  }
+
+  number
+}
+
 pub State is saved_state.Stored {
   // This runs after every change, and nothing is saved if a rule is broken.
   fn rules(before: State, after: State, edit tx: saved_state.Tx) {
     are_fixed = after.articles.revisions.all_old_rows(before.articles.revisions, _ => false)
-    tx.guard_rule("a published revision is never changed or removed", are_fixed)
+    kept_are_fixed = tx.keeps_rule("a published revision is never changed or removed", are_fixed)
+    proved require kept_are_fixed
+
+    if not tx.skips_proof {
+      proved require if before.is_valid() { after.is_valid() }
+    }
   }
 }

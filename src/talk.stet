@@ -79,7 +79,7 @@ fn answer(state: State, question: Question) -> List<Text> {
 fn publish(slug: Slug, markdown: [u8]) -> Text {
   content = paragraphs.split(markdown.utf8() else return refused(:bad_article))
   number = database.change(rules.no_caller(), (state, _) => {
-    state.articles.publish(slug, content)
+    state.publish(slug, content)
   }) catch e {
     match e {
       Refusal(reason) => return refused(reason)

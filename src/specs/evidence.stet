@@ -31,11 +31,33 @@ spec fn marked(marks: [Mark], slug: Slug, revision: Revision, counter: Counter) 
   )
 }
 
+spec fn Visit.worth(self, articles: Articles, key: VisitKey, counter: Counter) -> Int {
+  claim result >= 0
+
+  revision = articles.revisions.row((key.0, key.1)) else return 0
+  marked(@marks, key.0, revision, counter)
+}
+
 // What a visit that's remembered is worth to a counter.
 spec fn Evidence.added_by(self, articles: Articles, key: VisitKey, counter: Counter) -> Int {
   visit = @visits.row(key) else return 0
-  revision = articles.revisions.row((key.0, key.1)) else return 0
-  marked(visit.marks, key.0, revision, counter)
+  visit.worth(articles, key, counter)
+}
+
+// What all of them are worth to it.
+spec fn Evidence.remembered(self, articles: Articles, counter: Counter) -> Int {
+  @visits.entries().sum(entry => entry.1.worth(articles, entry.0, counter))
+}
+
+// Each tally has all that the remembered visits added to it, so any of them can be taken back.
+pub spec fn Evidence.is_valid(self, articles: Articles) -> Bool {
+  (every counter: Counter { @remembered(articles, counter) <= @total(counter) })
+    and every key: VisitKey {
+      if @visits.row(key) is some(visit) {
+        articles.revisions.row((key.0, key.1)) is some(revision)
+          and every mark in visit.marks { mark.position < revision.slots.size }
+      }
+    }
 }
 
 spec fn readings_of(revision: Revision, latest: Report) -> [Reading?] {
@@ -77,5 +99,39 @@ spec fn Evidence.outcome_for(self, articles: Articles, latest: Report, room: Siz
   match @visits.row(key_of(latest)) {
     some(visit) => if duration_ms > visit.duration_ms { :updated_visit } else { :repeated }
     none => if @visits.count_in(:all) < room { :new_visit } else { :no_room }
+  }
+}
+
+// A tally holds what any one remembered visit added to it.
+pub proof fn can_take_back(
+  evidence: Evidence,
+  articles: Articles,
+  slug: Slug,
+  number: RevisionNumber,
+  visit: VisitId,
+  counter: Counter,
+) {
+  require evidence.is_valid(articles)
+
+  claim evidence.added_by(articles, (slug, number, visit), counter) <= evidence.total(counter)
+}
+
+pub proof fn more_revisions_are_harmless(evidence: Evidence, earlier: Articles, later: Articles) {
+  require evidence.is_valid(earlier)
+  require every key: (Slug, RevisionNumber) {
+    earlier.revisions.row(key) is none
+      or identical(later.revisions.row(key), earlier.revisions.row(key))
+  }
+
+  claim evidence.is_valid(later)
+
+  prove every counter: Counter {
+    evidence.remembered(later, counter) == evidence.remembered(earlier, counter)
+  } by {
+    sum_same(
+      evidence.visits.entries(),
+      entry => entry.1.worth(later, entry.0, counter),
+      entry => entry.1.worth(earlier, entry.0, counter),
+    )
   }
 }
