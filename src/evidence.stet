@@ -7,7 +7,7 @@ import ./attention { Reading }
 import ./names { Position, RevisionNumber, Slug, VisitId }
 import ./paragraphs { Fingerprint }
 import ./report { Ms, Report }
-import ./tally { Figure, Sign, Tally }
+import ./tally { Figure, Sign, Tally, worth }
 
 const max_visits = 500_000
 
@@ -158,7 +158,13 @@ fn Evidence.record(
     identical(@tallies, old @tallies)
   }
 
+  // **Batches.** A panic would lose the other reports in this change. It only takes back what's
+  // there, so all that's left is a figure too large for a Size, and the store's own check.
   claim if (old self).is_valid(articles) { @is_valid(articles) }
+  claim never panics except [no_such_slot, Tally.count, store.panic_key_has_wrong_type]
+  claim before Evidence.count(evidence, article, shown, counted, sign) {
+    if (old self).is_valid(articles) { evidence.can_count(article, shown, counted, sign) }
+  }
 
   slug = latest.slug
   revision = articles.revisions.get((slug, latest.revision)) else return :unknown_revision
@@ -221,6 +227,13 @@ fn Evidence.count(edit self, slug: Slug, revision: Revision, marks: [Mark], sign
     @total(counter) == (old self).total(counter) + sign * marked(marks, slug, revision, counter)
   }
 
+  claim if (old self).can_count(slug, revision, marks, sign) { no_such_slot never called }
+  claim before Tally.count(found, reading, by) {
+    if (old self).can_count(slug, revision, marks, sign) {
+      every figure: Figure { found.figure(figure) + by * worth(reading, figure) >= 0 }
+    }
+  }
+
   for at, mark in marks {
     invariant @tallies.sum_change(old @tallies, tally => tally.ms) == sign * marked_ms(marks[..at])
     invariant every counter: Counter {
@@ -228,9 +241,21 @@ fn Evidence.count(edit self, slug: Slug, revision: Revision, marks: [Mark], sign
         == (old self).total(counter) + sign * marked(marks[..at], slug, revision, counter)
     }
 
-    fingerprint = revision.slots[mark.position].fingerprint
+    fingerprint = (revision.slots.get(mark.position) else no_such_slot()).fingerprint
+    prove every counter: Counter {
+      marked(marks[..at + 1], slug, revision, counter) <= marked(marks, slug, revision, counter)
+    }
+
+    prove every figure: Figure {
+      marked(marks[..at + 1], slug, revision, Counter { slug, fingerprint, figure })
+        == marked(marks[..at], slug, revision, Counter { slug, fingerprint, figure })
+          + worth(mark.reading, figure)
+    }
+
     var tally = @tally(slug, fingerprint)
     tally.count(mark.reading, sign)
     @tallies.put((slug, fingerprint), tally)
   }
 }
+
+fn no_such_slot() -> never { panic("a visit's marks are in its revision") }

@@ -24,7 +24,7 @@ spec fn marked(marks: [Mark], slug: Slug, revision: Revision, counter: Counter) 
   marks.sum(
     mark => if slug == counter.slug
         and revision.slots.get(mark.position)?.fingerprint == counter.fingerprint {
-      tally.worth(mark.reading, counter.figure)
+      worth(mark.reading, counter.figure)
     } else {
       0
     }
@@ -83,7 +83,7 @@ spec fn first_reading(
 
 spec fn due(readings: [Reading?], revision: Revision, counter: Counter, count: Int) -> Int {
   reading = first_reading(readings, revision, counter.fingerprint, count) else return 0
-  tally.worth(reading, counter.figure)
+  worth(reading, counter.figure)
 }
 
 spec fn Evidence.outcome_for(self, articles: Articles, latest: Report, room: Size) -> Outcome {
@@ -102,18 +102,17 @@ spec fn Evidence.outcome_for(self, articles: Articles, latest: Report, room: Siz
   }
 }
 
-// A tally holds what any one remembered visit added to it.
-pub proof fn can_take_back(
-  evidence: Evidence,
-  articles: Articles,
+// Whether counting some marks would find their paragraphs, and leave no figure below zero.
+spec fn Evidence.can_count(
+  self,
   slug: Slug,
-  number: RevisionNumber,
-  visit: VisitId,
-  counter: Counter,
-) {
-  require evidence.is_valid(articles)
-
-  claim evidence.added_by(articles, (slug, number, visit), counter) <= evidence.total(counter)
+  revision: Revision,
+  marks: [Mark],
+  sign: Sign,
+) -> Bool {
+  (every mark in marks { mark.position < revision.slots.size }) and every counter: Counter {
+    @total(counter) + sign * marked(marks, slug, revision, counter) >= 0
+  }
 }
 
 pub proof fn more_revisions_are_harmless(evidence: Evidence, earlier: Articles, later: Articles) {
