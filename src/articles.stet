@@ -21,6 +21,39 @@ pub type Articles {
 
 pub Articles is store.Tables
 
+// `State.rules` proves that every change keeps this true.
+pub spec fn Articles.is_valid(self) -> Bool {
+  (every slug: Slug { @revision_count(slug) <= 1_000 })
+    and (every key: (Slug, RevisionNumber) { @has_sound_revision(key.0, key.1) })
+    and every key: (Slug, Fingerprint) { @has_sound_wording(key.0, key.1, @revision_count(key.0)) }
+}
+
+pub spec fn Articles.revision_count(self, slug: Slug) -> Int { @revisions.count_in(:under(slug)) }
+
+pub spec fn Articles.saved_wording(self, slug: Slug, fingerprint: Fingerprint) -> Wording? {
+  @wordings.row((slug, fingerprint))
+}
+
+// Revisions are numbered from 1 with no gaps, and each of their paragraphs has a wording.
+spec fn Articles.has_sound_revision(self, slug: Slug, number: RevisionNumber) -> Bool {
+  revision = @revisions.row((slug, number)) else return number > @revision_count(slug)
+  number <= @revision_count(slug)
+    and every slot in revision.slots { @saved_wording(slug, slot.fingerprint) is not none }
+}
+
+// A wording is a rewrite only of an older one, so a lineage has no cycle.
+spec fn Articles.has_sound_wording(
+  self,
+  slug: Slug,
+  fingerprint: Fingerprint,
+  latest: Int,
+) -> Bool {
+  wording = @saved_wording(slug, fingerprint) else return true
+  if wording.since > latest { return false }
+  original = wording.original else return true
+  @saved_wording(slug, original) is some(earlier) and earlier.since < wording.since
+}
+
 pub fn Articles.new() -> Articles { Articles {} }
 
 pub fn Articles.latest_number(self, slug: Slug) -> RevisionNumber? {
@@ -36,20 +69,66 @@ pub fn Articles.all_latest(self) -> Map<Slug, RevisionNumber> {
 
 // With no number, this returns the latest revision.
 pub fn Articles.revision(self, slug: Slug, number: RevisionNumber?) -> Revision {
+  spec wanted = number else @revision_count(slug)
+  claim if succeeds {
+    RevisionNumber.of(wanted) is some(found) and @revisions.row((slug, found)) == result
+  }
+
+  claim if @is_valid() { succeeds == (1 <= wanted <= @revision_count(slug)) }
+
   latest = @latest_number(slug) else fail Refusal.no_article
   @revisions.get((slug, number else latest)) else fail Refusal.no_revision
 }
 
 // `fingerprint` has to be from one of this article's revisions.
 pub fn Articles.wording(self, slug: Slug, fingerprint: Fingerprint) -> Wording {
-  @wordings.get((slug, fingerprint)) else panic("every published paragraph has a wording")
+  claim @saved_wording(slug, fingerprint) == result
+  claim if @saved_wording(slug, fingerprint) is not none { broken_lineage never called }
+
+  @wordings.get((slug, fingerprint)) else broken_lineage()
 }
 
 // Returns a wording, the one that it's a rewrite of, and so on back.
 pub fn Articles.lineage(self, slug: Slug, fingerprint: Fingerprint) -> List<Fingerprint> {
-  var found: List<Fingerprint> = [fingerprint]
-  while @wording(slug, found[found.size - 1]).original is some(original) { found.push(original) }
+  claim terminates
+  claim if @is_valid() and @saved_wording(slug, fingerprint) is not none {
+    broken_lineage never called
+  }
+
+  claim @is_lineage(slug, fingerprint, result)
+
+  var found: List<Fingerprint> = [fingerprint], oldest = @wording(slug, fingerprint)
+  while oldest.original is some(original) {
+    decreases oldest.since
+    invariant found.size > 0
+      and found[0] == fingerprint
+      and @saved_wording(slug, found[found.size - 1]) == oldest
+    invariant every i in 0..found.size - 1 {
+      @saved_wording(slug, found[i]) is some(wording) and wording.original == found[i + 1]
+    }
+
+    earlier = @wording(slug, original)
+    if earlier.since >= oldest.since { broken_lineage() }
+    found.push(original)
+    oldest = earlier
+  }
+
   found
+}
+
+pub spec fn Articles.is_lineage(
+  self,
+  slug: Slug,
+  fingerprint: Fingerprint,
+  chain: [Fingerprint],
+) -> Bool {
+  chain.first() == fingerprint and every i in 0..chain.size {
+    @saved_wording(slug, chain[i]) is some(wording) and wording.original == chain.get(i + 1)
+  }
+}
+
+fn broken_lineage() -> never {
+  panic("every published paragraph has a wording, and its original is older")
 }
 
 // Returns the revision's number. If nothing has changed since the latest one, no revision is added,
@@ -71,6 +150,17 @@ pub fn Articles.publish(edit self, slug: Slug, content: [Paragraph]) -> Revision
     (old @revisions).row(key) is none or identical(@revisions.row(key), (old @revisions).row(key))
   }
 
+  claim if (old self).is_valid() { @is_valid() }
+  claim if (old self).is_valid() { broken_lineage never called }
+
+  // An article is refused only for its size, or for having no room for another revision.
+  claim if fails { identical(self, old self) }
+  claim if (old self).is_valid()
+      and 1 <= content.size <= 1_000
+      and (old self).revision_count(slug) < 1_000 {
+    succeeds and result == @revision_count(slug)
+  }
+
   if not (1 <= content.size <= max_paragraphs) { fail Refusal.bad_article }
   slots = content.map(paragraph => Slot {
     fingerprint: paragraph.fingerprint(),
@@ -86,6 +176,22 @@ pub fn Articles.publish(edit self, slug: Slug, content: [Paragraph]) -> Revision
   dropped = previous.map(slot => slot.fingerprint).filter(fingerprint => not kept.has(fingerprint))
   originals = Originals(dropped.map(fingerprint => @wording(slug, fingerprint).paragraph))
   for position, paragraph in content {
+    invariant identical(@revisions, old @revisions)
+    invariant every i in 0..position { @saved_wording(slug, slots[i].fingerprint) is not none }
+    invariant every key: (Slug, Fingerprint) {
+      if (old @wordings).row(key) is some(wording) { @wordings.row(key) == wording }
+    }
+
+    invariant if (old self).is_valid() {
+      every key: (Slug, Fingerprint) {
+        @has_sound_wording(
+          key.0,
+          key.1,
+          if key.0 == slug { number } else { @revision_count(key.0) },
+        )
+      }
+    }
+
     key = (slug, slots[position].fingerprint)
     if @wordings.has(key) { continue }
     original = originals.closest_to(paragraph).map(index => dropped[index])

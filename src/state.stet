@@ -13,7 +13,7 @@ pub State is store.Tables
 pub const database = saved_state.Database<State>.new()
 
 // Nothing tests this as the collector runs. It's true at first, and every change keeps it true.
-pub spec fn State.is_valid(self) -> Bool { @evidence.is_valid(@articles) }
+pub spec fn State.is_valid(self) -> Bool { @articles.is_valid() and @evidence.is_valid(@articles) }
 
 pub proof fn new_state_is_valid() { claim State {}.is_valid() }
 
