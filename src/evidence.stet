@@ -48,9 +48,7 @@ pub Evidence is store.Tables
 pub fn Evidence.new() -> Evidence { Evidence {} }
 
 pub fn Evidence.tally(self, slug: Slug, fingerprint: Fingerprint) -> Tally {
-  claim every figure: Figure {
-    result.figure(figure) == @total(Counter { slug, fingerprint, figure })
-  }
+  claim result == @saved_tally(slug, fingerprint)
 
   @tallies.get((slug, fingerprint)) else Tally {}
 }

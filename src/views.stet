@@ -1,5 +1,6 @@
 // What the author is shown. Each function returns the lines of one reply.
 import unicode
+import ./articles { Articles }
 import ./evidence { Outcome }
 import ./names { Position, RevisionNumber, Slug }
 import ./paragraphs { Paragraph }
@@ -25,8 +26,25 @@ pub fn status(state: State) -> List<Text> {
 
 // Has a row for each paragraph of a revision, with all that's known of it from any revision.
 pub fn show(state: State, slug: Slug, number: RevisionNumber?) -> List<Text> {
+  claim if succeeds { last aligned returned result }
+  claim before aligned(rows) {
+    state.articles.revision(slug, number) returns revision
+      and rows.size == 1 + revision.slots.size
+      and every i, slot in revision.slots {
+        tells(rows[i + 1], i + 1, state.evidence.saved_tally(slug, slot.fingerprint))
+      }
+  }
+
+  claim if state.is_valid() { articles.broken_lineage never called }
+
   var rows: List<List<Text>> = [["#"] + headings]
-  for position, slot in state.articles.revision(slug, number).slots {
+  slots = state.articles.revision(slug, number).slots
+  for position, slot in slots {
+    invariant rows.size == 1 + position
+    invariant every i in 0..position {
+      tells(rows[i + 1], i + 1, state.evidence.saved_tally(slug, slots[i].fingerprint))
+    }
+
     lineage = state.articles.lineage(slug, slot.fingerprint)
     tallies = lineage.map(fingerprint => state.evidence.tally(slug, fingerprint))
     wording = state.articles.wording(slug, slot.fingerprint)
@@ -43,12 +61,42 @@ pub fn history(
   position: Position,
   number: RevisionNumber?,
 ) -> List<Text> {
+  claim if succeeds { last aligned returned result }
+  claim before aligned(rows) {
+    state.articles.revision(slug, number) returns revision
+      and revision.slots.get(position) is some(slot)
+      and any Articles.lineage(_, _, _) returned chain {
+        state.articles.is_lineage(slug, slot.fingerprint, chain)
+          and rows.size == 1 + chain.size
+          and every i, fingerprint in chain {
+            state.articles.saved_wording(slug, fingerprint) is some(wording)
+              and tells(
+                rows[chain.size - i],
+                wording.since,
+                state.evidence.saved_tally(slug, fingerprint),
+              )
+          }
+      }
+  }
+
+  claim if state.is_valid() { articles.broken_lineage never called }
+
   slots = state.articles.revision(slug, number).slots
   slot = slots.get(position) else fail Refusal.no_paragraph
   var rows: List<List<Text>> = [["since"] + headings]
   lineage = state.articles.lineage(slug, slot.fingerprint)
   tallies = lineage.map(fingerprint => state.evidence.tally(slug, fingerprint))
   for i, fingerprint in reverse lineage {
+    invariant rows.size == 1 + lineage.size - i
+    invariant every k in i..lineage.size {
+      state.articles.saved_wording(slug, lineage[k]) is some(wording)
+        and tells(
+          rows[lineage.size - k],
+          wording.since,
+          state.evidence.saved_tally(slug, lineage[k]),
+        )
+    }
+
     wording = state.articles.wording(slug, fingerprint)
     rows.push(["{wording.since}"] + cells(wording.paragraph, tallies[i], tallies[i + 1..]))
   }
@@ -56,16 +104,28 @@ pub fn history(
   aligned(rows)
 }
 
+// Whether a row starts with `label`, and has this tally's figures under their headings.
+spec fn tells(row: [Text], label: Int, tally: Tally) -> Bool {
+  row.size == 11
+    and row[0].bytes == signed_decimal(label)
+    and row[1] == "{tally.readers}"
+    and row[2] == "{tally.skimmers}"
+    and row[3] == percent(tally.slow, tally.readers)
+    and row[4] == percent(tally.returned, tally.readers)
+    and row[5] == percent(tally.struggled, tally.readers)
+    and row[6] == average_time(tally)
+    and row[8] == tally.verdict().name
+}
+
 // Returns what goes under `headings`. `earlier` is for the earlier wordings, newest first.
 fn cells(paragraph: Paragraph, tally: Tally, earlier: [Tally]) -> List<Text> {
-  visits = tally.readers + tally.skimmers
   [
     "{tally.readers}",
     "{tally.skimmers}",
     percent(tally.slow, tally.readers),
     percent(tally.returned, tally.readers),
     percent(tally.struggled, tally.readers),
-    if visits == 0 { "-" } else { seconds(tally.ms / visits) },
+    average_time(tally),
     seconds(paragraph.usual_ms()),
     tally.verdict().name,
     if earlier.is_empty() { "-" } else { tally.effect(earlier).name },
@@ -75,6 +135,11 @@ fn cells(paragraph: Paragraph, tally: Tally, earlier: [Tally]) -> List<Text> {
 
 fn percent(part: Size, whole: Size) -> Text {
   if whole == 0 { "-" } else { "{(100.0 * F64(part) / F64(whole)).to_fixed(0)}%" }
+}
+
+fn average_time(tally: Tally) -> Text {
+  visits = tally.readers + tally.skimmers
+  if visits == 0 { "-" } else { seconds(tally.ms / visits) }
 }
 
 fn seconds(ms: Size) -> Text { "{(F64(ms) / 1_000.0).to_fixed(1)}s" }

@@ -6,9 +6,12 @@ spec fn key_of(latest: Report) -> VisitKey { (latest.slug, latest.revision, late
 // One figure of the tally that's kept for a paragraph's words.
 pub data Counter { slug: Slug, fingerprint: Fingerprint, figure: Figure }
 
-pub spec fn Evidence.total(self, counter: Counter) -> Int {
-  found = @tallies.row((counter.slug, counter.fingerprint)) else return 0
-  found.figure(counter.figure)
+pub spec fn Evidence.saved_tally(self, slug: Slug, fingerprint: Fingerprint) -> Tally {
+  @tallies.row((slug, fingerprint)) else Tally {}
+}
+
+spec fn Evidence.total(self, counter: Counter) -> Int {
+  @saved_tally(counter.slug, counter.fingerprint).figure(counter.figure)
 }
 
 spec fn marked_ms(marks: [Mark]) -> Int { marks.sum(mark => mark.reading.ms) }
