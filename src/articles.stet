@@ -142,6 +142,22 @@ pub fn Articles.publish(edit self, slug: Slug, content: [Paragraph]) -> Revision
       and every i in 0..content.size { revision.slots[i].fingerprint == content[i].fingerprint() }
   }
 
+  // Readers are measured against each paragraph's own usual time.
+  claim if succeeds {
+    @revisions.row((slug, result)) is some(revision)
+      and every i in 0..content.size { revision.slots.get(i)?.usual_ms == content[i].usual_ms() }
+  }
+
+  // Publishing the latest revision's paragraphs again changes nothing.
+  claim if (old self).latest_number(slug) is some(latest_number)
+      and (old @revisions).row((slug, latest_number)) is some(revision)
+      and revision.slots.size == content.size
+      and every i, slot in revision.slots {
+        slot.fingerprint == content[i].fingerprint() and slot.usual_ms == content[i].usual_ms()
+      } {
+    succeeds and result == latest_number and identical(self, old self)
+  }
+
   claim every key: (Slug, Fingerprint) {
     if (old @wordings).row(key) is some(wording) { @wordings.row(key) == wording }
   }

@@ -18,7 +18,17 @@ pub spec fn State.is_valid(self) -> Bool { @articles.is_valid() and @evidence.is
 pub proof fn new_state_is_valid() { claim State {}.is_valid() }
 
 pub fn State.publish(edit self, slug: Slug, content: [Paragraph]) -> RevisionNumber {
+  // **History.** Wherever a paragraph now stands, it has the tally that its words had before.
   claim identical(@evidence, old @evidence)
+  claim if succeeds {
+    @articles.revisions.row((slug, result)) is some(revision)
+      and revision.slots.size == content.size
+      and every i, slot in revision.slots {
+        @evidence.saved_tally(slug, slot.fingerprint)
+          == (old @evidence).saved_tally(slug, content[i].fingerprint())
+      }
+  }
+
   claim if succeeds and (old self).is_valid() { @is_valid() }
 
   number = @articles.publish(slug, content)

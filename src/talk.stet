@@ -3,6 +3,7 @@ import error
 import net
 import server/listener
 import server/rules
+import server/saved_state
 import ./names { parse_position, parse_revision, Position, RevisionNumber, Slug }
 import ./paragraphs { max_article_size }
 import ./refusal { Refusal }
@@ -77,6 +78,8 @@ fn answer(state: State, question: Question) -> List<Text> {
 
 // The reply comes only once the revision is on disk.
 fn publish(slug: Slug, markdown: [u8]) -> Text {
+  claim if result.starts_with("OK") { saved_state.Database.change returned _ }
+
   content = paragraphs.split(markdown.utf8() else return refused(:bad_article))
   number = database.change(rules.no_caller(), (state, _) => {
     state.publish(slug, content)
