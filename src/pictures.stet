@@ -3,9 +3,11 @@
 // A paragraph may have a megabyte of marks that are never closed, so every search for a closing
 // mark gives up where the next such search would begin.
 
+part specs/pictures
+
 pub type Piece = words(Str) | picture(Str)
 
-type Span { start: Size, end: Size }
+pub data Span { start: Size, end: Size }
 
 // What's known partway through a paragraph.
 type Scan {
@@ -23,11 +25,20 @@ const after_tag_name = ascii_set(" />")
 // Cuts `text`, whose only whitespace is spaces, into its pictures and the words around them. A
 // picture includes a link that wraps only it.
 pub fn separate(text: Str) -> List<Piece> {
-  var scan = Scan { text, last_runs: last_backtick_runs(text) }, at: Size = 0
-  while text.bytes[at..].find_in(marks) is some(offset) { at = scan.read_mark(at + offset) }
+  claim every spans: List<Span> {
+    if is_plain_layout(text, spans) { is_cut_at(text, spans, result) }
+  }
+
+  // Nothing is lost or counted twice, whatever the text.
+  claim result.flat_map(piece => piece.bytes()) == text.bytes
 
   var pieces = List<Piece>(), start: Size = 0
-  for picture in scan.pictures {
+  found = find(text)
+  for i, picture in found {
+    invariant start == gap_start(found, i) and start <= text.size and pieces.size == 2 * i
+    invariant every k in 0..i { is_cut_before(text, found, pieces, k) }
+    invariant pieces.flat_map(piece => piece.bytes()) == text.bytes[..start]
+
     pieces.push(:words(text[start..picture.start]))
     pieces.push(:picture(text[picture.start..picture.end]))
     start = picture.end
@@ -37,8 +48,47 @@ pub fn separate(text: Str) -> List<Piece> {
   pieces
 }
 
+fn find(text: [u8]) -> List<Span> {
+  claim every spans: List<Span> {
+    if is_plain_layout(text, spans) { result == spans }
+  }
+
+  var scan = Scan { text, last_runs: last_backtick_runs(text) }, at: Size = 0
+  while text[at..].find_in(marks) is some(offset) {
+    invariant scan.text == text
+    invariant every spans: List<Span> {
+      if is_plain_layout(text, spans) { scan.is_on_course(spans, at) }
+    }
+
+    at = scan.read_mark(at + offset)
+  }
+
+  scan.pictures
+}
+
 // Returns where to read on from, as the other `read_` methods do.
 fn Scan.read_mark(edit self, at: Size) -> Size {
+  claim @text == old @text
+  claim if is_at(@text, at, '!') and not is_at(@text, at + 1, '[') {
+    result == at + 1 and identical(self, old self)
+  }
+
+  claim if is_at(@text, at, '!') and is_at(@text, at + 1, '[') {
+    result == at + 2
+      and @pictures == old @pictures
+      and @brackets == old @brackets + [Span { start: at, end: at + 2 }]
+  }
+
+  claim every span: Span {
+    if (every earlier in old @pictures { earlier.start <= span.start })
+        and ((span.start == at and is_plain_tag(@text, span) and (old @brackets).is_empty())
+          or (is_plain_markdown(@text, span, at)
+            and (old @brackets).size == 1
+            and (old @brackets)[0].start == span.start)) {
+      result == span.end and @pictures == old @pictures + [span] and @brackets.is_empty()
+    }
+  }
+
   match @text[at..] {
     ['\\', _, ..] => at + 2
     ['`', ..] => @read_backticks(at)
@@ -104,6 +154,11 @@ fn Scan.has_only_a_picture(self, start: Size, end: Size) -> Bool {
 
 // The new picture takes the place of any that were found inside it. Returns its end.
 fn Scan.add_picture(edit self, start: Size, end: Size) -> Size {
+  claim result == end and @text == old @text and @brackets == old @brackets
+  claim if every earlier in old @pictures { earlier.start <= start } {
+    @pictures == old @pictures + [Span { start, end }]
+  }
+
   while @pictures.last() is some(inner) and inner.start > start { _ = @pictures.pop() }
   @pictures.push(Span { start, end })
   end
@@ -129,9 +184,19 @@ fn last_backtick_runs(text: [u8]) -> Map<Size, Size> {
 
 // Returns the end of a `(target)` at `start`. It may hold pairs of parentheses, and a title.
 fn target_end(text: [u8], start: Size) -> Size? {
+  claim every end: Size {
+    if is_plain_target(text, start, end) { result == end }
+  }
+
   if text.get(start) != '(' { return none }
   var at: Size = start + 1, depth = 1
   while depth > 0 {
+    invariant every end: Size {
+      if is_plain_target(text, start, end) {
+        (depth == 1 and start < at < end) or (depth == 0 and at == end)
+      }
+    }
+
     match try text.slice(at, text.size) {
       [] | [']', '(', ..] => return none
       ['\\', ..] => at += 1
@@ -167,10 +232,20 @@ fn label_end(text: [u8], start: Size) -> Size? {
 
 // Returns the end of an HTML tag at `start`, if it begins with `opening`, such as "<img".
 fn tag_end(text: [u8], start: Size, opening: Str) -> Size? {
+  claim every span: Span {
+    if opening == "<img" and span.start == start and is_plain_tag(text, span) { result == span.end }
+  }
+
   var at: Size = start + opening.size
   if not after_tag_name.has(try text.get(at)) { return none }
   if not text[start..at].equals_no_case_ascii(opening) { return none }
   loop {
+    invariant every span: Span {
+      if opening == "<img" and span.start == start and is_plain_tag(text, span) {
+        start < at < span.end and has_paired_quotes(text, at, span.end)
+      }
+    }
+
     mark = try text.get(at)
     at += 1
     match mark {
