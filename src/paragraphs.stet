@@ -1,8 +1,10 @@
 // Splits an article's Markdown into paragraphs, and says how long each usually takes to read.
+part specs/paragraphs
+
 import bytes { Bytes }
 import sha256
 import unicode
-import ./pictures { Piece }
+import ./pictures { gap_end, gap_start, Piece, Span }
 
 pub const max_article_size = 1 << 20
 
@@ -37,11 +39,41 @@ pub fn Paragraph.fingerprint(self) -> Fingerprint {
 pub fn Paragraph.usual_ms(self) -> UsualMs {
   require @text.size <= max_article_size
 
+  // **Pictures.** Each one that's found gets ten seconds, and each other word a quarter of a
+  // second.
+  claim if @kind is :code {
+    result == max(500 * word_count(@text), 1_000)
+  } else {
+    result == max(
+      10_000 * @pieces().count(piece => piece is :picture(_))
+        + 250 * @pieces().sum(piece => words_in(piece)),
+      1_000,
+    )
+  }
+
+  // Plain pictures are all found, in whatever order they and the words stand.
+  claim every spans: List<Span> {
+    if @kind is :prose and pictures.is_plain_layout(@text, spans) {
+      result == max(10_000 * spans.size + 250 * words_around(@text, spans, spans.size + 1), 1_000)
+    }
+  }
+
   ms_per_word = if @kind is :code { code_ms_per_word } else { prose_ms_per_word }
-  ms = @pieces().sum(piece => match piece {
+  pieces = @pieces()
+  ms = pieces.sum(piece => match piece {
     :words(words) => words.words().count() * ms_per_word
     :picture(_) => picture_ms
   })
+
+  proof time_adds_up(pieces)
+  prove if @kind is :prose { ms == pieces.sum(piece => prose_ms(piece)) }
+  prove every spans: List<Span> {
+    if @kind is :prose and pictures.is_plain_layout(@text, spans) {
+      ms == 10_000 * spans.size + 250 * words_around(@text, spans, spans.size + 1)
+    }
+  } by {
+    time_of_cut(@text, spans, pieces, spans.size)
+  }
 
   max(ms, min_usual_ms)
 }
