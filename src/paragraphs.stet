@@ -27,12 +27,17 @@ const picture_ms = 10_000
 const min_usual_ms = 1_000  // Even a heading of one word takes a glance.
 
 pub fn Paragraph.fingerprint(self) -> Fingerprint {
+  claim result == sha256.sha256(
+    @kind.name.bytes + " ".bytes + @pieces().map(piece => unspaced(piece)).join("\n")
+  )
+
   // No piece has a line break, so a picture can't be mistaken for words.
   lines = @pieces().map(piece => match piece {
     :words(words) => copy words.trim()
     :picture(picture) => picture.replace(" ", "")
   })
 
+  prove lines.map(line => line.bytes) == @pieces().map(piece => unspaced(piece))
   sha256.sha256("{@kind.name} {lines.join("\n")}")
 }
 
