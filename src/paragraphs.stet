@@ -92,8 +92,19 @@ fn Paragraph.pieces(self) -> List<Piece> {
 
 // Blank lines separate paragraphs. A fenced code block is one paragraph, whatever it holds.
 pub fn split(markdown: Str) -> List<Paragraph> {
+  // **Wrapping.** A paragraph's text is just its words, wherever its lines break and however much
+  // space is between them.
+  claim are_blocks(result, layout(markdown.lines(), markdown.lines().size).finished())
+
   var found = List<Paragraph>(), words = List<Str>(), open_fence: Str? = none
-  for line in markdown.lines() {
+  lines = markdown.lines()
+  for at, line in lines {
+    spec so_far = layout(lines, at)
+
+    invariant are_blocks(found, so_far.blocks)
+    invariant words.map(word => word.bytes) == so_far.words
+    invariant open_fence == so_far.fence and (open_fence is none or open_fence?.size != 0)
+
     trimmed = unicode.trim(line)
     if open_fence is some(fence) {
       if closes(fence, trimmed) {

@@ -19,6 +19,11 @@ test "a code block is one paragraph, up to its own closing fence or the end" {
   expect outline("```x``` is code.\n\n~~Gone~~") == ["prose: ```x``` is code.", "prose: ~~Gone~~"]
 }
 
+test "as in Markdown, a fence that's wrapped onto the start of a line opens a code block" {
+  expect outline("Type ``` and go on.") == ["prose: Type ``` and go on."]
+  expect outline("Type\n``` and\ngo on.") == ["prose: Type", "code: go on."]
+}
+
 test "a fingerprint ignores spacing, and nothing else" {
   original = only("if a < b").fingerprint()
   expect only("  if a\n<   b\n").fingerprint() == original

@@ -128,3 +128,115 @@ proof fn time_of_cut(text: [u8], spans: [Span], pieces: [Piece], count: Size) {
 
   if count > 0 { time_of_cut(text, spans, pieces, count - 1) }
 }
+
+// ## Splitting
+
+spec data Block { kind: Kind, words: List<List<u8>> }
+spec data Layout { blocks: List<Block> = [], words: List<List<u8>> = [], fence: Str? = none }
+
+// To a proof, this is none if the call doesn't return.
+fn words_of(line: Str) -> List<Str>? { unicode.words(unicode.trim(line)) }
+
+spec fn line_words(line: Str) -> [[u8]] {
+  // With a claim of its own, it's proved once not to panic, and not at each use.
+  claim result.size >= 0
+
+  // Every line passes this test. It lets a proof give one to ordinary code.
+  if line.size > Size.max_items() or not is_utf8(line.bytes) { return [] }
+  words = words_of(line) else return []
+  words.map(word => word.bytes)
+}
+
+spec fn Layout.finished(self) -> List<Block> {
+  if @fence is not none { return @blocks + [Block { kind: :code, words: @words }] }
+  if @words.is_empty() { @blocks } else { @blocks + [Block { kind: :prose, words: @words }] }
+}
+
+// Whether a line is blank or opens a code block, or else closes the one that `open_fence` began.
+spec fn is_edge(line: Str, open_fence: Str?) -> Bool {
+  trimmed = unicode.trim(line)
+  fence = open_fence else return trimmed.is_empty() or opening_fence(trimmed) is not none
+  fence.size > 0
+    and fence.bytes.is_prefix_of(trimmed.bytes)
+    and every byte in trimmed.bytes { byte == fence[0] }
+}
+
+spec fn layout(lines: [Str], count: Int) -> Layout {
+  line = lines.get(count - 1) else return Layout {}
+  earlier = layout(lines, count - 1)
+  if not is_edge(line, earlier.fence) {
+    return Layout { ..earlier, words: earlier.words + line_words(line) }
+  }
+
+  Layout {
+    blocks: earlier.finished(),
+    fence: if earlier.fence is none { opening_fence(unicode.trim(line)) } else { none },
+  }
+}
+
+spec fn are_blocks(found: [Paragraph], blocks: [Block]) -> Bool {
+  found.size == blocks.size and every i, block in blocks {
+    found[i].kind == block.kind and found[i].text.bytes == block.words.join(" ")
+  }
+}
+
+// **Wrapping.** Two articles have the same paragraphs if they differ only in a run of lines that
+// has the same words. The run starts at line `start` and leaves `rest` lines, and can't have a
+// blank line or a fence, unless it's inside a code block that it doesn't close.
+pub proof fn wrapping_is_ignored(a: Str, b: Str, start: Size, rest: Size) {
+  claim if a.lines() returns first
+      and b.lines() returns second
+      and is_rewrapped(first, second, start, rest) {
+    if split(a) returns one and split(b) returns other { one == other }
+  }
+
+  if a.lines() returns first
+      and b.lines() returns second
+      and is_rewrapped(first, second, start, rest) {
+    same_lines_same_layout(first, second, 0, 0, start)
+    run_adds_its_words(first, start, first.size - rest)
+    run_adds_its_words(second, start, second.size - rest)
+    same_lines_same_layout(first, second, first.size - rest, second.size - rest, rest)
+  }
+}
+
+spec fn is_rewrapped(a: [Str], b: [Str], start: Int, rest: Int) -> Bool {
+  0 <= start
+    and 0 <= rest
+    and start + rest <= a.size
+    and start + rest <= b.size
+    and a[..start] == b[..start]
+    and a[a.size - rest..] == b[b.size - rest..]
+    and has_no_edge(a, start, a.size - rest)
+    and has_no_edge(b, start, b.size - rest)
+    and a[start..a.size - rest].flat_map(line => line_words(line))
+      == b[start..b.size - rest].flat_map(line => line_words(line))
+}
+
+spec fn has_no_edge(lines: [Str], start: Int, end: Int) -> Bool {
+  every at in start..end {
+    lines.get(at) is some(line) and not is_edge(line, layout(lines, start).fence)
+  }
+}
+
+proof fn run_adds_its_words(lines: [Str], start: Int, end: Int) {
+  require 0 <= start <= end <= lines.size, has_no_edge(lines, start, end)
+
+  spec earlier = layout(lines, start)
+  claim layout(lines, end) == Layout {
+    ..earlier,
+    words: earlier.words + lines[start..end].flat_map(line => line_words(line)),
+  }
+
+  if end > start { run_adds_its_words(lines, start, end - 1) }
+}
+
+proof fn same_lines_same_layout(a: [Str], b: [Str], from_a: Int, from_b: Int, count: Size) {
+  require 0 <= from_a <= a.size - count, 0 <= from_b <= b.size - count
+  require every i in 0..count { a[from_a + i] == b[from_b + i] }
+  require layout(a, from_a) == layout(b, from_b)
+
+  claim layout(a, from_a + count) == layout(b, from_b + count)
+
+  if count > 0 { same_lines_same_layout(a, b, from_a, from_b, count - 1) }
+}
