@@ -48,6 +48,13 @@ test "a later report takes back what an earlier one said" {
   expect blog.tally_at(1, 0) == Tally {}
 }
 
+test "of two reports that cover the same time, the first stands" {
+  var blog = Blog.of(["a"])
+  expect blog.hear("1 v; quiet 2000 1") == :new_visit
+  expect blog.hear("1 v; active 2000 1") == :repeated
+  expect blog.tally_at(1, 0) == Tally {}
+}
+
 test "a report that can't be used changes no tally, and is counted" {
   var blog = Blog.of(["a"])
   (lines, outcome) = each(
@@ -78,6 +85,15 @@ test "a visit is forgotten after two days, and what it showed is kept" {
   }
 
   expect blog.tally_at(1, 0).readers == 3
+}
+
+test "a visit that's been updated is remembered from then, and can still be taken back" {
+  var blog = Blog.of(["a"])
+  for visit in ["v", "w"] { _ = blog.hear("1 {visit}; active 1000 1") }
+  _ = blog.evidence.receive(blog.articles, datagram("1 v; active 2000 1"), start + 1h)
+  expect blog.evidence.forget_visits(start + 49h, limit: 9) == 1
+  expect blog.hear("1 v; active 2000 1; quiet 5 1") == :updated_visit
+  expect blog.tally_at(1, 0) == Tally { readers: 1, ms: 1_000 }
 }
 
 test "copies of a paragraph share a history, in which a visit counts once" {

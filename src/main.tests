@@ -1,4 +1,5 @@
 // These tests run the real main on a simulated network, disk and clock.
+import random
 import tasks
 import server/scenarios {
   move_clock, power_loss, send_sigterm, set_disk_fault, start, udp_connect_to, wait, write_bytes,
@@ -255,5 +256,101 @@ test "a visit's id is forgotten after two days, when its page is too old to coun
     forward("scroll/1 post 1 v\nactive 1000 1\nactive 1 1\nhidden 86399000")
     forward("scroll/1 post 1 w\nactive 1000 1")  // Only a new page could send this now.
     expect outcomes("two days on") == "new_visit 3, repeated 1, too_old 1"
+  })
+}
+
+// The disk is slow, so these wait and are then saved in shared changes.
+test "reports that share a change with bad ones, or race with a revision, all count" {
+  with_server(() => {
+    _ = publish("a\n\nb")
+    set_disk_fault(:slow(1s))
+    _ = simulate(only: [], () => tasks.map_index(13, i => {
+      heading = "scroll/1 post 1 v{i / 3}\nactive 1000 1\nactive 1000 2"
+      match (i, i % 3) {
+        (12, _) => { expect publish("b\n\na") == "OK 1\nrevision 2 paragraphs 2" }
+        (_, 0) => forward(heading, "web-{i}")
+        (_, 1) => forward("{heading}\nquiet 5 2", "web-{i}")
+        else => forward("{heading}\nactive 9 3", "web-{i}")
+      }
+    }))
+
+    set_disk_fault(:ok)
+    wait(30s)
+    expect figures("SHOW post") == ["0 0 - b", "4 0 1.0s a"]
+    expect outcomes().ends_with("unknown_paragraph 4")
+  })
+}
+
+// Returns each row's readers, skimmers, time and words.
+fn figures(command: Str, connection: Str = "author") -> List<Text> {
+  reply = ask(command, connection)
+  rows = reply.lines()[2..].map(line => line.words().list())
+  rows.map(cells => "{cells[1]} {cells[2]} {cells[6]} {cells[10]}")
+}
+
+// ## The server against a plain list
+// Each paragraph is one word, which usually takes a second. A page shows one at a time, from the
+// top down. The model keeps each page's latest report, and adds them all up afresh for each reply.
+
+data Page { revision: Int, lines: Text = "", times: List<Int> = [], is_over: Bool = false }
+
+fn expected_figures(word: Str, revisions: [List<Str>], pages: [Page]) -> Text {
+  times = pages.filter_map(page => page.times.get(try revisions[page.revision - 1].find(word)))
+  readers = times.count(ms => ms >= 400)
+  average = if times.is_empty() {
+    "-"
+  } else {
+    "{(F64(times.sum() / times.size) / 1_000.0).to_fixed(1)}s"
+  }
+
+  "{readers} {times.size - readers} {average} {word}"
+}
+
+// The reader goes on to the next paragraph, or leaves the tab idle at the one that they're on.
+fn Page.go_on(edit self, edit rng: random.Rng, paragraph_count: Size) {
+  if @is_over { return }
+  if @times.size == paragraph_count or (@times.size > 0 and rng.below(4) == 0) {
+    @lines.add("\nquiet 90000 {@times.size}")
+    _ = @times.pop()
+    @is_over = true
+  } else {
+    ms = 100 * (1 + rng.below(20))
+    @times.push(ms)
+    @lines.add("\nactive {ms} {@times.size}")
+  }
+}
+
+test "SHOW and HISTORY agree with a plain list through moves, repeats and power cuts" (seed: u64) {
+  with_server(() => {
+    var rng = random.new(seed), revisions = List<List<Str>>(), pages = List<Page>()
+    var sent = List<Text>(), author = "author"
+    for step in 0..16 {
+      action = rng.below(8)
+      if step == 0 or action == 0 {
+        var words: List<Str> = ["red", "green", "blue"]
+        rng.shuffle(edit words)
+        words.truncate(2 + rng.below(2))
+        if revisions.last() != words { revisions.push(words) }
+        expect publish(words.join("\n\n"), author).contains("revision {revisions.size} ")
+      } else if action == 1 {
+        power_loss()
+        start([])
+        author = "author-{step}"
+      } else if action == 2 and not sent.is_empty() {
+        forward(sent[rng.below(sent.size)])
+      } else {
+        at = rng.below(min(pages.size + 1, 3))
+        if at == pages.size { pages.push(Page { revision: 1 + rng.below(revisions.size) }) }
+        edit page = pages[at]
+        page.go_on(edit rng, revisions[page.revision - 1].size)
+        sent.push("scroll/1 post {page.revision} v{at}{page.lines}")
+        forward(sent[sent.size - 1])
+      }
+
+      number = 1 + rng.below(revisions.size)
+      expected = revisions[number - 1].map(word => expected_figures(word, revisions, pages))
+      expect figures("SHOW post {number}", author) == expected
+      expect figures("HISTORY post 2 {number}", author) == expected[1..2]
+    }
   })
 }

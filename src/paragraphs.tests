@@ -1,3 +1,4 @@
+import codec
 import sim
 
 fn outline(markdown: Str) -> List<Text> {
@@ -28,6 +29,17 @@ test "a fingerprint ignores spacing, and nothing else" {
   original = only("if a < b").fingerprint()
   expect only("  if a\n<   b\n").fingerprint() == original
   expect only(each("if a <= b", "If a < b", "if b < a", "```\nif a < b")).fingerprint() != original
+}
+
+// Tallies are saved under fingerprints, so a new way to work them out would lose every history.
+// These were worked out by another program.
+test "fingerprints are the ones in data that's already saved" {
+  expect codec.hex(only("One\ntwo.").fingerprint())
+    == "ab67dbf8212559a9c695ae20117fe4c529e11e14a1b48f643d2dfd6d42cbee17"
+  expect codec.hex(only("```c\na;\nb;\n```").fingerprint())
+    == "b3f02cb7b076da66a2640710cb479ed3dce2d33f265dabb947cb472fbc8319fb"
+  expect codec.hex(only("See ![A cat](cat.png) now.").fingerprint())
+    == "9fecb85fbff117547e7e1ce5018e6946a18950492b5ee17d8146d8421b512d1d"
 }
 
 test "the usual time depends on the kind and the number of words" {
