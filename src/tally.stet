@@ -59,6 +59,9 @@ pub fn Tally.count(edit self, reading: Reading, sign: Sign) {
 pub type Verdict = too_few | hard | skimmed | fine
 
 pub fn Tally.verdict(self) -> Verdict {
+  // No paragraph is called hard on the word of a few readers.
+  claim (result is :hard) == (@readers >= 20 and 3 * @struggled >= @readers)
+
   if @readers >= min_readers and @struggled * 3 >= @readers { return :hard }
   if @skimmers + @readers >= min_readers and @skimmers > @readers { return :skimmed }
   if @readers >= min_readers { :fine } else { :too_few }
