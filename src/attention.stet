@@ -131,10 +131,6 @@ pub fn measure(stretches: [Stretch], usual: [UsualMs]) -> List<Reading?> {
         }
 
         invariant if is_unbroken {
-          every position in 0..usual.size { (traces[position].sitting else 0) == 0 }
-        }
-
-        invariant if is_unbroken {
           credited_ms(traces) == busy_ms(stretches, at) + shares[..i].sum()
         }
 

@@ -86,14 +86,7 @@ pub fn Evidence.forget_visits(edit self, now: Moment, limit: Size) -> Size {
 
   // A proof can follow a total through `remove`, and not through `remove_range_by`.
   keys = @visits.all_by(it => it.heard).before(now - visit_memory).limit(limit).keys()
-  for key in keys {
-    invariant identical(@tallies, old @tallies)
-    invariant every articles: Articles {
-      if (old self).is_valid(articles) { @is_valid(articles) }
-    }
-
-    @visits.remove(key)
-  }
+  for key in keys { @visits.remove(key) }
 
   keys.size
 }

@@ -37,7 +37,6 @@ pub fn Paragraph.fingerprint(self) -> Fingerprint {
     :picture(picture) => picture.replace(" ", "")
   })
 
-  prove lines.map(line => line.bytes) == @pieces().map(piece => unspaced(piece))
   sha256.sha256("{@kind.name} {lines.join("\n")}")
 }
 

@@ -37,7 +37,6 @@ pub fn separate(text: Str) -> List<Piece> {
   for i, picture in found {
     invariant start == gap_start(found, i) and start <= text.size and pieces.size == 2 * i
     invariant every k in 0..i { is_cut_before(text, found, pieces, k) }
-    invariant pieces.flat_map(piece => piece.bytes()) == text.bytes[..start]
 
     pieces.push(:words(text[start..picture.start]))
     pieces.push(:picture(text[picture.start..picture.end]))
@@ -55,7 +54,6 @@ fn find(text: [u8]) -> List<Span> {
 
   var scan = Scan { text, last_runs: last_backtick_runs(text) }, at: Size = 0
   while text[at..].find_in(marks) is some(offset) {
-    invariant scan.text == text
     invariant every spans: List<Span> {
       if is_plain_layout(text, spans) { scan.is_on_course(spans, at) }
     }

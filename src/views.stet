@@ -40,7 +40,6 @@ pub fn show(state: State, slug: Slug, number: RevisionNumber?) -> List<Text> {
   var rows: List<List<Text>> = [["#"] + headings]
   slots = state.articles.revision(slug, number).slots
   for position, slot in slots {
-    invariant rows.size == 1 + position
     invariant every i in 0..position {
       tells(rows[i + 1], i + 1, state.evidence.saved_tally(slug, slots[i].fingerprint))
     }

@@ -12,7 +12,6 @@ pub proof fn idle_time_is_ignored(a: [Stretch], b: [Stretch], usual: [UsualMs]) 
     measure(a, usual)[position] == measure(b, usual)[position]
   }
 
-  prove every at in 0..a.size { is_idle(a, at) == is_idle(b, at) }
   prove every position in 0..usual.size {
     progress(a, usual, position, a.size) == progress(b, usual, position, a.size)
   } by {

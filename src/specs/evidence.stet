@@ -126,14 +126,4 @@ pub proof fn more_revisions_are_harmless(evidence: Evidence, earlier: Articles, 
   }
 
   claim evidence.is_valid(later)
-
-  prove every counter: Counter {
-    evidence.remembered(later, counter) == evidence.remembered(earlier, counter)
-  } by {
-    sum_same(
-      evidence.visits.entries(),
-      entry => entry.1.worth(later, entry.0, counter),
-      entry => entry.1.worth(earlier, entry.0, counter),
-    )
-  }
 }

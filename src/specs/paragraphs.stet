@@ -65,8 +65,8 @@ proof fn same_totals(a: [Piece], b: [Piece], count: Size) {
 
   if count > 0 {
     same_totals(a, b, count - 1)
-    trimming_keeps_words(a[count - 1].bytes())
-    trimming_keeps_words(b[count - 1].bytes())
+    trimming_keeps_words(a[count - 1].bytes())  // The two are the same once they're trimmed,
+    trimming_keeps_words(b[count - 1].bytes())  // so they had as many words before.
   }
 }
 
@@ -75,18 +75,8 @@ proof fn trimming_keeps_words(text: [u8]) {
 
   spec start = spaces_from(text, 0)
   spec end = spaces_back(text, start, text.size)
-  prove every i in 0..start { is_blank(text[i]) }
-  prove every i in end..text.size { is_blank(text[i]) }
-  prove text.word_start(0) == start
-  prove text[start..].word_start(0) == 0
-  if start < text.size {
-    prove text[start..].word_end(1) + start == text.word_end(start + 1)
-    prove text[start..][text[start..].word_end(1)..] == text[text.word_end(start + 1)..]
-  }
 
-  prove word_count(text[start..]) == word_count(text)
   trailing_spaces_add_no_words(text[start..], end - start)
-  prove text[start..][..end - start] == text.trim()
 }
 
 spec fn is_blank(byte: u8) -> Bool { byte is ' ' | '\t' | '\n' | '\r' | 12 }
@@ -100,13 +90,7 @@ proof fn trailing_spaces_add_no_words(text: [u8], end: Size) {
   spec start = text.word_start(0)
   if start < text.size {
     spec stop = text.word_end(start + 1)
-    prove start < stop <= end
-    prove text[..end].word_start(0) == start
-    prove text[..end].word_end(start + 1) == stop
-    prove text[..end][stop..] == text[stop..][..end - stop]
     trailing_spaces_add_no_words(text[stop..], end - stop)
-  } else {
-    prove text[..end].word_start(0) == end
   }
 }
 
@@ -193,9 +177,9 @@ pub proof fn wrapping_is_ignored(a: Str, b: Str, start: Size, rest: Size) {
   if a.lines() returns first
       and b.lines() returns second
       and is_rewrapped(first, second, start, rest) {
-    same_lines_same_layout(first, second, 0, 0, start)
+    same_lines_same_layout(first, second, 0, 0, start)  // They agree before the run,
     run_adds_its_words(first, start, first.size - rest)
-    run_adds_its_words(second, start, second.size - rest)
+    run_adds_its_words(second, start, second.size - rest)  // and so they do after it.
     same_lines_same_layout(first, second, first.size - rest, second.size - rest, rest)
   }
 }

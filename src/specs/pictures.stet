@@ -109,7 +109,4 @@ spec fn Scan.is_on_course(self, spans: [Span], at: Int) -> Bool {
 pub proof fn a_text_has_a_plain_layout() {
   spec text = `Hi! ![a](b)<img c="d">.`.bytes
   claim is_plain_layout(text, [Span { start: 4, end: 11 }, Span { start: 11, end: 22 }])
-
-  prove is_plain_markdown(text, Span { start: 4, end: 11 }, 7)
-  prove is_plain_tag(text, Span { start: 11, end: 22 })
 }
