@@ -87,7 +87,6 @@ pub fn Evidence.forget_visits(edit self, now: Moment, limit: Size) -> Size {
   // A proof can follow a total through `remove`, and not through `remove_range_by`.
   keys = @visits.all_by(it => it.heard).before(now - visit_memory).limit(limit).keys()
   for key in keys { @visits.remove(key) }
-
   keys.size
 }
 

@@ -1,6 +1,8 @@
 // The terms that paragraphs' claims use, and the claims that compare two paragraphs.
 part of paragraphs
 
+// ## Usual time
+
 spec fn word_count(text: [u8]) -> Int { text.word_list().size }
 
 spec fn words_in(piece: Piece) -> Int {
@@ -15,6 +17,27 @@ spec fn words_around(text: [u8], spans: [Span], count: Int) -> Int {
   words_around(text, spans, count - 1)
     + if 0 <= start <= end <= text.size { word_count(text[start..end]) } else { 0 }
 }
+
+spec fn prose_ms(piece: Piece) -> Int {
+  if piece is :picture(_) { 10_000 } else { 250 * words_in(piece) }
+}
+
+proof fn time_adds_up(pieces: [Piece]) {
+  claim pieces.sum(piece => prose_ms(piece))
+    == 10_000 * pieces.count(piece => piece is :picture(_))
+      + 250 * pieces.sum(piece => words_in(piece))
+}
+
+proof fn time_of_cut(text: [u8], spans: [Span], pieces: [Piece], count: Size) {
+  require pictures.is_cut_at(text, spans, pieces), count <= spans.size
+
+  claim pieces[..2 * count + 1].sum(piece => prose_ms(piece))
+    == 10_000 * count + 250 * words_around(text, spans, count + 1)
+
+  if count > 0 { time_of_cut(text, spans, pieces, count - 1) }
+}
+
+// ## Space at pictures
 
 // A piece, without the spaces around its words or anywhere in its picture.
 spec fn unspaced(piece: Piece) -> List<u8> {
@@ -94,27 +117,9 @@ proof fn trailing_spaces_add_no_words(text: [u8], end: Size) {
   }
 }
 
-spec fn prose_ms(piece: Piece) -> Int {
-  if piece is :picture(_) { 10_000 } else { 250 * words_in(piece) }
-}
-
-proof fn time_adds_up(pieces: [Piece]) {
-  claim pieces.sum(piece => prose_ms(piece))
-    == 10_000 * pieces.count(piece => piece is :picture(_))
-      + 250 * pieces.sum(piece => words_in(piece))
-}
-
-proof fn time_of_cut(text: [u8], spans: [Span], pieces: [Piece], count: Size) {
-  require pictures.is_cut_at(text, spans, pieces), count <= spans.size
-
-  claim pieces[..2 * count + 1].sum(piece => prose_ms(piece))
-    == 10_000 * count + 250 * words_around(text, spans, count + 1)
-
-  if count > 0 { time_of_cut(text, spans, pieces, count - 1) }
-}
-
 // ## Splitting
 
+// `Layout` is a slow model of `split` after some lines: the blocks so far, and the one that's open.
 spec data Block { kind: Kind, words: List<List<u8>> }
 spec data Layout { blocks: List<Block> = [], words: List<List<u8>> = [], fence: Str? = none }
 
