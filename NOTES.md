@@ -1,5 +1,12 @@
 # Notes
 
+## Open questions
+- Does rule 7 cover spacing that changes what the Markdown means? Wrapping a fence onto the start of
+  a line opens a code block, and `![a] (b)` isn't a picture. Today these count as edits, since
+  the page shows them differently too.
+- Does rule 4 cover a report that's replayed over two days late? Its visit's id has been dropped by
+  then, for the readers' privacy, so today it counts as a new visit.
+
 ## Rules that must always hold
 1. The time shared among paragraphs never exceeds the time the page was visible.
 2. An unchanged paragraph keeps its history when it moves.
@@ -36,5 +43,6 @@
   skimmed is measured afresh.
 - A report is dropped whole if any line is bad, if it names a revision or a paragraph that doesn't
   exist, or if its page had been open for over a day. The visit's earlier report still stands.
+- Of two reports that cover the same length of a visit, the first to arrive stands.
 - While 500,000 visits are remembered, reports of new ones are dropped and counted as `no_room`.
 - A report that can't be saved, as on a full disk, is logged and dropped.

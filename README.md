@@ -106,24 +106,47 @@ dropped two days after its last report, which leaves only the totals.
 
 ## How sure it is
 
-**Proved,** for any report that has been parsed:
-- It adds no more time to the paragraphs' totals than its page was visible.
-- A paragraph that was on screen in a `quiet` stretch, or in one of over a minute, gets no reading
-  from it, and no more time is shared out than its other visible stretches lasted. The rest of the
-  idle rule is only tested.
-- It changes no total if a report that covers as much of the same visit is remembered.
+**Proved about reports,** once one has been parsed:
+- All that a visit has added to the paragraphs' totals is no more time than its page was visible.
+  If it had no idle stretch, all the time that a paragraph was on screen is shared out.
+- A paragraph gets a reading if, and only if, it was shown and was never on an idle screen. The
+  reading's time, pace and return are those that a slow model of the rules gives.
+- How long a tab was idle changes no reading. Rereading after a break adds nothing to a paragraph
+  that had been read, and time from before and after a break is never added together.
+- A report is dropped only for the reasons in NOTES.md, or because one that covers as much of its
+  visit is remembered, and then it changes no paragraph's figures. Any other takes the place of its
+  visit's earlier one, so a visit counts once for as long as it's remembered.
+- Each reading goes to the totals kept for its own paragraph's words, and to no others.
+- Parsing never crashes. Recording takes back only what was added before, and can't crash and lose
+  the reports that are saved with it, short of a total passing 2^56.
 
-It's also proved that publishing files each paragraph under the fingerprint of its own words,
-wherever it stands, and never changes what an earlier wording is a rewrite of. That the fingerprint
-depends on just the words and pictures, however they're spaced, and that the figures shown are the
-ones kept under it, is only tested.
+**Proved about articles:**
+- Publishing changes no totals, and each paragraph gets those kept under its own fingerprint,
+  wherever it stands. It never changes what an earlier wording is a rewrite of.
+- An article within the limits is accepted, and the reply is `OK` only if the store has confirmed
+  it. No change alters or removes a published revision, which is also checked at every change.
+- Every published paragraph has a wording, and following its earlier wordings comes to an end.
+- SHOW makes a row for each paragraph, and HISTORY one for each of its wordings, from the totals
+  kept for those words. A paragraph is `hard` just when a third of at least 20 readers struggled.
+  Working out percentages and averages, the other verdicts, the usual, rewrite and paragraph
+  columns, and laying out the table are only tested.
+- Each picture that's found gets ten seconds, and the other words get their time. Pictures are
+  proved to be found, in any order, only in the simplest forms of `![text](target)` and `<img …>`
+  (src/specs/pictures.stet), among words with no brackets, tags, escapes or code. Finding any
+  others, such as one with a title or a link, is only tested.
+- Rewrapping or spacing the same words gives the same paragraphs, unless it adds or removes a blank
+  line or a fence. Space in or beside a picture changes neither the fingerprint nor the usual time,
+  so long as the same pictures are found. Telling what's a word or an opening fence, and that any
+  other edit changes the fingerprint, is only tested.
 
-**Checked at every change:** a published revision is never changed or removed.
+The proofs take the word of Stet's libraries, including that its store keeps what it has confirmed.
+Those about saved data start from an empty data folder, and nothing checks an older one against
+them. They're about the functions that decide, so getting a datagram or a command to those, and the
+reply back, is only tested.
 
-**Only tested:** the rest. That includes parsing, finding pictures, usual times, skimming and
-returns, adding readings to the right totals, one report replacing another, matching rewrites,
-verdicts, and surviving crashes and a full disk. The thresholds have been tried on simulated
-readers, and not on real ones.
+**Only tested:** the rest. That includes what a datagram parses to, which visits are forgotten after
+two days, matching rewrites and judging whether they helped, and surviving crashes and a full disk.
+The thresholds have been tried on simulated readers, and not on real ones.
 
 On one core it took in 10,000 reports a second for an article of 50 paragraphs, and held 500,000
 such visits in 240 MB.
@@ -138,3 +161,4 @@ such visits in 240 MB.
 | report, attention | Parsing a report, and what one visit shows |
 | tally, evidence | A paragraph's totals and verdict, and the stored totals and visits |
 | state, views, names, refusal | All that's saved, the replies, and the protocols' small types |
+| specs/ | The terms and slow models that the claims use, and the claims that compare two calls |
