@@ -132,6 +132,17 @@ test "copies of a report that arrive at once count once, even after a power fail
   })
 }
 
+test "a tab that's hidden just as a stretch ends is idle, whichever report comes first" {
+  with_server(() => {
+    _ = publish("a")
+    for ending in each(["", "\nhidden 0"], ["\nhidden 0", ""]) {
+      forward("scroll/1 post 1 v\nactive 50000 1{ending}")
+    }
+
+    expect figures("SHOW post") == ["0 0 - a"]
+  })
+}
+
 test "a shutdown saves the reports that have been taken in" {
   with_server(() => {
     _ = publish("a")
