@@ -156,3 +156,38 @@ test "reports that are lost, repeated or reordered leave what the last would alo
     expect untidy.tally_at(1, position) == tidy.tally_at(1, position)
   }
 }
+
+// Returns every report that a page might send in one visit, in order. It may report during a
+// stretch or at its end, and often no time has passed since it last did.
+fn reports_of_a_page(edit rng: random.Rng) -> List<Text> {
+  var reports = List<Text>(), ended = "1 v"
+  for _ in 0..1 + rng.below(5) {
+    activity = ["active", "active", "quiet", "hidden"][rng.below(4)]
+    screen = if activity == "hidden" { "" } else { " {1 + rng.below(3)}" }
+    ms = 1_000 * rng.below(3)
+    so_far = if activity == "hidden" { "hidden" } else { "quiet" }
+    reports.push("{ended}; {so_far} {ms * rng.below(3) / 2}{screen}")
+    ended.add("; {activity} {ms}{screen}")
+    reports.push(ended)
+  }
+
+  reports
+}
+
+test "of any two reports from a page, the one that it sent later stands" (seed: u64) {
+  var rng = random.new(seed)
+  reports = reports_of_a_page(edit rng)
+  for i, later in reports {
+    var alone = Blog.of(["a", "b", "c"])
+    _ = alone.hear(later)
+    for earlier in reports[..i] {
+      for arrivals in [[earlier, later], [later, earlier]] {
+        var blog = Blog.of(["a", "b", "c"])
+        for lines in arrivals { _ = blog.hear(lines) }
+        for position in 0..3 {
+          expect blog.tally_at(1, position) == alone.tally_at(1, position)
+        }
+      }
+    }
+  }
+}
