@@ -43,6 +43,7 @@
   skimmed is measured afresh.
 - A report is dropped whole if any line is bad, if it names a revision or a paragraph that doesn't
   exist, or if its page had been open for over a day. The visit's earlier report still stands.
-- Of two reports that cover the same length of a visit, the first to arrive stands.
+- Of two reports that cover the same length of a visit, the one in which more happened stands. That
+  counts each stretch, and an `active` one twice. If they're still level, the first to arrive does.
 - While 500,000 visits are remembered, reports of new ones are dropped and counted as `no_room`.
 - A report that can't be saved, as on a full disk, is logged and dropped.

@@ -94,8 +94,9 @@ where `3:40` is 40% of the third.
 | `quiet` | Something else ended it, such as the tab being hidden, or it's still going on |
 | `hidden` | The page wasn't visible, so it lists no paragraphs |
 
-A page may report as often as it likes, and each report has the whole visit so far. The one that
-covers the most time counts. To keep within a datagram, end a stretch at most about once a second.
+A page may report as often as it likes, and each report has the whole visit so far. The one that it
+sent last counts, in whatever order they arrive. Have it report as soon as it's hidden, ending in
+`hidden 0`. To keep within a datagram, end a stretch at most about once a second.
 
 A stretch is **idle** unless it's `active` and lasts at most a minute. So is one that comes just
 after a `quiet` one or just before a `hidden` one. A visit says nothing about a paragraph that was on
@@ -113,9 +114,10 @@ dropped two days after its last report, which leaves only the totals.
   reading's time, pace and return are those that a slow model of the rules gives.
 - How long a tab was idle changes no reading. Rereading after a break adds nothing to a paragraph
   that had been read, and time from before and after a break is never added together.
-- A report is dropped only for the reasons in NOTES.md, or because one that covers as much of its
+- A report is dropped only for the reasons in NOTES.md, or because one that goes as far into its
   visit is remembered, and then it changes no paragraph's figures. Any other takes the place of its
-  visit's earlier one, so a visit counts once for as long as it's remembered.
+  visit's earlier one, so a visit counts once for as long as it's remembered. That the one which
+  goes furthest is the page's last is only tested.
 - Each reading goes to the totals kept for its own paragraph's words, and to no others.
 - Parsing never crashes. Recording takes back only what was added before, and can't crash and lose
   the reports that are saved with it, short of a total passing 2^56.

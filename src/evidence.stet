@@ -19,7 +19,7 @@ const visit_memory = 2 * Duration.from_ms(report.max_visit_ms)
 pub type Outcome =
   | new_visit
   | updated_visit
-  | repeated  // A report that covers as much of this visit has already come.
+  | repeated  // This report of the visit, or a later one, has already come.
   | malformed
   | unknown_revision
   | unknown_paragraph
@@ -27,7 +27,7 @@ pub type Outcome =
   | no_room  // There are too many recent visits to remember another.
 
 data Mark { position: Position, reading: Reading }
-data Visit { heard: Moment, duration_ms: Ms, marks: List<Mark> }
+data Visit { heard: Moment, duration_ms: Ms, event_count: Int = 0, marks: List<Mark> }
 type VisitKey = (Slug, RevisionNumber, VisitId)
 
 data VisitIndexes { heard: store.Index<Moment> }
@@ -90,7 +90,7 @@ pub fn Evidence.forget_visits(edit self, now: Moment, limit: Size) -> Size {
   keys.size
 }
 
-// Of a visit's reports, the one that covers the most time counts, in place of the others.
+// Of a visit's reports, the one that its page sent last counts, in place of the others.
 fn Evidence.record(
   edit self,
   articles: Articles,
@@ -109,6 +109,7 @@ fn Evidence.record(
       and @visits.row(key_of(latest)) is some(visit)
       and visit.heard == now
       and visit.duration_ms == latest.stretches.sum(stretch => stretch.ms)
+      and visit.event_count == events_in(latest)
   }
 
   claim every counter: Counter {
@@ -142,9 +143,8 @@ fn Evidence.record(
   claim @tallies.sum_change(old @tallies, tally => tally.ms) is some(added_ms)
     and added_ms <= attention.visible_ms(latest.stretches)
 
-  // **Repeats.** A report that covers no more than an earlier one of its visit changes no tally.
-  claim if (old @visits).row((latest.slug, latest.revision, latest.visit)) is some(visit)
-      and latest.stretches.sum(stretch => stretch.ms) <= visit.duration_ms {
+  // **Repeats.** A report that goes no further than an earlier one of its visit changes no tally.
+  claim if (old @visits).row(key_of(latest)) is some(visit) and not goes_further(latest, visit) {
     identical(@tallies, old @tallies)
   }
 
@@ -160,12 +160,13 @@ fn Evidence.record(
   revision = articles.revisions.get((slug, latest.revision)) else return :unknown_revision
   if not attention.fits(latest.stretches, revision.slots.size) { return :unknown_paragraph }
   duration_ms = latest.duration_ms() else return :too_old
+  event_count = latest.event_count()
 
   key: VisitKey = (slug, latest.revision, latest.visit)
   known = @visits.get(key)
   match known {
     some(visit) => {
-      if duration_ms <= visit.duration_ms { return :repeated }
+      if (duration_ms, event_count) <= (visit.duration_ms, visit.event_count) { return :repeated }
       @count(slug, revision, visit.marks, -1)
     }
     none => if @visits.size() >= room { return :no_room }
@@ -173,7 +174,7 @@ fn Evidence.record(
 
   marks = marks_for(revision, latest)
   @count(slug, revision, marks, 1)
-  @visits.put(key, Visit { heard: now, duration_ms, marks })
+  @visits.put(key, Visit { heard: now, duration_ms, event_count, marks })
   if known is none { :new_visit } else { :updated_visit }
 }
 

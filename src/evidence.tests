@@ -48,11 +48,12 @@ test "a later report takes back what an earlier one said" {
   expect blog.tally_at(1, 0) == Tally {}
 }
 
-test "of two reports that cover the same time, the first stands" {
+test "of two reports that cover the same time, the first stands unless more happened in the other" {
   var blog = Blog.of(["a"])
   expect blog.hear("1 v; quiet 2000 1") == :new_visit
-  expect blog.hear("1 v; active 2000 1") == :repeated
-  expect blog.tally_at(1, 0) == Tally {}
+  expect blog.hear("1 v; active 2000 1") == :updated_visit
+  expect blog.hear(each("1 v; quiet 2000 1", "1 v; active 2000")) == :repeated
+  expect blog.tally_at(1, 0) == Tally { readers: 1, slow: 1, struggled: 1, ms: 2_000 }
 }
 
 test "a report that can't be used changes no tally, and is counted" {

@@ -34,6 +34,12 @@ pub fn Report.duration_ms(self) -> Ms? {
   total
 }
 
+// Counts the times that a stretch began, or that the reader ended one. Of a page's reports that
+// cover the same time, the later has more.
+pub fn Report.event_count(self) -> Int {
+  @stretches.size + @stretches.count(stretch => stretch.activity is :active)
+}
+
 pub fn parse(datagram: [u8]) -> Report? {
   claim never panics
   claim terminates

@@ -89,6 +89,16 @@ spec fn due(readings: [Reading?], revision: Revision, counter: Counter, count: I
   worth(reading, counter.figure)
 }
 
+spec fn events_in(latest: Report) -> Int {
+  latest.stretches.size + latest.stretches.count(stretch => stretch.activity is :active)
+}
+
+spec fn goes_further(latest: Report, visit: Visit) -> Bool {
+  duration_ms = latest.stretches.sum(stretch => stretch.ms)
+  duration_ms > visit.duration_ms
+    or (duration_ms == visit.duration_ms and events_in(latest) > visit.event_count)
+}
+
 spec fn Evidence.outcome_for(self, articles: Articles, latest: Report, room: Size) -> Outcome {
   revision = articles.revisions.row((latest.slug, latest.revision)) else return :unknown_revision
   if any stretch in latest.stretches {
@@ -97,10 +107,9 @@ spec fn Evidence.outcome_for(self, articles: Articles, latest: Report, room: Siz
     return :unknown_paragraph
   }
 
-  duration_ms = latest.stretches.sum(stretch => stretch.ms)
-  if duration_ms > 86_400_000 { return :too_old }
+  if latest.stretches.sum(stretch => stretch.ms) > 86_400_000 { return :too_old }
   match @visits.row(key_of(latest)) {
-    some(visit) => if duration_ms > visit.duration_ms { :updated_visit } else { :repeated }
+    some(visit) => if goes_further(latest, visit) { :updated_visit } else { :repeated }
     none => if @visits.count_in(:all) < room { :new_visit } else { :no_room }
   }
 }
