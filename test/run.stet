@@ -4,26 +4,9 @@ import exec
 import net
 import settings
 import tasks
+import ./support/collector { ask, start }
 
 const max_datagram_size = 65_507
-
-fn start(port: net.Port) -> exec.Child {
-  program = Env.get("PROGRAM") else panic("PROGRAM isn't set")
-  arguments: List<Text> = ["--reports", "127.0.0.1:{port}", "--author-port", "{port}"]
-  options = exec.Start { output: :pipe, error: :inherit }
-  :started(server) = exec.start(exec.any_program(program, arguments), options)
-    else panic("the collector didn't start")
-  if Exec.stream(server, :output)?.next() is none { panic("the collector isn't ready") }
-  server
-}
-
-fn ask(port: net.Port, command: Str) -> Text {
-  connection = net.connect("127.0.0.1", port)
-  connection.add("{command}\nQUIT\n".bytes)
-  var reply = List<u8>()
-  while connection.next() is some(bytes) { reply.extend(bytes) }
-  reply.utf8_lossy()
-}
 
 fn expect_reply(port: net.Port, command: Str, part: Str) {
   for _ in 0..200 {
