@@ -2,9 +2,16 @@
 import exec
 import net
 
-pub fn start(port: net.Port, settings: List<exec.EnvVar> = []) -> exec.Child {
+pub fn start(port: net.Port, folder: Str = "data", settings: List<exec.EnvVar> = []) -> exec.Child {
   program = Env.get("PROGRAM") else panic("PROGRAM isn't set")
-  arguments: List<Text> = ["--reports", "127.0.0.1:{port}", "--author-port", "{port}"]
+  arguments: List<Text> = [
+    "--reports",
+    "127.0.0.1:{port}",
+    "--author-port",
+    "{port}",
+    "--data",
+    folder,
+  ]
   options = exec.Start { output: :pipe, error: :inherit, settings }
   :started(server) = exec.start(exec.any_program(program, arguments), options)
     else panic("the collector didn't start")
