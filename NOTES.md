@@ -15,6 +15,7 @@
 5. A revision that I was told is published is never lost or changed.
 6. A picture gets its ten seconds, and the words beside it get theirs, in whatever order they stand.
 7. Wrapping or spacing a paragraph differently changes neither its usual time nor its history.
+8. No number of reports can take the memory that I need to publish.
 
 ## Other rules
 - A tab is idle after a minute with no scroll, key, pointer or touch, or whenever a pause doesn't
@@ -45,5 +46,7 @@
   exist, or if its page had been open for over a day. The visit's earlier report still stands.
 - Of two reports that cover the same length of a visit, the one in which more happened stands. That
   counts each stretch, and an `active` one twice. If they're still level, the first to arrive does.
-- While 500,000 visits are remembered, reports of new ones are dropped and counted as `no_room`.
+- While 500,000 visits are remembered, reports of new ones are dropped and counted as `no_room`. So
+  is every datagram while the data is within 72 MB of 70% of the memory limit, since the rest is
+  kept for the author.
 - A report that can't be saved, as on a full disk, is logged and dropped.

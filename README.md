@@ -151,7 +151,9 @@ two days, matching rewrites and judging whether they helped, and surviving crash
 The thresholds have been tried on simulated readers, and not on real ones.
 
 On one core it took in 10,000 reports a second for an article of 50 paragraphs, and held 500,000
-such visits in 240 MB.
+such visits in 240 MB. A visit takes about 24 bytes for each paragraph that it was measured on. Set
+`STET_MEMORY`, as in `STET_MEMORY=1G`, if the collector mustn't use the whole machine's memory. It
+turns reports away before that's full, to leave room to publish, so give it at least 256 MB.
 
 ## The code
 

@@ -24,7 +24,7 @@ pub type Outcome =
   | unknown_revision
   | unknown_paragraph
   | too_old  // The page had been open for over a day.
-  | no_room  // There are too many recent visits to remember another.
+  | no_room  // There are too many recent visits to remember another, or memory is short.
 
 data Mark { position: Position, reading: Reading }
 data Visit { heard: Moment, duration_ms: Ms, event_count: Int = 0, marks: List<Mark> }
@@ -74,6 +74,13 @@ pub fn Evidence.receive(edit self, articles: Articles, datagram: [u8], now: Mome
 
   @outcomes.put(outcome.name, @count_of(outcome) + 1)
   outcome
+}
+
+// Counts datagrams that there's no memory for.
+pub fn Evidence.turn_away(edit self, count: Size) {
+  claim identical(@tallies, old @tallies) and identical(@visits, old @visits)
+
+  @outcomes.put(Outcome.no_room.name, @count_of(:no_room) + count)
 }
 
 // Forgets up to `limit` visits that are over, and returns how many. The tallies keep what they

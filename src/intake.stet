@@ -2,6 +2,7 @@
 // can't use it to flood someone else, and it never looks at who sent a report.
 import net
 import tasks
+import server/config
 import server/rules
 import ./state { database }
 
@@ -10,6 +11,10 @@ const max_datagram_size = 65_536  // This is more than UDP can carry, so none is
 // Reports that are waiting together are saved together, with one write to the disk.
 const max_batch_size = 64
 const max_batches_at_once = 16
+
+// Anyone can send reports, so they mustn't take the memory that the author needs. Publishing can
+// take up to 48 MB, and the batches that are already on their way can add 24 MB of visits.
+const reserved_bytes = (48 + 24) << 20
 
 const sweep_interval = 10m
 const max_sweep_size = 2_000  // Reports wait while a sweep's change is made.
@@ -50,8 +55,13 @@ fn next_batch(socket: net.Socket) -> tasks.Next<Batch> {
 
 // Nobody sends a datagram again, so a shutdown lets this finish.
 fn save(batch: Batch) {
+  has_room = config.has_memory_for_growth(reserved_bytes)
   tasks.uncanceled(5s, () => database.change(rules.no_caller(), (state, tx) => {
-    for datagram in batch { _ = state.evidence.receive(state.articles, datagram, tx.now) }
+    if has_room {
+      for datagram in batch { _ = state.evidence.receive(state.articles, datagram, tx.now) }
+    } else {
+      state.evidence.turn_away(batch.size)
+    }
   })) catch e {
     Log.line("{batch.size.with_noun("report", "reports")} may not have been saved: {e}")
   }

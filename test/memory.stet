@@ -1,22 +1,24 @@
 // Sends the built collector more visits than its memory can hold, in each way that they can add up.
-// STATUS has to count every report, and the author has to be able to go on reading and publishing.
+// STATUS has to count the reports, and the author has to be able to go on reading and publishing.
+import error
 import exec
 import net
 import settings
 import tasks
 import ./support/collector { ask, start }
 
-const burst_size = 25  // This many of the largest reports here fit in the system's buffer.
-
-fn publish(port: net.Port, markdown: Str) {
-  reply = ask(port, "PUBLISH post {markdown.size}\n{markdown}")
+fn publish(port: net.Port, slug: Str, markdown: Str) {
+  reply = ask(port, "PUBLISH {slug} {markdown.size}\n{markdown}")
   if not reply.starts_with("OK") { panic("a revision was refused: {reply}") }
 }
 
-// This has 1000 paragraphs and 1 MiB.
-fn largest_article(draft: Str) -> Text {
-  words = List.filled_by(225, i => "w{i}").join(" ")
-  List.filled_by(1_000, i => "{draft}{i} {words}").join("\n\n").pad_end(1 << 20)
+// This is 1 MiB of different words, which takes the most memory to match with its rewrite.
+fn costliest_article(first_word: Int) -> Text {
+  List.filled_by(209_715, i => (first_word + i).to_radix(36, 4)).join(" ")
+}
+
+fn numbers(count: Int, separator: Str) -> Text {
+  List.filled_by(count, i => "{i + 1}").join(separator)
 }
 
 // Returns whether STATUS comes to count this many datagrams within ten seconds.
@@ -32,11 +34,11 @@ fn comes_to(port: net.Port, total: Int) -> Bool {
 }
 
 // Has the same visits report once for each of `widths`, with that many paragraphs on screen.
-fn flood(port: net.Port, visits: Int, widths: [Int]) {
-  :ok(web) = Udp.connect("127.0.0.1", port) else panic("there's no UDP socket")
+fn send_steadily(port: net.Port, web: net.Socket, visits: Int, widths: [Int]) {
   var sent = 0
   for width in widths {
-    screen = List.filled_by(width, i => "{i + 1}").join(" ")
+    screen = numbers(width, " ")
+    burst_size = if width <= 200 { 100 } else { 25 }  // A burst has to fit in the system's buffer.
     for visit in 0..visits {
       _ = Udp.write(web, "scroll/1 post 1 v{visit}\nactive {width} {screen}")
       sent += 1
@@ -45,21 +47,37 @@ fn flood(port: net.Port, visits: Int, widths: [Int]) {
   }
 }
 
-fn try_flood(port: net.Port, folder: Str, visits: Int, widths: [Int]) {
-  server = start(port, folder, [exec.EnvVar { name: "STET_MEMORY", value: "128M" }])
-  publish(port, largest_article("old"))
-  flood(port, visits, widths)
+// This keeps as many batches on their way as there can be, so the system drops some datagrams.
+fn send_at_once(port: net.Port, web: net.Socket) {
+  screen = numbers(1_000, " ")
+  deadline = Clock.monotonic() + 2m
+  var sent = 0
+  while ask(port, "STATUS").contains("no_room 0") {
+    if Clock.monotonic() > deadline { panic("no report was turned away") }
+    for _ in 0..2_000 {
+      _ = Udp.write(web, "scroll/1 post 1 v{sent}\nactive 1000 {screen}")
+      sent += 1
+    }
+  }
+}
 
-  // A third of the memory holds over 1,500 of the largest visits. Each skims the first paragraph.
+fn try_flood(port: net.Port, folder: Str, flood: fn(net.Socket) fails error.Error) {
+  server = start(port, folder, [exec.EnvVar { name: "STET_MEMORY", value: "256M" }])
+  publish(port, "post", numbers(1_000, "\n\n"))
+  :ok(web) = Udp.connect("127.0.0.1", port) else panic("there's no UDP socket")
+  flood(web)
+
+  // A third of the memory holds over 3,000 of the largest visits. Each skims the first paragraph.
   top_row = ask(port, "SHOW post").lines()[2].words().list()
-  if (top_row[2].to_int() else 0) < 1_500 { panic("too few visits were counted: {top_row}") }
-  publish(port, largest_article("new"))
+  if (top_row[2].to_int() else 0) < 3_000 { panic("too few visits were counted: {top_row}") }
+  for first_word in [0, 100_000] { publish(port, "other", costliest_article(first_word)) }
   if exec.stop(server, :term, 10s) is not :exited(0) { panic("it didn't stop cleanly") }
 }
 
 fn main() {
   port = settings.port("PORT") else panic("PORT isn't set")
-  try_flood(port, "large", visits: 7_000, widths: [1_000])
-  try_flood(port, "small", visits: 30_000, widths: [200])
-  try_flood(port, "growing", visits: 7_000, widths: [1, 1_000])
+  try_flood(port, "large", web => send_steadily(port, web, visits: 10_000, widths: [1_000]))
+  try_flood(port, "small", web => send_steadily(port, web, visits: 50_000, widths: [200]))
+  try_flood(port, "growing", web => send_steadily(port, web, visits: 10_000, widths: [1, 1_000]))
+  try_flood(port, "sudden", web => send_at_once(port, web))
 }
