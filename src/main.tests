@@ -189,6 +189,16 @@ test "the author sees each paragraph's history, wherever it has moved" {
   })
 }
 
+test "a paragraph keeps its history when it moves below a code block" {
+  with_server(() => {
+    code = each("1. ```sh\n   make\n   ```", "```yaml\nfence: |\n    ```\n```")
+    _ = publish("Alpha\n\n{code}\n\nBeta")
+    forward("scroll/1 post 1 v\nactive 1000 1")
+    _ = publish("{code}\n\nBeta\n\nAlpha")
+    expect figures("SHOW post")[1..] == ["0 0 - Beta", "1 0 1.0s Alpha"]
+  })
+}
+
 test "only what has been published can be shown" {
   with_server(() => {
     expect ask("ARTICLES") == "OK 0"
