@@ -25,6 +25,56 @@ test "as in Markdown, a fence that's wrapped onto the start of a line opens a co
   expect outline("Type\n``` and\ngo on.") == ["prose: Type", "code: go on."]
 }
 
+// Each of these has what comes before an opening fence, and the indentation of the lines after it.
+const margins: List<(Text, Text)> = [
+  ("", ""),
+  ("   ", "   "),
+  ("\t", "    "),
+  ("- ", "  "),
+  ("*   ", "    "),
+  ("+\t", "\t"),
+  ("1. ", "   "),
+  ("  10) ", "      "),
+  ("- 2. ", "     "),
+  ("123456789.\t", "\t\t\t"),
+]
+
+// Markdown shows all of these as code. "@" stands for the block's own fence.
+const code_lines: List<Text> = [
+  "", "a b", "    @", "\t\t@", "      @@", "@ a", "- @", "1. @", "``", "~~",
+]
+
+const prose_lines: List<Text> = [
+  "Words.", "- An item", "1. ```a``` is code", "-``` a", "1.~~~", "1 ~~~", ". ~~~", "a. ~~~",
+  "- See ~~~", "1234567890. ~~~",
+]
+
+type Drawn = prose(u8) | code(margin: u8, fence: u8, lines: List<u8>, closing_indent: u8)
+
+fn pick<T: Copy + Owned>(samples: [T], n: u8) -> T { samples[Int(n) % samples.size] }
+
+test "each code block is one paragraph, in a list or not, whatever it holds" (blocks: List<Drawn>) {
+  var markdown = "", expected = List<Text>()
+  for block in blocks {
+    match block {
+      :prose(n) => {
+        markdown.add("{pick(prose_lines, n)}\n\n")
+        expected.push("prose: {pick(prose_lines, n)}")
+      }
+      :code(margin, n, lines, closing_indent) => {
+        (opening, indent) = pick(margins, margin)
+        fence = ["```", "~~~", "````"][Int(n) % 3]
+        code = lines.map(line => "{indent}{pick(code_lines, line).replace("@", fence)}\n").join("")
+        closing = "{indent}{" ".repeat(Int(closing_indent) % 4)}{fence}"
+        markdown.add("{opening}{fence}sh\n{code}{closing}\n\n")
+        expected.push("code: {code.words().list().join(" ")}")
+      }
+    }
+  }
+
+  expect outline(markdown) == expected
+}
+
 test "a fingerprint ignores spacing, and nothing else" {
   original = only("if a < b").fingerprint()
   expect only("  if a\n<   b\n").fingerprint() == original
