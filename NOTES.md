@@ -39,6 +39,9 @@
 - As in Markdown, a backslash makes the next mark plain text, and backticks make code only if a run
   of just as many follows. A picture that's never closed is words, and one in another's text is part
   of that one. Unlike in Markdown, a target may have spaces, as `{{ site.url }}/a.png` does.
+- An opening fence may be indented, or follow a list's markers, which add no words. As in Markdown, a
+  fence that's indented four columns more than it doesn't close its block. Unlike in Markdown, a
+  block that's never closed lasts to the article's end even in a list, and one in a `>` quote is prose.
 - A return takes at least a second. Going back to a paragraph that was only skimmed isn't one.
 - After a break, a paragraph that had been read gets no more time, and one that had only been
   skimmed is measured afresh.

@@ -138,8 +138,8 @@ dropped two days after its last report, which leaves only the totals.
   others, such as one with a title or a link, is only tested.
 - Rewrapping or spacing the same words gives the same paragraphs, unless it adds or removes a blank
   line or a fence. Space in or beside a picture changes neither the fingerprint nor the usual time,
-  so long as the same pictures are found. Telling what's a word or an opening fence, and that any
-  other edit changes the fingerprint, is only tested.
+  so long as the same pictures are found. Telling what's a word or an opening fence, how far a fence
+  is indented, and that any other edit changes the fingerprint, is only tested.
 
 The proofs take the word of Stet's libraries, including that its store keeps what it has confirmed.
 Those about saved data start from an empty data folder, and nothing checks an older one against

@@ -95,18 +95,18 @@ pub fn split(markdown: Str) -> List<Paragraph> {
   // space is between them.
   claim are_blocks(result, layout(markdown.lines(), markdown.lines().size).finished())
 
-  var found = List<Paragraph>(), words = List<Str>(), open_fence: Str? = none
+  var found = List<Paragraph>(), words = List<Str>(), open_fence: Fence? = none
   lines = markdown.lines()
   for at, line in lines {
     spec so_far = layout(lines, at)
 
     invariant are_blocks(found, so_far.blocks)
     invariant words.map(word => word.bytes) == so_far.words
-    invariant open_fence == so_far.fence and (open_fence is none or open_fence?.size != 0)
+    invariant open_fence == so_far.fence and (open_fence is none or open_fence?.marks.size != 0)
 
     trimmed = unicode.trim(line)
     if open_fence is some(fence) {
-      if closes(fence, trimmed) {
+      if fence.is_closed_by(line) {
         found.push(code_block(words))
         words.clear()
         open_fence = none
@@ -114,7 +114,7 @@ pub fn split(markdown: Str) -> List<Paragraph> {
         words.extend(unicode.words(trimmed))
       }
     } else {
-      open_fence = opening_fence(trimmed)
+      open_fence = opening_fence(line)
       if open_fence is none and not trimmed.is_empty() {
         words.extend(unicode.words(trimmed))
       } else if not words.is_empty() {
@@ -137,17 +137,66 @@ fn code_block(words: [Str]) -> Paragraph { Paragraph { kind: :code, text: words.
 
 fn plain_block(words: [Str]) -> Paragraph { Paragraph { kind: :prose, text: words.join(" ") } }
 
-// Returns the three or more backticks or tildes that open a code block.
-fn opening_fence(line: Str) -> Str? {
-  mark = try line.chars.first()
+// The three or more backticks or tildes that opened a code block, and the column that they start
+// in.
+data Fence { marks: Str, column: Int }
+
+fn opening_fence(line: Str) -> Fence? {
+  claim never panics
+  claim terminates
+  claim result is none or result?.marks.size != 0
+
+  var text = without_indent(line)
+  while without_list_marker(text) is some(item) {
+    decreases text.size
+
+    text = item
+  }
+
+  mark = try text.chars.first()
   if mark is not '`' | '~' { return none }
-  (fence, rest) = unicode.split_prefix_where(line, c => c == mark)
+  (marks, rest) = unicode.split_prefix_where(text, c => c == mark)
 
   // With more backticks after it, it's code inside a sentence.
-  if fence.size < 3 or (mark == '`' and rest.has('`')) { return none }
-  fence
+  if marks.size < 3 or (mark == '`' and rest.has('`')) { return none }
+  Fence { marks, column: column_of(text, line) }
 }
 
-fn closes(fence: Str, line: Str) -> Bool {
-  line.starts_with(fence) and line.bytes.all(c => c == fence[0])
+// As in Markdown, a fence that's indented by four more columns is part of the code.
+fn Fence.is_closed_by(self, line: Str) -> Bool {
+  trimmed = unicode.trim(line)
+  trimmed.starts_with(@marks)
+    and trimmed.bytes.all(c => c == @marks[0])
+    and column_of(without_indent(line), line) < @column + 4
+}
+
+fn without_indent(text: Str) -> Str { unicode.split_prefix_where(text, c => c.is_space()).1 }
+
+// Returns what follows a marker such as "- " or "12. ", if the text starts with one.
+fn without_list_marker(text: Str) -> Str? {
+  claim never panics
+  claim terminates
+  claim if result is some(item) { item.size < text.size }
+
+  (digits, rest) = unicode.split_prefix_where(text, c => c is '0'..='9')
+  match (digits.size, rest.get(0), rest.get(1)) {
+    (0, some('-' | '+' | '*'), some(' ' | '\t')) => without_indent(rest[1..])
+    (1..=9, some('.' | ')'), some(' ' | '\t')) => without_indent(rest[1..])
+    else => none
+  }
+}
+
+// Returns the column in which `ending`, the last part of `line`, starts.
+fn column_of(ending: Str, line: Str) -> Int {
+  claim never panics
+  claim terminates
+
+  var column = 0
+  for at in 0..line.size - ending.size {
+    invariant 0 <= column <= 4 * at
+
+    column += if line[at] == '\t' { 4 - column % 4 } else { 1 }
+  }
+
+  column
 }

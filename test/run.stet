@@ -38,6 +38,7 @@ fn crowded_paragraphs() -> List<(Text, Text)> {
     ("<img>".repeat(209_715), "2097150.0s"),
     ("{"[".repeat(200_000)}<img>{"](a)".repeat(200_000)}", "10.0s"),
     ("![".repeat(500_000), "1.0s"),
+    ("- ".repeat(500_000), "125000.0s"),
     ("![](".repeat(250_000), "1.0s"),
     (`![]( "a`.repeat(139_999), "35000.0s"),
     ("[<img>][".repeat(124_999), "1281240.0s"),

@@ -121,7 +121,7 @@ proof fn trailing_spaces_add_no_words(text: [u8], end: Size) {
 
 // `Layout` is a slow model of `split` after some lines: the blocks so far, and the one that's open.
 spec data Block { kind: Kind, words: List<List<u8>> }
-spec data Layout { blocks: List<Block> = [], words: List<List<u8>> = [], fence: Str? = none }
+spec data Layout { blocks: List<Block> = [], words: List<List<u8>> = [], fence: Fence? = none }
 
 // To a proof, this is none if the call doesn't return.
 fn words_of(line: Str) -> List<Str>? { unicode.words(unicode.trim(line)) }
@@ -142,12 +142,13 @@ spec fn Layout.finished(self) -> List<Block> {
 }
 
 // Whether a line is blank or opens a code block, or else closes the one that `open_fence` began.
-spec fn is_edge(line: Str, open_fence: Str?) -> Bool {
+spec fn is_edge(line: Str, open_fence: Fence?) -> Bool {
   trimmed = unicode.trim(line)
-  fence = open_fence else return trimmed.is_empty() or opening_fence(trimmed) is not none
-  fence.size > 0
-    and fence.bytes.is_prefix_of(trimmed.bytes)
-    and every byte in trimmed.bytes { byte == fence[0] }
+  fence = open_fence else return trimmed.is_empty() or opening_fence(line) is not none
+  fence.marks.size > 0
+    and fence.marks.bytes.is_prefix_of(trimmed.bytes)
+    and (every byte in trimmed.bytes { byte == fence.marks[0] })
+    and column_of(without_indent(line), line) < fence.column + 4
 }
 
 spec fn layout(lines: [Str], count: Int) -> Layout {
@@ -159,7 +160,7 @@ spec fn layout(lines: [Str], count: Int) -> Layout {
 
   Layout {
     blocks: earlier.finished(),
-    fence: if earlier.fence is none { opening_fence(unicode.trim(line)) } else { none },
+    fence: if earlier.fence is none { opening_fence(line) } else { none },
   }
 }
 
