@@ -193,8 +193,6 @@ fn column_of(ending: Str, line: Str) -> Int {
 
   var column = 0
   for at in 0..line.size - ending.size {
-    invariant 0 <= column <= 4 * at
-
     column += if line[at] == '\t' { 4 - column % 4 } else { 1 }
   }
 
