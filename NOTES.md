@@ -2,10 +2,23 @@
 
 ## Open questions
 - Does rule 7 cover spacing that changes what the Markdown means? Wrapping a fence onto the start of
-  a line opens a code block, and `![a] (b)` isn't a picture. Today these count as edits, since
-  the page shows them differently too.
-- Does rule 4 cover a report that's replayed over two days late? Its visit's id has been dropped by
-  then, for the readers' privacy, so today it counts as a new visit.
+  a line opens a code block, indenting a closing one by four leaves the block open, and `![a] (b)`
+  isn't a picture. Today these count as edits, since the page shows them differently too.
+- Should indenting code, or naming another language after its fence, be an edit? Today neither is,
+  so mending a Python sample's indentation makes no revision, and she can't see whether it helped.
+- Does rule 4 cover a report that comes over two days after its visit's last one? That may be a
+  replay, or a laptop that slept through a weekend, if the page's clock stopped too. The visit's id
+  has been dropped by then, for the readers' privacy, so today it counts again. Reports could carry
+  the day that the page was loaded instead, so that late ones are dropped.
+- Does rule 2 cover a paragraph that's right under a heading, with no blank line? Today the two are
+  one paragraph, so both lose their figures if either moves. Splitting them would renumber pages.
+- Should a report of a page that's been open for over a day still set its idle paragraphs aside?
+  Today it's dropped, as if it were lost. So if the earlier report ended in `active` and the page was
+  then hidden without reporting, that stretch goes on counting.
+- Should `3:0` or a time such as `4200.5` be accepted? Today either spoils its report, and so every
+  later one of that visit.
+- When there's no room, should the oldest visits be forgotten early? Today new ones are turned away
+  for up to two days, so a flood of made-up reports shuts out real ones, but none counts twice.
 
 ## Rules that must always hold
 1. The time shared among paragraphs never exceeds the time the page was visible.
@@ -23,8 +36,8 @@
   is judged on a few readers. Someone who stares at one screen for longer isn't measured there.
 - Identical paragraphs in an article share one history.
 - A paragraph is unchanged if only its spacing differs: how much space is between its words, or
-  whether there's any in or beside a picture. Any other edit, even of a comma, starts new figures,
-  and the old ones stay in its history.
+  whether there's any in or beside a picture. A code block's fence lines are no part of it. Any other
+  edit, even of a comma, starts new figures, and the old ones stay in its history.
 - A paragraph that's removed and later restored gets its history back. A history never moves to
   another article.
 - A visit counts once for a paragraph that has several copies, by the first copy that was measured.
@@ -34,8 +47,8 @@
   whole, and a merge is a rewrite of its closest part.
 - A rewrite is compared with the latest earlier wording that had 20 readers.
 - A report for an old revision still counts, for the paragraphs that it showed.
-- Words are counted at spaces and at the edges of pictures, so a period just after one is a word. No
-  paragraph's usual time is under a second.
+- Words are counted at spaces and at the edges of pictures, so a period just after one is a word,
+  and so is a whole passage of Chinese. No paragraph's usual time is under a second.
 - As in Markdown, a backslash makes the next mark plain text, and backticks make code only if a run
   of just as many follows. A picture that's never closed is words, and one in another's text is part
   of that one. Unlike in Markdown, a target may have spaces, as `{{ site.url }}/a.png` does.

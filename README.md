@@ -86,7 +86,7 @@ A report is one datagram of text, and gets no reply.
 The first line has the article, the revision that the page shows, and an id of up to 64 characters
 that the page makes up at random each time it's loaded. Each later line is a stretch in which the
 screen stood still. It has a kind, a length in milliseconds, and the paragraphs on screen in order,
-where `3:40` is 40% of the third.
+where `3:40` is 40% of the third. The numbers are whole, and a percentage is from 1 to 100.
 
 | Kind | Meaning |
 |-|-|
@@ -103,13 +103,14 @@ after a `quiet` one or just before a `hidden` one. A visit says nothing about a 
 an idle screen, and rereading after a break doesn't count.
 
 No address or other detail of a reader is stored. A visit's id and its times for each paragraph are
-dropped two days after its last report, which leaves only the totals.
+dropped two days after its last report, which leaves only the totals. That's checked every ten
+minutes, and they may stay in the data folder's files for another day.
 
 ## How sure it is
 
 **Proved about reports,** once one has been parsed:
 - All that a visit has added to the paragraphs' totals is no more time than its page was visible.
-  If it had no idle stretch, all the time that a paragraph was on screen is shared out.
+  If it had no idle stretch, all the time that a paragraph was on screen is shared among its readings.
 - A paragraph gets a reading if, and only if, it was shown and was never on an idle screen. The
   reading's time, pace and return are those that a slow model of the rules gives.
 - How long a tab was idle changes no reading. Rereading after a break adds nothing to a paragraph
@@ -118,15 +119,17 @@ dropped two days after its last report, which leaves only the totals.
   visit is remembered, and then it changes no paragraph's figures. Any other takes the place of its
   visit's earlier one, so a visit counts once for as long as it's remembered. That the one which
   goes furthest is the page's last is only tested.
-- Each reading goes to the totals kept for its own paragraph's words, and to no others.
+- Each reading goes to the totals kept for its own paragraph's words, and to no others. Of identical
+  paragraphs, only the first that has a reading counts.
 - Parsing never crashes. Recording takes back only what was added before, and can't crash and lose
   the reports that are saved with it, short of a total passing 2^56.
 
 **Proved about articles:**
 - Publishing changes no totals, and each paragraph gets those kept under its own fingerprint,
   wherever it stands. It never changes what an earlier wording is a rewrite of.
-- An article within the limits is accepted, and the reply is `OK` only if the store has confirmed
-  it. No change alters or removes a published revision, which is also checked at every change.
+- An article within the limits is handed to the store, and the reply is `OK` only if the store has
+  confirmed it. No change alters or removes a published revision, which is also checked at every
+  change.
 - Every published paragraph has a wording, and following its earlier wordings comes to an end.
 - SHOW makes a row for each paragraph, and HISTORY one for each of its wordings, from the totals
   kept for those words. A paragraph is `hard` just when a third of at least 20 readers struggled.
@@ -147,13 +150,14 @@ them. They're about the functions that decide, so getting a datagram or a comman
 reply back, is only tested.
 
 **Only tested:** the rest. That includes what a datagram parses to, which visits are forgotten after
-two days, matching rewrites and judging whether they helped, and surviving crashes and a full disk.
+two days, matching rewrites and judging whether they helped, turning reports away when memory is
+short, and surviving crashes and a full disk.
 The thresholds have been tried on simulated readers, and not on real ones.
 
 On one core it took in 10,000 reports a second for an article of 50 paragraphs, and held 500,000
-such visits in 240 MB. A visit takes about 24 bytes for each paragraph that it was measured on. Set
-`STET_MEMORY`, as in `STET_MEMORY=1G`, if the collector mustn't use the whole machine's memory. It
-turns reports away before that's full, to leave room to publish, so give it at least 256 MB.
+such visits in 240 MB. A visit to 1,000 paragraphs takes about 24 KB. Set `STET_MEMORY`, as in
+`STET_MEMORY=1G`, if the collector mustn't use the whole machine's memory. It turns reports away
+before that's full, to leave room to publish, so give it at least 256 MB.
 
 ## The code
 
