@@ -199,6 +199,34 @@ test "a paragraph keeps its history when it moves below a code block" {
   })
 }
 
+const closure = "A closure captures the variables around it by reference."
+const frame = "Each call pushes a frame on the stack."
+
+// Returns each row's readers, usual time, verdict and rewrite.
+fn verdicts(command: Str) -> List<Text> {
+  reply = ask(command)
+  rows = reply.lines()[2..].map(line => line.words().list())
+  rows.map(cells => "{cells[1]} {cells[7]} {cells[8]} {cells[9]}")
+}
+
+test "a paragraph keeps its figures when it moves to or from a heading, or that's reworded" {
+  with_server(() => {
+    expect publish("## Closures\n{closure}\n\n{frame}") == "OK 1\nrevision 1 paragraphs 3"
+    for i in 0..20 {
+      forward("scroll/1 post 1 v{i}\nactive 500 1\nactive 6000 2\nactive 2000 3")
+    }
+
+    expect verdicts("SHOW post") == ["20 1.0s fine -", "20 2.3s hard -", "20 2.0s fine -"]
+
+    expect publish("## Closures\n{frame}\n\n{closure}") == "OK 1\nrevision 2 paragraphs 3"
+    expect verdicts("SHOW post") == ["20 1.0s fine -", "20 2.0s fine -", "20 2.3s hard -"]
+
+    expect publish("## Closures\n\n{frame}\n\n{closure}") == "OK 1\nrevision 2 paragraphs 3"
+    expect publish("## Captures\n{frame}\n\n{closure}") == "OK 1\nrevision 3 paragraphs 3"
+    expect verdicts("SHOW post") == ["0 1.0s too_few -", "20 2.0s fine -", "20 2.3s hard -"]
+  })
+}
+
 test "only what has been published can be shown" {
   with_server(() => {
     expect ask("ARTICLES") == "OK 0"
