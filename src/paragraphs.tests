@@ -75,6 +75,68 @@ test "each code block is one paragraph, in a list or not, whatever it holds" (bl
   expect outline(markdown) == expected
 }
 
+const headings: List<Text> = ["# One", "###### Six #", "#", "##\tTab", "# ---", "## ```"]
+const underlines: List<Text> = ["===", "---", "==========", "-----"]
+
+// None of these is a heading or an underline, so each is one with the text that it touches.
+const plain_lines: List<Text> = [
+  "Words.",
+  "#include <a>",
+  "####### Seven",
+  "    # Four",
+  "\t# Tab",
+  "\u{a0}# A",
+  "#\u{a0}A",
+  `\# A`,
+  "a # b",
+  "- # Item",
+  "> # Quote",
+  "--",
+  "==",
+  "    ---",
+  " \t===",
+  "=-=",
+  "- - -",
+  "--- a",
+  "a ===",
+  "***",
+  "___",
+]
+
+type Shape = heading | prose | underlined | code
+
+// Returns one of the samples, with spaces before and after it that Markdown ignores.
+fn marked_line(samples: [Text]) -> Text {
+  "{" ".repeat(Sim.below(4))}{sim.one_of(samples)}{sim.one_of(["", " ", "\t "])}"
+}
+
+fn some_lines(samples: [Text], count: Size) -> List<Text> {
+  List.filled_by(count, _ => sim.one_of(samples))
+}
+
+fn Shape.lines(self) -> List<Text> {
+  match self {
+    :heading => [marked_line(headings)]
+    :prose => some_lines(plain_lines, 1 + Sim.below(3))
+    :underlined => some_lines(plain_lines, Sim.below(3)) + [marked_line(underlines)]
+    :code => some_lines(headings + underlines + plain_lines, Sim.below(4))
+  }
+}
+
+test "a paragraph is the same whatever stands above or below it" (shapes: List<Shape>) {
+  var lines = List<Text>(), expected = List<Text>()
+  for i, shape in shapes {
+    would_join = shapes.get(i - 1) == :prose and shape is :prose | :underlined
+    if would_join or Sim.below(3) == 0 { lines.push("") }
+    body = shape.lines()
+    words = unicode.words(body.join(" ")).join(" ")
+    lines.append(if shape is :code { ["~~~"] + body + ["~~~"] } else { body })
+    expected.push(if shape is :code { "code: {words}" } else { "prose: {words}" })
+  }
+
+  expect outline(lines.join(sim.one_of(["\n", "\r\n"]))) == expected
+}
+
 test "a fingerprint ignores spacing, and nothing else" {
   original = only("if a < b").fingerprint()
   expect only("  if a\n<   b\n").fingerprint() == original

@@ -151,16 +151,52 @@ spec fn is_edge(line: Str, open_fence: Fence?) -> Bool {
     and column_of(without_indent(line), line) < fence.column + 4
 }
 
+// Whether a line has at most three spaces, and then `mark` from `start` to `end`.
+spec fn has_run(line: [u8], mark: u8, start: Int, end: Int) -> Bool {
+  0 <= start <= 3
+    and start < end <= line.size
+    and (every i in 0..start { line[i] == ' ' })
+    and every i in start..end { line[i] == mark }
+}
+
+// One to six "#", and then a space, a tab or the line's end.
+spec fn has_heading_marks(line: [u8]) -> Bool {
+  any start in 0..=3 {
+    any end in start + 1..=start + 6 {
+      has_run(line, '#', start, end) and line.get(end) is none | some(' ' | '\t')
+    }
+  }
+}
+
+// Three or more "=", or three or more "-", and then only space.
+spec fn has_underline_marks(line: [u8]) -> Bool {
+  end = line.trim_end().size
+  any start in 0..=3 {
+    end - start >= 3 and (has_run(line, '=', start, end) or has_run(line, '-', start, end))
+  }
+}
+
+// Whether a line does nothing but add its words to the block that's open.
+spec fn is_plain(line: Str, open_fence: Fence?) -> Bool {
+  not is_edge(line, open_fence)
+    and (open_fence is not none or not (has_heading_marks(line) or has_underline_marks(line)))
+}
+
 spec fn layout(lines: [Str], count: Int) -> Layout {
   line = lines.get(count - 1) else return Layout {}
   earlier = layout(lines, count - 1)
-  if not is_edge(line, earlier.fence) {
-    return Layout { ..earlier, words: earlier.words + line_words(line) }
-  }
-
-  Layout {
-    blocks: earlier.finished(),
-    fence: if earlier.fence is none { opening_fence(line) } else { none },
+  continued = Layout { ..earlier, words: earlier.words + line_words(line) }
+  if is_plain(line, earlier.fence) {
+    continued
+  } else if is_edge(line, earlier.fence) {
+    Layout {
+      blocks: earlier.finished(),
+      fence: if earlier.fence is none { opening_fence(line) } else { none },
+    }
+  } else if has_heading_marks(line) {
+    Layout { blocks: Layout { blocks: earlier.finished(), words: line_words(line) }.finished() }
+  } else {
+    Layout { blocks: continued.finished() }
   }
 }
 
@@ -172,7 +208,8 @@ spec fn are_blocks(found: [Paragraph], blocks: [Block]) -> Bool {
 
 // **Wrapping.** Two articles have the same paragraphs if they differ only in a run of lines that
 // has the same words. The run starts at line `start` and leaves `rest` lines, and can't have a
-// blank line or a fence, unless it's inside a code block that it doesn't close.
+// blank line or a fence, unless it's inside a code block that it doesn't close. Outside one, a
+// heading or an underline is a run by itself, and has to stay what it is.
 pub proof fn wrapping_is_ignored(a: Str, b: Str, start: Size, rest: Size) {
   claim if a.lines() returns first
       and b.lines() returns second
@@ -184,8 +221,11 @@ pub proof fn wrapping_is_ignored(a: Str, b: Str, start: Size, rest: Size) {
       and b.lines() returns second
       and is_rewrapped(first, second, start, rest) {
     same_lines_same_layout(first, second, 0, 0, start)  // They agree before the run,
-    run_adds_its_words(first, start, first.size - rest)
-    run_adds_its_words(second, start, second.size - rest)  // and so they do after it.
+    if are_plain(first, start, first.size - rest) and are_plain(second, start, second.size - rest) {
+      run_adds_its_words(first, start, first.size - rest)
+      run_adds_its_words(second, start, second.size - rest)  // and so they do after it.
+    }
+
     same_lines_same_layout(first, second, first.size - rest, second.size - rest, rest)
   }
 }
@@ -197,20 +237,28 @@ spec fn is_rewrapped(a: [Str], b: [Str], start: Int, rest: Int) -> Bool {
     and start + rest <= b.size
     and a[..start] == b[..start]
     and a[a.size - rest..] == b[b.size - rest..]
-    and has_no_edge(a, start, a.size - rest)
-    and has_no_edge(b, start, b.size - rest)
+    and ((are_plain(a, start, a.size - rest) and are_plain(b, start, b.size - rest))
+      or (a.size == b.size == start + 1 + rest
+        and are_marked_alike(a[start], b[start], layout(a, start).fence)))
     and a[start..a.size - rest].flat_map(line => line_words(line))
       == b[start..b.size - rest].flat_map(line => line_words(line))
 }
 
-spec fn has_no_edge(lines: [Str], start: Int, end: Int) -> Bool {
+spec fn are_marked_alike(a: Str, b: Str, open_fence: Fence?) -> Bool {
+  not is_edge(a, open_fence)
+    and not is_edge(b, open_fence)
+    and has_heading_marks(a) == has_heading_marks(b)
+    and has_underline_marks(a) == has_underline_marks(b)
+}
+
+spec fn are_plain(lines: [Str], start: Int, end: Int) -> Bool {
   every at in start..end {
-    lines.get(at) is some(line) and not is_edge(line, layout(lines, start).fence)
+    lines.get(at) is some(line) and is_plain(line, layout(lines, start).fence)
   }
 }
 
 proof fn run_adds_its_words(lines: [Str], start: Int, end: Int) {
-  require 0 <= start <= end <= lines.size, has_no_edge(lines, start, end)
+  require 0 <= start <= end <= lines.size, are_plain(lines, start, end)
 
   spec earlier = layout(lines, start)
   claim layout(lines, end) == Layout {
@@ -229,4 +277,56 @@ proof fn same_lines_same_layout(a: [Str], b: [Str], from_a: Int, from_b: Int, co
   claim layout(a, from_a + count) == layout(b, from_b + count)
 
   if count > 0 { same_lines_same_layout(a, b, from_a, from_b, count - 1) }
+}
+
+// ## Moving
+
+// **Headings.** Lines of prose make the same paragraph wherever they stand, and whatever the
+// headings beside them say. So it has the same fingerprint, and keeps its figures.
+pub proof fn prose_stands_alone(markdown: Str, start: Size, end: Size) {
+  claim if markdown.lines() returns lines and is_set_apart(lines, start, end) {
+    if split(markdown) returns found {
+      any paragraph in found {
+        paragraph.kind is :prose
+          and paragraph.text.bytes == words_between(lines, start, end).join(" ")
+      }
+    }
+  }
+
+  if markdown.lines() returns lines and is_set_apart(lines, start, end) {
+    run_adds_its_words(lines, start, end)
+    spec index = layout(lines, start).blocks.size
+    spec block = Block { kind: :prose, words: words_between(lines, start, end) }
+    prove layout(lines, start).words.is_empty()
+    if end < lines.size { blocks_are_kept(lines, end + 1, lines.size, index, block) }
+    prove layout(lines, lines.size).finished().get(index) == block
+  }
+}
+
+spec fn words_between(lines: [Str], start: Int, end: Int) -> [[u8]] {
+  if 0 <= start <= end <= lines.size {
+    lines[start..end].flat_map(line => line_words(line))
+  } else {
+    []
+  }
+}
+
+// Whether these lines are prose with some words. Above them is nothing, a blank line, a closing
+// fence, a heading or an underline. Below is nothing, a blank line, an opening fence or a heading.
+spec fn is_set_apart(lines: [Str], start: Int, end: Int) -> Bool {
+  not words_between(lines, start, end).is_empty()
+    and layout(lines, start).fence is none
+    and are_plain(lines, start, end)
+    and (if lines.get(start - 1) is some(above) {
+      not is_plain(above, layout(lines, start - 1).fence)
+    })
+    and if lines.get(end) is some(below) { is_edge(below, none) or has_heading_marks(below) }
+}
+
+proof fn blocks_are_kept(lines: [Str], start: Int, end: Int, index: Int, block: Block) {
+  require 0 <= start <= end <= lines.size, layout(lines, start).blocks.get(index) == block
+
+  claim layout(lines, end).blocks.get(index) == block
+
+  if end > start { blocks_are_kept(lines, start, end - 1, index, block) }
 }
