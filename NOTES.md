@@ -1,6 +1,10 @@
 # Notes
 
 ## Open questions
+- Is making or unmaking a heading an edit even if every paragraph keeps its words? That's indenting
+  a `# Title` that stands alone by four spaces, or pulling a last `=====` up beside its title. Today
+  it isn't. Saved paragraphs don't say which form they had, so telling the two apart would take the
+  figures from some that haven't changed, such as indented code that starts with `# `, against rule 2.
 - Does rule 7 cover spacing that changes what the Markdown means? Wrapping a fence onto the start of
   a line opens a code block, indenting a closing one by four leaves the block open, and `![a] (b)`
   isn't a picture. Today these count as edits, since the page shows them differently too.
@@ -10,8 +14,6 @@
   replay, or a laptop that slept through a weekend, if the page's clock stopped too. The visit's id
   has been dropped by then, for the readers' privacy, so today it counts again. Reports could carry
   the day that the page was loaded instead, so that late ones are dropped.
-- Does rule 2 cover a paragraph that's right under a heading, with no blank line? Today the two are
-  one paragraph, so both lose their figures if either moves. Splitting them would renumber pages.
 - Should a report of a page that's been open for over a day still set its idle paragraphs aside?
   Today it's dropped, as if it were lost. So if the earlier report ended in `active` and the page was
   then hidden without reporting, that stretch goes on counting.
@@ -22,7 +24,8 @@
 
 ## Rules that must always hold
 1. The time shared among paragraphs never exceeds the time the page was visible.
-2. An unchanged paragraph keeps its history when it moves.
+2. An unchanged paragraph keeps its history when it moves, even to or from a heading, and when a
+   heading beside it is reworded.
 3. A tab left idle is never taken as evidence of a difficult passage.
 4. A visit counts once, however often and in whatever order its reports arrive.
 5. A revision that I was told is published is never lost or changed.
@@ -47,6 +50,9 @@
   whole, and a merge is a rewrite of its closest part.
 - A rewrite is compared with the latest earlier wording that had 20 readers.
 - A report for an old revision still counts, for the paragraphs that it showed.
+- A heading's or an underline's marks count as words. Space after an underline is ignored, and a
+  line that's indented by a tab is neither. An underline with no text right above it, or with a `#`
+  heading there, is a paragraph by itself.
 - Words are counted at spaces and at the edges of pictures, so a period just after one is a word,
   and so is a whole passage of Chinese. No paragraph's usual time is under a second.
 - As in Markdown, a backslash makes the next mark plain text, and backticks make code only if a run

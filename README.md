@@ -40,17 +40,28 @@ that isn't a valid command, the connection is closed.
 
 | Command | What it does |
 |-|-|
-| `PUBLISH article size` | Reads `size` bytes of Markdown, and replies with the revision's number and its count of paragraphs. If the words are those of the latest revision, nothing changes |
+| `PUBLISH article size` | Reads `size` bytes of Markdown, and replies with the revision's number and its count of paragraphs. If the paragraphs are those of the latest revision, nothing changes |
 | `SHOW article [revision]` | Gives each paragraph's figures |
 | `HISTORY article paragraph [revision]` | Gives the figures for each wording that led to a paragraph |
 | `ARTICLES` | Lists the articles, with their latest revisions |
 | `STATUS` | Counts the datagrams by what became of them. Look here if reports don't show up |
 | `QUIT` | Closes the connection |
 
-Blank lines separate paragraphs, and a fenced code block is one. They're numbered from 1, and the
-page has to number them in the same way, so publish only what it shows, with no front matter. An
-article may have 1 MiB, 1,000 paragraphs and 1,000 revisions. Its name is up to 200 characters of
-ASCII with no spaces.
+Blank lines separate paragraphs, and a fenced code block is one. Outside such a block, two kinds of
+line need no blank line, if they're indented by at most three spaces:
+- A **heading** starts with one to six `#`, and then a space, a tab or the line's end. It's a
+  paragraph by itself.
+- An **underline** is nothing but three or more `=`, or three or more `-`. It's the last line of its
+  paragraph.
+
+A list or a quote stays one with the text that it touches.
+
+Paragraphs are numbered from 1, and the page has to number them in the same way, so publish only
+what it shows, with no front matter. An article may have 1 MiB, 1,000 paragraphs and 1,000
+revisions. Its name is up to 200 characters of ASCII with no spaces.
+
+A revision keeps its paragraphs and their numbers, even if an earlier build split it differently.
+Publishing that text again makes a new revision, whose parts are matched as any rewrites are.
 
 ## Reading the figures
 
@@ -139,10 +150,13 @@ minutes, and they may stay in the data folder's files for another day.
   proved to be found, in any order, only in the simplest forms of `![text](target)` and `<img …>`
   (src/specs/pictures.stet), among words with no brackets, tags, escapes or code. Finding any
   others, such as one with a title or a link, is only tested.
+- Headings and underlines are found just as described above. Lines of prose make the same paragraph
+  under a heading as between blank lines, whatever the headings beside them say.
 - Rewrapping or spacing the same words gives the same paragraphs, unless it adds or removes a blank
-  line or a fence. Space in or beside a picture changes neither the fingerprint nor the usual time,
-  so long as the same pictures are found. Telling what's a word or an opening fence, how far a fence
-  is indented, and that any other edit changes the fingerprint, is only tested.
+  line or a fence, or makes, unmakes or rewraps a heading or an underline. Space in or beside a
+  picture changes neither the fingerprint nor the usual time, so long as the same pictures are
+  found. Telling what's a word or an opening fence, how far a fence is indented, and that any other
+  edit changes the fingerprint, is only tested.
 
 The proofs take the word of Stet's libraries, including that its store keeps what it has confirmed.
 Those about saved data start from an empty data folder, and nothing checks an older one against

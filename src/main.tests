@@ -56,6 +56,8 @@ test "an article has to be 1 to 1000 paragraphs of UTF-8" {
       .bytes()
       .starts_with("ERR bad_article")
     expect publish("a\n\n".repeat(1_000)) == "OK 1\nrevision 1 paragraphs 1000"
+    expect publish("# A\n".repeat(1_001)).starts_with("ERR bad_article")
+    expect publish("# A\n".repeat(1_000)) == "OK 1\nrevision 2 paragraphs 1000"
   })
 }
 
@@ -224,6 +226,33 @@ test "a paragraph keeps its figures when it moves to or from a heading, or that'
     expect publish("## Closures\n\n{frame}\n\n{closure}") == "OK 1\nrevision 2 paragraphs 3"
     expect publish("## Captures\n{frame}\n\n{closure}") == "OK 1\nrevision 3 paragraphs 3"
     expect verdicts("SHOW post") == ["0 1.0s too_few -", "20 2.0s fine -", "20 2.3s hard -"]
+  })
+}
+
+test "a revision that was saved with a heading and its text as one keeps its numbers" {
+  with_server(() => {
+    // This saves just what an earlier build did for the text that's published below.
+    _ = publish("## Closures {closure}\n\n{frame}")
+    for i in 0..21 {
+      forward("scroll/1 post 1 v{i}\nactive 6000 1\nactive 2000 2")
+    }
+
+    expect publish("## Closures\n{closure}\n\n{frame}") == "OK 1\nrevision 2 paragraphs 3"
+    expect figures("SHOW post") == ["0 0 - ##", "0 0 - A", "21 0 2.0s Each"]
+    reply = ask("HISTORY post 2")
+    expect reply.lines()[2..].map(line => line.words().list()[..2].join(" ")) == ["1 21", "2 0"]
+
+    forward("scroll/1 post 1 late\nactive 6000 1\nactive 2000 2")
+    expect figures("SHOW post 1") == ["22 0 6.0s ##", "22 0 2.0s Each"]
+  })
+}
+
+test "making or unmaking a heading is an edit where it changes the paragraphs" {
+  with_server(() => {
+    _ = publish("One # Two")
+    expect publish("One\n# Two") == "OK 1\nrevision 2 paragraphs 2"
+    expect publish("One\n   #\tTwo ") == "OK 1\nrevision 2 paragraphs 2"
+    expect publish("One\n    # Two") == "OK 1\nrevision 3 paragraphs 1"
   })
 }
 

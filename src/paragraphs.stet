@@ -26,6 +26,8 @@ const code_ms_per_word = 500
 const picture_ms = 10_000
 const min_usual_ms = 1_000  // Even a heading of one word takes a glance.
 
+const max_indent = 3  // With more spaces before it, a line is no heading or underline.
+
 pub fn Paragraph.fingerprint(self) -> Fingerprint {
   claim result == sha256.sha256(
     @kind.name.bytes + " ".bytes + @pieces().map(piece => unspaced(piece)).join("\n")
@@ -89,7 +91,8 @@ fn Paragraph.pieces(self) -> List<Piece> {
   }
 }
 
-// Blank lines separate paragraphs. A fenced code block is one paragraph, whatever it holds.
+// Blank lines separate paragraphs, a heading is one by itself, and an underline ends one. A fenced
+// code block is one paragraph, whatever it holds.
 pub fn split(markdown: Str) -> List<Paragraph> {
   // **Wrapping.** A paragraph's text is just its words, wherever its lines break and however much
   // space is between them.
@@ -115,19 +118,23 @@ pub fn split(markdown: Str) -> List<Paragraph> {
       }
     } else {
       open_fence = opening_fence(line)
-      if open_fence is none and not trimmed.is_empty() {
+      if open_fence is not none or trimmed.is_empty() {
+        end_prose(edit found, edit words)
+      } else if is_heading(line) {
+        end_prose(edit found, edit words)
         words.extend(unicode.words(trimmed))
-      } else if not words.is_empty() {
-        found.push(plain_block(words))
-        words.clear()
+        end_prose(edit found, edit words)
+      } else {
+        words.extend(unicode.words(trimmed))
+        if is_underline(line) { end_prose(edit found, edit words) }
       }
     }
   }
 
   if open_fence is not none {
     found.push(code_block(words))
-  } else if not words.is_empty() {
-    found.push(plain_block(words))
+  } else {
+    end_prose(edit found, edit words)
   }
 
   found
@@ -135,7 +142,34 @@ pub fn split(markdown: Str) -> List<Paragraph> {
 
 fn code_block(words: [Str]) -> Paragraph { Paragraph { kind: :code, text: words.join(" ") } }
 
-fn plain_block(words: [Str]) -> Paragraph { Paragraph { kind: :prose, text: words.join(" ") } }
+// Makes a paragraph of the words so far, if there are any.
+fn end_prose(edit found: List<Paragraph>, edit words: List<Str>) {
+  if not words.is_empty() {
+    found.push(Paragraph { kind: :prose, text: words.join(" ") })
+  }
+
+  words.clear()
+}
+
+// A heading is a line such as "## Closures".
+fn is_heading(line: [u8]) -> Bool {
+  claim result == has_heading_marks(line)
+
+  start = line.skip(0, " ")
+  end = line.skip(start, "#")
+  start <= max_indent and 1 <= end - start <= 6 and line.get(end) is none | some(' ' | '\t')
+}
+
+// An underline is a line such as "=====" or "---".
+fn is_underline(line: [u8]) -> Bool {
+  claim result == has_underline_marks(line)
+
+  start = line.skip(0, " ")
+  end = line.trim_end().size
+  start <= max_indent
+    and end - start >= 3
+    and (line.skip(start, "=") == end or line.skip(start, "-") == end)
+}
 
 // The three or more backticks or tildes that opened a code block, and the column that they start
 // in.

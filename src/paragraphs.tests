@@ -25,6 +25,23 @@ test "as in Markdown, a fence that's wrapped onto the start of a line opens a co
   expect outline("Type\n``` and\ngo on.") == ["prose: Type", "code: go on."]
 }
 
+test "a heading is a paragraph by itself, and an underline ends one" {
+  expect outline("One\n# Two\n### Three\nFour")
+    == ["prose: One", "prose: # Two", "prose: ### Three", "prose: Four"]
+  expect outline("Title\n=====\nOne two") == ["prose: Title =====", "prose: One two"]
+  expect outline("# One\n---\nTwo") == ["prose: # One", "prose: ---", "prose: Two"]
+}
+
+test "a list, a quote, code and other marks stay one with the text that they touch" {
+  markdown = each(
+    "Steps:\n- one\n- two",
+    "She said:\n> one\n> two",
+    "```\n# One\n---\nTwo\n```",
+    "One\n#include <a>\n####### Two\n    # Three\n--\nFour",
+  )
+  expect split(markdown).size == 1
+}
+
 // Each of these has what comes before an opening fence, and the indentation of the lines after it.
 const margins: List<(Text, Text)> = [
   ("", ""),
@@ -148,6 +165,8 @@ test "a fingerprint ignores spacing, and nothing else" {
 test "fingerprints are the ones in data that's already saved" {
   expect codec.hex(only("One\ntwo.").fingerprint())
     == "ab67dbf8212559a9c695ae20117fe4c529e11e14a1b48f643d2dfd6d42cbee17"
+  expect codec.hex(only("## Closures\nOne").fingerprint())
+    == "4f37b81a686e809b21953589544675224e502956b496bb0d4afa41508896d34e"
   expect codec.hex(only("```c\na;\nb;\n```").fingerprint())
     == "b3f02cb7b076da66a2640710cb479ed3dce2d33f265dabb947cb472fbc8319fb"
   expect codec.hex(only("See ![A cat](cat.png) now.").fingerprint())

@@ -39,6 +39,8 @@ fn crowded_paragraphs() -> List<(Text, Text)> {
     ("{"[".repeat(200_000)}<img>{"](a)".repeat(200_000)}", "10.0s"),
     ("![".repeat(500_000), "1.0s"),
     ("- ".repeat(500_000), "125000.0s"),
+    ("#".repeat(1 << 20), "1.0s"),
+    ("=".repeat(1 << 20), "1.0s"),
     ("![](".repeat(250_000), "1.0s"),
     (`![]( "a`.repeat(139_999), "35000.0s"),
     ("[<img>][".repeat(124_999), "1281240.0s"),
@@ -78,6 +80,9 @@ fn main() {
   }
 
   try_crowded_paragraphs(port)
+
+  // No article has more paragraphs than this one.
+  expect_reply(port, "PUBLISH headings 1048576\n{"#\n".repeat(1 << 19)}", "ERR bad_article")
 
   shown = ask(port, "SHOW post")
   if shown.lines().size != 1_002 { panic("SHOW should have a row for each paragraph") }
