@@ -145,6 +145,34 @@ test "a tab that's hidden just as a stretch ends is idle, whichever report comes
   })
 }
 
+const eight_words_each = "{frame}\n\nEvery return pops a frame off the stack."
+
+test "a fraction or a sliver doesn't spoil a visit" {
+  with_server(() => {
+    (lines, expected) = each(
+      ("active 2000 1 2:0", "1 0 2.0s Each, 0 0 - Every"),
+      ("active 2000.5 1", "1 0 2.0s Each, 0 0 - Every"),
+      ("active 2000 1:100.0000001", "1 0 2.0s Each, 0 0 - Every"),
+      ("quiet 90000 1 2:0\nactive 100 1\nactive 2000 2", "0 0 - Each, 1 0 2.0s Every"),
+    )
+    _ = publish(eight_words_each)
+    forward("scroll/1 post 1 v\n{lines}")
+    expect figures("SHOW post").join(", ") == expected
+  })
+}
+
+test "a fraction is dropped before a reader is judged, or a repeat is looked for" {
+  with_server(() => {
+    _ = publish(eight_words_each)
+    forward("scroll/1 post 1 v\nactive 2999.9 1:99.7 2:0.4")
+    expect figures("SHOW post") == ["1 0 3.0s Each", "0 0 - Every"]
+    expect ask("SHOW post").lines()[2].words().get(3) == "0%"  // 3000 would be slow.
+
+    forward("scroll/1 post 1 v\nactive 2999 1:99")
+    expect outcomes() == "new_visit 1, repeated 1"
+  })
+}
+
 test "a shutdown saves the reports that have been taken in" {
   with_server(() => {
     _ = publish("a")
