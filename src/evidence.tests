@@ -192,3 +192,19 @@ test "of any two reports from a page, the one that it sent later stands" (seed: 
     }
   }
 }
+
+test "fractions and slivers share out no more time than the page was visible" (seed: u64) {
+  var rng = random.new(seed), blog = Blog.of(["a", "b", "c"])
+  var lines = "1 v", visible_us = 0
+  for _ in 0..8 {
+    us = rng.below([3_000, 3_000_000][rng.below(2)])
+    visible_us += us
+    lines.add("; active {us / 1_000}.{(us % 1_000).zero_pad(3)}")
+    for number in 1..=3 {
+      lines.add(" {number}:{[0, 0, 1, 100][rng.below(4)]}.{rng.below(10)}")
+    }
+
+    expect blog.hear(lines) is :new_visit | :updated_visit
+    expect 1_000 * [0, 1, 2].sum(position => blog.tally_at(1, position).ms) <= visible_us
+  }
+}

@@ -57,3 +57,40 @@ test "a visit of over a day has no duration" {
   expect parse("scroll/1 post 1 v\nhidden 86399999\nactive 2 1") is some(report)
     and report.duration_ms() is none
 }
+
+// ## Drawn visits
+// A page measures each time and percentage to any number of places, or to none.
+
+type Digit = Int where 0 <= it <= 9
+type ShownPercent = Int where 0 <= it <= 100
+
+data MeasuredSight { percent: ShownPercent, fraction: List<Digit> }
+data Measured { activity: Activity, ms: Ms, fraction: List<Digit>, screen: List<MeasuredSight> }
+
+fn written(whole: Int, fraction: [Digit]) -> Text {
+  if fraction.is_empty() {
+    "{whole}"
+  } else {
+    "{whole}.{fraction.map(digit => "{digit}").join("")}"
+  }
+}
+
+test "whatever a page measures is read, less its fractions and slivers" (
+  first: Measured,
+  rest: List<Measured>,
+) {
+  var datagram = "scroll/1 post 1 v", expected = List<Stretch>()
+  for measured in [first] + rest {
+    datagram.add("\n{measured.activity.name} {written(measured.ms, measured.fraction)}")
+    var screen = List<Sight>()
+    for position, sight in measured.screen {
+      percent = if measured.activity is :hidden { 0 } else { sight.percent }
+      datagram.add(" {position + 1}:{written(percent, sight.fraction)}")
+      if percent > 0 { screen.push(Sight { position, percent }) }
+    }
+
+    expected.push(Stretch { activity: measured.activity, ms: measured.ms, screen })
+  }
+
+  expect parse(datagram)?.stretches == expected
+}
