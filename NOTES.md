@@ -17,13 +17,12 @@
 - Should a report of a page that's been open for over a day still set its idle paragraphs aside?
   Today it's dropped, as if it were lost. So if the earlier report ended in `active` and the page was
   then hidden without reporting, that stretch goes on counting.
-- Should `3:0` or a time such as `4200.5` be accepted? Today either spoils its report, and so every
-  later one of that visit.
 - When there's no room, should the oldest visits be forgotten early? Today new ones are turned away
   for up to two days, so a flood of made-up reports shuts out real ones, but none counts twice.
 
 ## Rules that must always hold
-1. The time shared among paragraphs never exceeds the time the page was visible.
+1. The time shared among paragraphs never exceeds the time the page was visible, whatever fractions
+   and slivers it reports.
 2. An unchanged paragraph keeps its history when it moves, even to or from a heading, and when a
    heading beside it is reworded.
 3. A tab left idle is never taken as evidence of a difficult passage.
@@ -66,6 +65,8 @@
   skimmed is measured afresh.
 - A report is dropped whole if any line is bad, if it names a revision or a paragraph that doesn't
   exist, or if its page had been open for over a day. The visit's earlier report still stands.
+- A paragraph at 0% may be out of order, repeated, on a `hidden` line or past the revision's end.
+  Its number still has to be a whole one from 1 to 1,000.
 - Of two reports that cover the same length of a visit, the one in which more happened stands. That
   counts each stretch, and an `active` one twice. If they're still level, the first to arrive does.
 - While 500,000 visits are remembered, reports of new ones are dropped and counted as `no_room`. So

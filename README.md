@@ -97,7 +97,12 @@ A report is one datagram of text, and gets no reply.
 The first line has the article, the revision that the page shows, and an id of up to 64 characters
 that the page makes up at random each time it's loaded. Each later line is a stretch in which the
 screen stood still. It has a kind, a length in milliseconds, and the paragraphs on screen in order,
-where `3:40` is 40% of the third. The numbers are whole, and a percentage is from 1 to 100.
+where `3:40` is 40% of the third.
+
+A time or a percentage may end in a point and one or more digits, and that fraction is dropped before
+any other rule or limit applies. A percentage is then at most 100, and a paragraph at 0% is read as
+if it weren't listed. Other numbers are whole. None has a sign or an exponent, so write them with
+`toFixed`, since JavaScript prints a tiny number as `1e-7`.
 
 | Kind | Meaning |
 |-|-|
@@ -119,7 +124,7 @@ minutes, and they may stay in the data folder's files for another day.
 
 ## How sure it is
 
-**Proved about reports,** once one has been parsed:
+**Proved about reports,** once one has been parsed, unless it says otherwise:
 - All that a visit has added to the paragraphs' totals is no more time than its page was visible.
   If it had no idle stretch, all the time that a paragraph was on screen is shared among its readings.
 - A paragraph gets a reading if, and only if, it was shown and was never on an idle screen. The
@@ -132,6 +137,8 @@ minutes, and they may stay in the data folder's files for another day.
   goes furthest is the page's last is only tested.
 - Each reading goes to the totals kept for its own paragraph's words, and to no others. Of identical
   paragraphs, only the first that has a reading counts.
+- A word that's read as a time or a percentage gives the number before its point, so it's never
+  rounded up. Finding those words in a datagram, and leaving out paragraphs at 0%, is only tested.
 - Parsing never crashes. Recording takes back only what was added before, and can't crash and lose
   the reports that are saved with it, short of a total passing 2^56.
 

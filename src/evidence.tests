@@ -68,6 +68,12 @@ test "a report that can't be used changes no tally, and is counted" {
   expect blog.tally_at(1, 0) == Tally {}
 }
 
+test "a sliver of a paragraph that doesn't exist spoils nothing" {
+  var blog = Blog.of(["a"])
+  expect blog.hear("1 v; active 1000 1 2:0") == :new_visit
+  expect blog.tally_at(1, 0) == Tally { readers: 1, ms: 1_000 }
+}
+
 test "with no room for another visit, known ones are still updated" {
   var blog = Blog.of(["a"])
   sent = ["1 v; active 5 1", "1 w; active 5 1", "1 v; active 6 1"]

@@ -60,25 +60,47 @@ pub fn parse(datagram: [u8]) -> Report? {
 
 fn parse_stretch(line: Str) -> Stretch? {
   words = line.words().list()
-  [name, digits, ..] = words[..] else return none
+  [name, time, ..] = words[..] else return none
   activity = try Activity.from_name(name)
 
   var screen = List<Sight>()
   for word in words[2..] {
-    sight = try parse_sight(word)
+    // "7" is all of the seventh paragraph, "7:40" is 40% of it, and "7:0" is as if it weren't
+    // there.
+    (number, amount) = word.cut(':')
+    position = try parse_position(number)
+    percent = try parse_measurement(amount else "100")
+    if percent == 0 { continue }
+
+    sight = Sight { position, percent: try Percent.of(percent) }
     if screen.last() is some(above) and above.position >= sight.position { return none }
     screen.push(sight)
   }
 
   if activity is :hidden and not screen.is_empty() { return none }
-  Stretch { activity, ms: try Ms.of(try digits.parse_digits(10)), screen }
+  Stretch { activity, ms: try Ms.of(try parse_measurement(time)), screen }
 }
 
-// "7" is all of the seventh paragraph, and "7:40" is 40% of it.
-fn parse_sight(word: Str) -> Sight? {
-  (number, percent) = word.cut(':')
-  Sight {
-    position: try parse_position(number),
-    percent: try Percent.of(try (percent else "100").parse_digits(10)),
+// Reads a time or a percentage, such as "40" or "40.75", and drops its fraction.
+fn parse_measurement(word: [u8]) -> Int? {
+  // **Fractions.** It's the number before the point, so nothing is ever rounded up.
+  claim every end in 0..=word.size {
+    if has_whole_part(word, end) { result == word[..end].parse_digits(10) }
+  }
+
+  claim result is none or any end in 0..=word.size { has_whole_part(word, end) }
+
+  (whole, fraction) = word.cut('.')
+  if fraction is some(digits) and (digits.is_empty() or not digits.all(c => c.is_digit())) {
+    return none
+  }
+
+  whole.parse_digits(10)
+}
+
+// Whether a word is digits up to `end`, and then nothing, or a point and at least one more digit.
+spec fn has_whole_part(word: [u8], end: Int) -> Bool {
+  0 < end <= word.size and end != word.size - 1 and every i, c in word {
+    if i == end { c == '.' } else { c is '0'..='9' }
   }
 }

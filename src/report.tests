@@ -24,6 +24,7 @@ test "a report needs a whole first line, and at least one stretch" {
     "scroll/2 post 1 v",
     "scroll/1 post 1",
     "scroll/1 post 0 v",
+    "scroll/1 post 1.0 v",
     "scroll/1 post 1 v extra",
     "scroll/1 post 1 {"v".repeat(65)}",
   )
@@ -42,14 +43,42 @@ test "one bad stretch spoils the report" {
     "active 99999999999999999999 1",
     "active 5 0",
     "active 5 1001",
-    "active 5 1:0",
     "active 5 1:101",
     "active 5 1:",
     "active 5 2 2",
     "active 5 2 1",
     "hidden 5 1",
+    "active .5 1",
+    "active 5. 1",
+    "active 5.5.5 1",
+    "active 1e3 1",
+    "active 1.5e3 1",
+    "active +5.5 1",
+    "active -0.5 1",
+    "active 86400001.0 1",
+    "active 5 1.0",
+    "active 5 1:.5",
+    "active 5 1:0.",
+    "active 5 1:-0",
+    "active 5 1:101.0",
+    "active 5 1.0:0",
+    "active 5 0:0",
+    "active 5 1001:0",
+    "active 5 3 2:0 1",
   )
   expect parse("scroll/1 post 1 v\n{line}\nactive 5 1") is none
+}
+
+test "a fraction or a sliver is dropped before any other rule applies" {
+  (line, plain) = each(
+    ("active 86400000.9 1:100.9", "active 86400000 1"),
+    ("active 5.{"9".repeat(99)} 1:0.{"9".repeat(99)}", "active 5"),
+    ("active 5 2 1:0", "active 5 2"),
+    ("active 5 3:0 2 2:0", "active 5 2"),
+    ("hidden 5 1:0", "hidden 5"),
+  )
+  expect parse("scroll/1 post 1 v\n{line}") is some(report)
+    and report == parse("scroll/1 post 1 v\n{plain}")
 }
 
 test "a visit of over a day has no duration" {

@@ -84,6 +84,10 @@ fn main() {
   // No article has more paragraphs than this one.
   expect_reply(port, "PUBLISH headings 1048576\n{"#\n".repeat(1 << 19)}", "ERR bad_article")
 
+  // A fraction may be as long as the datagram, and this paragraph is a sliver.
+  _ = Udp.write(web, "scroll/1 post 2 long\nactive 5.5 7:0.".pad_end(max_datagram_size, '9'))
+  expect_reply(port, "STATUS", "new_visit 1002\n")
+
   shown = ask(port, "SHOW post")
   if shown.lines().size != 1_002 { panic("SHOW should have a row for each paragraph") }
   if shown.lines()[8].words().list()[..3] != ["7", "1000", "1"] { panic("the tally is wrong") }
