@@ -5,20 +5,6 @@
   a `# Title` that stands alone by four spaces, or pulling a last `=====` up beside its title. Today
   it isn't. Saved paragraphs don't say which form they had, so telling the two apart would take the
   figures from some that haven't changed, such as indented code that starts with `# `, against rule 2.
-- Does rule 7 cover spacing that changes what the Markdown means? Wrapping a fence onto the start of
-  a line opens a code block, indenting a closing one by four leaves the block open, and `![a] (b)`
-  isn't a picture. Today these count as edits, since the page shows them differently too.
-- Should indenting code, or naming another language after its fence, be an edit? Today neither is,
-  so mending a Python sample's indentation makes no revision, and she can't see whether it helped.
-- Does rule 4 cover a report that comes over two days after its visit's last one? That may be a
-  replay, or a laptop that slept through a weekend, if the page's clock stopped too. The visit's id
-  has been dropped by then, for the readers' privacy, so today it counts again. Reports could carry
-  the day that the page was loaded instead, so that late ones are dropped.
-- Should a report of a page that's been open for over a day still set its idle paragraphs aside?
-  Today it's dropped, as if it were lost. So if the earlier report ended in `active` and the page was
-  then hidden without reporting, that stretch goes on counting.
-- When there's no room, should the oldest visits be forgotten early? Today new ones are turned away
-  for up to two days, so a flood of made-up reports shuts out real ones, but none counts twice.
 
 ## Rules that must always hold
 1. The time shared among paragraphs never exceeds the time the page was visible, whatever fractions
@@ -26,11 +12,16 @@
 2. An unchanged paragraph keeps its history when it moves, even to or from a heading, and when a
    heading beside it is reworded.
 3. A tab left idle is never taken as evidence of a difficult passage.
-4. A visit counts once, however often and in whatever order its reports arrive.
+4. A visit counts once, however often and in whatever order its reports arrive, for as long as it's
+   remembered. The readers' privacy comes first, so that's two days after its last report.
 5. A revision that I was told is published is never lost or changed.
 6. A picture gets its ten seconds, and the words beside it get theirs, in whatever order they stand.
-7. Wrapping or spacing a paragraph differently changes neither its usual time nor its history.
+7. Wrapping or spacing a paragraph differently changes neither its usual time nor its history. But
+   spacing that changes what the Markdown means is an edit, as making or unmaking a heading is.
 8. No number of reports can take the memory that I need to publish.
+9. Indenting code, or naming another language after its fence, is no edit.
+10. A report of a page that's been open for over a day is as if it were lost.
+11. When there's no room, new reports are turned away, and no visit is forgotten early.
 
 ## Other rules
 - A tab is idle after a minute with no scroll, key, pointer or touch, or whenever a pause doesn't
@@ -63,8 +54,8 @@
 - A return takes at least a second. Going back to a paragraph that was only skimmed isn't one.
 - After a break, a paragraph that had been read gets no more time, and one that had only been
   skimmed is measured afresh.
-- A report is dropped whole if any line is bad, if it names a revision or a paragraph that doesn't
-  exist, or if its page had been open for over a day. The visit's earlier report still stands.
+- A report is dropped whole if any line is bad, if it names a revision or shows a paragraph that
+  doesn't exist, or by rule 10. The visit's earlier report still stands.
 - A paragraph at 0% may be out of order, repeated, on a `hidden` line or past the revision's end.
   Its number still has to be a whole one from 1 to 1,000.
 - Of two reports that cover the same length of a visit, the one in which more happened stands. That

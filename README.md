@@ -122,6 +122,24 @@ No address or other detail of a reader is stored. A visit's id and its times for
 dropped two days after its last report, which leaves only the totals. That's checked every ten
 minutes, and they may stay in the data folder's files for another day.
 
+## Limits
+
+- **Spacing that changes what the Markdown means is an edit,** and starts new figures. That's making
+  or unmaking a heading, wrapping a fence onto the start of a line, indenting a closing one by four,
+  or writing `![a] (b)` for a picture. It goes unseen if each paragraph keeps its words and pictures
+  and stays in or out of a fenced block, as when a lone `# Title` is indented by four spaces. No
+  other spacing is an edit.
+- **Indenting code, or naming another language after its fence, is no edit.** So mending a Python
+  sample's indentation makes no revision, and you can't see whether it helped.
+- **A visit counts once only while it's remembered,** since the readers' privacy comes first. A
+  report that comes over two days after its last one counts again, whether it's a replay or from a
+  laptop that slept.
+- **A report of a page that's been open for over a day is as if it were lost.** The visit's earlier
+  report stands, even for a paragraph that the later one shows was left idle.
+- **When there's no room, new reports are turned away,** and no visit is forgotten early. That's when
+  memory is short, or for new visits, when 500,000 are remembered. So a flood of made-up reports can
+  shut out real ones for two days. STATUS counts them as `no_room`.
+
 ## How sure it is
 
 **Proved about reports,** once one has been parsed, unless it says otherwise:
