@@ -297,7 +297,6 @@ pub proof fn prose_stands_alone(markdown: Str, start: Size, end: Size) {
     run_adds_its_words(lines, start, end)
     spec index = layout(lines, start).blocks.size
     spec block = Block { kind: :prose, words: words_between(lines, start, end) }
-    prove layout(lines, start).words.is_empty()
     if end < lines.size { blocks_are_kept(lines, end + 1, lines.size, index, block) }
     prove layout(lines, lines.size).finished().get(index) == block
   }
