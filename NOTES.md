@@ -1,27 +1,33 @@
 # Notes
 
 ## Open questions
-- Is making or unmaking a heading an edit even if every paragraph keeps its words? That's indenting
-  a `# Title` that stands alone by four spaces, or pulling a last `=====` up beside its title. Today
-  it isn't. Saved paragraphs don't say which form they had, so telling the two apart would take the
-  figures from some that haven't changed, such as indented code that starts with `# `, against rule 2.
+- Should a visit that's left with under five paragraphs by an idle tab still be judged at 150%? Today
+  it is, as the ticket on pace says. So `4 4 4 4 4` on paragraphs of 2.0s is slow at none, but it's
+  slow at the first four if the tab is then left idle on the fifth. The idle time itself counts for
+  nothing, so I took this to keep rule 3.
 
 ## Rules that must always hold
 1. The time shared among paragraphs never exceeds the time the page was visible, whatever fractions
    and slivers it reports.
 2. An unchanged paragraph keeps its history when it moves, even to or from a heading, and when a
    heading beside it is reworded.
-3. A tab left idle is never taken as evidence of a difficult passage.
+3. A tab left idle is never taken as evidence of a difficult passage. A paragraph that was left idle
+   has no part in a reader's pace.
 4. A visit counts once, however often and in whatever order its reports arrive, for as long as it's
    remembered. The readers' privacy comes first, so that's two days after its last report.
 5. A revision that I was told is published is never lost or changed.
 6. A picture gets its ten seconds, and the words beside it get theirs, in whatever order they stand.
 7. Wrapping or spacing a paragraph differently changes neither its usual time nor its history. But
-   spacing that changes what the Markdown means is an edit, as making or unmaking a heading is.
+   spacing that changes what the Markdown means is an edit. Making or unmaking a heading is one only
+   where it changes the paragraphs.
 8. No number of reports can take the memory that I need to publish.
 9. Indenting code, or naming another language after its fence, is no edit.
 10. A report of a page that's been open for over a day is as if it were lost.
 11. When there's no room, new reports are turned away, and no visit is forgotten early.
+12. In COMPARE a visit counts once, and only for the revision that its page showed. Apart from figures
+    saved before there was a COMPARE, a wording's figures over all revisions add up to SHOW's, even
+    after the visits are forgotten.
+13. Someone who reads five or more paragraphs, all at one pace, is slow at none.
 
 ## Other rules
 - A tab is idle after a minute with no scroll, key, pointer or touch, or whenever a pause doesn't
@@ -34,11 +40,16 @@
 - A paragraph that's removed and later restored gets its history back. A history never moves to
   another article.
 - A visit counts once for a paragraph that has several copies, by the first copy that was measured.
+  Only in its pace does each copy count.
 - A new paragraph is a rewrite of the most similar one of its kind (a code block, or anything else)
   that the same revision dropped, if they share a third of their words, leaving out common English
   ones. Here the words in a picture or a link count too. Both halves of a split are rewrites of the
   whole, and a merge is a rewrite of its closest part.
-- A rewrite is compared with the latest earlier wording that had 20 readers.
+- In SHOW and HISTORY, a rewrite is compared with the latest earlier wording that had 20 readers.
+  COMPARE takes the wording that the old side has, however few read it.
+- In COMPARE, each copy of a dropped paragraph has a row, with its own number and its own excerpt.
+  Several new paragraphs may be matched with one old one, even one that's also still there.
+- A difference of exactly 3 standard errors, or 1.96 for a rewrite, is `unclear`.
 - A report for an old revision still counts, for the paragraphs that it showed.
 - A heading's or an underline's marks count as words. Space after an underline is ignored, and a
   line that's indented by a tab is neither. An underline with no text right above it, or with a `#`
@@ -53,7 +64,8 @@
   block that's never closed lasts to the article's end even in a list, and one in a `>` quote is prose.
 - A return takes at least a second. Going back to a paragraph that was only skimmed isn't one.
 - After a break, a paragraph that had been read gets no more time, and one that had only been
-  skimmed is measured afresh.
+  skimmed is measured afresh. A visit has one pace, so what's first read after a break can change
+  whether the reader was slow before it.
 - A report is dropped whole if any line is bad, if it names a revision or shows a paragraph that
   doesn't exist, or by rule 10. The visit's earlier report still stands.
 - A paragraph at 0% may be out of order, repeated, on a `hidden` line or past the revision's end.
