@@ -68,8 +68,12 @@ Publishing that text again makes a new revision, whose parts are matched as any 
 - **usual** is the time that the paragraph should take. That's ten seconds for each picture, plus
   its other words at 240 a minute, or 120 in a code block. **time** is the average that it got.
 - **skimmers** gave it under 40% of the usual time, and **readers** gave it more.
-- Of the readers, the **slow** took at least 150% the first time through, and those who **returned**
+- Of the readers, the **slow** took too long the first time through, and those who **returned**
   scrolled back up and gave it another 25%. Anyone who did either **struggled**.
+- Too long is judged by the reader's own **pace**. Each paragraph that a visit read, and didn't skim
+  or leave idle, took a percentage of its usual time, rounded down. With five or more, the pace is
+  their median (the higher of two middles), but at least 80%, and slow is from four thirds of it.
+  With fewer, slow is from 150%.
 - The **verdict** is `hard` if a third of at least 20 readers struggled, and `skimmed` if most of at
   least 20 visitors skimmed it. Otherwise it's `fine`, or `too_few` with under 20 readers.
 - **rewrite** compares the share who struggled with that for the paragraph's earlier wording. It's
@@ -131,6 +135,10 @@ minutes, and they may stay in the data folder's files for another day.
   other spacing is an edit.
 - **Indenting code, or naming another language after its fence, is no edit.** So mending a Python
   sample's indentation makes no revision, and you can't see whether it helped.
+- **Older figures were judged at a fixed pace,** with slow from 150% for everyone. They stay in SHOW
+  and HISTORY as they were judged.
+- **Making most of an article easier at once may look like faster readers,** since each reader's pace
+  comes from the article itself.
 - **A visit counts once only while it's remembered,** since the readers' privacy comes first. A
   report that comes over two days after its last one counts again, whether it's a replay or from a
   laptop that slept.

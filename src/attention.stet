@@ -9,8 +9,11 @@ const max_pause_ms = 60_000
 
 // These are percentages of a paragraph's usual reading time.
 const min_read_percent = 40
-const min_slow_percent = 150
+const fixed_slow_percent = 150  // This is for a reader whose own pace isn't known.
+const min_pace_percent = 80
 const min_return_percent = 25
+
+const min_paragraphs_for_pace = 5
 
 const min_return_ms = 1_000  // Less than this is only scrolling past.
 
@@ -74,7 +77,8 @@ pub fn measure(stretches: [Stretch], usual: [UsualMs]) -> List<Reading?> {
   // Each reading is the one that the rules give.
   claim every position in 0..usual.size {
     if result[position] is some(reading) {
-      progress(stretches, usual, position, stretches.size).is_told_by(reading, usual[position])
+      progress(stretches, usual, position, stretches.size)
+        .is_told_by(reading, usual[position], paces(stretches, usual, usual.size))
     }
   }
 
@@ -155,7 +159,23 @@ pub fn measure(stretches: [Stretch], usual: [UsualMs]) -> List<Reading?> {
     }
   }
 
-  List.filled_by(usual.size, position => traces[position].reading(usual[position]))
+  var percents = List<Size>()
+  for position, trace in traces {
+    if not trace.is_interrupted and trace.was_read(usual[position]) {
+      percents.push(trace.first_percent(usual[position]))
+    }
+  }
+
+  slow_percent = min_slow_percent(percents)
+  List.filled_by(usual.size, position => traces[position].reading(usual[position], slow_percent))
+}
+
+// Returns the percentage of a paragraph's usual time from which this reader is slow. `percents` has
+// what they took for each paragraph that they read.
+fn min_slow_percent(percents: [Size]) -> Int {
+  if percents.size < min_paragraphs_for_pace { return fixed_slow_percent }
+  median = percents.sorted()[percents.size / 2]
+  (4 * max(median, min_pace_percent)).ceil_div(3)
 }
 
 // A stretch counts only if it's short and the reader was there at both of its ends. So an absence
@@ -235,22 +255,23 @@ fn Trace.credit(edit self, ms: Size, usual_ms: UsualMs, sitting: Size, is_from_b
   if @is_revisited { @again_ms += ms } else { @first_ms += ms }
 }
 
-fn Trace.was_read(self, usual_ms: UsualMs) -> Bool { pace_of(@first_ms, usual_ms) is not :skimmed }
+fn Trace.first_percent(self, usual_ms: UsualMs) -> Size { @first_ms * 100 / usual_ms }
 
-fn Trace.reading(self, usual_ms: UsualMs) -> Reading? {
+fn Trace.was_read(self, usual_ms: UsualMs) -> Bool { @first_percent(usual_ms) >= min_read_percent }
+
+fn Trace.reading(self, usual_ms: UsualMs, slow_percent: Int) -> Reading? {
   if @is_interrupted or @sitting is none { return none }
   Reading {
-    pace: pace_of(@first_ms, usual_ms),
+    pace: @pace(usual_ms, slow_percent),
     has_returned: @again_ms >= max(usual_ms * min_return_percent / 100, min_return_ms),
     ms: @first_ms + @again_ms,
   }
 }
 
-fn pace_of(ms: Size, usual_ms: UsualMs) -> Pace {
-  percent = ms * 100 / usual_ms
-  if percent < min_read_percent {
+fn Trace.pace(self, usual_ms: UsualMs, slow_percent: Int) -> Pace {
+  if not @was_read(usual_ms) {
     :skimmed
-  } else if percent < min_slow_percent {
+  } else if @first_percent(usual_ms) < slow_percent {
     :read
   } else {
     :slow

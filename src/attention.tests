@@ -23,9 +23,46 @@ test "time is shared by how much of each paragraph there was to read" {
     == "skimmed 3, skimmed 3, skimmed 4, skimmed 0"
 }
 
-test "skimming is under 40% of the usual time, and slow reading is from 150%" {
+test "skimming is under 40% of the usual time, and in a short visit slow is from 150%" {
   expect described("active 3999 1; active 4000 2; active 14999 3; active 15000 4")
     == "skimmed 3999, read 4000, read 14999, slow 15000"
+}
+
+// Describes a visit that gives each paragraph these seconds in turn, where 2 is the usual time.
+fn paces_for(seconds: Str, ending: Str = "") -> Text {
+  times = seconds.words().map(word => (1_000.0 * (word.to_float() else panic("no time"))).round())
+  lines = List.filled_by(times.size, i => "active {times[i]} {i + 1}").join("; ")
+  readings = described("{lines}{ending}", List.filled(times.size, UsualMs(2_000)))
+  readings.split_text(", ").map(reading => copy reading.cut(' ').0).join(" ")
+}
+
+test "with five paragraphs read, slow is from four thirds of their higher median" {
+  expect paces_for("4 4 4 4 4 4") == "read read read read read read"
+  expect paces_for("2 2 2 4 4 4") == "read read read read read read"
+  expect paces_for("3 3 3 3 4 3.98") == "read read read read slow read"
+  expect paces_for("4 2 4 2 2") == "slow read slow read read"
+}
+
+test "a reader's pace is at least 80%, and each percentage is rounded down" {
+  expect paces_for("1 1 1 1 2.14 2.12") == "read read read read slow read"
+  expect paces_for("1 1 1 1 2.14 2.139") == "read read read read slow read"
+  expect paces_for("3.019 3.019 3.019 4 3.999") == "read read read slow read"
+}
+
+test "what was skimmed or left idle has no part in a reader's pace" {
+  expect paces_for("4 4 4 4 0.5 0.5") == "slow slow slow slow skimmed skimmed"
+  expect paces_for("4 4 4 4 0.8 0.5") == "read read read read read skimmed"
+  expect paces_for("3 3 3 4 4 70") == "read read read slow slow -"
+  expect paces_for("3 3 3 4 4 4", "; quiet 5 6") == "read read read slow slow -"
+}
+
+test "a return has no part in a reader's pace" {
+  expect paces_for("2 2 2 3 3", "; active 9000 2; active 9000 1") == "read read read slow slow"
+}
+
+test "a visit has one pace, even with a break in it" {
+  expect paces_for("4 4 4 4 0", "; hidden 5; active 9000 1") == "slow slow slow slow -"
+  expect paces_for("4 4 4 4 0", "; quiet 5; active 5; active 4000 5") == "read read read read read"
 }
 
 test "a pause of over a minute is idle, unless the reader shows signs of life" {
@@ -132,6 +169,26 @@ test "nothing that follows a break changes a paragraph that was read" (first: u6
     if found is some(reading) and reading.pace is not :skimmed {
       expect later[position] is none or later[position] == reading
     }
+  }
+}
+
+type Gaze = Int where 0 <= it <= 70  // This is in tenths of a usual time of ten seconds.
+
+// Each paragraph is on screen once, by itself, and over a minute there is idle.
+test "a reader is slow just where the ticket's words say" (gazes: [Gaze; 9], jitter_ms: u8) {
+  times = gazes.map(gaze => 1_000 * gaze + jitter_ms)
+  lines = List.filled_by(9, i => "active {times[i]} {i + 1}").join("; ")
+  percents = times.filter(ms => 4_000 <= ms <= 60_000).map(ms => ms / 100).sorted()
+  readings = described(lines, List.filled(9, UsualMs(10_000)))
+  for i, reading in readings.split_text(", ").list() {
+    is_slow = times[i] <= 60_000
+      and if percents.size < 5 {
+        times[i] >= 15_000
+      } else {
+        3 * (times[i] / 100) >= 4 * max(80, percents[percents.size / 2])
+      }
+
+    expect reading.starts_with("slow") == is_slow
   }
 }
 

@@ -110,6 +110,12 @@ test "copies of a paragraph share a history, in which a visit counts once" {
   expect blog.tally_at(1, each(0, 2)) == Tally { readers: 2, ms: 2_100 }
 }
 
+test "each copy of a paragraph counts toward a reader's pace" {
+  var blog = Blog.of(["a", "b", "a", "a", "a"])
+  _ = blog.hear("1 v; active 2000 1; active 2000 2; active 6000 3 4 5")
+  expect blog.tally_at(1, each(0, 1)) == Tally { readers: 1, ms: 2_000 }
+}
+
 test "articles don't share histories" {
   var blog = Blog.of(["a"])
   _ = blog.articles.publish("other", paragraphs.split("a"))

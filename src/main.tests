@@ -394,6 +394,61 @@ fn figures(command: Str, connection: Str = "author") -> List<Text> {
   rows.map(cells => "{cells[1]} {cells[2]} {cells[6]} {cells[10]}")
 }
 
+// ## Pace
+
+// Each of these usually takes 2.0s.
+const samples: Map<Text, Text> = Map.of_pairs([
+  ("A", frame),
+  ("B", "A closure captures its nearby variables by reference."),
+  ("B2", "A closure borrows its nearby variables by reference."),
+  ("B3", "A closure borrows nearby variables until it ends."),
+  ("C", "Every value has exactly one owner at once."),
+  ("D", "Traits describe behavior that many types can share."),
+  ("E", "Macros expand into code before the compiler runs."),
+  ("F", "Tests live beside the modules that they check."),
+  ("G", "Cargo fetches and builds all of your dependencies."),
+])
+
+fn publish_samples(names: Str) {
+  texts = names.words().map(name => samples.get(name) else panic("no such sample"))
+  expect publish(texts.join("\n\n")).starts_with("OK")
+}
+
+// The report of a visit that gives each paragraph these seconds in turn.
+fn report_of(revision: Int, id: Str, seconds: Str) -> Text {
+  var report = "scroll/1 post {revision} {id}"
+  for i, word in seconds.words().list() {
+    report.add("\nactive {(1_000.0 * (word.to_float() else panic("no time"))).round()} {i + 1}")
+  }
+
+  report
+}
+
+// Returns one column of a table, with spaces between its cells.
+fn column(command: Str, heading: Str) -> Text {
+  reply = ask(command)
+  rows = reply.lines()[1..].map(line => line.words().list())
+  at = rows[0].find(heading) else panic("no such heading")
+  rows[1..].map(cells => cells[at]).join(" ")
+}
+
+test "each reader is judged by their own pace" {
+  with_server(() => {
+    (seconds, slow, skimmers) = each(
+      ("4 4 4 4 4 4", "0% 0% 0% 0% 0% 0%", "0 0 0 0 0 0"),
+      ("2 2 2 4 4 4", "0% 0% 0% 0% 0% 0%", "0 0 0 0 0 0"),
+      ("3 3 3 3 4 3.98", "0% 0% 0% 0% 100% 0%", "0 0 0 0 0 0"),
+      ("1 1 1 1 2.14 2.12", "0% 0% 0% 0% 100% 0%", "0 0 0 0 0 0"),
+      ("4 4 4 4 0.5 0.5", "100% 100% 100% 100% - -", "0 0 0 0 1 1"),
+      ("3 3 3 4 4 70", "0% 0% 0% 100% 100% -", "0 0 0 0 0 0"),
+    )
+    publish_samples("A B C D E F")
+    forward(report_of(1, "v", seconds))
+    expect column("SHOW post", "slow") == slow
+    expect column("SHOW post", "skimmers") == skimmers
+  })
+}
+
 // ## The server against a plain list
 // Each paragraph is one word, which usually takes a second. A page shows one at a time, from the
 // top down. The model keeps each page's latest report, and adds them all up afresh for each reply.

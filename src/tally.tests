@@ -50,11 +50,11 @@ fn screen_at(top: Int, height: Int) -> List<Sight> {
 }
 
 // The paragraph at `hard` takes three times as long, and the tab is left idle at `idle`.
-fn simulated_visit(edit rng: random.Rng, hard: Int?, idle: Int?) -> List<Stretch> {
+fn simulated_visit(edit rng: random.Rng, hard: Int?, idle: Int?, percent: Int) -> List<Stretch> {
   height = 12 + rng.below(14)
   lowest_eye_line = height * (40 + rng.below(50)) / 100
   step = 2 + rng.below(6)
-  own_line_ms = line_ms * (70 + rng.below(60)) / 100
+  own_line_ms = line_ms * (70 + rng.below(60)) / 100 * percent / 100
   var stretches = List<Stretch>(), top = 0, line = 0, ms = 0
   for position, lines in paragraph_lines {
     if idle == position { ms += 61_000 + rng.below(600_000) }
@@ -73,12 +73,13 @@ fn simulated_visit(edit rng: random.Rng, hard: Int?, idle: Int?) -> List<Stretch
   stretches + [Stretch { activity: :active, ms, screen: screen_at(top, height) }]
 }
 
-// Every other visitor leaves the tab idle at `idle`.
-fn audience(hard: Int?, idle: Int?) -> List<Tally> {
+// Every other visitor leaves the tab idle at `idle`. On average, they take `percent` of the usual
+// time.
+fn audience(hard: Int?, idle: Int?, percent: Int = 100) -> List<Tally> {
   usual: List<UsualMs> = paragraph_lines.map(lines => lines * line_ms)
   var rng = random.new(1), tallies = List.filled(usual.size, Tally {})
   for visit in 0..200 {
-    stretches = simulated_visit(edit rng, hard, if visit % 2 == 0 { idle } else { none })
+    stretches = simulated_visit(edit rng, hard, if visit % 2 == 0 { idle } else { none }, percent)
     for position, found in attention.measure(stretches, usual) {
       if found is some(reading) { tallies[position].count(reading, 1) }
     }
@@ -99,4 +100,8 @@ test "a hard paragraph is found, and nothing over a screen away is blamed" {
 
 test "nothing is hard where half of the audience leaves the tab idle" {
   expect audience(hard: none, idle: each(0..12)).all(tally => tally.verdict() == :fine)
+}
+
+test "nothing is hard just because the audience is slow" {
+  expect audience(hard: none, idle: none, percent: 160).all(tally => tally.verdict() == :fine)
 }

@@ -80,10 +80,10 @@ spec data Progress {
 
 spec fn Progress.was_read(self, usual_ms: Int) -> Bool { 100 * @first_ms >= 40 * usual_ms }
 
-spec fn Progress.is_told_by(self, reading: Reading, usual_ms: Int) -> Bool {
+spec fn Progress.is_told_by(self, reading: Reading, usual_ms: UsualMs, all_paces: [Int]) -> Bool {
   reading.ms == @first_ms + @again_ms
     and (reading.pace is :skimmed) == not @was_read(usual_ms)
-    and (reading.pace is :slow) == (100 * @first_ms >= 150 * usual_ms)
+    and (reading.pace is :slow) == is_slow(100 * @first_ms / usual_ms, all_paces)
     and reading.has_returned == (@again_ms >= usual_ms / 4 and @again_ms >= 1_000)
 }
 
@@ -126,4 +126,26 @@ spec fn progress(stretches: [Stretch], usual: [UsualMs], position: Int, count: I
   } else {
     Progress { ..earlier, first_ms: earlier.first_ms + ms }
   }
+}
+
+// ## A reader's pace
+
+// The first time through a paragraph, as a percentage of its usual time.
+spec fn percent_taken(stretches: [Stretch], usual: [UsualMs], position: Int) -> Int {
+  usual_ms = usual.get(position) else return 0
+  100 * progress(stretches, usual, position, stretches.size).first_ms / usual_ms
+}
+
+// That percentage for each of the top `count` paragraphs, apart from the skimmed and the idle.
+spec fn paces(stretches: [Stretch], usual: [UsualMs], count: Int) -> [Int] {
+  if count <= 0 { return [] }
+  above = paces(stretches, usual, count - 1)
+  percent = percent_taken(stretches, usual, count - 1)
+  if percent < 40 or was_left_idle(stretches, count - 1) { above } else { above + [percent] }
+}
+
+// The higher middle of some numbers is within a limit just when more than half of them are.
+spec fn is_slow(percent: Int, all_paces: [Int]) -> Bool {
+  if all_paces.size < 5 { return percent >= 150 }
+  4 * 80 <= 3 * percent and 2 * all_paces.count(pace => 4 * pace <= 3 * percent) > all_paces.size
 }

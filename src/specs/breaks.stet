@@ -27,8 +27,8 @@ spec fn differ_only_in_idle_time(a: [Stretch], b: [Stretch]) -> Bool {
   }
 }
 
-// Whatever follows a break, a paragraph that had been read keeps its reading or is set aside. So
-// picking up the thread is never a return or slow reading.
+// Whatever follows a break, a paragraph that had been read keeps its time or is set aside. So
+// picking up the thread is never a return.
 pub proof fn rereading_is_ignored(
   earlier: [Stretch],
   whole: [Stretch],
@@ -41,12 +41,32 @@ pub proof fn rereading_is_ignored(
   require earlier.is_prefix_of(whole), is_idle(earlier, earlier.size - 1)
 
   claim if measure(earlier, usual)[position] is some(reading) and reading.pace is not :skimmed {
-    measure(whole, usual)[position] is none or measure(whole, usual)[position] == reading
+    if measure(whole, usual)[position] is some(later) {
+      later.ms == reading.ms
+        and later.has_returned == reading.has_returned
+        and later.pace is not :skimmed
+    }
   }
 
   progress_needs_only_busy_stretches(earlier, whole, usual, position, earlier.size)
   if progress(whole, usual, position, earlier.size).was_read(usual[position]) {
     progress_stops(whole, usual, position, earlier.size, whole.size)
+  }
+}
+
+// Nor is it slow reading, and it changes no pace: if all that follows a break is going back over
+// what had been read, with no more idling at a paragraph, then every reading stays as it was.
+pub proof fn rereading_changes_no_pace(earlier: [Stretch], whole: [Stretch], usual: [UsualMs]) {
+  require can_be_measured(earlier, usual.size), can_be_measured(whole, usual.size)
+  require earlier.is_prefix_of(whole), is_idle(earlier, earlier.size - 1)
+  require every at in earlier.size..whole.size, position in 0..usual.size {
+    if shows(whole[at].screen, position) {
+      not is_idle(whole, at) and measure(earlier, usual)[position]?.pace is some(:read | :slow)
+    }
+  }
+
+  claim every position in 0..usual.size {
+    measure(whole, usual)[position] == measure(earlier, usual)[position]
   }
 }
 
