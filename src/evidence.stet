@@ -4,10 +4,10 @@ part specs/evidence
 import server/store
 import ./articles { Articles, Revision }
 import ./attention { Reading }
-import ./names { Position, RevisionNumber, Slug, VisitId }
+import ./names { Position, RevisionNumber, Side, Slug, VisitId }
 import ./paragraphs { Fingerprint }
 import ./report { Ms, Report }
-import ./tally { Figure, Sign, Tally, worth }
+import ./tally { Figure, Headcount, Sign, Tally, worth }
 
 const max_visits = 500_000
 
@@ -27,7 +27,15 @@ pub type Outcome =
   | no_room  // There are too many recent visits to remember another, or memory is short.
 
 data Mark { position: Position, reading: Reading }
-data Visit { heard: Moment, duration_ms: Ms, event_count: Int = 0, marks: List<Mark> }
+
+data Visit {
+  heard: Moment,
+  duration_ms: Ms,
+  event_count: Int = 0,
+  marks: List<Mark>,
+  is_in_headcounts: Bool = false,  // A build that had no COMPARE added it only to the tallies.
+}
+
 type VisitKey = (Slug, RevisionNumber, VisitId)
 
 data VisitIndexes { heard: store.Index<Moment> }
@@ -39,6 +47,10 @@ VisitIndexes is store.Indexes<VisitKey, Visit> {
 pub type Evidence {
   // A tally is found by a paragraph's words and not its place, so it follows the paragraph around.
   tallies: store.Table<(Slug, Fingerprint), Tally> = store.Table(),
+
+  // What each revision's own visits showed, by position. One row holds a whole revision, so that a
+  // report needn't write a second row for each of its paragraphs.
+  headcounts: store.Table<(Slug, RevisionNumber), List<Headcount>> = store.Table(),
   visits: store.Table<VisitKey, Visit, store.InMemory, VisitIndexes> = store.Table(),
   outcomes: store.Table<Text, Size> = store.Table(),
 }
@@ -51,6 +63,27 @@ pub fn Evidence.tally(self, slug: Slug, fingerprint: Fingerprint) -> Tally {
   claim result == @saved_tally(slug, fingerprint)
 
   @tallies.get((slug, fingerprint)) else Tally {}
+}
+
+// Returns what the visits to a side's revisions showed of each wording that its last one has.
+pub fn Evidence.headcounts_for(
+  self,
+  articles: Articles,
+  slug: Slug,
+  side: Side,
+) -> Map<Fingerprint, Headcount> {
+  var sums =
+    Map.of(articles.revision(slug, side.last).slots, slot => (slot.fingerprint, Headcount {}))
+  for number in side.first..=side.last {
+    counts = @headcounts.get((slug, number)) else continue
+    for position, slot in articles.revision(slug, number).slots {
+      edit sum = sums.get(slot.fingerprint) else continue
+      sum.readers += counts[position].readers
+      sum.struggled += counts[position].struggled
+    }
+  }
+
+  sums
 }
 
 pub fn Evidence.count_of(self, outcome: Outcome) -> Size { @outcomes.get(outcome.name) else 0 }
@@ -83,8 +116,8 @@ pub fn Evidence.turn_away(edit self, count: Size) {
   @outcomes.put(Outcome.no_room.name, @count_of(:no_room) + count)
 }
 
-// Forgets up to `limit` visits that are over, and returns how many. The tallies keep what they
-// showed.
+// Forgets up to `limit` visits that are over, and returns how many. The tallies and headcounts
+// keep what they showed.
 pub fn Evidence.forget_visits(edit self, now: Moment, limit: Size) -> Size {
   claim identical(@tallies, old @tallies)
   claim every articles: Articles {
@@ -175,13 +208,17 @@ fn Evidence.record(
     some(visit) => {
       if (duration_ms, event_count) <= (visit.duration_ms, visit.event_count) { return :repeated }
       @count(slug, revision, visit.marks, -1)
+      if visit.is_in_headcounts {
+        @count_heads(slug, latest.revision, revision, visit.marks, -1)
+      }
     }
     none => if @visits.size() >= room { return :no_room }
   }
 
   marks = marks_for(revision, latest)
   @count(slug, revision, marks, 1)
-  @visits.put(key, Visit { heard: now, duration_ms, event_count, marks })
+  @count_heads(slug, latest.revision, revision, marks, 1)
+  @visits.put(key, Visit { heard: now, duration_ms, event_count, marks, is_in_headcounts: true })
   if known is none { :new_visit } else { :updated_visit }
 }
 
@@ -254,6 +291,23 @@ fn Evidence.count(edit self, slug: Slug, revision: Revision, marks: [Mark], sign
     tally.count(mark.reading, sign)
     @tallies.put((slug, fingerprint), tally)
   }
+}
+
+fn Evidence.count_heads(
+  edit self,
+  slug: Slug,
+  number: RevisionNumber,
+  revision: Revision,
+  marks: [Mark],
+  sign: Sign,
+) {
+  var counts = @headcounts.get((slug, number)) else List.filled(revision.slots.size, Headcount {})
+  for mark in marks {
+    edit headcount = counts.get(mark.position) else no_such_slot()
+    headcount.count(mark.reading, sign)
+  }
+
+  @headcounts.put((slug, number), counts)
 }
 
 fn no_such_slot() -> never { panic("a visit's marks are in its revision") }

@@ -220,3 +220,92 @@ test "fractions and slivers share out no more time than the page was visible" (s
     expect 1_000 * [0, 1, 2].sum(position => blog.tally_at(1, position).ms) <= visible_us
   }
 }
+
+// ## Headcounts
+
+// The readers of a word in the revisions from `first` to `last`, and how many of them struggled.
+fn Blog.heads(self, word: Str, first: RevisionNumber, last: RevisionNumber) -> (Int, Int)? {
+  sums = @evidence.headcounts_for(@articles, "post", Side { first, last }) catch _ {
+    panic("refused")
+  }
+
+  found = try sums.get(paragraphs.split(word)[0].fingerprint())
+  (found.readers, found.struggled)
+}
+
+test "a visit is in the headcount of only the revision that its page showed" {
+  var blog = Blog.of(["a", "b"])
+  _ = blog.publish(["c"])
+  _ = blog.publish(["c", "a", "a"])
+  _ = blog.hear("3 u; active 100 1; active 1000 2; active 2000 3")
+  _ = blog.hear("3 v; active 2000 3")
+  _ = blog.hear("1 w; active 1000 1; active 1000 2; active 1000 1")
+  expect blog.heads("a", 1, 1) == (1, 1)
+  expect blog.heads("a", each(2, 3), 3) == (2, 1)
+  expect blog.heads("a", 1, 3) == (3, 2)
+  expect blog.heads("c", 1, 3) == (0, 0)
+  expect blog.heads("b", 1, 3) is none
+}
+
+test "a later report replaces its visit's in the headcount, which outlasts the visit" {
+  var blog = Blog.of(["a"])
+  _ = blog.hear("1 v; active 2000 1")
+  expect blog.heads("a", 1, 1) == (1, 1)
+  _ = blog.hear("1 v; active 2000 1; quiet 5 1")
+  _ = blog.hear("1 w; active 1000 1")
+  _ = blog.hear("1 w; active 1000 1; active 100 1")
+  expect blog.evidence.forget_visits(start + 49h, limit: 9) == 2
+  expect blog.heads("a", 1, 1) == (1, 0)
+}
+
+// Saves a new visit as a build that had no COMPARE did, which was slow at each paragraph.
+fn Blog.save_older_visit(edit self, id: VisitId) {
+  revision = @articles.revisions.get(("post", 1)) else panic("no such revision")
+  reading = Reading { pace: :slow, has_returned: false, ms: 2_000 }
+  marks = List.filled_by(revision.slots.size, position => Mark { position, reading })
+  @evidence.count("post", revision, marks, 1)
+  visit = Visit { heard: start, duration_ms: 2_000 * marks.size, event_count: 2, marks }
+  @evidence.visits.put(("post", 1, id), visit)
+}
+
+test "an older build's visit joins the headcount only when a later report replaces it" {
+  var blog = Blog.of(["a", "b", "c", "d", "e"])
+  for id in ["v", "w"] { blog.save_older_visit(id) }
+  expect blog.hear("1 v; active 10000 1 2 3 4 5") == :repeated
+  expect blog.tally_at(1, 0) == Tally { readers: 2, slow: 2, struggled: 2, ms: 4_000 }
+  expect blog.heads("a", 1, 1) == (0, 0)
+
+  for ms in [100, 200] {
+    expect blog.hear("1 v; active 10000 1 2 3 4 5; active {ms}") == :updated_visit
+    expect blog.tally_at(1, 0) == Tally { readers: 2, slow: 1, struggled: 1, ms: 4_000 }
+    expect blog.heads("a", 1, 1) == (1, 0)
+  }
+}
+
+// Revisions have copies, and visits report again, return, go idle and are forgotten.
+test "a wording's headcounts add up to its tally" (seed: u64) {
+  var rng = random.new(seed), blog = Blog {}, lines = List<Text>()
+  words: List<Str> = ["a", "b", "c", "d"]
+  var shown = Map<RevisionNumber, List<Str>>()
+  for _ in 0..3 {
+    drawn = List.filled_by(6, _ => words[rng.below(4)])
+    shown[blog.publish(drawn)] = drawn
+  }
+
+  for visit in 0..4 { lines.push("{1 + rng.below(shown.size)} v{visit}") }
+  for _ in 0..30 {
+    edit sent = lines[rng.below(4)]
+    for _ in 0..1 + rng.below(3) {
+      activity = if rng.below(20) == 0 { "quiet" } else { "active" }
+      sent.add("; {activity} {rng.below(2_500)} {1 + rng.below(6)}")
+    }
+
+    _ = blog.hear(sent)
+    if rng.below(10) == 0 { _ = blog.evidence.forget_visits(start + 49h, limit: 1) }
+    for word in words {
+      parts = shown.keys().filter_map(number => blog.heads(word, number, number))
+      tally = blog.evidence.tally("post", paragraphs.split(word)[0].fingerprint())
+      expect (parts.sum(it => it.0), parts.sum(it => it.1)) == (tally.readers, tally.struggled)
+    }
+  }
+}

@@ -11,6 +11,9 @@ pub type VisitId = Text where is_name(it) and it.size <= 64
 
 pub type RevisionNumber = Int where 1 <= it <= max_revisions
 
+// The revisions from `first` to `last`, which are on one side of a comparison.
+pub data Side { first: RevisionNumber, last: RevisionNumber }
+
 // A paragraph's place in its revision, counted from 0. Both protocols count from 1.
 pub type Position = Int where 0 <= it < max_paragraphs
 

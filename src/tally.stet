@@ -56,6 +56,14 @@ pub fn Tally.count(edit self, reading: Reading, sign: Sign) {
   @ms += sign * reading.ms
 }
 
+// The part of a tally that an edit is judged by.
+pub data Headcount { readers: Size = 0, struggled: Size = 0 }
+
+pub fn Headcount.count(edit self, reading: Reading, sign: Sign) {
+  if reading.pace is not :skimmed { @readers += sign }
+  if reading.pace is :slow or reading.has_returned { @struggled += sign }
+}
+
 pub type Verdict = too_few | hard | skimmed | fine
 
 pub fn Tally.verdict(self) -> Verdict {
