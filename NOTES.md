@@ -73,6 +73,6 @@
 - Of two reports that cover the same length of a visit, the one in which more happened stands. That
   counts each stretch, and an `active` one twice. If they're still level, the first to arrive does.
 - While 500,000 visits are remembered, reports of new ones are dropped and counted as `no_room`. So
-  is every datagram while the data is within 72 MB of 70% of the memory limit, since the rest is
+  is every datagram while the data is within 88 MB of 70% of the memory limit, since the rest is
   kept for the author.
 - A report that can't be saved, as on a full disk, is logged and dropped.

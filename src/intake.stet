@@ -13,8 +13,9 @@ const max_batch_size = 64
 const max_batches_at_once = 16
 
 // Anyone can send reports, so they mustn't take the memory that the author needs. Publishing can
-// take up to 48 MB, and the batches that are already on their way can add 24 MB of visits.
-const reserved_bytes = (48 + 24) << 20
+// take up to 48 MB, and the batches that are already on their way can add 24 MB of visits, and
+// 16 MB of headcounts if each report is the first for its revision.
+const reserved_bytes = (48 + 24 + 16) << 20
 
 const sweep_interval = 10m
 const max_sweep_size = 2_000  // Reports wait while a sweep's change is made.

@@ -48,28 +48,44 @@ fn send_steadily(port: net.Port, web: net.Socket, visits: Int, widths: [Int]) {
 }
 
 // This keeps as many batches on their way as there can be, so the system drops some datagrams.
-fn send_at_once(port: net.Port, web: net.Socket) {
+fn send_at_once(port: net.Port, web: net.Socket, revisions: Int = 1) {
   screen = numbers(1_000, " ")
   deadline = Clock.monotonic() + 2m
   var sent = 0
   while ask(port, "STATUS").contains("no_room 0") {
     if Clock.monotonic() > deadline { panic("no report was turned away") }
     for _ in 0..2_000 {
-      _ = Udp.write(web, "scroll/1 post 1 v{sent}\nactive 1000 {screen}")
+      _ = Udp.write(web, "scroll/1 post {1 + sent % revisions} v{sent}\nactive 1000 {screen}")
       sent += 1
     }
   }
 }
 
-fn try_flood(port: net.Port, folder: Str, flood: fn(net.Socket) fails error.Error) {
+// Each revision's first report starts its headcounts. These come when memory is nearly short.
+fn send_to_every_revision(port: net.Port, web: net.Socket) {
+  for i in 2..=1_000 {
+    publish(port, "post", "{numbers(999, "\n\n")}\n\nlast{i % 2}")
+  }
+
+  send_steadily(port, web, visits: 1_500, widths: [1_000])
+  send_at_once(port, web, revisions: 1_000)
+}
+
+// A third of the memory holds over 3,000 of the largest visits, unless revisions take some of it.
+fn try_flood(
+  port: net.Port,
+  folder: Str,
+  flood: fn(net.Socket) fails error.Error,
+  min_visits: Int = 3_000,
+) {
   server = start(port, folder, [exec.EnvVar { name: "STET_MEMORY", value: "256M" }])
   publish(port, "post", numbers(1_000, "\n\n"))
   :ok(web) = Udp.connect("127.0.0.1", port) else panic("there's no UDP socket")
   flood(web)
 
-  // A third of the memory holds over 3,000 of the largest visits. Each skims the first paragraph.
+  // Each visit skims the first paragraph.
   top_row = ask(port, "SHOW post").lines()[2].words().list()
-  if (top_row[2].to_int() else 0) < 3_000 { panic("too few visits were counted: {top_row}") }
+  if (top_row[2].to_int() else 0) < min_visits { panic("too few visits were counted: {top_row}") }
   for first_word in [0, 100_000] { publish(port, "other", costliest_article(first_word)) }
   if exec.stop(server, :term, 10s) is not :exited(0) { panic("it didn't stop cleanly") }
 }
@@ -80,4 +96,5 @@ fn main() {
   try_flood(port, "small", web => send_steadily(port, web, visits: 50_000, widths: [200]))
   try_flood(port, "growing", web => send_steadily(port, web, visits: 10_000, widths: [1, 1_000]))
   try_flood(port, "sudden", web => send_at_once(port, web))
+  try_flood(port, "spread", web => send_to_every_revision(port, web), min_visits: 1_500)
 }
