@@ -1,4 +1,5 @@
 // The sum of many visits' readings of one paragraph.
+import big
 import ./attention { Reading }
 
 // Any one reader may have been distracted, so nothing is concluded from fewer than this.
@@ -82,12 +83,30 @@ pub type Effect = too_few | helped | hurt | unclear
 // passed over.
 pub fn Tally.effect(self, earlier: [Tally]) -> Effect {
   before = earlier.first_where(tally => tally.readers >= min_readers) else return :too_few
-  if @readers < min_readers { return :too_few }
+  @headcount().effect(before.headcount(), rewrite_margin)
+}
 
-  // This is the two-proportion z-test, at 95%.
-  change = F64(@struggled) / F64(@readers) - F64(before.struggled) / F64(before.readers)
-  pooled = F64(@struggled + before.struggled) / F64(@readers + before.readers)
-  variance = pooled * (1.0 - pooled) * (1.0 / F64(@readers) + 1.0 / F64(before.readers))
-  if change.abs() <= 1.96 * variance.sqrt() { return :unclear }
-  if change < 0.0 { :helped } else { :hurt }
+fn Tally.headcount(self) -> Headcount { Headcount { readers: @readers, struggled: @struggled } }
+
+// How far apart two shares may be by chance, in hundredths of a standard error.
+pub const rewrite_margin = 196    // 95%
+pub const unchanged_margin = 300  // These are so many that some would pass 95% by chance.
+
+// This is the two-proportion z-test. It's squared and multiplied out, since shares can be exactly
+// `margin` apart, and floats could round that either way.
+pub fn Headcount.effect(self, before: Headcount, margin: Size) -> Effect {
+  if @readers < min_readers or before.readers < min_readers { return :too_few }
+
+  readers = @readers + before.readers
+  struggled = @struggled + before.struggled
+  change = product([@struggled, before.readers]).sub(product([before.struggled, @readers]))
+  chance = product([margin, margin, @readers, before.readers, struggled, readers - struggled])
+  if change.mul(change).mul(product([100, 100, readers])).compare(chance) <= 0 { return :unclear }
+  if change.sign() < 0 { :helped } else { :hurt }
+}
+
+fn product(factors: [Int]) -> big.Integer {
+  var total = big.Integer.from_int(1)
+  for factor in factors { total = total.mul_int(factor) }
+  total
 }

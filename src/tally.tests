@@ -28,6 +28,47 @@ test "a rewrite is compared with the latest wording that had enough readers" {
   expect of(0, 19).effect([of(20, 20)]) == :too_few
 }
 
+fn heads(struggled: Size, readers: Size) -> Headcount { Headcount { readers, struggled } }
+
+// Against none in 20, the z-scores of 7 and 8 are 2.91 and 3.16.
+test "an unchanged paragraph has to differ by more than three standard errors" {
+  expect heads(0, 20).effect(heads(7, 20), rewrite_margin) == :helped
+  expect heads(0, 20).effect(heads(7, 20), unchanged_margin) == :unclear
+  expect heads(0, 20).effect(heads(8, 20), unchanged_margin) == :helped
+  expect heads(8, 20).effect(heads(0, 20), unchanged_margin) == :hurt
+  expect heads(0, 20).effect(heads(19, 19), unchanged_margin) == :too_few
+  expect heads(0, 19).effect(heads(20, 20), unchanged_margin) == :too_few
+}
+
+// Floats put the last two pairs just over.
+test "exactly three standard errors isn't more" {
+  (a, b) = each(
+    (heads(0, 36), heads(8, 36)),
+    (heads(21, 21), heads(28, 42)),
+    (heads(4, 30), heads(21, 45)),
+  )
+  expect a.effect(b, unchanged_margin) == :unclear and b.effect(a, unchanged_margin) == :unclear
+  expect a.effect(b, 299) != :unclear
+}
+
+test "the largest headcounts can be compared" {
+  expect heads(1 << 54, 1 << 56).effect(heads(1 << 55, 1 << 56), unchanged_margin) == :helped
+}
+
+test "an effect is what the z-test gives in floats, away from a tie" (counts: [u8; 4], margin: u8) {
+  (a, b) =
+    (heads(counts[0], 20 + counts[0] + counts[1]), heads(counts[2], 20 + counts[2] + counts[3]))
+  change = F64(a.struggled) / F64(a.readers) - F64(b.struggled) / F64(b.readers)
+  pooled = F64(a.struggled + b.struggled) / F64(a.readers + b.readers)
+  error = (pooled * (1.0 - pooled) * (1.0 / F64(a.readers) + 1.0 / F64(b.readers))).sqrt()
+  excess = change.abs() - F64(margin) / 50.0 * error
+  effect = a.effect(b, 2 * margin)
+  if excess < -1e-9 { expect effect == :unclear }
+  if excess > 1e-9 {
+    expect effect == if change < 0.0 { :helped } else { :hurt }
+  }
+}
+
 // ## A simulated audience
 // These readers go through an article line by line, on screens of different heights, and scroll as
 // their eyes move down. The collector sees only their screens.
