@@ -1,0 +1,73 @@
+// Says what became of each paragraph between two revisions, however many lie between them.
+import ./articles { Articles, Revision }
+import ./names { Slug }
+import ./paragraphs { Fingerprint }
+
+pub type Change = same | rewritten | added | dropped
+
+// A paragraph's position in the old revision and in the new one, where it has one.
+pub data Pair { change: Change, was: Size?, now: Size? }
+
+// Returns a pair for each paragraph of `after`, and then for each one of `before` whose words none
+// of those was matched with.
+pub fn pairs(articles: Articles, slug: Slug, before: Revision, after: Revision) -> List<Pair> {
+  first_copies = first_copies_in(before)
+  reverts = reverts_between(articles, slug, before, after)
+  var found = List<Pair>(), matched = Set<Fingerprint>()
+  for now, slot in after.slots {
+    lineage = articles.lineage(slug, slot.fingerprint)
+    pair = pair_for(now, lineage, first_copies, reverts)
+    if pair.was is some(was) { matched.add(before.slots[was].fingerprint) }
+    found.push(pair)
+  }
+
+  for was, slot in before.slots {
+    if not matched.has(slot.fingerprint) { found.push(Pair { change: :dropped, was, now: none }) }
+  }
+
+  found
+}
+
+// `lineage` is the new paragraph's, so it starts with its own words.
+fn pair_for(
+  now: Size,
+  lineage: [Fingerprint],
+  first_copies: Map<Fingerprint, Size>,
+  reverts: Map<Fingerprint, Size>,
+) -> Pair {
+  for age, wording in lineage {
+    was = first_copies.get(wording) else continue
+    return Pair { change: if age == 0 { :same } else { :rewritten }, was, now }
+  }
+
+  was = reverts.get(lineage[0]) else return Pair { change: :added, was: none, now }
+  Pair { change: :rewritten, was, now }
+}
+
+fn first_copies_in(revision: Revision) -> Map<Fingerprint, Size> {
+  var first = Map<Fingerprint, Size>()
+  for position, slot in revision.slots {
+    if not first.has(slot.fingerprint) { first[slot.fingerprint] = position }
+  }
+
+  first
+}
+
+// For each wording in `after`, this finds the first paragraph of `before` that ever had it. It
+// keeps no others, since the lineages can have a million between them.
+fn reverts_between(
+  articles: Articles,
+  slug: Slug,
+  before: Revision,
+  after: Revision,
+) -> Map<Fingerprint, Size> {
+  wanted = Set.of(after.slots.map(slot => slot.fingerprint))
+  var first = Map<Fingerprint, Size>()
+  for position, slot in before.slots {
+    for wording in articles.lineage(slug, slot.fingerprint) {
+      if wanted.has(wording) and not first.has(wording) { first[wording] = position }
+    }
+  }
+
+  first
+}
