@@ -43,6 +43,7 @@ that isn't a valid command, the connection is closed.
 | `PUBLISH article size` | Reads `size` bytes of Markdown, and replies with the revision's number and its count of paragraphs. If the paragraphs are those of the latest revision, nothing changes |
 | `SHOW article [revision]` | Gives each paragraph's figures |
 | `HISTORY article paragraph [revision]` | Gives the figures for each wording that led to a paragraph |
+| `COMPARE article old new` | Says what became of each paragraph between two revisions, and whether fewer readers struggled with it |
 | `ARTICLES` | Lists the articles, with their latest revisions |
 | `STATUS` | Counts the datagrams by what became of them. Look here if reports don't show up |
 | `QUIT` | Closes the connection |
@@ -87,6 +88,34 @@ A **picture** is `![text](target)` or an `<img …>` tag, anywhere but between b
 fenced block. Its own text adds no words, and nor does a link that wraps only it, whether that's
 `[…](target)`, `[…][label]` or `<a …>…</a>`. Any other way of showing one, such as `![text][label]`
 or `<svg>`, counts as words. The text can't tell an icon from a diagram, so they count alike.
+
+## Comparing revisions
+
+SHOW pools a paragraph's visits from every revision. To see what an edit did, even to the paragraphs
+that it left alone, use COMPARE. Each side is a revision, or a range such as `2-4`. A side has the
+paragraphs of its last revision, and their figures are for those same words, from visits to that
+side's revisions only.
+
+    COMPARE closures 1 2-4
+    OK 5
+    #  was  change     old_readers  old_struggled  new_readers  new_struggled  effect  paragraph
+    1    1  rewritten           20           100%           20             0%  helped  A closure borrows its nearby va…
+    2    -  added                -              -           20             0%  -       Cargo fetches and builds all of…
+    3    2  same                20           100%           20             0%  helped  Traits describe behavior that m…
+    -    3  dropped             20             0%            -              -  -       Tests live beside the modules t…
+
+Each new paragraph has a row, and **was** is the old one that it's matched with, or its first copy.
+**change** is the first of these that fits:
+1. `same`: the old side has it unchanged.
+2. `rewritten`: the old side has one of its earlier wordings, as HISTORY gives them. The latest is taken.
+3. `rewritten`, as after a revert: it's an earlier wording of an old paragraph. The first is taken.
+4. `added`.
+
+Then each old paragraph whose words weren't matched has a `dropped` row. **effect** is `too_few`
+unless both sides have 20 readers, and is otherwise judged as SHOW's rewrite is. But `same` rows are
+so many that some would pass by chance, so they have to differ by more than 3 standard errors.
+
+A backward range, or an old side that doesn't end before the new one starts, is `ERR bad_range`.
 
 ## Reports
 
@@ -136,7 +165,8 @@ minutes, and they may stay in the data folder's files for another day.
 - **Indenting code, or naming another language after its fence, is no edit.** So mending a Python
   sample's indentation makes no revision, and you can't see whether it helped.
 - **Older figures were judged at a fixed pace,** with slow from 150% for everyone. They stay in SHOW
-  and HISTORY as they were judged.
+  and HISTORY as they were judged, and are on neither side of COMPARE. If one of their visits has a
+  later report accepted, that replaces the earlier one as usual, and counts in COMPARE too.
 - **Making most of an article easier at once may look like faster readers,** since each reader's pace
   comes from the article itself.
 - **A visit counts once only while it's remembered,** since the readers' privacy comes first. A
@@ -212,7 +242,7 @@ before that's full, to leave room to publish, so give it at least 256 MB.
 |-|-|
 | main, talk, intake | Starting up, the author's connections, and the UDP socket |
 | paragraphs, pictures | Splitting Markdown, each paragraph's usual time, and finding its pictures |
-| rewrites, articles | Matching rewrites, and the stored revisions |
+| rewrites, articles, changes | Matching rewrites, the stored revisions, and pairing up two revisions' paragraphs |
 | report, attention | Parsing a report, and what one visit shows |
 | tally, evidence | A paragraph's totals and verdict, and the stored totals and visits |
 | state, views, names, refusal | All that's saved, the replies, and the protocols' small types |

@@ -21,6 +21,12 @@ pub fn parse_revision(word: Str) -> RevisionNumber? { RevisionNumber.of(try word
 
 pub fn parse_position(word: Str) -> Position? { Position.of((try word.parse_digits(10)) - 1) }
 
+// "3" is one revision, and "2-4" is a range.
+pub fn parse_side(word: Str) -> Side? {
+  (first, last) = word.cut('-')
+  Side { first: try parse_revision(first), last: try parse_revision(last else first) }
+}
+
 fn is_name(text: Str) -> Bool {
   1 <= text.size <= 200 and text.bytes.all(c => c is '!'..='~')
 }

@@ -6,4 +6,5 @@ pub table Refusal | explanation: Str {
   no_article      | "no article has that name"
   no_revision     | "the article has no such revision"
   no_paragraph    | "the revision has no such paragraph"
+  bad_range       | "a range has to go forward, and the old side has to end before the new one starts"
 }

@@ -4,7 +4,7 @@ import net
 import server/listener
 import server/rules
 import server/saved_state
-import ./names { parse_position, parse_revision, Position, RevisionNumber, Slug }
+import ./names { parse_position, parse_revision, parse_side, Position, RevisionNumber, Side, Slug }
 import ./paragraphs { max_article_size }
 import ./refusal { Refusal }
 import ./state { database, State }
@@ -25,6 +25,7 @@ type Question =
   | articles
   | show(slug: Slug, number: RevisionNumber?)
   | history(slug: Slug, position: Position, number: RevisionNumber?)
+  | compare(slug: Slug, old_side: Side, new_side: Side)
   | status
 
 fn parse_command(line: [u8]) -> Command? {
@@ -36,6 +37,8 @@ fn parse_command(line: [u8]) -> Command? {
     ["HISTORY", slug, place] => :ask(:history(try Slug.of(slug), try parse_position(place), none))
     ["HISTORY", slug, place, number] =>
       :ask(:history(try Slug.of(slug), try parse_position(place), try parse_revision(number)))
+    ["COMPARE", slug, old_side, new_side] =>
+      :ask(:compare(try Slug.of(slug), try parse_side(old_side), try parse_side(new_side)))
     ["STATUS"] => :ask(:status)
     ["QUIT"] => :quit
     else => none
@@ -72,6 +75,7 @@ fn answer(state: State, question: Question) -> List<Text> {
     :articles => views.article_list(state)
     :show(slug, number) => views.show(state, slug, number)
     :history(slug, position, number) => views.history(state, slug, position, number)
+    :compare(slug, old_side, new_side) => views.compare(state, slug, old_side, new_side)
     :status => views.status(state)
   }
 }

@@ -1,12 +1,13 @@
 // What the author is shown. Each function returns the lines of one reply.
 import unicode
 import ./articles { Articles }
+import ./changes { Pair }
 import ./evidence { Outcome }
-import ./names { Position, RevisionNumber, Slug }
+import ./names { Position, RevisionNumber, Side, Slug }
 import ./paragraphs { Paragraph }
 import ./refusal { Refusal }
 import ./state { State }
-import ./tally { Tally }
+import ./tally { Headcount, rewrite_margin, Tally, unchanged_margin }
 
 const excerpt_width = 32
 
@@ -15,6 +16,21 @@ const number_headings: List<Text> = [
 ]
 
 const headings: List<Text> = number_headings + ["verdict", "rewrite", "paragraph"]
+
+const comparison_headings: List<Text> = [
+  "#", "was", "change", "old_readers", "old_struggled", "new_readers", "new_struggled", "effect",
+  "paragraph",
+]
+
+const comparison_alignments: List<unicode.Align> = [
+  :right,
+  :right,
+  :left,
+  :right,
+  :right,
+  :right,
+  :right,
+]
 
 pub fn article_list(state: State) -> List<Text> {
   state.articles.all_latest().map((slug, number) => "{slug} {number}")
@@ -103,6 +119,63 @@ pub fn history(
   aligned(rows)
 }
 
+// Has a row for each paragraph of the new side, and then for each one that it dropped.
+pub fn compare(state: State, slug: Slug, old_side: Side, new_side: Side) -> List<Text> {
+  for number in [old_side.first, old_side.last, new_side.first, new_side.last] {
+    _ = state.articles.revision(slug, number)  // This fails unless it exists.
+  }
+
+  if not (old_side.first <= old_side.last < new_side.first <= new_side.last) {
+    fail Refusal.bad_range
+  }
+
+  before = state.articles.revision(slug, old_side.last)
+  after = state.articles.revision(slug, new_side.last)
+  old_counts = state.evidence.headcounts_for(state.articles, slug, old_side)
+  new_counts = state.evidence.headcounts_for(state.articles, slug, new_side)
+  var rows: List<List<Text>> = [comparison_headings]
+  for pair in changes.pairs(state.articles, slug, before, after) {
+    old_words = pair.was.map(position => before.slots[position].fingerprint)
+    new_words = pair.now.map(position => after.slots[position].fingerprint)
+    words = new_words else old_words else panic("a pair has a paragraph on one side at least")
+    rows.push(
+      comparison_cells(
+        pair,
+        old_words.map(fingerprint => old_counts[fingerprint]),
+        new_words.map(fingerprint => new_counts[fingerprint]),
+        state.articles.wording(slug, words).paragraph,
+      )
+    )
+  }
+
+  table_lines(rows, comparison_alignments)
+}
+
+// Returns what goes under `comparison_headings`.
+fn comparison_cells(
+  pair: Pair,
+  before: Headcount?,
+  after: Headcount?,
+  paragraph: Paragraph,
+) -> List<Text> {
+  margin = if pair.change is :same { unchanged_margin } else { rewrite_margin }
+  [
+    pair.now.map(position => "{position + 1}") else "-",
+    pair.was.map(position => "{position + 1}") else "-",
+    pair.change.name,
+    before.map(count => "{count.readers}") else "-",
+    before.map(count => percent(count.struggled, count.readers)) else "-",
+    after.map(count => "{count.readers}") else "-",
+    after.map(count => percent(count.struggled, count.readers)) else "-",
+    if before is some(earlier) and after is some(later) {
+      later.effect(earlier, margin).name
+    } else {
+      "-"
+    },
+    excerpt(paragraph),
+  ]
+}
+
 // Whether a row starts with `label`, and has this tally's figures under their headings.
 spec fn tells(row: [Text], label: Int, tally: Tally) -> Bool {
   row.size == 11
@@ -128,9 +201,11 @@ fn cells(paragraph: Paragraph, tally: Tally, earlier: [Tally]) -> List<Text> {
     seconds(paragraph.usual_ms()),
     tally.verdict().name,
     if earlier.is_empty() { "-" } else { tally.effect(earlier).name },
-    unicode.truncate(paragraph.text, excerpt_width),
+    excerpt(paragraph),
   ]
 }
+
+fn excerpt(paragraph: Paragraph) -> Text { unicode.truncate(paragraph.text, excerpt_width) }
 
 fn percent(part: Size, whole: Size) -> Text {
   if whole == 0 { "-" } else { "{(100.0 * F64(part) / F64(whole)).to_fixed(0)}%" }
@@ -144,6 +219,9 @@ fn average_time(tally: Tally) -> Text {
 fn seconds(ms: Size) -> Text { "{(F64(ms) / 1_000.0).to_fixed(1)}s" }
 
 fn aligned(rows: [List<Text>]) -> List<Text> {
-  alignments = List.filled(1 + number_headings.size, unicode.Align.right)
+  table_lines(rows, List.filled(1 + number_headings.size, unicode.Align.right))
+}
+
+fn table_lines(rows: [List<Text>], alignments: [unicode.Align]) -> List<Text> {
   unicode.format_table(rows, alignments).lines().map(line => copy line)
 }
