@@ -3,19 +3,9 @@
 import exec
 import net
 import settings
-import tasks
-import ./support/collector { ask, start }
+import ./support/collector { ask, expect_reply, start }
 
 const max_datagram_size = 65_507
-
-fn expect_reply(port: net.Port, command: Str, part: Str) {
-  for _ in 0..200 {
-    if ask(port, command).contains(part) { return }
-    _ = tasks.sleep(50ms)
-  }
-
-  panic("{command.first_bytes(20)} never gave {part}")
-}
 
 // This has 1000 paragraphs and 1 MiB. They're nearly alike, which makes matching them slowest.
 fn largest_article(draft: Str) -> Text {
