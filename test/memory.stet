@@ -69,6 +69,8 @@ fn send_to_every_revision(port: net.Port, web: net.Socket) {
 
   send_steadily(port, web, visits: 1_500, widths: [1_000])
   send_at_once(port, web, revisions: 1_000)
+  compared = ask(port, "COMPARE post 1-500 501-1000")
+  if compared.count(" same ") != 1_000 { panic("the longest ranges weren't compared") }
 }
 
 // A third of the memory holds over 3,000 of the largest visits, unless revisions take some of it.

@@ -82,8 +82,13 @@ fn main() {
   if shown.lines().size != 1_002 { panic("SHOW should have a row for each paragraph") }
   if shown.lines()[8].words().list()[..3] != ["7", "1000", "1"] { panic("the tally is wrong") }
 
+  compared = ask(port, "COMPARE post 1 2")
+  if compared.count(" rewritten ") != 1_000 { panic("COMPARE should match each paragraph") }
+  if compared.lines()[8].words().list()[5] != "1000" { panic("the headcount is wrong") }
+
   _ = exec.stop(server, :kill, 10s)
   restarted = start(port)
   if ask(port, "SHOW post") != shown { panic("the figures didn't survive a kill") }
+  if ask(port, "COMPARE post 1 2") != compared { panic("the headcounts didn't survive a kill") }
   if exec.stop(restarted, :term, 10s) is not :exited(0) { panic("it didn't stop cleanly") }
 }
