@@ -1,5 +1,5 @@
 // Works out from one visit's stretches how the reader took each paragraph.
-part specs/attention, specs/breaks
+part specs/attention, specs/breaks, specs/pace
 
 import ./names { max_paragraphs }
 import ./paragraphs { UsualMs }
@@ -159,8 +159,12 @@ pub fn measure(stretches: [Stretch], usual: [UsualMs]) -> List<Reading?> {
     }
   }
 
-  var percents = List<Size>()
+  var percents = List<Int>()
   for position, trace in traces {
+    invariant percents == paces(stretches, usual, position)
+
+    prove trace.first_percent(usual[position]) == percent_taken(stretches, usual, position)
+    prove trace.is_interrupted == was_left_idle(stretches, position)
     if not trace.is_interrupted and trace.was_read(usual[position]) {
       percents.push(trace.first_percent(usual[position]))
     }
@@ -172,9 +176,22 @@ pub fn measure(stretches: [Stretch], usual: [UsualMs]) -> List<Reading?> {
 
 // Returns the percentage of a paragraph's usual time from which this reader is slow. `percents` has
 // what they took for each paragraph that they read.
-fn min_slow_percent(percents: [Size]) -> Int {
+fn min_slow_percent(percents: [Int]) -> Int {
+  proved require every percent in percents { 0 <= percent <= 8_640_000 }
+
+  claim never panics
+  claim every percent: Int { (percent >= result) == is_slow(percent, percents) }
+
   if percents.size < min_paragraphs_for_pace { return fixed_slow_percent }
-  median = percents.sorted()[percents.size / 2]
+  in_order = percents.sorted()
+  median = in_order[percents.size / 2]
+  prove every percent: Int {
+    (4 * median <= 3 * percent)
+      == (2 * percents.count(pace => 4 * pace <= 3 * percent) > percents.size)
+  } by {
+    median_speaks_for_most(in_order, percent)
+  }
+
   (4 * max(median, min_pace_percent)).ceil_div(3)
 }
 

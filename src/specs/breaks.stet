@@ -15,8 +15,14 @@ pub proof fn idle_time_is_ignored(a: [Stretch], b: [Stretch], usual: [UsualMs]) 
   prove every position in 0..usual.size {
     progress(a, usual, position, a.size) == progress(b, usual, position, a.size)
   } by {
-    progress_needs_only_busy_stretches(a, b, usual, position, a.size)
+    progress_needs_only_own_stretches(a, b, usual, position, a.size)
   }
+
+  prove every at in 0..a.size { is_idle(a, at) == is_idle(b, at) }
+  prove every position in 0..usual.size { was_left_idle(a, position) == was_left_idle(b, position) }
+  prove every position in 0..usual.size { was_shown(a, position) == was_shown(b, position) }
+
+  paces_agree(a, b, usual, usual.size)
 }
 
 spec fn differ_only_in_idle_time(a: [Stretch], b: [Stretch]) -> Bool {
@@ -48,7 +54,7 @@ pub proof fn rereading_is_ignored(
     }
   }
 
-  progress_needs_only_busy_stretches(earlier, whole, usual, position, earlier.size)
+  progress_needs_only_own_stretches(earlier, whole, usual, position, earlier.size)
   if progress(whole, usual, position, earlier.size).was_read(usual[position]) {
     progress_stops(whole, usual, position, earlier.size, whole.size)
   }
@@ -61,13 +67,33 @@ pub proof fn rereading_changes_no_pace(earlier: [Stretch], whole: [Stretch], usu
   require earlier.is_prefix_of(whole), is_idle(earlier, earlier.size - 1)
   require every at in earlier.size..whole.size, position in 0..usual.size {
     if shows(whole[at].screen, position) {
-      not is_idle(whole, at) and measure(earlier, usual)[position]?.pace is some(:read | :slow)
+      not is_idle(whole, at) and percent_taken(earlier, usual, position) >= 40
     }
   }
 
   claim every position in 0..usual.size {
     measure(whole, usual)[position] == measure(earlier, usual)[position]
   }
+
+  prove every at in 0..earlier.size { is_idle(earlier, at) == is_idle(whole, at) }
+  prove every position in 0..usual.size {
+    progress(whole, usual, position, whole.size) == progress(earlier, usual, position, earlier.size)
+  } by {
+    progress_needs_only_own_stretches(earlier, whole, usual, position, earlier.size)
+    progress_stops(whole, usual, position, earlier.size, whole.size)
+  }
+
+  prove every position in 0..usual.size {
+    was_left_idle(earlier, position) == was_left_idle(whole, position)
+  }
+
+  prove every position in 0..usual.size {
+    was_shown(earlier, position) == was_shown(whole, position)
+  } by {
+    unseen_has_no_time(earlier, usual, position, earlier.size)
+  }
+
+  paces_agree(earlier, whole, usual, usual.size)
 }
 
 // A paragraph's time from before a break is never added to its time from after it, and it gets
@@ -99,7 +125,7 @@ spec fn on_screen_ms(stretches: [Stretch], position: Int, start: Int, end: Int) 
 
 // ## Lemmas
 
-proof fn progress_needs_only_busy_stretches(
+proof fn progress_needs_only_own_stretches(
   a: [Stretch],
   b: [Stretch],
   usual: [UsualMs],
@@ -109,14 +135,15 @@ proof fn progress_needs_only_busy_stretches(
   require count <= a.size, count <= b.size
   require every at in 0..count {
     is_idle(a, at) == is_idle(b, at)
-      and (is_idle(a, at) or (a[at].ms == b[at].ms and a[at].screen == b[at].screen))
+      and (is_idle(a, at) or a[at].screen == b[at].screen)
+      and (is_idle(a, at) or a[at].ms == b[at].ms or not shows(a[at].screen, position))
   }
 
   claim top_before(a, count) == top_before(b, count)
   claim progress(a, usual, position, count) == progress(b, usual, position, count)
 
   if count > 0 {
-    progress_needs_only_busy_stretches(a, b, usual, position, count - 1)
+    progress_needs_only_own_stretches(a, b, usual, position, count - 1)
   }
 }
 
@@ -129,6 +156,7 @@ proof fn progress_stops(
 ) {
   require position < usual.size, start <= count <= stretches.size, is_idle(stretches, start - 1)
   require progress(stretches, usual, position, start).was_read(usual[position])
+    or every at in start..count { not shows(stretches[at].screen, position) }
 
   claim progress(stretches, usual, position, count) == progress(stretches, usual, position, start)
 

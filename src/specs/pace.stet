@@ -1,0 +1,122 @@
+// The harm that judging readers by their own pace must never do.
+part of attention
+
+spec fn is_read(reading: Reading?) -> Bool { reading is some(found) and found.pace is not :skimmed }
+
+// Someone who reads five or more paragraphs, all at one pace, is slow at none.
+pub proof fn even_pace_is_never_slow(stretches: [Stretch], usual: [UsualMs], percent: Int) {
+  require can_be_measured(stretches, usual.size)
+  require measure(stretches, usual).count(reading => is_read(reading)) >= 5
+  require every position in 0..usual.size {
+    if is_read(measure(stretches, usual)[position]) {
+      percent_taken(stretches, usual, position) == percent
+    }
+  }
+
+  claim every position in 0..usual.size { measure(stretches, usual)[position]?.pace != :slow }
+
+  spec readings = measure(stretches, usual)
+  prove every position in 0..usual.size {
+    is_read(readings[position])
+      == (percent_taken(stretches, usual, position) >= 40
+        and not was_left_idle(stretches, position))
+  } by {
+    unseen_has_no_time(stretches, usual, position, stretches.size)
+  }
+
+  paces_are_even(stretches, usual, readings, percent, usual.size)
+  prove percent > 0
+  prove paces(stretches, usual, usual.size).count(pace => 4 * pace <= 3 * percent) == 0
+}
+
+// A paragraph that was left idle has no part in a reader's pace: however long they spent on screens
+// that showed only such paragraphs, even while they were there, every reading is the same.
+pub proof fn idle_paragraphs_set_no_pace(a: [Stretch], b: [Stretch], usual: [UsualMs]) {
+  require can_be_measured(a, usual.size), can_be_measured(b, usual.size), a.size == b.size
+  require every at in 0..a.size {
+    a[at].screen == b[at].screen and is_idle(a, at) == is_idle(b, at)
+  }
+
+  require every at in 0..a.size, position in 0..usual.size {
+    a[at].ms == b[at].ms or not shows(a[at].screen, position) or was_left_idle(a, position)
+  }
+
+  claim every position in 0..usual.size {
+    measure(a, usual)[position] == measure(b, usual)[position]
+  }
+
+  prove every position in 0..usual.size {
+    if not was_left_idle(a, position) {
+      progress(a, usual, position, a.size) == progress(b, usual, position, a.size)
+    }
+  } by {
+    if not was_left_idle(a, position) {
+      progress_needs_only_own_stretches(a, b, usual, position, a.size)
+    }
+  }
+
+  prove every position in 0..usual.size { was_left_idle(a, position) == was_left_idle(b, position) }
+  prove every position in 0..usual.size { was_shown(a, position) == was_shown(b, position) }
+
+  paces_agree(a, b, usual, usual.size)
+}
+
+// ## Lemmas
+
+proof fn median_speaks_for_most(in_order: [Int], percent: Int) {
+  require in_order.size > 0
+  require every i in 0..in_order.size, k in i..in_order.size { in_order[i] <= in_order[k] }
+
+  spec middle = in_order.size / 2
+  claim (4 * in_order[middle] <= 3 * percent)
+    == (2 * in_order.count(pace => 4 * pace <= 3 * percent) > in_order.size)
+
+  if 4 * in_order[middle] <= 3 * percent {
+    prove in_order[..middle + 1].count(pace => 4 * pace <= 3 * percent) == middle + 1
+    count_join(in_order[..middle + 1], in_order[middle + 1..], pace => 4 * pace <= 3 * percent)
+  } else {
+    prove in_order[middle..].count(pace => 4 * pace <= 3 * percent) == 0
+    count_join(in_order[..middle], in_order[middle..], pace => 4 * pace <= 3 * percent)
+  }
+}
+
+proof fn paces_agree(a: [Stretch], b: [Stretch], usual: [UsualMs], count: Size) {
+  require every position in 0..count {
+    was_left_idle(a, position) == was_left_idle(b, position)
+      and (was_left_idle(a, position)
+        or percent_taken(a, usual, position) == percent_taken(b, usual, position))
+  }
+
+  claim paces(a, usual, count) == paces(b, usual, count)
+
+  if count > 0 { paces_agree(a, b, usual, count - 1) }
+}
+
+proof fn paces_are_even(
+  stretches: [Stretch],
+  usual: [UsualMs],
+  readings: [Reading?],
+  percent: Int,
+  count: Size,
+) {
+  require count <= readings.size
+  require every position in 0..count {
+    is_read(readings[position])
+        == (percent_taken(stretches, usual, position) >= 40
+          and not was_left_idle(stretches, position))
+      and (not is_read(readings[position]) or percent_taken(stretches, usual, position) == percent)
+  }
+
+  claim paces(stretches, usual, count).size == readings[..count].count(reading => is_read(reading))
+  claim every pace in paces(stretches, usual, count) { pace == percent and pace >= 40 }
+
+  if count > 0 {
+    paces_are_even(stretches, usual, readings, percent, count - 1)
+  }
+}
+
+proof fn unseen_has_no_time(stretches: [Stretch], usual: [UsualMs], position: Int, count: Size) {
+  claim was_shown(stretches, position) or progress(stretches, usual, position, count).first_ms == 0
+
+  if count > 0 { unseen_has_no_time(stretches, usual, position, count - 1) }
+}
