@@ -1,5 +1,5 @@
 // What the reports have shown: a tally for each paragraph, and what each recent visit added to it.
-part specs/evidence
+part specs/evidence, specs/headcounts
 
 import server/store
 import ./articles { Articles, Revision }
@@ -7,7 +7,7 @@ import ./attention { Reading }
 import ./names { Position, RevisionNumber, Side, Slug, VisitId }
 import ./paragraphs { Fingerprint }
 import ./report { Ms, Report }
-import ./tally { Figure, Headcount, Sign, Tally, worth }
+import ./tally { Figure, Headcount, HeadFigure, Sign, Tally, worth }
 
 const max_visits = 500_000
 
@@ -95,7 +95,9 @@ pub fn Evidence.receive(edit self, articles: Articles, datagram: [u8], now: Mome
   }
 
   claim if result is not :new_visit | :updated_visit {
-    identical(@tallies, old @tallies) and identical(@visits, old @visits)
+    identical(@tallies, old @tallies)
+      and identical(@visits, old @visits)
+      and identical(@headcounts, old @headcounts)
   }
 
   claim if (old self).is_valid(articles) { @is_valid(articles) }
@@ -112,6 +114,7 @@ pub fn Evidence.receive(edit self, articles: Articles, datagram: [u8], now: Mome
 // Counts datagrams that there's no memory for.
 pub fn Evidence.turn_away(edit self, count: Size) {
   claim identical(@tallies, old @tallies) and identical(@visits, old @visits)
+  claim identical(@headcounts, old @headcounts)
 
   @outcomes.put(Outcome.no_room.name, @count_of(:no_room) + count)
 }
@@ -119,7 +122,7 @@ pub fn Evidence.turn_away(edit self, count: Size) {
 // Forgets up to `limit` visits that are over, and returns how many. The tallies and headcounts
 // keep what they showed.
 pub fn Evidence.forget_visits(edit self, now: Moment, limit: Size) -> Size {
-  claim identical(@tallies, old @tallies)
+  claim identical(@tallies, old @tallies) and identical(@headcounts, old @headcounts)
   claim every articles: Articles {
     if (old self).is_valid(articles) { @is_valid(articles) }
   }
@@ -171,6 +174,21 @@ fn Evidence.record(
       }
   }
 
+  // **Revisions.** It counts only for the revision that its page showed. There, each wording's
+  // headcount changes just as its tally does, except that an older build's visit was never in it.
+  claim @headcounts.differs_only_at(old @headcounts, (latest.slug, latest.revision))
+  claim if is_accepted { @visits.row(key_of(latest))?.is_in_headcounts == true }
+  claim if is_accepted and (old self).is_valid(articles) {
+    every fingerprint: Fingerprint, figure: HeadFigure {
+      spec counter = Counter { slug: latest.slug, fingerprint, figure }
+      @heads_for(articles, latest.slug, latest.revision, fingerprint, figure)
+          - (old self).heads_for(articles, latest.slug, latest.revision, fingerprint, figure)
+        == @total(counter)
+          - (old self).total(counter)
+          + (old self).added_by_older_build(articles, key_of(latest), counter)
+    }
+  }
+
   // **Time.** All that the visit has then added, with its earlier report taken back, is no more
   // than its page was visible.
   claim if is_accepted {
@@ -191,9 +209,20 @@ fn Evidence.record(
   // **Batches.** A panic would lose the other reports in this change. It only takes back what's
   // there, so all that's left is a figure too large for a Size, and the store's own check.
   claim if (old self).is_valid(articles) { @is_valid(articles) }
-  claim never panics except [no_such_slot, Tally.count, store.panic_key_has_wrong_type]
+  claim never panics except [
+    no_such_slot,
+    Tally.count,
+    Headcount.count,
+    store.panic_key_has_wrong_type,
+  ]
   claim before Evidence.count(evidence, article, shown, counted, sign) {
     if (old self).is_valid(articles) { evidence.can_count(article, shown, counted, sign) }
+  }
+
+  claim before Evidence.count_heads(evidence, article, number, shown, counted, sign) {
+    if (old self).is_valid(articles) {
+      evidence.can_count_heads(article, number, shown, counted, sign)
+    }
   }
 
   slug = latest.slug
@@ -301,8 +330,68 @@ fn Evidence.count_heads(
   marks: [Mark],
   sign: Sign,
 ) {
+  claim @headcounts.differs_only_at(old @headcounts, (slug, number))
+  claim @headcounts.row((slug, number))?.size
+    == ((old @headcounts).row((slug, number))?.size else revision.slots.size)
+  claim every position: Size, figure: HeadFigure {
+    heads_at(@headcounts, slug, number, position, figure)
+      == heads_at(old @headcounts, slug, number, position, figure)
+        + sign * marked_at(marks, position, figure)
+  }
+
+  claim every fingerprint: Fingerprint, figure: HeadFigure {
+    heads_among(@headcounts, slug, number, revision, fingerprint, figure, revision.slots.size)
+      == heads_among(
+        old @headcounts,
+        slug,
+        number,
+        revision,
+        fingerprint,
+        figure,
+        revision.slots.size,
+      ) + sign * marked(marks, slug, revision, Counter { slug, fingerprint, figure })
+  } by {
+    places_add_up(
+      old @headcounts,
+      @headcounts,
+      slug,
+      number,
+      revision,
+      marks,
+      sign,
+      fingerprint,
+      figure,
+      revision.slots.size,
+    )
+  }
+
+  spec can_count = (old self).can_count_heads(slug, number, revision, marks, sign)
+  claim if can_count { no_such_slot never called }
+  claim before Headcount.count(found, reading, by) {
+    if can_count {
+      every figure: HeadFigure { found.figure(figure) + by * worth(reading, figure) >= 0 }
+    }
+  }
+
   var counts = @headcounts.get((slug, number)) else List.filled(revision.slots.size, Headcount {})
-  for mark in marks {
+  for at, mark in marks {
+    invariant counts.size == (@headcounts.row((slug, number))?.size else revision.slots.size)
+    invariant every position: Size, figure: HeadFigure {
+      figure_at(counts, position, figure)
+        == heads_at(@headcounts, slug, number, position, figure)
+          + sign * marked_at(marks[..at], position, figure)
+    }
+
+    prove every position: Size, figure: HeadFigure {
+      marked_at(marks[..at + 1], position, figure) <= marked_at(marks, position, figure)
+    }
+
+    prove every position: Size, figure: HeadFigure {
+      marked_at(marks[..at + 1], position, figure)
+        == marked_at(marks[..at], position, figure)
+          + if position == mark.position { worth(mark.reading, figure) } else { 0 }
+    }
+
     edit headcount = counts.get(mark.position) else no_such_slot()
     headcount.count(mark.reading, sign)
   }

@@ -60,7 +60,18 @@ pub fn Tally.count(edit self, reading: Reading, sign: Sign) {
 // The part of a tally that an edit is judged by.
 pub data Headcount { readers: Size = 0, struggled: Size = 0 }
 
+// The figures that a headcount has.
+pub type HeadFigure = Figure where it is :readers | :struggled
+
+pub spec fn Headcount.figure(self, figure: HeadFigure) -> Int {
+  if figure is :readers { @readers } else { @struggled }
+}
+
 pub fn Headcount.count(edit self, reading: Reading, sign: Sign) {
+  claim every figure: HeadFigure {
+    @figure(figure) == (old self).figure(figure) + sign * worth(reading, figure)
+  }
+
   if reading.pace is not :skimmed { @readers += sign }
   if reading.pace is :slow or reading.has_returned { @struggled += sign }
 }

@@ -52,9 +52,11 @@ spec fn Evidence.remembered(self, articles: Articles, counter: Counter) -> Int {
   @visits.entries().sum(entry => entry.1.worth(articles, entry.0, counter))
 }
 
-// Each tally has all that the remembered visits added to it, so any of them can be taken back.
+// Each tally and headcount has all that the remembered visits added to it, so any of them can be
+// taken back.
 pub spec fn Evidence.is_valid(self, articles: Articles) -> Bool {
   (every counter: Counter { @remembered(articles, counter) <= @total(counter) })
+    and @has_sound_headcounts(articles)
     and every key: VisitKey {
       if @visits.row(key) is some(visit) {
         articles.revisions.row((key.0, key.1)) is some(revision)
