@@ -72,11 +72,47 @@ pub fn Evidence.headcounts_for(
   slug: Slug,
   side: Side,
 ) -> Map<Fingerprint, Headcount> {
+  claim if succeeds {
+    articles.revisions.row((slug, side.last)) is some(revision)
+      and every slot in revision.slots { result.has(slot.fingerprint) }
+  }
+
+  claim if succeeds {
+    every fingerprint: Fingerprint, figure: HeadFigure {
+      if result.get(fingerprint) is some(sum) {
+        sum.figure(figure)
+          == @heads_between(articles, slug, side.first, side.last, fingerprint, figure)
+      }
+    }
+  }
+
   var sums =
     Map.of(articles.revision(slug, side.last).slots, slot => (slot.fingerprint, Headcount {}))
-  for number in side.first..=side.last {
+  spec at_first = sums
+  for number in side.first..side.last + 1 {
+    invariant every fingerprint: Fingerprint { sums.has(fingerprint) == at_first.has(fingerprint) }
+    invariant every fingerprint: Fingerprint, figure: HeadFigure {
+      if sums.get(fingerprint) is some(sum) {
+        sum.figure(figure)
+          == @heads_between(articles, slug, side.first, number - 1, fingerprint, figure)
+      }
+    }
+
     counts = @headcounts.get((slug, number)) else continue
-    for position, slot in articles.revision(slug, number).slots {
+    revision = articles.revision(slug, number)
+    for position, slot in revision.slots {
+      invariant every fingerprint: Fingerprint {
+        sums.has(fingerprint) == at_first.has(fingerprint)
+      }
+
+      invariant every fingerprint: Fingerprint, figure: HeadFigure {
+        if sums.get(fingerprint) is some(sum) {
+          sum.figure(figure)
+            == @heads_between(articles, slug, side.first, number - 1, fingerprint, figure)
+              + heads_among(@headcounts, slug, number, revision, fingerprint, figure, position)
+        }
+      }
+
       edit sum = sums.get(slot.fingerprint) else continue
       sum.readers += counts[position].readers
       sum.struggled += counts[position].struggled

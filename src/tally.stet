@@ -106,6 +106,9 @@ pub const unchanged_margin = 300  // These are so many that some would pass 95% 
 // This is the two-proportion z-test. It's squared and multiplied out, since shares can be exactly
 // `margin` apart, and floats could round that either way.
 pub fn Headcount.effect(self, before: Headcount, margin: Size) -> Effect {
+  // No edit is judged on the word of a few readers.
+  claim (result is :too_few) == (@readers < 20 or before.readers < 20)
+
   if @readers < min_readers or before.readers < min_readers { return :too_few }
 
   readers = @readers + before.readers

@@ -7,7 +7,7 @@ import ./names { Position, RevisionNumber, Side, Slug }
 import ./paragraphs { Paragraph }
 import ./refusal { Refusal }
 import ./state { State }
-import ./tally { Headcount, rewrite_margin, Tally, unchanged_margin }
+import ./tally { Headcount, HeadFigure, rewrite_margin, Tally, unchanged_margin }
 
 const excerpt_width = 32
 
@@ -121,6 +121,16 @@ pub fn history(
 
 // Has a row for each paragraph of the new side, and then for each one that it dropped.
 pub fn compare(state: State, slug: Slug, old_side: Side, new_side: Side) -> List<Text> {
+  claim before comparison_cells(pair, earlier, later, _) {
+    is_sum_for(state, slug, old_side, pair.was, earlier)
+      and is_sum_for(state, slug, new_side, pair.now, later)
+  }
+
+  // No visit is on both sides.
+  claim if succeeds {
+    old_side.first <= old_side.last < new_side.first <= new_side.last
+  }
+
   for number in [old_side.first, old_side.last, new_side.first, new_side.last] {
     _ = state.articles.revision(slug, number)  // This fails unless it exists.
   }
@@ -149,6 +159,26 @@ pub fn compare(state: State, slug: Slug, old_side: Side, new_side: Side) -> List
   }
 
   table_lines(rows, comparison_alignments)
+}
+
+// Whether `found` is what a side's own visits showed of the words at this place in its last
+// revision.
+spec fn is_sum_for(
+  state: State,
+  slug: Slug,
+  side: Side,
+  position: Size?,
+  found: Headcount?,
+) -> Bool {
+  at = position else return found is none
+  state.articles.revisions.row((slug, side.last)) is some(revision)
+    and revision.slots.get(at) is some(slot)
+    and found is some(headcount)
+    and every figure: HeadFigure {
+      headcount.figure(figure) == state.evidence.heads_between(
+        state.articles, slug, side.first, side.last, slot.fingerprint, figure,
+      )
+    }
 }
 
 // Returns what goes under `comparison_headings`.

@@ -28,6 +28,8 @@ spec fn heads_among(
   figure: HeadFigure,
   count: Int,
 ) -> Int {
+  claim saved.row((slug, number)) is not none or result == 0
+
   slot = revision.slots.get(count - 1) else return 0
   heads_among(saved, slug, number, revision, fingerprint, figure, count - 1)
     + if slot.fingerprint == fingerprint {
@@ -48,6 +50,22 @@ spec fn Evidence.heads_for(
 ) -> Int {
   revision = articles.revisions.row((slug, number)) else return 0
   heads_among(@headcounts, slug, number, revision, fingerprint, figure, revision.slots.size)
+}
+
+// The same, for the revisions from `first` to `last`.
+pub spec fn Evidence.heads_between(
+  self,
+  articles: Articles,
+  slug: Slug,
+  first: Int,
+  last: Int,
+  fingerprint: Fingerprint,
+  figure: HeadFigure,
+) -> Int {
+  number = RevisionNumber.of(last) else return 0
+  if last < first { return 0 }
+  @heads_between(articles, slug, first, last - 1, fingerprint, figure)
+    + @heads_for(articles, slug, number, fingerprint, figure)
 }
 
 spec fn marked_at(marks: [Mark], position: Int, figure: HeadFigure) -> Int {
