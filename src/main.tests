@@ -590,6 +590,27 @@ fn expected_figures(word: Str, revisions: [List<Str>], pages: [Page]) -> Text {
   "{readers} {times.size - readers} {average} {word}"
 }
 
+// A word's readers and the share who struggled, among the pages that showed a side's revisions.
+fn expected_heads(word: Str, side: (Int, Int), revisions: [List<Str>], pages: [Page]) -> Text {
+  if not revisions[side.1 - 1].has(word) { return "- -" }
+  times = pages
+    .filter(page => side.0 <= page.revision <= side.1)
+    .filter_map(page => page.times.get(try revisions[page.revision - 1].find(word)))
+  readers = times.count(ms => ms >= 400)
+  if readers == 0 { return "0 -" }
+  "{readers} {(100.0 * F64(times.count(ms => ms >= 1_500)) / F64(readers)).to_fixed(0)}%"
+}
+
+// Splits the revisions after `last_old`, and checks the figures that COMPARE gives the two sides.
+fn check_comparison(last_old: Int, revisions: [List<Str>], pages: [Page], author: Str) {
+  sides = [(1, last_old), (last_old + 1, revisions.size)]
+  newest = revisions[revisions.size - 1]
+  words = newest + revisions[last_old - 1].filter(word => not newest.has(word))
+  rows = compared(sides.map(side => "{side.0}-{side.1}").join(" "), author)
+  expect rows.map(row => row.words().list()[3..7].join(" "))
+    == words.map(word => sides.map(side => expected_heads(word, side, revisions, pages)).join(" "))
+}
+
 // The reader goes on to the next paragraph, or leaves the tab idle at the one that they're on.
 fn Page.go_on(edit self, edit rng: random.Rng, paragraph_count: Size) {
   if @is_over { return }
@@ -604,7 +625,7 @@ fn Page.go_on(edit self, edit rng: random.Rng, paragraph_count: Size) {
   }
 }
 
-test "SHOW and HISTORY agree with a plain list through moves, repeats and power cuts" (seed: u64) {
+test "the tables agree with a plain list through moves, repeats and power cuts" (seed: u64) {
   with_server(() => {
     var rng = random.new(seed), revisions = List<List<Str>>(), pages = List<Page>()
     var sent = List<Text>(), author = "author"
@@ -635,6 +656,7 @@ test "SHOW and HISTORY agree with a plain list through moves, repeats and power 
       expected = revisions[number - 1].map(word => expected_figures(word, revisions, pages))
       expect figures("SHOW post {number}", author) == expected
       expect figures("HISTORY post 2 {number}", author) == expected[1..2]
+      if number < revisions.size { check_comparison(number, revisions, pages, author) }
     }
   })
 }
