@@ -90,7 +90,6 @@ pub fn Evidence.headcounts_for(
     Map.of(articles.revision(slug, side.last).slots, slot => (slot.fingerprint, Headcount {}))
   spec at_first = sums
   for number in side.first..side.last + 1 {
-    invariant every fingerprint: Fingerprint { sums.has(fingerprint) == at_first.has(fingerprint) }
     invariant every fingerprint: Fingerprint, figure: HeadFigure {
       if sums.get(fingerprint) is some(sum) {
         sum.figure(figure)
@@ -411,21 +410,10 @@ fn Evidence.count_heads(
 
   var counts = @headcounts.get((slug, number)) else List.filled(revision.slots.size, Headcount {})
   for at, mark in marks {
-    invariant counts.size == (@headcounts.row((slug, number))?.size else revision.slots.size)
     invariant every position: Size, figure: HeadFigure {
       figure_at(counts, position, figure)
         == heads_at(@headcounts, slug, number, position, figure)
           + sign * marked_at(marks[..at], position, figure)
-    }
-
-    prove every position: Size, figure: HeadFigure {
-      marked_at(marks[..at + 1], position, figure) <= marked_at(marks, position, figure)
-    }
-
-    prove every position: Size, figure: HeadFigure {
-      marked_at(marks[..at + 1], position, figure)
-        == marked_at(marks[..at], position, figure)
-          + if position == mark.position { worth(mark.reading, figure) } else { 0 }
     }
 
     edit headcount = counts.get(mark.position) else no_such_slot()

@@ -18,10 +18,6 @@ pub proof fn idle_time_is_ignored(a: [Stretch], b: [Stretch], usual: [UsualMs]) 
     progress_needs_only_own_stretches(a, b, usual, position, a.size)
   }
 
-  prove every at in 0..a.size { is_idle(a, at) == is_idle(b, at) }
-  prove every position in 0..usual.size { was_left_idle(a, position) == was_left_idle(b, position) }
-  prove every position in 0..usual.size { was_shown(a, position) == was_shown(b, position) }
-
   paces_agree(a, b, usual, usual.size)
 }
 
@@ -75,16 +71,11 @@ pub proof fn rereading_changes_no_pace(earlier: [Stretch], whole: [Stretch], usu
     measure(whole, usual)[position] == measure(earlier, usual)[position]
   }
 
-  prove every at in 0..earlier.size { is_idle(earlier, at) == is_idle(whole, at) }
   prove every position in 0..usual.size {
     progress(whole, usual, position, whole.size) == progress(earlier, usual, position, earlier.size)
   } by {
     progress_needs_only_own_stretches(earlier, whole, usual, position, earlier.size)
     progress_stops(whole, usual, position, earlier.size, whole.size)
-  }
-
-  prove every position in 0..usual.size {
-    was_left_idle(earlier, position) == was_left_idle(whole, position)
   }
 
   prove every position in 0..usual.size {

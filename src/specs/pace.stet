@@ -25,8 +25,6 @@ pub proof fn even_pace_is_never_slow(stretches: [Stretch], usual: [UsualMs], per
   }
 
   paces_are_even(stretches, usual, readings, percent, usual.size)
-  prove percent > 0
-  prove paces(stretches, usual, usual.size).count(pace => 4 * pace <= 3 * percent) == 0
 }
 
 // A paragraph that was left idle has no part in a reader's pace: however long they spent on screens
@@ -55,9 +53,6 @@ pub proof fn idle_paragraphs_set_no_pace(a: [Stretch], b: [Stretch], usual: [Usu
     }
   }
 
-  prove every position in 0..usual.size { was_left_idle(a, position) == was_left_idle(b, position) }
-  prove every position in 0..usual.size { was_shown(a, position) == was_shown(b, position) }
-
   paces_agree(a, b, usual, usual.size)
 }
 
@@ -70,14 +65,6 @@ proof fn median_speaks_for_most(in_order: [Int], percent: Int) {
   spec middle = in_order.size / 2
   claim (4 * in_order[middle] <= 3 * percent)
     == (2 * in_order.count(pace => 4 * pace <= 3 * percent) > in_order.size)
-
-  if 4 * in_order[middle] <= 3 * percent {
-    prove in_order[..middle + 1].count(pace => 4 * pace <= 3 * percent) == middle + 1
-    count_join(in_order[..middle + 1], in_order[middle + 1..], pace => 4 * pace <= 3 * percent)
-  } else {
-    prove in_order[middle..].count(pace => 4 * pace <= 3 * percent) == 0
-    count_join(in_order[..middle], in_order[middle..], pace => 4 * pace <= 3 * percent)
-  }
 }
 
 proof fn paces_agree(a: [Stretch], b: [Stretch], usual: [UsualMs], count: Size) {
