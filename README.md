@@ -107,7 +107,8 @@ side's revisions only.
 Each new paragraph has a row, and **was** is the old one that it's matched with, or its first copy.
 **change** is the first of these that fits:
 1. `same`: the old side has it unchanged.
-2. `rewritten`: the old side has one of its earlier wordings, as HISTORY gives them. The latest is taken.
+2. `rewritten`: the old side has one of its earlier wordings, as HISTORY gives them. The latest is
+   taken.
 3. `rewritten`, as after a revert: it's an earlier wording of an old paragraph. The first is taken.
 4. `added`.
 
@@ -166,7 +167,8 @@ minutes, and they may stay in the data folder's files for another day.
   sample's indentation makes no revision, and you can't see whether it helped.
 - **Older figures were judged at a fixed pace,** with slow from 150% for everyone. They stay in SHOW
   and HISTORY as they were judged, and are on neither side of COMPARE. If one of their visits has a
-  later report accepted, that replaces the earlier one as usual, and counts in COMPARE too.
+  later report accepted, that replaces the earlier one as usual, and counts in COMPARE too. The
+  build that saved them can't open the data again afterwards.
 - **Making most of an article easier at once may look like faster readers,** since each reader's pace
   comes from the article itself.
 - **A visit counts once only while it's remembered,** since the readers' privacy comes first. A
@@ -181,10 +183,13 @@ minutes, and they may stay in the data folder's files for another day.
 ## How sure it is
 
 **Proved about reports,** once one has been parsed, unless it says otherwise:
-- All that a visit has added to the paragraphs' totals is no more time than its page was visible.
-  If it had no idle stretch, all the time that a paragraph was on screen is shared among its readings.
+- All that a visit has added to the paragraphs' totals is no more time than its page was visible. If
+  it had no idle stretch, all the time that a paragraph was on screen is shared among its readings.
 - A paragraph gets a reading if, and only if, it was shown and was never on an idle screen. The
-  reading's time, pace and return are those that a slow model of the rules gives.
+  reading's time and return, and whether it was skimmed or slow, are as a slow model of the rules
+  says.
+- Someone who reads five or more paragraphs, all at one pace, is slow at none. A paragraph that was
+  left idle has no part in a reader's pace.
 - How long a tab was idle changes no reading. Rereading after a break adds nothing to a paragraph
   that had been read, and time from before and after a break is never added together.
 - A report is dropped only for the reasons in NOTES.md, or because one that goes as far into its
@@ -193,6 +198,9 @@ minutes, and they may stay in the data folder's files for another day.
   goes furthest is the page's last is only tested.
 - Each reading goes to the totals kept for its own paragraph's words, and to no others. Of identical
   paragraphs, only the first that has a reading counts.
+- In what COMPARE adds up, a report counts only for the revision that it names. It changes a
+  wording's readers and strugglers there just as it changes SHOW's, apart from taking back a visit
+  that an older build saved. Forgetting a visit changes neither.
 - A word that's read as a time or a percentage gives the number before its point, so it's never
   rounded up. Finding those words in a datagram, and leaving out paragraphs at 0%, is only tested.
 - Parsing never crashes. Recording takes back only what was added before, and can't crash and lose
@@ -209,6 +217,11 @@ minutes, and they may stay in the data folder's files for another day.
   kept for those words. A paragraph is `hard` just when a third of at least 20 readers struggled.
   Working out percentages and averages, the other verdicts, the usual, rewrite and paragraph
   columns, and laying out the table are only tested.
+- COMPARE's sides never overlap, and the counts that a row is made from are the sums for those words
+  over just that side's revisions. The matching has each new paragraph in order, calls it `same` just
+  when the old side has its words, and leaves no old paragraph's words unmentioned. An effect is
+  `too_few` just when a side has under 20 readers. Which paragraph a rewrite or a revert is matched
+  with, the other effects, and turning all this into a table are only tested.
 - Each picture that's found gets ten seconds, and the other words get their time. Pictures are
   proved to be found, in any order, only in the simplest forms of `![text](target)` and `<img …>`
   (src/specs/pictures.stet), among words with no brackets, tags, escapes or code. Finding any
@@ -232,9 +245,10 @@ short, and surviving crashes and a full disk.
 The thresholds have been tried on simulated readers, and not on real ones.
 
 On one core it took in 10,000 reports a second for an article of 50 paragraphs, and held 500,000
-such visits in 240 MB. A visit to 1,000 paragraphs takes about 24 KB. Set `STET_MEMORY`, as in
-`STET_MEMORY=1G`, if the collector mustn't use the whole machine's memory. It turns reports away
-before that's full, to leave room to publish, so give it at least 256 MB.
+such visits in 240 MB. A visit to 1,000 paragraphs takes about 24 KB, and a revision of that size
+keeps 16 KB for COMPARE once it has had a visit. Set `STET_MEMORY`, as in `STET_MEMORY=1G`, if the
+collector mustn't use the whole machine's memory. It turns reports away before that's full, to leave
+room to publish, so give it at least 256 MB.
 
 ## The code
 
@@ -244,6 +258,6 @@ before that's full, to leave room to publish, so give it at least 256 MB.
 | paragraphs, pictures | Splitting Markdown, each paragraph's usual time, and finding its pictures |
 | rewrites, articles, changes | Matching rewrites, the stored revisions, and pairing up two revisions' paragraphs |
 | report, attention | Parsing a report, and what one visit shows |
-| tally, evidence | A paragraph's totals and verdict, and the stored totals and visits |
+| tally, evidence | A paragraph's totals, verdict and effect, and the stored totals, headcounts and visits |
 | state, views, names, refusal | All that's saved, the replies, and the protocols' small types |
 | specs/ | The terms and slow models that the claims use, and the claims that compare two calls |
