@@ -1,10 +1,10 @@
 # Notes
 
 ## Open questions
-- Should a visit that's left with under five paragraphs by an idle tab still be judged at 150%? Today
-  it is, as the ticket on pace says. So `4 4 4 4 4` on paragraphs of 2.0s is slow at none, but it's
-  slow at the first four if the tab is then left idle on the fifth. The idle time itself counts for
-  nothing, so I took this to keep rule 3.
+- Should a visit give up at a paragraph that it left idle? The ticket on giving up makes no exception,
+  but rule 3 outranks it, so such a visit gave up nowhere. That includes `2 2 2 2` followed by
+  `hidden 0`, since a stretch just before a `hidden` one is idle. So a page that reports being closed
+  as being hidden shows nobody giving up. Counting those would take a narrower meaning of idle.
 
 ## Rules that must always hold
 1. The time shared among paragraphs never exceeds the time the page was visible, whatever fractions
@@ -12,7 +12,7 @@
 2. An unchanged paragraph keeps its history when it moves, even to or from a heading, and when a
    heading beside it is reworded.
 3. A tab left idle is never taken as evidence of a difficult passage. A paragraph that was left idle
-   has no part in a reader's pace.
+   has no part in a reader's pace, and nobody gives up at it.
 4. A visit counts once, however often and in whatever order its reports arrive, for as long as it's
    remembered. The readers' privacy comes first, so that's two days after its last report.
 5. A revision that I was told is published is never lost or changed.
@@ -28,6 +28,8 @@
     saved before there was a COMPARE, a wording's figures over all revisions add up to SHOW's, even
     after the visits are forgotten.
 13. Someone who reads five or more paragraphs, all at one pace, is slow at none.
+14. A visit gives up at one paragraph at most, and only as the report that counts for it says.
+15. Someone who had the last paragraph on screen gave up nowhere.
 
 ## Other rules
 - A tab is idle after a minute with no scroll, key, pointer or touch, or whenever a pause doesn't
@@ -40,7 +42,8 @@
 - A paragraph that's removed and later restored gets its history back. A history never moves to
   another article.
 - A visit counts once for a paragraph that has several copies, by the first copy that was measured.
-  Only in its pace does each copy count.
+  So giving up at a later copy than that counts for nothing. Each copy counts in its pace, and toward
+  the three paragraphs that giving up takes. An earlier copy of the last paragraph isn't the last.
 - A new paragraph is a rewrite of the most similar one of its kind (a code block, or anything else)
   that the same revision dropped, if they share a third of their words, leaving out common English
   ones. Here the words in a picture or a link count too. Both halves of a split are rewrites of the
@@ -65,7 +68,8 @@
 - A return takes at least a second. Going back to a paragraph that was only skimmed isn't one.
 - After a break, a paragraph that had been read gets no more time, and one that had only been
   skimmed is measured afresh. A visit has one pace, so what's first read after a break can change
-  whether the reader was slow before it.
+  whether the reader was slow before it. Someone who comes back from a break and then leaves can
+  still give up, even at a paragraph that they'd read before it, so long as it wasn't left idle.
 - A report is dropped whole if any line is bad, if it names a revision or shows a paragraph that
   doesn't exist, or by rule 10. The visit's earlier report still stands.
 - A paragraph at 0% may be out of order, repeated, on a `hidden` line or past the revision's end.
