@@ -1,7 +1,7 @@
 // Works out from one visit's stretches how the reader took each paragraph.
 part specs/attention, specs/breaks, specs/pace
 
-import ./names { max_paragraphs }
+import ./names { max_paragraphs, Position }
 import ./paragraphs { UsualMs }
 import ./report { Ms, Sight, Stretch }
 
@@ -14,14 +14,15 @@ const min_pace_percent = 80
 const min_return_percent = 25
 
 const min_paragraphs_for_pace = 5
+const min_paragraphs_to_give_up = 3
 
 const min_return_ms = 1_000  // Less than this is only scrolling past.
 
 pub type Pace = skimmed | read | slow
 
 // What one visit shows about one paragraph. `pace` is for the first time through, and `ms` includes
-// any returns.
-pub data Reading { pace: Pace, has_returned: Bool, ms: Size }
+// any returns. Giving up changes neither.
+pub data Reading { pace: Pace, has_returned: Bool, ms: Size, has_given_up: Bool = false }
 
 // What's known about a paragraph partway through a visit.
 type Trace {
@@ -171,7 +172,18 @@ pub fn measure(stretches: [Stretch], usual: [UsualMs]) -> List<Reading?> {
   }
 
   slow_percent = min_slow_percent(percents)
-  List.filled_by(usual.size, position => traces[position].reading(usual[position], slow_percent))
+  given_up_at = where_given_up(stretches, traces, read_count: percents.size)
+  List.filled_by(usual.size, position => {
+    traces[position].reading(usual[position], slow_percent, has_given_up: given_up_at == position)
+  })
+}
+
+// Returns the middle of the last screen, if the reader got into the article and never saw its end.
+// If that paragraph was left idle, it gets no reading, so the visit gives up nowhere.
+fn where_given_up(stretches: [Stretch], traces: [Trace], read_count: Size) -> Position? {
+  if read_count < min_paragraphs_to_give_up or (try traces.last()).was_shown() { return none }
+  screen = (try stretches.last_where(stretch => not stretch.screen.is_empty())).screen
+  screen[screen.size / 2].position
 }
 
 // Returns the percentage of a paragraph's usual time from which this reader is slow. `percents` has
@@ -276,12 +288,15 @@ fn Trace.first_percent(self, usual_ms: UsualMs) -> Size { @first_ms * 100 / usua
 
 fn Trace.was_read(self, usual_ms: UsualMs) -> Bool { @first_percent(usual_ms) >= min_read_percent }
 
-fn Trace.reading(self, usual_ms: UsualMs, slow_percent: Int) -> Reading? {
+fn Trace.was_shown(self) -> Bool { @is_interrupted or @sitting is not none }
+
+fn Trace.reading(self, usual_ms: UsualMs, slow_percent: Int, has_given_up: Bool) -> Reading? {
   if @is_interrupted or @sitting is none { return none }
   Reading {
     pace: @pace(usual_ms, slow_percent),
     has_returned: @again_ms >= max(usual_ms * min_return_percent / 100, min_return_ms),
     ms: @first_ms + @again_ms,
+    has_given_up,
   }
 }
 

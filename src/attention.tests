@@ -4,10 +4,15 @@ import ./report { Activity }
 // Each of these paragraphs usually takes ten seconds.
 const four_paragraphs: List<UsualMs> = [10_000, 10_000, 10_000, 10_000]
 
-// Measures a report's lines, which have "; " between them, and describes each paragraph's reading.
-fn described(lines: Str, usual: [UsualMs] = four_paragraphs) -> Text {
+// Measures a report's lines, which have "; " between them.
+fn measured(lines: Str, usual: [UsualMs]) -> List<Reading?> {
   parsed = report.parse("scroll/1 post 1 v\n{lines.replace("; ", "\n")}") else panic("a bad report")
   measure(parsed.stretches, usual)
+}
+
+// Describes each paragraph's reading, apart from giving up.
+fn described(lines: Str, usual: [UsualMs] = four_paragraphs) -> Text {
+  measured(lines, usual)
     .map(found => match found {
       none => "-"
       some(reading) =>
@@ -28,11 +33,16 @@ test "skimming is under 40% of the usual time, and in a short visit slow is from
     == "skimmed 3999, read 4000, read 14999, slow 15000"
 }
 
-// Describes a visit that gives each paragraph these seconds in turn, where 2 is the usual time.
-fn paces_for(seconds: Str, ending: Str = "") -> Text {
+// The lines of a visit that gives each paragraph these seconds in turn.
+fn lines_for(seconds: Str) -> Text {
   times = seconds.words().map(word => (1_000.0 * (word.to_float() else panic("no time"))).round())
-  lines = List.filled_by(times.size, i => "active {times[i]} {i + 1}").join("; ")
-  readings = described("{lines}{ending}", List.filled(times.size, UsualMs(2_000)))
+  List.filled_by(times.size, i => "active {times[i]} {i + 1}").join("; ")
+}
+
+// Describes such a visit, where 2 is the usual time.
+fn paces_for(seconds: Str, ending: Str = "") -> Text {
+  usual = List.filled(seconds.words().count(), UsualMs(2_000))
+  readings = described("{lines_for(seconds)}{ending}", usual)
   readings.split_text(", ").map(reading => copy reading.cut(' ').0).join(" ")
 }
 
@@ -162,12 +172,14 @@ test "how long a tab was left idle changes nothing" (seed: u64, idle_ms: Ms) {
   expect measure(changed, four_paragraphs) == measure(stretches, four_paragraphs)
 }
 
-test "nothing that follows a break changes a paragraph that was read" (first: u64, second: u64) {
+test "after a break, only giving up changes a paragraph that was read" (first: u64, second: u64) {
   earlier = random_visit(first) + [Stretch { activity: :active, ms: 600_000, screen: [] }]
   later = measure(earlier + random_visit(second), four_paragraphs)
   for position, found in measure(earlier, four_paragraphs) {
     if found is some(reading) and reading.pace is not :skimmed {
-      expect later[position] is none or later[position] == reading
+      if later[position] is some(after) {
+        expect Reading { ..after, has_given_up: reading.has_given_up } == reading
+      }
     }
   }
 }
@@ -196,4 +208,64 @@ test "only a paragraph that was read can be returned to" (seed: u64) {
   for found in measure(random_visit(seed), four_paragraphs) {
     if found is some(reading) and reading.has_returned { expect reading.pace is not :skimmed }
   }
+}
+
+// ## Giving up
+
+// The numbers of the paragraphs that were given up at.
+fn given_up(readings: [Reading?]) -> List<Int> {
+  var numbers = List<Int>()
+  for position, found in readings {
+    if found?.has_given_up == true { numbers.push(position + 1) }
+  }
+
+  numbers
+}
+
+// The same, for a visit to six paragraphs that usually take two seconds each.
+fn given_up_after(seconds: Str, ending: Str = "") -> List<Int> {
+  given_up(measured("{lines_for(seconds)}{ending}", List.filled(6, UsualMs(2_000))))
+}
+
+test "giving up takes three paragraphs that were read, and weren't skimmed or left idle" {
+  expect given_up_after("2 2 2") == [3]
+  expect given_up_after("2 2 2 0.5") == [4]
+  expect given_up_after("2 2 0.8") == [3]
+  expect given_up_after("2 2 0.799") == []
+  expect given_up_after("2 2 0.5") == []
+  expect given_up_after("2 70 2 0.5") == []
+  expect given_up_after("2 2", "; active 2000 1") == []
+}
+
+test "someone who had the last paragraph on screen gave up nowhere" {
+  expect given_up_after("2 2 2 2 2 0.1") == []
+  expect given_up_after("2 2 2 2 2 2", "; active 500 3") == []
+  glimpse = each("active 0 6:1", "active 90000 6", "quiet 5 6; active 5")
+  expect given_up_after("2 2 2", "; {glimpse}; active 2000 4") == []
+}
+
+test "a visit gives up at the middle of its last screen, or the later of two middles" {
+  screen = each("6000 3 4 5", "4000 3 4", "4000 3 4 5:0 6:0", "6000 3 4:1 5", "4000 1 2 4 5")
+  expect given_up_after("2 2", "; active {screen}") == [4]
+}
+
+test "the last screen is the last that lists a paragraph, even if that's further up" {
+  expect given_up_after("2 2 2 2", "; active 500") == [4]
+  expect given_up_after("2 2 2 2", "; active 500 2") == [2]
+  expect given_up_after("2 2 2 2", "; active 500; hidden 0") == [4]
+}
+
+test "a tab that's left idle at the end gave up nowhere" {
+  ending = each("active 60001 5", "quiet 5 5", "active 5 5; hidden 0", "quiet 5; active 5 5")
+  expect given_up_after("2 2 2 2", "; {ending}") == []
+}
+
+test "nobody gives up at a paragraph that they left idle, even if they came back to close it" {
+  expect given_up_after("2 2 2 70", "; active 500 4") == []
+  expect given_up_after("2 2 2 70", "; active 500 3 4 5") == []
+}
+
+test "someone who comes back from a break can still give up" {
+  expect given_up_after("2 2 2 70 2") == [5]
+  expect given_up_after("2 2 2 70", "; active 500 2") == [2]
 }
