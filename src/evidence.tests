@@ -309,3 +309,52 @@ test "a wording's headcounts add up to its tally" (seed: u64) {
     }
   }
 }
+
+// ## Giving up
+
+const five_words: List<Str> = ["a", "b", "c", "d", "e"]
+const three_read = "active 1000 1; active 1000 2; active 1000 3"
+
+test "someone who gives up is a reader who struggled once, whatever else they did there" {
+  (ending, expected) = each(
+    ("active 100 4", Tally { ms: 100 }),
+    ("active 1000 4", Tally { ms: 1_000 }),
+    ("active 2000 4", Tally { slow: 1, ms: 2_000 }),
+    ("active 2000 4; active 0 5; active 1000 4", Tally { slow: 1, returned: 1, ms: 3_000 }),
+  )
+  var blog = Blog.of(five_words + ["f"])
+  _ = blog.hear("1 v; {three_read}; {ending}")
+  expect blog.tally_at(1, 3) == Tally { ..expected, readers: 1, left: 1, struggled: 1 }
+  expect blog.heads("d", 1, 1) == (1, 1)
+}
+
+test "a later report takes back giving up, whether the reader went on or went idle" {
+  (ending, expected) = each(("active 0 5", Tally { skimmers: 1, ms: 100 }), ("hidden 0", Tally {}))
+  var blog = Blog.of(five_words)
+  for lines in ["", "; {ending}", ""] { _ = blog.hear("1 v; {three_read}; active 100 4{lines}") }
+  expect blog.tally_at(1, 3) == expected
+  expect blog.heads("d", 1, 1) == (0, 0)
+}
+
+test "the last paragraph is that of the revision which the page showed" {
+  var blog = Blog.of(five_words[..3])
+  _ = blog.publish(five_words)
+  _ = blog.hear("1 v; {three_read}")
+  expect blog.tally_at(2, 2).left == 0
+  _ = blog.hear("2 v; {three_read}")
+  expect blog.tally_at(2, 2).left == 1
+}
+
+test "giving up at a copy counts only if it's the first that was measured" {
+  var blog = Blog.of(["a", "b", "c", "a", "d", "e"])
+  _ = blog.hear("1 v; {three_read}; active 100 4")
+  expect blog.tally_at(1, 3) == Tally { readers: 1, ms: 1_000 }
+  _ = blog.hear("1 w; active 1000 2; active 1000 3; active 1000 5; active 100 4")
+  expect blog.tally_at(1, 3) == Tally { readers: 2, left: 1, struggled: 1, ms: 1_100 }
+}
+
+test "each copy counts toward giving up, and a copy of the last paragraph isn't the last" {
+  var blog = Blog.of(["a", "a", "b", "a"])
+  _ = blog.hear("1 v; {three_read}")
+  expect blog.tally_at(1, 2).left == 1
+}

@@ -10,7 +10,8 @@ pub data Tally {
   readers: Size = 0,
   slow: Size = 0,
   returned: Size = 0,
-  struggled: Size = 0,  // those who were slow, or returned, or both
+  left: Size = 0,       // those who gave up here, who are readers however little time they took
+  struggled: Size = 0,  // those who did any of those three
   ms: Size = 0,         // the time that skimmers and readers spent, in all
 }
 
@@ -18,7 +19,7 @@ pub data Tally {
 pub type Sign = Int where it == 1 or it == -1
 
 // These let a claim speak of all of a tally's fields at once.
-pub type Figure = skimmers | readers | slow | returned | struggled | ms
+pub type Figure = skimmers | readers | slow | returned | left | struggled | ms
 
 pub spec fn Tally.figure(self, figure: Figure) -> Int {
   match figure {
@@ -26,6 +27,7 @@ pub spec fn Tally.figure(self, figure: Figure) -> Int {
     :readers => @readers
     :slow => @slow
     :returned => @returned
+    :left => @left
     :struggled => @struggled
     :ms => @ms
   }
@@ -36,11 +38,12 @@ pub spec fn worth(reading: Reading, figure: Figure) -> Int {
   claim result >= 0
 
   match figure {
-    :skimmers => Int(reading.pace is :skimmed)
-    :readers => Int(reading.pace is :read | :slow)
+    :skimmers => Int(reading.pace is :skimmed and not reading.has_given_up)
+    :readers => Int(reading.pace is :read | :slow or reading.has_given_up)
     :slow => Int(reading.pace is :slow)
     :returned => Int(reading.has_returned)
-    :struggled => Int(reading.pace is :slow or reading.has_returned)
+    :left => Int(reading.has_given_up)
+    :struggled => Int(reading.pace is :slow or reading.has_returned or reading.has_given_up)
     :ms => reading.ms
   }
 }
@@ -50,11 +53,18 @@ pub fn Tally.count(edit self, reading: Reading, sign: Sign) {
     @figure(figure) == (old self).figure(figure) + sign * worth(reading, figure)
   }
 
-  if reading.pace is :skimmed { @skimmers += sign } else { @readers += sign }
+  if is_reader(reading) { @readers += sign } else { @skimmers += sign }
   if reading.pace is :slow { @slow += sign }
   if reading.has_returned { @returned += sign }
-  if reading.pace is :slow or reading.has_returned { @struggled += sign }
+  if reading.has_given_up { @left += sign }
+  if has_struggled(reading) { @struggled += sign }
   @ms += sign * reading.ms
+}
+
+fn is_reader(reading: Reading) -> Bool { reading.pace is not :skimmed or reading.has_given_up }
+
+fn has_struggled(reading: Reading) -> Bool {
+  reading.pace is :slow or reading.has_returned or reading.has_given_up
 }
 
 // The part of a tally that an edit is judged by.
@@ -72,8 +82,8 @@ pub fn Headcount.count(edit self, reading: Reading, sign: Sign) {
     @figure(figure) == (old self).figure(figure) + sign * worth(reading, figure)
   }
 
-  if reading.pace is not :skimmed { @readers += sign }
-  if reading.pace is :slow or reading.has_returned { @struggled += sign }
+  if is_reader(reading) { @readers += sign }
+  if has_struggled(reading) { @struggled += sign }
 }
 
 pub type Verdict = too_few | hard | skimmed | fine
