@@ -25,9 +25,9 @@ echo 'SHOW monads' | ask
     OK 1
     revision 1 paragraphs 2
     OK 3
-    #  readers  skimmers  slow  returned  struggled  time  usual  verdict  rewrite  paragraph
-    1        1         0    0%        0%         0%  0.9s   1.0s  too_few  -        # Monads
-    2        1         0  100%        0%       100%  6.0s   2.5s  too_few  -        A monad is a monoid in the cate…
+    #  readers  skimmers  slow  returned  left  struggled  time  usual  verdict  rewrite  paragraph
+    1        1         0    0%        0%    0%         0%  0.9s   1.0s  too_few  -        # Monads
+    2        1         0  100%        0%    0%       100%  6.0s   2.5s  too_few  -        A monad is a monoid in the cate…
 
 There's no sign-in. The author's port listens only on this machine, so use an SSH tunnel from
 elsewhere. Let only the web server reach the UDP port, and have it limit each client's rate, since

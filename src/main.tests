@@ -210,10 +210,10 @@ test "the author sees each paragraph's history, wherever it has moved" {
     forward("scroll/1 post 2 x\nactive 1500 1\nactive 900000 2")
     expect ask("SHOW post") == """
       OK 4
-      #  readers  skimmers  slow  returned  struggled  time  usual  verdict  rewrite  paragraph
-      1        3         0   33%        0%        33%  3.0s   2.5s  too_few  -        A monad is a monoid in the cate…
-      2        0         0     -         -          -     -   1.0s  too_few  -        New \u{fffd}[2J
-      3        1         1    0%      100%       100%  1.1s   1.0s  too_few  -        # Monads
+      #  readers  skimmers  slow  returned  left  struggled  time  usual  verdict  rewrite  paragraph
+      1        3         0   33%        0%    0%        33%  3.0s   2.5s  too_few  -        A monad is a monoid in the cate…
+      2        0         0     -         -     -          -     -   1.0s  too_few  -        New \u{fffd}[2J
+      3        1         1    0%      100%    0%       100%  1.1s   1.0s  too_few  -        # Monads
       """
     expect ask("SHOW post 1").lines()[2].ends_with("100%  1.1s   1.0s  too_few  -        # Monads")
   })
@@ -236,7 +236,7 @@ const frame = "Each call pushes a frame on the stack."
 fn verdicts(command: Str) -> List<Text> {
   reply = ask(command)
   rows = reply.lines()[2..].map(line => line.words().list())
-  rows.map(cells => "{cells[1]} {cells[7]} {cells[8]} {cells[9]}")
+  rows.map(cells => "{cells[1]} {cells[8]} {cells[9]} {cells[10]}")
 }
 
 test "a paragraph keeps its figures when it moves to or from a heading, or that's reworded" {
@@ -314,9 +314,9 @@ test "the author sees that a rewrite helped" {
     expect ask("SHOW post").contains("fine     helped   Monads chain")
     expect ask("HISTORY post 2") == """
       OK 3
-      since  readers  skimmers  slow  returned  struggled  time  usual  verdict  rewrite  paragraph
-          1       20         0   60%        0%        60%  1.6s   1.0s  hard     -        Monads compose effectful comput…
-          2       20         0   10%        0%        10%  1.1s   1.0s  fine     helped   Monads chain computations.
+      since  readers  skimmers  slow  returned  left  struggled  time  usual  verdict  rewrite  paragraph
+          1       20         0   60%        0%    0%        60%  1.6s   1.0s  hard     -        Monads compose effectful comput…
+          2       20         0   10%        0%    0%        10%  1.1s   1.0s  fine     helped   Monads chain computations.
       """
     expect ask("HISTORY post 1 1").starts_with("OK 2\n")
   })
@@ -328,8 +328,8 @@ test "a picture with a caption isn't hard for readers who give it its usual time
     for i in 0..20 { forward("scroll/1 post 1 v{i}\nactive 11000 1") }
     expect ask("SHOW post") == """
       OK 2
-      #  readers  skimmers  slow  returned  struggled   time  usual  verdict  rewrite  paragraph
-      1       20         0    0%        0%         0%  11.0s  11.0s  fine     -        ![The stack](stack.png) *Figure…
+      #  readers  skimmers  slow  returned  left  struggled   time  usual  verdict  rewrite  paragraph
+      1       20         0    0%        0%    0%         0%  11.0s  11.0s  fine     -        ![The stack](stack.png) *Figure…
       """
   })
 }
@@ -344,7 +344,7 @@ test "adding a caption or a picture keeps the earlier wording in the history" {
     _ = publish("{before}{added}")
     reply = ask("HISTORY post 1")
     rows = reply.lines()[2..].map(line => line.words().list())
-    expect rows.map(cells => "{cells[0]} {cells[7]}").join(", ") == usual_times
+    expect rows.map(cells => "{cells[0]} {cells[8]}").join(", ") == usual_times
   })
 }
 
@@ -391,7 +391,7 @@ test "reports that share a change with bad ones, or race with a revision, all co
 fn figures(command: Str, connection: Str = "author") -> List<Text> {
   reply = ask(command, connection)
   rows = reply.lines()[2..].map(line => line.words().list())
-  rows.map(cells => "{cells[1]} {cells[2]} {cells[6]} {cells[10]}")
+  rows.map(cells => "{cells[1]} {cells[2]} {cells[7]} {cells[11]}")
 }
 
 // ## Pace
@@ -425,8 +425,8 @@ fn report_of(revision: Int, id: Str, seconds: Str) -> Text {
 }
 
 // Returns one column of a table, with spaces between its cells.
-fn column(command: Str, heading: Str) -> Text {
-  reply = ask(command)
+fn column(command: Str, heading: Str, connection: Str = "author") -> Text {
+  reply = ask(command, connection)
   rows = reply.lines()[1..].map(line => line.words().list())
   at = rows[0].find(heading) else panic("no such heading")
   rows[1..].map(cells => cells[at]).join(" ")
@@ -569,6 +569,143 @@ test "a side that isn't one or two revision numbers closes the connection" {
     sides = each("1", "0 2", "1- 2", "1-2-3 4", "-1 2", "1 2-1001", "1 +2", "1 2 3")
     reply = write_bytes("author", "COMPARE post {sides}\n", 1s)
     expect reply.bytes().starts_with("ERR unknown_command ") and reply.is_closed()
+  })
+}
+
+// ## Giving up
+
+// Returns a paragraph's row in SHOW, from its readers to its time.
+fn row_of(number: Int, connection: Str = "author") -> Text {
+  ask("SHOW post", connection).lines()[1 + number].words().list()[1..8].join(" ")
+}
+
+// Returns the numbers of the paragraphs whose `left` isn't 0%, each with that share.
+fn shares_left(connection: Str = "author") -> Text {
+  var found = List<Text>()
+  for i, share in column("SHOW post", "left", connection).words().list() {
+    if share != "0%" and share != "-" { found.push("{i + 1}: {share}") }
+  }
+
+  found.join(", ")
+}
+
+test "the author sees where a reader gave up" {
+  with_server(() => {
+    publish_samples("A B C D E F")
+    forward(report_of(1, "v", "2 2 2 2"))
+    expect ask("SHOW post") == """
+      OK 7
+      #  readers  skimmers  slow  returned  left  struggled  time  usual  verdict  rewrite  paragraph
+      1        1         0    0%        0%    0%         0%  2.0s   2.0s  too_few  -        Each call pushes a frame on the…
+      2        1         0    0%        0%    0%         0%  2.0s   2.0s  too_few  -        A closure captures its nearby v…
+      3        1         0    0%        0%    0%         0%  2.0s   2.0s  too_few  -        Every value has exactly one own…
+      4        1         0    0%        0%  100%       100%  2.0s   2.0s  too_few  -        Traits describe behavior that m…
+      5        0         0     -         -     -          -     -   2.0s  too_few  -        Macros expand into code before …
+      6        0         0     -         -     -          -     -   2.0s  too_few  -        Tests live beside the modules t…
+      """
+    expect ask("HISTORY post 4") == """
+      OK 2
+      since  readers  skimmers  slow  returned  left  struggled  time  usual  verdict  rewrite  paragraph
+          1        1         0    0%        0%  100%       100%  2.0s   2.0s  too_few  -        Traits describe behavior that m…
+      """
+  })
+}
+
+test "a visit gives up at its last screen, if it read three paragraphs and never saw the last" {
+  with_server(() => {
+    (seconds, ending, left, skimmers) = each(
+      ("2 2 2", "", "3: 100%", "0 0 0 0 0 0"),
+      ("2 2 2 0.5", "", "4: 100%", "0 0 0 0 0 0"),
+      ("2 2 0.5", "", "", "0 0 1 0 0 0"),
+      ("2 2 2 2 2 0.1", "", "", "0 0 0 0 0 1"),
+      ("2 2 2 2 2 2", "\nactive 500 3", "", "0 0 0 0 0 0"),
+      ("2 2", "\nactive 6000 3 4 5", "4: 100%", "0 0 0 0 0 0"),
+      ("2 2", "\nactive 4000 3 4", "4: 100%", "0 0 0 0 0 0"),
+      ("2 2", "\nactive 4000 3 4 5:0 6:0", "4: 100%", "0 0 0 0 0 0"),
+      ("2 2 2 2", "\nactive 500", "4: 100%", "0 0 0 0 0 0"),
+      ("2 2 2 2", "\nactive 500 2", "2: 100%", "0 0 0 0 0 0"),
+    )
+    publish_samples("A B C D E F")
+    forward(report_of(1, "v", seconds) + ending)
+    expect shares_left() == left
+    expect column("SHOW post", "skimmers") == skimmers
+  })
+}
+
+test "giving up changes no time, and nobody's pace" {
+  with_server(() => {
+    (seconds, number, row, slow) = each(
+      ("2 2 2 0.5", 4, "1 0 0% 0% 100% 100% 0.5s", "0% 0% 0% 0% - -"),
+      ("2 2 2 6", 4, "1 0 100% 0% 100% 100% 6.0s", "0% 0% 0% 100% - -"),
+      ("4 4 4 4 0.5", 5, "1 0 0% 0% 100% 100% 0.5s", "100% 100% 100% 100% 0% -"),
+    )
+    publish_samples("A B C D E F")
+    forward(report_of(1, "v", seconds))
+    expect row_of(number) == row
+    expect column("SHOW post", "slow") == slow
+  })
+}
+
+test "a visit gives up only as its last report says, even after a restart" {
+  with_server(() => {
+    publish_samples("A B C D E F")
+    for seconds in ["2 2 2 0.5", "2 2 2 0.5 2", "2 2 2 0.5"] { forward(report_of(1, "v", seconds)) }
+    expect shares_left() == "5: 100%"
+    expect row_of(4) == "0 1 - - - - 0.5s"
+
+    power_loss()
+    start([])
+    expect shares_left("later") == "5: 100%"
+    forward(report_of(1, "v", "2 2 2 0.5 2 2"))
+    expect shares_left("later") == ""
+    expect column("SHOW post", "struggled", "later") == "0% 0% 0% - 0% 0%"
+  })
+}
+
+test "reports that arrive at once leave each visit giving up where its last one says" {
+  with_server(() => {
+    publish_samples("A B C D E F")
+    set_disk_fault(:slow(1s))
+    _ = simulate(only: [], () => tasks.map_index(6, i => {
+      forward(report_of(1, "v{i % 2}", "2 2 2{" 2".repeat(i / 2 + i % 2)}"), "web-{i}")
+    }))
+
+    set_disk_fault(:ok)
+    wait(30s)
+    expect shares_left() == "5: 50%"
+  })
+}
+
+test "a paragraph that half of its readers leave at is hard, until an edit keeps them" {
+  with_server(() => {
+    publish_samples("A B C D E F")
+    for seconds in ["2 2 2 2", "2 2 2 2 2 2"] { send_visits(10, 1, seconds) }
+    expect verdicts("SHOW post")[3] == "20 2.0s hard -" and shares_left() == "4: 50%"
+
+    publish_samples("A B2 C D E F")
+    send_visits(20, 2, "2 2 2 2 2 2")
+    expect compared("1 2")[3] == "4 4 same 20 50% 20 0% helped"
+    expect verdicts("SHOW post")[3] == "40 2.0s fine -" and shares_left() == "4: 25%"
+  })
+}
+
+test "a rewrite that readers no longer leave at has helped" {
+  with_server(() => {
+    publish_samples("A C D B E")
+    send_visits(20, 1, "2 2 2 0.5")
+    publish_samples("A C D B2 E")
+    send_visits(20, 2, "2 2 2 2 2")
+    expect column("HISTORY post 4", "left") == "100% 0%"
+    expect verdicts("HISTORY post 4") == ["20 2.0s hard -", "20 2.0s fine helped"]
+  })
+}
+
+test "nothing is hard where every reader leaves the tab idle and never comes back" {
+  with_server(() => {
+    ending = each("active 90000 4", "quiet 5000 4", "active 2000 4\nhidden 0")
+    publish_samples("A B C D E F")
+    for i in 0..20 { forward("{report_of(1, "v{i}", "2 2 2")}\n{ending}") }
+    expect column("SHOW post", "struggled") == "0% 0% 0% - - -"
   })
 }
 

@@ -12,7 +12,7 @@ import ./tally { Headcount, HeadFigure, rewrite_margin, Tally, unchanged_margin 
 const excerpt_width = 32
 
 const number_headings: List<Text> = [
-  "readers", "skimmers", "slow", "returned", "struggled", "time", "usual",
+  "readers", "skimmers", "slow", "returned", "left", "struggled", "time", "usual",
 ]
 
 const headings: List<Text> = number_headings + ["verdict", "rewrite", "paragraph"]
@@ -208,15 +208,16 @@ fn comparison_cells(
 
 // Whether a row starts with `label`, and has this tally's figures under their headings.
 spec fn tells(row: [Text], label: Int, tally: Tally) -> Bool {
-  row.size == 11
+  row.size == 12
     and row[0].bytes == signed_decimal(label)
     and row[1] == "{tally.readers}"
     and row[2] == "{tally.skimmers}"
     and row[3] == percent(tally.slow, tally.readers)
     and row[4] == percent(tally.returned, tally.readers)
-    and row[5] == percent(tally.struggled, tally.readers)
-    and row[6] == average_time(tally)
-    and row[8] == tally.verdict().name
+    and row[5] == percent(tally.left, tally.readers)
+    and row[6] == percent(tally.struggled, tally.readers)
+    and row[7] == average_time(tally)
+    and row[9] == tally.verdict().name
 }
 
 // Returns what goes under `headings`. `earlier` is for the earlier wordings, newest first.
@@ -226,6 +227,7 @@ fn cells(paragraph: Paragraph, tally: Tally, earlier: [Tally]) -> List<Text> {
     "{tally.skimmers}",
     percent(tally.slow, tally.readers),
     percent(tally.returned, tally.readers),
+    percent(tally.left, tally.readers),
     percent(tally.struggled, tally.readers),
     average_time(tally),
     seconds(paragraph.usual_ms()),
