@@ -21,8 +21,8 @@ const min_return_ms = 1_000  // Less than this is only scrolling past.
 pub type Pace = skimmed | read | slow
 
 // What one visit shows about one paragraph. `pace` is for the first time through, and `ms` includes
-// any returns. Giving up changes neither.
-pub data Reading { pace: Pace, has_returned: Bool, ms: Size, has_given_up: Bool = false }
+// any returns. Giving up changes neither. The flags stand together so that they share a word.
+pub data Reading { pace: Pace, has_returned: Bool, has_given_up: Bool = false, ms: Size }
 
 // What's known about a paragraph partway through a visit.
 type Trace {
