@@ -133,14 +133,14 @@ test "what was only skimmed before a break is measured afresh" {
 }
 
 // Stretches that are drawn evenly seldom add up to a return, so this makes most of them active and
-// of a likely length. It can still make any stretch on four paragraphs.
-fn random_visit(seed: u64) -> List<Stretch> {
+// of a likely length. It can still make any stretch on the top `count` paragraphs.
+fn random_visit(seed: u64, count: Position = 4) -> List<Stretch> {
   var rng = random.new(seed), stretches = List<Stretch>()
   for _ in 0..rng.below(16) {
     activity = if rng.below(6) > 0 { :active } else { Activity.all[rng.below(3)] }
     longest_ms = if rng.below(10) > 0 { 20_000 } else { report.max_visit_ms >> rng.below(12) }
     var screen = List<Sight>()
-    for position in 0..4 {
+    for position in 0..count {
       if activity is not :hidden and rng.below(3) == 0 {
         screen.push(Sight { position, percent: 1 + rng.below(100) })
       }
@@ -268,4 +268,37 @@ test "nobody gives up at a paragraph that they left idle, even if they came back
 test "someone who comes back from a break can still give up" {
   expect given_up_after("2 2 2 70 2") == [5]
   expect given_up_after("2 2 2 70", "; active 500 2") == [2]
+}
+
+const seven_paragraphs: List<UsualMs> = List.filled(7, UsualMs(4_000))
+
+// Half of these visits can't reach the last paragraph.
+fn visit_to_seven(seed: u64) -> List<Stretch> {
+  random_visit(seed, if seed % 2 == 0 { 6 } else { 7 })
+}
+
+test "a visit gives up just where the ticket's words say, unless that was left idle" (seed: u64) {
+  stretches = visit_to_seven(seed)
+  readings = measure(stretches, seven_paragraphs)
+  screens = stretches
+    .map(stretch => stretch.screen.map(sight => sight.position + 1))
+    .filter(numbers => not numbers.is_empty())
+  var expected = List<Int>()
+  if readings.count(found => found?.pace is some(:read | :slow)) >= 3
+      and not screens.any(numbers => numbers.has(7)) {
+    var middle = copy screens[screens.size - 1]
+    while middle.size > 2 { middle = copy middle[1..middle.size - 1] }
+    expected = middle.last_items(1).filter(number => readings[number - 1] is not none)
+  }
+
+  expect given_up(readings) == expected
+}
+
+test "leaving a tab idle never makes a visit give up where it hadn't" (seed: u64, at: u8) {
+  var stretches = visit_to_seven(seed)
+  before = given_up(measure(stretches, seven_paragraphs))
+  if stretches.is_empty() { return }
+  stretches[at % stretches.size].ms = 600_000
+  after = given_up(measure(stretches, seven_paragraphs))
+  expect after == before or after == []
 }

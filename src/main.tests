@@ -715,27 +715,48 @@ test "nothing is hard where every reader leaves the tab idle and never comes bac
 
 data Page { revision: Int, lines: Text = "", times: List<Int> = [], is_over: Bool = false }
 
+// The time that a page gave a word, and whether it gave up there.
+data Look { ms: Int, has_left: Bool }
+
+fn Page.look_at(self, word: Str, revisions: [List<Str>]) -> Look? {
+  words = revisions[@revision - 1]
+  position = try words.find(word)
+  has_given_up = not @is_over and @times.count(ms => ms >= 400) >= 3 and @times.size < words.size
+  Look { ms: try @times.get(position), has_left: has_given_up and position == @times.size - 1 }
+}
+
+fn share_of_readers(count: Int, looks: [Look]) -> Text {
+  readers = count_readers(looks)
+  if readers == 0 { "-" } else { "{(100.0 * F64(count) / F64(readers)).to_fixed(0)}%" }
+}
+
+fn count_readers(looks: [Look]) -> Int { looks.count(look => look.ms >= 400 or look.has_left) }
+
 fn expected_figures(word: Str, revisions: [List<Str>], pages: [Page]) -> Text {
-  times = pages.filter_map(page => page.times.get(try revisions[page.revision - 1].find(word)))
-  readers = times.count(ms => ms >= 400)
-  average = if times.is_empty() {
+  looks = pages.filter_map(page => page.look_at(word, revisions))
+  readers = count_readers(looks)
+  average = if looks.is_empty() {
     "-"
   } else {
-    "{(F64(times.sum() / times.size) / 1_000.0).to_fixed(1)}s"
+    "{(F64(looks.sum(look => look.ms) / looks.size) / 1_000.0).to_fixed(1)}s"
   }
 
-  "{readers} {times.size - readers} {average} {word}"
+  "{readers} {looks.size - readers} {average} {word}"
+}
+
+fn expected_left(word: Str, revisions: [List<Str>], pages: [Page]) -> Text {
+  looks = pages.filter_map(page => page.look_at(word, revisions))
+  share_of_readers(looks.count(look => look.has_left), looks)
 }
 
 // A word's readers and the share who struggled, among the pages that showed a side's revisions.
 fn expected_heads(word: Str, side: (Int, Int), revisions: [List<Str>], pages: [Page]) -> Text {
   if not revisions[side.1 - 1].has(word) { return "- -" }
-  times = pages
+  looks = pages
     .filter(page => side.0 <= page.revision <= side.1)
-    .filter_map(page => page.times.get(try revisions[page.revision - 1].find(word)))
-  readers = times.count(ms => ms >= 400)
-  if readers == 0 { return "0 -" }
-  "{readers} {(100.0 * F64(times.count(ms => ms >= 1_500)) / F64(readers)).to_fixed(0)}%"
+    .filter_map(page => page.look_at(word, revisions))
+  struggled = looks.count(look => look.ms >= 1_500 or look.has_left)
+  "{count_readers(looks)} {share_of_readers(struggled, looks)}"
 }
 
 // Splits the revisions after `last_old`, and checks the figures that COMPARE gives the two sides.
@@ -769,9 +790,9 @@ test "the tables agree with a plain list through moves, repeats and power cuts" 
     for step in 0..16 {
       action = rng.below(8)
       if step == 0 or action == 0 {
-        var words: List<Str> = ["red", "green", "blue"]
+        var words: List<Str> = ["red", "green", "blue", "gray"]
         rng.shuffle(edit words)
-        words.truncate(2 + rng.below(2))
+        words.truncate(2 + rng.below(3))
         if revisions.last() != words { revisions.push(words) }
         expect publish(words.join("\n\n"), author).contains("revision {revisions.size} ")
       } else if action == 1 {
@@ -793,6 +814,8 @@ test "the tables agree with a plain list through moves, repeats and power cuts" 
       expected = revisions[number - 1].map(word => expected_figures(word, revisions, pages))
       expect figures("SHOW post {number}", author) == expected
       expect figures("HISTORY post 2 {number}", author) == expected[1..2]
+      expect column("SHOW post {number}", "left", author)
+        == revisions[number - 1].map(word => expected_left(word, revisions, pages)).join(" ")
       if number < revisions.size { check_comparison(number, revisions, pages, author) }
     }
   })

@@ -90,8 +90,15 @@ fn screen_at(top: Int, height: Int) -> List<Sight> {
   screen
 }
 
-// The paragraph at `hard` takes three times as long, and the tab is left idle at `idle`.
-fn simulated_visit(edit rng: random.Rng, hard: Int?, idle: Int?, percent: Int) -> List<Stretch> {
+// The paragraph at `hard` takes three times as long, the tab is left idle at `idle`, and the reader
+// leaves halfway through `leave`.
+fn simulated_visit(
+  edit rng: random.Rng,
+  hard: Int?,
+  idle: Int?,
+  leave: Int?,
+  percent: Int,
+) -> List<Stretch> {
   height = 12 + rng.below(14)
   lowest_eye_line = height * (40 + rng.below(50)) / 100
   step = 2 + rng.below(6)
@@ -99,7 +106,7 @@ fn simulated_visit(edit rng: random.Rng, hard: Int?, idle: Int?, percent: Int) -
   var stretches = List<Stretch>(), top = 0, line = 0, ms = 0
   for position, lines in paragraph_lines {
     if idle == position { ms += 61_000 + rng.below(600_000) }
-    for _ in 0..lines {
+    for _ in 0..if leave == position { lines / 2 } else { lines } {
       if line >= top + lowest_eye_line {
         stretches.push(Stretch { activity: :active, ms, screen: screen_at(top, height) })
         top += step
@@ -109,18 +116,21 @@ fn simulated_visit(edit rng: random.Rng, hard: Int?, idle: Int?, percent: Int) -
       ms += own_line_ms * (if hard == position { 3 } else { 1 })
       line += 1
     }
+
+    if leave == position { break }
   }
 
   stretches + [Stretch { activity: :active, ms, screen: screen_at(top, height) }]
 }
 
-// Every other visitor leaves the tab idle at `idle`. On average, they take `percent` of the usual
-// time.
-fn audience(hard: Int?, idle: Int?, percent: Int = 100) -> List<Tally> {
+// Every other visitor leaves the tab idle at `idle`, and leaves at `leave`. On average, they take
+// `percent` of the usual time.
+fn audience(hard: Int?, idle: Int?, leave: Int? = none, percent: Int = 100) -> List<Tally> {
   usual: List<UsualMs> = paragraph_lines.map(lines => lines * line_ms)
   var rng = random.new(1), tallies = List.filled(usual.size, Tally {})
   for visit in 0..200 {
-    stretches = simulated_visit(edit rng, hard, if visit % 2 == 0 { idle } else { none }, percent)
+    (own_idle, own_leave) = if visit % 2 == 0 { (idle, leave) } else { (none, none) }
+    stretches = simulated_visit(edit rng, hard, own_idle, own_leave, percent)
     for position, found in attention.measure(stretches, usual) {
       if found is some(reading) { tallies[position].count(reading, 1) }
     }
@@ -145,4 +155,14 @@ test "nothing is hard where half of the audience leaves the tab idle" {
 
 test "nothing is hard just because the audience is slow" {
   expect audience(hard: none, idle: none, percent: 160).all(tally => tally.verdict() == :fine)
+}
+
+// Before these, readers haven't got into the article, and after them its end is on their screens.
+test "most of those who leave are found where they left, and nothing over a screen away is blamed" {
+  leave = each(2..10)
+  tallies = audience(hard: none, idle: none, leave)
+  expect 2 * tallies[leave].left > 100
+  for position, tally in tallies {
+    if (position - leave).abs() > 2 { expect tally.left == 0 and tally.verdict() == :fine }
+  }
 }
