@@ -1,5 +1,5 @@
 // Works out from one visit's stretches how the reader took each paragraph.
-part specs/attention, specs/breaks, specs/pace
+part specs/attention, specs/breaks, specs/leaving, specs/pace
 
 import ./names { max_paragraphs, Position }
 import ./paragraphs { UsualMs }
@@ -79,8 +79,18 @@ pub fn measure(stretches: [Stretch], usual: [UsualMs]) -> List<Reading?> {
   claim every position in 0..usual.size {
     if result[position] is some(reading) {
       progress(stretches, usual, position, stretches.size)
-        .is_told_by(reading, usual[position], paces(stretches, usual, usual.size))
+          .is_told_by(reading, usual[position], paces(stretches, usual, usual.size))
+        and reading.has_given_up == stops_at(stretches, usual, position)
     }
+  }
+
+  // **Giving up.** It's at one paragraph at most, and nowhere if the last one was on screen.
+  claim every a in 0..usual.size, b in 0..usual.size {
+    if is_given_up(result[a]) and is_given_up(result[b]) { a == b }
+  }
+
+  claim if was_shown(stretches, usual.size - 1) {
+    every reading in result { not is_given_up(reading) }
   }
 
   var traces = List.filled(usual.size, Trace {})
@@ -181,6 +191,21 @@ pub fn measure(stretches: [Stretch], usual: [UsualMs]) -> List<Reading?> {
 // Returns the middle of the last screen, if the reader got into the article and never saw its end.
 // If that paragraph was left idle, it gets no reading, so the visit gives up nowhere.
 fn where_given_up(stretches: [Stretch], traces: [Trace], read_count: Size) -> Position? {
+  claim never panics
+  claim every position: Int {
+    (result == position)
+      == (read_count >= 3
+        and traces.last() is some(end)
+        and not end.was_shown()
+        and is_middle(last_screen(stretches, stretches.size), position))
+  }
+
+  proof empty_screens_are_passed_over(
+    stretches,
+    (stretches.find_last_where(stretch => not stretch.screen.is_empty()) else -1) + 1,
+    stretches.size,
+  )
+
   if read_count < min_paragraphs_to_give_up or (try traces.last()).was_shown() { return none }
   screen = (try stretches.last_where(stretch => not stretch.screen.is_empty())).screen
   screen[screen.size / 2].position

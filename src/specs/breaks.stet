@@ -19,6 +19,7 @@ pub proof fn idle_time_is_ignored(a: [Stretch], b: [Stretch], usual: [UsualMs]) 
   }
 
   paces_agree(a, b, usual, usual.size)
+  last_screens_agree(a, b, a.size)
 }
 
 spec fn differ_only_in_idle_time(a: [Stretch], b: [Stretch]) -> Bool {
@@ -57,7 +58,8 @@ pub proof fn rereading_is_ignored(
 }
 
 // Nor is it slow reading, and it changes no pace: if all that follows a break is going back over
-// what had been read, with no more idling at a paragraph, then every reading stays as it was.
+// what had been read, with no more idling at a paragraph, then every reading stays as it was,
+// apart from where the reader gave up, which goes by the last screen.
 pub proof fn rereading_changes_no_pace(earlier: [Stretch], whole: [Stretch], usual: [UsualMs]) {
   require can_be_measured(earlier, usual.size), can_be_measured(whole, usual.size)
   require earlier.is_prefix_of(whole), is_idle(earlier, earlier.size - 1)
@@ -68,7 +70,8 @@ pub proof fn rereading_changes_no_pace(earlier: [Stretch], whole: [Stretch], usu
   }
 
   claim every position in 0..usual.size {
-    measure(whole, usual)[position] == measure(earlier, usual)[position]
+    without_giving_up(measure(whole, usual)[position])
+      == without_giving_up(measure(earlier, usual)[position])
   }
 
   prove every position in 0..usual.size {
@@ -85,6 +88,11 @@ pub proof fn rereading_changes_no_pace(earlier: [Stretch], whole: [Stretch], usu
   }
 
   paces_agree(earlier, whole, usual, usual.size)
+}
+
+spec fn without_giving_up(found: Reading?) -> Reading? {
+  reading = try found
+  Reading { ..reading, has_given_up: false }
 }
 
 // A paragraph's time from before a break is never added to its time from after it, and it gets

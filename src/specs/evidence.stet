@@ -138,3 +138,36 @@ pub proof fn more_revisions_are_harmless(evidence: Evidence, earlier: Articles, 
 
   claim evidence.is_valid(later)
 }
+
+// `Evidence.record` says that a visit is worth just what's `due` for the report that counts for it.
+// Over all of an article's wordings, that's one in `left` at most, and none if it saw the end.
+pub proof fn a_visit_leaves_once(revision: Revision, latest: Report, a: Counter, b: Counter) {
+  require a.figure is :left, b.figure is :left, a.fingerprint != b.fingerprint
+
+  spec readings = readings_of(revision, latest)
+  spec size = revision.slots.size
+  claim due(readings, revision, a, size) + due(readings, revision, b, size)
+    <= if attention.was_shown(latest.stretches, size - 1) { 0 } else { 1 }
+
+  first_reading_is_a_copys(readings, revision, a.fingerprint, size)
+  first_reading_is_a_copys(readings, revision, b.fingerprint, size)
+}
+
+proof fn first_reading_is_a_copys(
+  readings: [Reading?],
+  revision: Revision,
+  fingerprint: Fingerprint,
+  count: Size,
+) {
+  require count <= revision.slots.size
+
+  claim if first_reading(readings, revision, fingerprint, count) is some(reading) {
+    any position in 0..min(count, readings.size) {
+      revision.slots[position].fingerprint == fingerprint and readings[position] == reading
+    }
+  }
+
+  if count > 0 {
+    first_reading_is_a_copys(readings, revision, fingerprint, count - 1)
+  }
+}

@@ -54,6 +54,7 @@ pub proof fn idle_paragraphs_set_no_pace(a: [Stretch], b: [Stretch], usual: [Usu
   }
 
   paces_agree(a, b, usual, usual.size)
+  last_screens_agree(a, b, a.size)
 }
 
 // ## Lemmas
