@@ -200,12 +200,6 @@ fn where_given_up(stretches: [Stretch], traces: [Trace], read_count: Size) -> Po
         and is_middle(last_screen(stretches, stretches.size), position))
   }
 
-  proof empty_screens_are_passed_over(
-    stretches,
-    (stretches.find_last_where(stretch => not stretch.screen.is_empty()) else -1) + 1,
-    stretches.size,
-  )
-
   if read_count < min_paragraphs_to_give_up or (try traces.last()).was_shown() { return none }
   screen = (try stretches.last_where(stretch => not stretch.screen.is_empty())).screen
   screen[screen.size / 2].position

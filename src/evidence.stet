@@ -88,7 +88,6 @@ pub fn Evidence.headcounts_for(
 
   var sums =
     Map.of(articles.revision(slug, side.last).slots, slot => (slot.fingerprint, Headcount {}))
-  spec at_first = sums
   for number in side.first..side.last + 1 {
     invariant every fingerprint: Fingerprint, figure: HeadFigure {
       if sums.get(fingerprint) is some(sum) {
@@ -100,10 +99,6 @@ pub fn Evidence.headcounts_for(
     counts = @headcounts.get((slug, number)) else continue
     revision = articles.revision(slug, number)
     for position, slot in revision.slots {
-      invariant every fingerprint: Fingerprint {
-        sums.has(fingerprint) == at_first.has(fingerprint)
-      }
-
       invariant every fingerprint: Fingerprint, figure: HeadFigure {
         if sums.get(fingerprint) is some(sum) {
           sum.figure(figure)

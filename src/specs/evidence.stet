@@ -150,6 +150,8 @@ pub proof fn a_visit_leaves_once(revision: Revision, latest: Report, a: Counter,
     <= if attention.was_shown(latest.stretches, size - 1) { 0 } else { 1 }
 
   first_reading_is_a_copys(readings, revision, a.fingerprint, size)
+
+  // This is at another place than the first, and `measure` gives up at only one.
   first_reading_is_a_copys(readings, revision, b.fingerprint, size)
 }
 
