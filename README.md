@@ -1,8 +1,8 @@
 # Where Readers Slow Down
 
 This collects anonymous scroll reports for a blog, and shows its author which paragraphs people
-skim, read slowly or go back to. It follows each paragraph through edits, and says whether a rewrite
-helped. Reports come from her web server over UDP, and she gives commands over TCP.
+skim, read slowly, go back to or give up at. It follows each paragraph through edits, and says whether
+a rewrite helped. Reports come from her web server over UDP, and she gives commands over TCP.
 
 ## Try it
 
@@ -68,13 +68,19 @@ Publishing that text again makes a new revision, whose parts are matched as any 
 
 - **usual** is the time that the paragraph should take. That's ten seconds for each picture, plus
   its other words at 240 a minute, or 120 in a code block. **time** is the average that it got.
-- **skimmers** gave it under 40% of the usual time, and **readers** gave it more.
-- Of the readers, the **slow** took too long the first time through, and those who **returned**
-  scrolled back up and gave it another 25%. Anyone who did either **struggled**.
+- **skimmers** gave it under 40% of the usual time, and **readers** gave it more. But anyone who gave
+  up there is a reader.
+- Of the readers, the **slow** took too long the first time through, those who **returned** scrolled
+  back up and gave it another 25%, and those who **left** gave up there. Anyone who did any of those
+  **struggled**, once.
 - Too long is judged by the reader's own **pace**. Each paragraph that a visit read, and didn't skim
   or leave idle, took a percentage of its usual time, rounded down. With five or more, the pace is
   their median (the higher of two middles), but at least 80%, and slow is from four thirds of it.
   With fewer, slow is from 150%.
+- A visit **gave up** if it read at least three paragraphs, counted as for its pace, and never had its
+  revision's last paragraph on screen. Its last screen is the last stretch that lists any paragraph,
+  and it gave up at the middle one listed there, or the later of two middles. But if that paragraph
+  was ever on an idle screen, it gave up nowhere.
 - The **verdict** is `hard` if a third of at least 20 readers struggled, and `skimmed` if most of at
   least 20 visitors skimmed it. Otherwise it's `fine`, or `too_few` with under 20 readers.
 - **rewrite** compares the share who struggled with that for the paragraph's earlier wording. It's
@@ -146,11 +152,13 @@ if it weren't listed. Other numbers are whole. None has a sign or an exponent, s
 
 A page may report as often as it likes, and each report has the whole visit so far. The one that it
 sent last counts, in whatever order they arrive. Have it report as soon as it's hidden, ending in
-`hidden 0`. To keep within a datagram, end a stretch at most about once a second.
+`hidden 0`. When the reader closes or leaves the page, have it end in an `active` stretch instead, with
+no `hidden` one after it, or they can't be seen to give up. To keep within a datagram, end a stretch
+at most about once a second.
 
 A stretch is **idle** unless it's `active` and lasts at most a minute. So is one that comes just
 after a `quiet` one or just before a `hidden` one. A visit says nothing about a paragraph that was on
-an idle screen, and rereading after a break doesn't count.
+an idle screen, and rereading after a break adds no time and is no return.
 
 No address or other detail of a reader is stored. A visit's id and its times for each paragraph are
 dropped two days after its last report, which leaves only the totals. That's checked every ten
@@ -169,6 +177,16 @@ minutes, and they may stay in the data folder's files for another day.
   and HISTORY as they were judged, and are on neither side of COMPARE. If one of their visits has a
   later report accepted, that replaces the earlier one as usual, and counts in COMPARE too. The
   build that saved them can't open the data again afterwards.
+- **Figures saved before giving up was counted have fewer strugglers,** since nobody in them gave up.
+  So comparing with them may say `hurt`, in SHOW's rewrite or in COMPARE. If one of their visits has a
+  later report accepted, that replaces the earlier one as usual. The build that saved them can't open
+  the data again afterwards.
+- **An ending that few scroll to, such as footnotes, looks like giving up.**
+- **A reader who leaves the tab idle or hidden, and never comes back, isn't seen to give up,** since an
+  idle tab is never evidence of a difficult passage.
+- **Whenever fewer than five paragraphs set a visit's pace, slow starts at 150%.** So someone who
+  takes twice the usual time over five is slow at none, but is slow at the first four if the tab is
+  then left idle on the fifth.
 - **Making most of an article easier at once may look like faster readers,** since each reader's pace
   comes from the article itself.
 - **A visit counts once only while it's remembered,** since the readers' privacy comes first. A
@@ -186,12 +204,16 @@ minutes, and they may stay in the data folder's files for another day.
 - All that a visit has added to the paragraphs' totals is no more time than its page was visible. If
   it had no idle stretch, all the time that a paragraph was on screen is shared among its readings.
 - A paragraph gets a reading if, and only if, it was shown and was never on an idle screen. The
-  reading's time and return, and whether it was skimmed or slow, are as a slow model of the rules
-  says.
+  reading's time and return, and whether it was skimmed, slow or given up at, are as a slow model of
+  the rules says.
+- A visit gives up at one paragraph at most, as the report that counts for it says, and nowhere if it
+  had the last paragraph on screen. Where it's counted as giving up, it's one reader who struggled.
+- A visit whose last screen was idle gave up nowhere, and leaving more of its stretches idle never
+  makes it give up where it hadn't.
 - Someone who reads five or more paragraphs, all at one pace, is slow at none. A paragraph that was
   left idle has no part in a reader's pace.
-- How long a tab was idle changes no reading. Rereading after a break adds nothing to a paragraph
-  that had been read, and time from before and after a break is never added together.
+- How long a tab was idle changes no reading. Rereading after a break adds no time or return to a
+  paragraph that had been read, and time from before and after a break is never added together.
 - A report is dropped only for the reasons in NOTES.md, or because one that goes as far into its
   visit is remembered, and then it changes no paragraph's figures. Any other takes the place of its
   visit's earlier one, so a visit counts once for as long as it's remembered. That the one which
