@@ -200,70 +200,77 @@ minutes, and they may stay in the data folder's files for another day.
 
 ## How sure it is
 
-**Proved about reports,** once one has been parsed, unless it says otherwise:
-- All that a visit has added to the paragraphs' totals is no more time than its page was visible. If
-  it had no idle stretch, all the time that a paragraph was on screen is shared among its readings.
-- A paragraph gets a reading if, and only if, it was shown and was never on an idle screen. The
-  reading's time and return, and whether it was skimmed, slow or given up at, are as a slow model of
-  the rules says.
-- A visit gives up at one paragraph at most, as the report that counts for it says, and nowhere if it
-  had the last paragraph on screen. Where it's counted as giving up, it's one reader who struggled.
-- A visit whose last screen was idle gave up nowhere, and leaving more of its stretches idle never
-  makes it give up where it hadn't.
-- Someone who reads five or more paragraphs, all at one pace, is slow at none. A paragraph that was
-  left idle has no part in a reader's pace.
-- How long a tab was idle changes no reading. Rereading after a break adds no time or return to a
+**Proved about a visit,** once its report has been parsed:
+- It adds no more time to the paragraphs than its page was visible. If it had no idle stretch, all of
+  its time with a paragraph on screen is shared out, though later copies of a paragraph lose theirs.
+- It's measured at just those paragraphs that it showed and never left idle. Their time, and whether
+  they were skimmed, slow, returned to or given up at, match a second, plainer writing of the rules.
+- It gives up at one paragraph at most, as the report that counts for it says, and nowhere if it had
+  the last paragraph on screen. Where it's counted as giving up, it's one reader who struggled.
+- It gives up nowhere if its last screen was idle. Idling on the same screens never makes it give up
+  where it hadn't. But someone who comes back from a break and then leaves can give up.
+- Someone who reads five or more paragraphs, all at one pace, is slow at none.
+- A paragraph that was left idle has no part in the pace. But leaving it out can make the reader
+  slow at others.
+- How long a tab was idle makes no difference. Rereading after a break adds no time or return to a
   paragraph that had been read, and time from before and after a break is never added together.
-- A report is dropped only for the reasons in NOTES.md, or because one that goes as far into its
-  visit is remembered, and then it changes no paragraph's figures. Any other takes the place of its
-  visit's earlier one, so a visit counts once for as long as it's remembered. That the one which
-  goes furthest is the page's last is only tested.
-- Each reading goes to the totals kept for its own paragraph's words, and to no others. Of identical
-  paragraphs, only the first that has a reading counts.
-- In what COMPARE adds up, a report counts only for the revision that it names. It changes a
-  wording's readers and strugglers there just as it changes SHOW's, apart from taking back a visit
-  that an older build saved. Forgetting a visit changes neither.
-- A word that's read as a time or a percentage gives the number before its point, so it's never
-  rounded up. Finding those words in a datagram, and leaving out paragraphs at 0%, is only tested.
-- Parsing never crashes. Recording takes back only what was added before, and can't crash and lose
-  the reports that are saved with it, short of a total passing 2^56.
+
+These proofs share a mistake with the code. When a reader jumps back and then reads on, the second
+reading of the paragraphs further down counts as the first time through. So slow and pace can be wrong
+for that reader, even at one steady pace (bug 1 in REVIEWS.md).
+
+**Proved about counting reports:**
+- While a visit is remembered, it counts once, by the report that goes furthest into it. That isn't
+  always the one that the page sent last (bug 2 in REVIEWS.md).
+- A report is dropped only if an earlier one of its visit went as far, or for the reasons in NOTES.md.
+  Then it changes no paragraph's figures.
+- What a visit shows of a paragraph goes to the figures for those words, and to no others. Of
+  identical paragraphs, only the first that was measured counts.
+- In COMPARE, a report counts only for the revision that it names. It changes the readers and
+  strugglers there just as it does in SHOW, unless it replaces a visit saved before there was a
+  COMPARE. Forgetting a visit changes neither.
+- A time or a percentage is never rounded up.
+- No datagram can crash the parser. Counting a report can't crash and lose those that are saved with
+  it, short of a total passing 2^56.
 
 **Proved about articles:**
-- Publishing changes no totals, and each paragraph gets those kept under its own fingerprint,
-  wherever it stands. It never changes what an earlier wording is a rewrite of.
-- An article within the limits is handed to the store, and the reply is `OK` only if the store has
-  confirmed it. No change alters or removes a published revision, which is also checked at every
-  change.
-- Every published paragraph has a wording, and following its earlier wordings comes to an end.
-- SHOW makes a row for each paragraph, and HISTORY one for each of its wordings, from the totals
+- Publishing changes no figures, and each paragraph gets those kept for its words, wherever it
+  stands. It never changes what an earlier wording is a rewrite of.
+- An article within the limits isn't refused unless it can't be saved, and the reply is `OK` only
+  once the store has confirmed it. A published revision is never changed or removed.
+- Every published paragraph has a history, and that never goes round in a circle.
+- SHOW has a row for each paragraph, and HISTORY one for each of its wordings, made from the figures
   kept for those words. A paragraph is `hard` just when a third of at least 20 readers struggled.
-  Working out percentages and averages, the other verdicts, the usual, rewrite and paragraph
-  columns, and laying out the table are only tested.
-- COMPARE's sides never overlap, and the counts that a row is made from are the sums for those words
-  over just that side's revisions. The matching has each new paragraph in order, calls it `same` just
-  when the old side has its words, and leaves no old paragraph's words unmentioned. An effect is
-  `too_few` just when a side has under 20 readers. Which paragraph a rewrite or a revert is matched
-  with, the other effects, and turning all this into a table are only tested.
-- Each picture that's found gets ten seconds, and the other words get their time. Pictures are
-  proved to be found, in any order, only in the simplest forms of `![text](target)` and `<img …>`
-  (src/specs/pictures.stet), among words with no brackets, tags, escapes or code. Finding any
-  others, such as one with a title or a link, is only tested.
+- COMPARE's sides never overlap, and a row's counts are for those words, from just that side's
+  revisions. Each new paragraph is matched in order, and is `same` just when the old side has its
+  words. No old paragraph's words are left out. An effect is `too_few` just when a side has under 20
+  readers.
+- Each picture that's found gets ten seconds, and the other words get their time. The simplest forms
+  of `![text](target)` and `<img …>` are always found, in any order, among words with no brackets,
+  tags, escapes or code.
 - Headings and underlines are found just as described above. Lines of prose make the same paragraph
   under a heading as between blank lines, whatever the headings beside them say.
 - Rewrapping or spacing the same words gives the same paragraphs, unless it adds or removes a blank
-  line or a fence, or makes, unmakes or rewraps a heading or an underline. Space in or beside a
-  picture changes neither the fingerprint nor the usual time, so long as the same pictures are
-  found. Telling what's a word or an opening fence, how far a fence is indented, and that any other
-  edit changes the fingerprint, is only tested.
+  line or a fence, or makes, unmakes or rewraps a heading or an underline. A word here is whatever
+  stands between spaces, even a `>`. So rewrapping a quote or a passage of Chinese isn't covered,
+  and does start new figures (bug 3 in REVIEWS.md).
+- Space in or beside a picture changes neither a paragraph's history nor its usual time, so long as
+  the same pictures are found.
 
 The proofs take the word of Stet's libraries, including that its store keeps what it has confirmed.
-Those about saved data start from an empty data folder, and nothing checks an older one against
-them. They're about the functions that decide, so getting a datagram or a command to those, and the
-reply back, is only tested.
+Those about saved data start from an empty data folder, and nothing checks an older one against them.
 
-**Only tested:** the rest. That includes what a datagram parses to, which visits are forgotten after
-two days, matching rewrites and judging whether they helped, turning reports away when memory is
-short, and surviving crashes and a full disk.
+**Only tested:** the rest. That includes:
+- Getting a datagram or a command to the proved code, and the reply back. What a datagram parses to,
+  such as leaving out paragraphs at 0%.
+- Telling what's a word or an opening fence, and how far a fence is indented. Finding any other
+  picture, such as one with a title or a link. That any other edit starts new figures.
+- Which paragraph a rewrite or a revert is matched with, and whether an edit `helped` or `hurt`.
+- Percentages, averages, the other verdicts, the usual, rewrite and paragraph columns, and laying out
+  the tables.
+- Which visits are forgotten after two days, turning reports away when memory is short, and surviving
+  crashes and a full disk.
+
 The thresholds have been tried on simulated readers, and not on real ones.
 
 On one core it took in 10,000 reports a second for an article of 50 paragraphs, and held 500,000
