@@ -78,7 +78,7 @@ These follow README.md or NOTES.md, but could mislead you.
   wrote that after reading the code, so it shares bug 1.
 - 20,000 jumbles of Markdown and 20,000 mangled datagrams. CRLF, a byte order mark, HTTP sent to the
   author's port, and a PUBLISH that's cut short or too large.
-- 23 megabyte articles of marks, unclosed or nested, each published in under 0.1s. With 1,000
+- Articles with a megabyte of unclosed or nested marks, each published in under 0.1s. With 1,000
   revisions that each rewrite 1,000 paragraphs, SHOW took 1.3s and COMPARE up to 2.2s.
 - Eight authors publishing at once, a second collector on the same data, and data reached through a
   link, cut short, damaged, replaced while in use or out of room. No confirmed revision was lost
