@@ -86,3 +86,82 @@ These follow README.md or NOTES.md, but could mislead you.
 - Floods up to `no_room` in 256 MB and 512 MB, and then restarting and publishing in the same memory.
 
 I didn't try forgetting a visit after two days.
+
+## 2027-01-09, at 5993240
+
+I looked where the review above didn't, above all at screens that overlap as real ones do, and found
+two more bugs. The notation and the twenty visits are as above, and the numbers carry on from there.
+The code hasn't changed since, so bugs 1 to 3 and questions 1 to 9 are still open.
+
+### Bugs, worst first
+
+**4. Readers who never slow down make the bottom of the first screen `hard`.** Then an edit that moves
+other paragraphs there is said to have `helped` or `hurt`.
+- Input: twenty different paragraphs of 40 words, each with a usual time of 10.0s, on a screen that
+  holds six. Each reader takes just 10s over each, and scrolls by one on reaching the bottom:
+  `active 60000 1 2 3 4 5 6 / active 10000 2 3 4 5 6 7`, and so on to `active 10000 15 16 17 18 19 20`.
+  - Right: nothing is slow or `hard`. Rule 13 says that someone who reads five or more paragraphs, all
+    at one pace, is slow at none.
+  - Seen: 4, 5 and 6 have slow 100% and are `hard`, and 19 and 20 are `skimmed`.
+- Input: publish it again with three such paragraphs added at the top, and have it read the same way.
+  - Right: `COMPARE 1 2` has no `helped` or `hurt`, since every paragraph took 10s on both sides.
+  - Seen: the old 1 to 3 go from 0% to 100% and are `hurt`, and the old 4 to 6 are `helped`.
+- With A to F, `active 8000 1 2 3 4 / active 4000 3 4 5 6` is such a reader, and makes C and D `hard`.
+
+A mixed audience doesn't even it out. I sent 200 readers modeled on those of src/tally.tests, each at
+a steady pace, with no hard paragraph. But their screens had 25 to 40 lines, where the test's have 12
+to 25, and stopped scrolling at the article's end. Of 20 paragraphs of 30 words, 8 to 12 were `hard`,
+with slow from 50% to 69%. Of 40, 9 to 11 were. On the test's own screens, 5 and 6 of 10 were.
+
+The time is shared just as README.md says, and rule 13 holds of those shares, but not of the reader.
+README.md warns only that a hard paragraph raises its neighbors' figures, and here there is none. It
+even says that trouble in the first paragraph shows further down, which points you to the wrong cure.
+
+**5. Going back to a paragraph isn't a return if any of it was still on screen.** So a paragraph that
+everyone rereads can be `fine`. Unlike in bug 1, it's the very paragraph that the reader went back to.
+- Input: six different paragraphs of 80 words, each with a usual time of 20.0s, and
+  `20 20 / active 20000 2:1 3 / active 6000 2 / active 20000 4 / active 20000 5 / active 20000 6`.
+  The reader scrolls on until 1% of the second is left, and then scrolls back to it alone for 6s.
+  - Right: the second has returned 100% and is `hard`, as it is with `2:0.9` in place of `2:1`.
+    README.md says that those who returned "scrolled back up and gave it another 25%".
+  - Seen: it has returned 0% and struggled 0%, and is `fine`.
+- Input: `2 2 / active 2000 2:1 3 / active 2000 2 / active 2000 4 / active 2000 5 / active 2000 6`.
+  - Right: B has slow 0% and returned 100%, as it has without the `2:1`. Slow is for the first time
+    through.
+  - Seen: B has slow 100% and returned 0%.
+
+### For the owner to decide
+
+10. **Should someone who never scrolls be able to give up?** With twenty paragraphs of 16 words,
+    `active 8000 1 2 3 4 5` is a look at the first screen for eight seconds. It counts as reading five
+    paragraphs, and makes the third `hard`, with left 100%. That's the ticket's rule, but an article
+    that many people glance at and close will have a `hard` row there, whatever the row says.
+11. **Should code that's indented, and not fenced, be timed as code?** README.md says 120 words a
+    minute "in a code block". Ten words of code have 5.0s in a fence, and 2.5s when indented by four
+    spaces, so `active 5000 1` is `fine` for one and `hard` for the other. And if indented code shows
+    a lone fence, the rest of the article becomes one paragraph, with no warning.
+12. **Should an HTML comment be a paragraph?** `<!-- more -->` takes a number though no page shows it.
+    A comment after F makes those who finish give up at F, as link definitions do in question 4.
+13. **Should these edits keep their history?** Changing one word in a sentence of Chinese gives `added`
+    and `dropped`, and so no effect. So do `## Closures` to `## Closure`, and `What is this?` to
+    `What is that?`, which has only common words. Yet two unrelated pictures are `rewritten` if their
+    addresses both start with `https://blog.example.com/images/2027/`.
+14. **Should STATUS say more about reports that don't show up?** `2 2 2 / hidden 86400001`, from a tab
+    that was hidden for over a day, is `malformed` and not `too_old`, so the page seems to have a bug.
+    And what the system drops is counted nowhere: of 1,000 reports of 15 KB sent at once, it had 176.
+
+### Tried, and nothing found
+- Forgetting after two days. A scratch copy of the program saved visits dated 49 hours back, up to
+  `no_room`: 500,000 small ones, and in another run 20,846 large ones in 256 MB. The real program
+  forgot them ten minutes after it started, and SHOW and COMPARE didn't change. As many new visits
+  then fitted, and the old ids left the files when the log was next rewritten.
+- One data folder taken through the builds of c9c18d4, 96fb2ea and today, with the same visits
+  reporting to each. Pictures and code kept their figures, and nobody counted twice.
+- 200 reports of 15 KB a second while COMPARE ran over 300 revisions of 1,000 paragraphs, and 2,000 of
+  2 KB a second by themselves. None was lost. An empty datagram, and one of 65,499 bytes.
+- 2,000 PUBLISH commands sent at once on one connection. A megabyte in which 1,000 rewrites all share
+  their words with 1,000 originals, which took 0.2s.
+- Either port in use, and starting with `[::1]` or `localhost`. An empty code block, and control
+  characters in an excerpt.
+
+I had no browser or real readers, and didn't wait the day within which the files are to be rewritten.
