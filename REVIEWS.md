@@ -109,9 +109,10 @@ other paragraphs there is said to have `helped` or `hurt`.
 - With A to F, `active 8000 1 2 3 4 / active 4000 3 4 5 6` is such a reader, and makes C and D `hard`.
 
 A mixed audience doesn't even it out. I sent 200 readers modeled on those of src/tally.tests, each at
-a steady pace, with no hard paragraph. But their screens had 25 to 40 lines, where the test's have 12
-to 25, and stopped scrolling at the article's end. Of 20 paragraphs of 30 words, 8 to 12 were `hard`,
-with slow from 50% to 69%. Of 40, 9 to 11 were. On the test's own screens, 5 and 6 of 10 were.
+a steady pace, with no hard paragraph. Unlike those, mine stopped scrolling at the article's end, and
+moved the pointer often enough never to be idle. Each paragraph had 30 words, in three lines. On
+screens of 25 to 40 lines, paragraphs 8 to 12 of twenty were `hard`, with slow from 50% to 69%, and so
+were 9 to 11 of forty. On the test's 12 to 25 lines, 5 and 6 of ten were, but none of twenty or forty.
 
 The time is shared just as README.md says, and rule 13 holds of those shares, but not of the reader.
 README.md warns only that a hard paragraph raises its neighbors' figures, and here there is none. It
