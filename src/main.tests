@@ -414,11 +414,19 @@ fn publish_samples(names: Str) {
   expect publish(texts.join("\n\n")).starts_with("OK")
 }
 
-// The report of a visit that gives each paragraph these seconds in turn.
-fn report_of(revision: Int, id: Str, seconds: Str) -> Text {
+// The report of a visit whose parts have " / " between them. A part is a line of the report, or the
+// seconds that it gives each paragraph in turn, from the top.
+fn report_of(revision: Int, id: Str, parts: Str) -> Text {
   var report = "scroll/1 post {revision} {id}"
-  for i, word in seconds.words().list() {
-    report.add("\nactive {(1_000.0 * (word.to_float() else panic("no time"))).round()} {i + 1}")
+  for part in parts.split_text(" / ") {
+    if part[0].is_letter() {
+      report.add("\n{part}")
+      continue
+    }
+
+    for i, word in part.words().list() {
+      report.add("\nactive {(1_000.0 * (word.to_float() else panic("no time"))).round()} {i + 1}")
+    }
   }
 
   report
@@ -706,6 +714,64 @@ test "nothing is hard where every reader leaves the tab idle and never comes bac
     publish_samples("A B C D E F")
     for i in 0..20 { forward("{report_of(1, "v{i}", "2 2 2")}\n{ending}") }
     expect column("SHOW post", "struggled") == "0% 0% 0% - - -"
+  })
+}
+
+// ## The first and last screens
+
+// Publishes paragraphs of 40 words, and has twenty readers take just the usual time over each.
+// Their screens hold six, and they scroll by one on reaching the bottom.
+fn publish_and_read_steadily(revision: Int, count: Size) {
+  _ = publish(List.filled_by(count, i => "word{count - i} ".repeat(40)).join("\n\n"))
+  lines = List.filled_by(count - 5, top => {
+    screen = List.filled_by(6, i => "{top + i + 1}").join(" ")
+    "active {if top == 0 { 60_000 } else { 10_000 }} {screen}"
+  })
+
+  for i in 0..20 { forward(report_of(revision, "v{i}", lines.join(" / "))) }
+}
+
+test "steady readers make nothing hard or skimmed, and an introduction neither helps nor hurts" {
+  with_server(() => {
+    publish_and_read_steadily(1, count: 20)
+    expect column("SHOW post", "verdict") == "{"fine ".repeat(18)}too_few too_few"
+    expect column("SHOW post", "slow") == "{"0% ".repeat(18)}- -"
+    expect row_of(6) == "20 0 0% 0% 0% 0% 18.3s"
+    for number in [19, 20] { expect row_of(number) == "0 0 - - - - -" }
+
+    publish_and_read_steadily(2, count: 23)
+    expect column("COMPARE post 1 2", "effect") == "- - - {"unclear ".repeat(18)}too_few too_few"
+  })
+}
+
+test "below the top of the first screen, slow is from twice the pace, or from 225%" {
+  with_server(() => {
+    rest = "active 2000 3 / active 2000 4 / active 2000 5 / active 2000 6"
+    (parts, slow) = each(
+      ("active 4000 1 2 / active 2000 2 / {rest}", "0% 100% 0% 0% 0% 0%"),
+      ("active 4000 1 2 / active 1980 2 / {rest}", "0% 0% 0% 0% 0% 0%"),
+      ("active 4000 1 2 / active 2500 2", "0% 100% - - - -"),
+      ("active 4000 1 2 / active 2480 2", "0% 0% - - - -"),
+      ("3 2 2 2 2 2", "100% 0% 0% 0% 0% 0%"),
+    )
+    publish_samples("A B C D E F")
+    forward(report_of(1, "v", parts))
+    expect column("SHOW post", "slow") == slow
+  })
+}
+
+test "nobody is a skimmer below the top of the last screen" {
+  with_server(() => {
+    (parts, readers, skimmers, left) = each(
+      ("active 6000 1 2 3 4:2", "1 1 1 0 0 0", "0 0 0 0 0 0", "3: 100%"),
+      ("2 2 2 2 2 0.1", "1 1 1 1 1 0", "0 0 0 0 0 1", ""),
+      ("2 2 2 / active 1000 4 5", "1 1 1 0 1 0", "0 0 0 1 0 0", "5: 100%"),
+    )
+    publish_samples("A B C D E F")
+    forward(report_of(1, "v", parts))
+    expect column("SHOW post", "readers") == readers
+    expect column("SHOW post", "skimmers") == skimmers
+    expect shares_left() == left
   })
 }
 
