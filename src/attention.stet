@@ -64,23 +64,29 @@ pub fn measure(stretches: [Stretch], usual: [UsualMs]) -> List<Reading?> {
   claim total_ms(result) <= busy_ms(stretches, stretches.size)
 
   // **Idle tabs.** Nothing is concluded about a paragraph that was on an idle screen. Every other
-  // paragraph that was shown gets a reading.
+  // paragraph that was shown gets a reading, unless the reader may not have reached it.
   claim every position in 0..usual.size {
     (result[position] is not none)
-      == (was_shown(stretches, position) and not was_left_idle(stretches, position))
+      == (was_shown(stretches, position)
+        and not was_left_idle(stretches, position)
+        and not is_unreached(stretches, usual, position))
   }
 
-  // In a visit with no break, no time is lost.
+  // In a visit with no break, no other time is lost.
   claim if every at in 0..stretches.size { not is_idle(stretches, at) } {
-    total_ms(result) == busy_ms(stretches, stretches.size)
+    total_ms(result) + unreached_ms(stretches, usual, usual.size)
+      == busy_ms(stretches, stretches.size)
   }
 
   // Each reading is the one that the rules give.
   claim every position in 0..usual.size {
     if result[position] is some(reading) {
-      progress(stretches, usual, position, stretches.size)
-          .is_told_by(reading, usual[position], paces(stretches, usual, usual.size))
-        and reading.has_given_up == stops_at(stretches, usual, position)
+      progress(stretches, usual, position, stretches.size).is_told_by(
+        reading,
+        usual[position],
+        paces(stretches, usual, usual.size),
+        shows_below_top(first_screen(stretches, stretches.size), position),
+      ) and reading.has_given_up == stops_at(stretches, usual, position)
     }
   }
 
@@ -211,7 +217,7 @@ fn min_slow_percent(percents: [Int]) -> Int {
   proved require every percent in percents { 0 <= percent <= 8_640_000 }
 
   claim never panics
-  claim every percent: Int { (percent >= result) == is_slow(percent, percents) }
+  claim every percent: Int { (percent >= result) == is_slow(percent, percents, false) }
 
   if percents.size < min_paragraphs_for_pace { return fixed_slow_percent }
   in_order = percents.sorted()

@@ -210,6 +210,35 @@ test "only a paragraph that was read can be returned to" (seed: u64) {
   }
 }
 
+// ## The first and last screens
+
+type Few = Int where 1 <= it <= 4
+type Scrolls = Int where 0 <= it <= 20
+type SteadyPercent = Int where 50 <= it <= 300
+
+// This reader takes `percent` of the usual time over each paragraph, and on reaching the bottom of
+// the screen scrolls by `step` of them.
+test "a steady reader skims nothing and is slow at nothing, however tall the screen" (
+  step: Few,
+  steps_per_screen: Few,
+  scrolls: Scrolls,
+  percent: SteadyPercent,
+) {
+  height = step * steps_per_screen
+  stretches = List.filled_by(scrolls + 1, at => Stretch {
+    activity: :active,
+    ms: 10 * percent * (if at == 0 { height } else { step }),
+    screen: List.filled_by(height, i => Sight { position: at * step + i, percent: 100 }),
+  })
+
+  readings = measure(stretches, List.filled(height + scrolls * step, UsualMs(1_000)))
+  found = readings.filter_map(reading => reading?.pace)
+  expect found.size > scrolls * step and not found.has(:skimmed)
+
+  // With fewer than five, the reader's own pace isn't known.
+  if found.size >= 5 or percent <= 100 { expect not found.has(:slow) }
+}
+
 // ## Giving up
 
 // The numbers of the paragraphs that were given up at.

@@ -80,10 +80,16 @@ spec data Progress {
 
 spec fn Progress.was_read(self, usual_ms: Int) -> Bool { 100 * @first_ms >= 40 * usual_ms }
 
-spec fn Progress.is_told_by(self, reading: Reading, usual_ms: UsualMs, all_paces: [Int]) -> Bool {
+spec fn Progress.is_told_by(
+  self,
+  reading: Reading,
+  usual_ms: UsualMs,
+  all_paces: [Int],
+  has_head_start: Bool,
+) -> Bool {
   reading.ms == @first_ms + @again_ms
     and (reading.pace is :skimmed) == not @was_read(usual_ms)
-    and (reading.pace is :slow) == is_slow(100 * @first_ms / usual_ms, all_paces)
+    and (reading.pace is :slow) == is_slow(100 * @first_ms / usual_ms, all_paces, has_head_start)
     and reading.has_returned == (@again_ms >= usual_ms / 4 and @again_ms >= 1_000)
 }
 
@@ -145,7 +151,48 @@ spec fn paces(stretches: [Stretch], usual: [UsualMs], count: Int) -> [Int] {
 }
 
 // The higher middle of some numbers is within a limit just when more than half of them are.
-spec fn is_slow(percent: Int, all_paces: [Int]) -> Bool {
-  if all_paces.size < 5 { return percent >= 150 }
-  4 * 80 <= 3 * percent and 2 * all_paces.count(pace => 4 * pace <= 3 * percent) > all_paces.size
+spec fn is_slow(percent: Int, all_paces: [Int], has_head_start: Bool) -> Bool {
+  if all_paces.size < 5 {
+    return percent >= if has_head_start { 225 } else { 150 }
+  }
+
+  limit = if has_head_start { percent / 2 } else { 3 * percent / 4 }
+  80 <= limit and 2 * all_paces.count(pace => pace <= limit) > all_paces.size
+}
+
+// ## The first and last screens
+
+// The screen of the earliest stretch, among the first `count`, that lists any paragraph.
+spec fn first_screen(stretches: [Stretch], count: Int) -> [Sight] {
+  stretch = stretches.get(count - 1) else return []
+  earlier = first_screen(stretches, count - 1)
+  if earlier.is_empty() { stretch.screen } else { earlier }
+}
+
+// The same, for the latest.
+spec fn last_screen(stretches: [Stretch], count: Int) -> [Sight] {
+  stretch = stretches.get(count - 1) else return []
+  if stretch.screen.is_empty() { last_screen(stretches, count - 1) } else { stretch.screen }
+}
+
+spec fn shows_below_top(screen: [Sight], position: Int) -> Bool {
+  any i in 1..screen.size { screen[i].position == position }
+}
+
+// Whether the visit would count as a skimmer of a paragraph below the top of its last screen.
+spec fn is_unreached(stretches: [Stretch], usual: [UsualMs], position: Int) -> Bool {
+  shows_below_top(last_screen(stretches, stretches.size), position)
+    and percent_taken(stretches, usual, position) < 40
+    and not stops_at(stretches, usual, position)
+}
+
+// The time that was shared to such paragraphs, among the top `count`.
+spec fn unreached_ms(stretches: [Stretch], usual: [UsualMs], count: Int) -> Int {
+  if count <= 0 { return 0 }
+  unreached_ms(stretches, usual, count - 1)
+    + if is_unreached(stretches, usual, count - 1) {
+      progress(stretches, usual, count - 1, stretches.size).first_ms
+    } else {
+      0
+    }
 }

@@ -1,12 +1,6 @@
 // Where a visit gives up, in README.md's words, and the harm that counting it must never do.
 part of attention
 
-// The screen of the latest stretch, among the first `count`, that lists any paragraph.
-spec fn last_screen(stretches: [Stretch], count: Int) -> [Sight] {
-  stretch = stretches.get(count - 1) else return []
-  if stretch.screen.is_empty() { last_screen(stretches, count - 1) } else { stretch.screen }
-}
-
 // As many paragraphs are above the middle one as below it, or else one more.
 spec fn is_middle(screen: [Sight], position: Int) -> Bool {
   any above in 0..screen.size {
