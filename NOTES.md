@@ -27,7 +27,8 @@
 12. In COMPARE a visit counts once, and only for the revision that its page showed. Apart from figures
     saved before there was a COMPARE, a wording's figures over all revisions add up to SHOW's, even
     after the visits are forgotten.
-13. Someone who reads five or more paragraphs, all at one pace, is slow at none.
+13. Someone who reads five or more paragraphs, all at one pace by their shares of the time, is slow at
+    none.
 14. A visit gives up at one paragraph at most, and only as the report that counts for it says.
 15. Someone who had the last paragraph on screen gave up nowhere.
 
@@ -65,6 +66,8 @@
 - An opening fence may be indented, or follow a list's markers, which add no words. As in Markdown, a
   fence that's indented four columns more than it doesn't close its block. Unlike in Markdown, a
   block that's never closed lasts to the article's end even in a list, and one in a `>` quote is prose.
+- A visit's first or last screen may be an idle one. Where a visit says nothing of a paragraph below
+  the top of its last screen, that time goes to no other, and a later copy may count in its place.
 - A return takes at least a second. Going back to a paragraph that was only skimmed isn't one.
 - After a break, a paragraph that had been read gets no more time, and one that had only been
   skimmed is measured afresh. A visit has one pace, so what's first read after a break can change

@@ -77,10 +77,13 @@ Publishing that text again makes a new revision, whose parts are matched as any 
   or leave idle, took a percentage of its usual time, rounded down. With five or more, the pace is
   their median (the higher of two middles), but at least 80%, and slow is from four thirds of it.
   With fewer, slow is from 150%.
+- A visit's **first screen** and **last screen** are its first and last stretches that list any
+  paragraph. On the first, a paragraph other than the top one is slow only from twice the pace, or from
+  225% in place of 150%. On the last, again leaving out the top one, the visit says nothing of a
+  paragraph where it would count as a skimmer.
 - A visit **gave up** if it read at least three paragraphs, counted as for its pace, and never had its
-  revision's last paragraph on screen. Its last screen is the last stretch that lists any paragraph,
-  and it gave up at the middle one listed there, or the later of two middles. But if that paragraph
-  was ever on an idle screen, it gave up nowhere.
+  revision's last paragraph on screen. It gave up at the middle paragraph of its last screen, or the
+  later of two middles. But if that paragraph was ever on an idle screen, it gave up nowhere.
 - The **verdict** is `hard` if a third of at least 20 readers struggled, and `skimmed` if most of at
   least 20 visitors skimmed it. Otherwise it's `fine`, or `too_few` with under 20 readers.
 - **rewrite** compares the share who struggled with that for the paragraph's earlier wording. It's
@@ -88,7 +91,7 @@ Publishing that text again makes a new revision, whose parts are matched as any 
 
 Time is shared among the paragraphs on screen by how much of each there was to read. Scrolling
 doesn't show where the eyes are, so a hard paragraph raises its neighbors' figures too. Read a run
-of `hard` rows as one passage. Trouble in the very first paragraph tends to show in the next two.
+of `hard` rows as one passage.
 
 A **picture** is `![text](target)` or an `<img …>` tag, anywhere but between backticks or in a
 fenced block. Its own text adds no words, and nor does a link that wraps only it, whether that's
@@ -166,6 +169,13 @@ minutes, and they may stay in the data folder's files for another day.
 
 ## Limits
 
+- **A hard paragraph on the first screen can be missed.** A report can't tell slow reading there from
+  the time that it takes to start scrolling, so it takes more to be slow. With simulated readers, each
+  of the top three paragraphs stayed `fine` when it took three times as long. So moving a hard
+  paragraph onto the first screen may say `helped`, and moving it off may say `hurt`.
+- **Skimming below the top of the last screen isn't seen,** since a report can't tell it from a
+  paragraph that the reader never reached, or had no need to scroll. So an article's last paragraphs
+  may stay `too_few`, or be judged only by their slower readers.
 - **Spacing that changes what the Markdown means is an edit,** and starts new figures. That's making
   or unmaking a heading, wrapping a fence onto the start of a line, indenting a closing one by four,
   or writing `![a] (b)` for a picture. It goes unseen if each paragraph keeps its words and pictures

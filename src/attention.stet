@@ -9,7 +9,8 @@ const max_pause_ms = 60_000
 
 // These are percentages of a paragraph's usual reading time.
 const min_read_percent = 40
-const fixed_slow_percent = 150  // This is for a reader whose own pace isn't known.
+const fixed_slow_percent = 150  // This and the next are for a reader whose own pace isn't known.
+const fixed_head_start_slow_percent = 225
 const min_pace_percent = 80
 const min_return_percent = 25
 
@@ -49,8 +50,8 @@ pub fn fits(stretches: [Stretch], paragraph_count: Size) -> Bool {
   stretches.all(stretch => stretch.screen.all(sight => sight.position < paragraph_count))
 }
 
-// Returns a reading for each paragraph, or none if it wasn't seen or its reading was interrupted.
-// `usual` has each paragraph's usual reading time.
+// Returns a reading for each paragraph, or none if it wasn't seen, its reading was interrupted, or
+// the reader may not have reached it. `usual` has each paragraph's usual reading time.
 pub fn measure(stretches: [Stretch], usual: [UsualMs]) -> List<Reading?> {
   require fits(stretches, usual.size)
   proved require can_be_measured(stretches, usual.size)
@@ -187,49 +188,92 @@ pub fn measure(stretches: [Stretch], usual: [UsualMs]) -> List<Reading?> {
     }
   }
 
-  slow_percent = min_slow_percent(percents)
-  given_up_at = where_given_up(stretches, traces, read_count: percents.size)
-  List.filled_by(usual.size, position => {
-    traces[position].reading(usual[position], slow_percent, has_given_up: given_up_at == position)
-  })
+  pace = own_pace(percents)
+  opening = stretches.first_where(stretch => not stretch.screen.is_empty())?.screen[..] else []
+  ending = stretches.last_where(stretch => not stretch.screen.is_empty())?.screen[..] else []
+  prove opening == first_screen(stretches, stretches.size)
+  prove ending == last_screen(stretches, stretches.size)
+  given_up_at = where_given_up(ending, traces, read_count: percents.size)
+
+  // Below the top of the first screen, a paragraph gets a full share before any scrolling, and more
+  // as it moves up. Below the top of the last, it never gets to move up.
+  has_head_start = below_top(opening, usual.size)
+  is_cut_short = below_top(ending, usual.size)
+  readings = List.filled_by(
+    usual.size,
+    position => traces[position].reading(
+      usual[position],
+      slow_percent: min_slow_percent(pace, has_head_start[position]),
+      has_given_up: given_up_at == position,
+      is_cut_short: is_cut_short[position],
+    ),
+  )
+
+  proof if every at in 0..stretches.size { not is_idle(stretches, at) } {
+    time_is_told_or_unreached(stretches, usual, traces, readings, usual.size)
+  }
+
+  readings
+}
+
+// Returns for each paragraph whether the screen lists it, other than at its top.
+fn below_top(screen: [Sight], paragraph_count: Size) -> List<Bool> {
+  claim result.size == paragraph_count
+  claim every position in 0..paragraph_count {
+    result[position] == shows_below_top(screen, position)
+  }
+
+  var is_listed = List.filled(paragraph_count, false)
+  for i in 1..screen.size { is_listed[screen[i].position] = true }
+  is_listed
 }
 
 // Returns the middle of the last screen, if the reader got into the article and never saw its end.
 // If that paragraph was left idle, it gets no reading, so the visit gives up nowhere.
-fn where_given_up(stretches: [Stretch], traces: [Trace], read_count: Size) -> Position? {
+fn where_given_up(ending: [Sight], traces: [Trace], read_count: Size) -> Position? {
   claim never panics
   claim every position: Int {
     (result == position)
       == (read_count >= 3
         and traces.last() is some(end)
         and not end.was_shown()
-        and is_middle(last_screen(stretches, stretches.size), position))
+        and is_middle(ending, position))
   }
 
   if read_count < min_paragraphs_to_give_up or (try traces.last()).was_shown() { return none }
-  screen = (try stretches.last_where(stretch => not stretch.screen.is_empty())).screen
-  screen[screen.size / 2].position
+  ending.get(ending.size / 2)?.position
 }
 
-// Returns the percentage of a paragraph's usual time from which this reader is slow. `percents` has
-// what they took for each paragraph that they read.
-fn min_slow_percent(percents: [Int]) -> Int {
+// Returns a reader's pace, if it's known. `percents` has what they took for each paragraph that
+// they read.
+fn own_pace(percents: [Int]) -> Int? {
   proved require every percent in percents { 0 <= percent <= 8_640_000 }
 
   claim never panics
-  claim every percent: Int { (percent >= result) == is_slow(percent, percents, false) }
-
-  if percents.size < min_paragraphs_for_pace { return fixed_slow_percent }
-  in_order = percents.sorted()
-  median = in_order[percents.size / 2]
-  prove every percent: Int {
-    (4 * median <= 3 * percent)
-      == (2 * percents.count(pace => 4 * pace <= 3 * percent) > percents.size)
-  } by {
-    median_speaks_for_most(in_order, percent)
+  claim (result is none) == (percents.size < 5)
+  claim if result is some(pace) {
+    80 <= pace <= 8_640_000
+      and every limit: Int { (pace <= limit) == is_pace_within(percents, limit) }
   }
 
-  (4 * max(median, min_pace_percent)).ceil_div(3)
+  if percents.size < min_paragraphs_for_pace { return none }
+  in_order = percents.sorted()
+  median = in_order[percents.size / 2]
+  prove every limit: Int {
+    (median <= limit) == (2 * percents.count(pace => pace <= limit) > percents.size)
+  } by {
+    median_speaks_for_most(in_order, limit)
+  }
+
+  max(median, min_pace_percent)
+}
+
+// Returns the percentage of a paragraph's usual time from which a reader is slow.
+fn min_slow_percent(pace: Int?, has_head_start: Bool) -> Int {
+  match pace {
+    some(percent) => if has_head_start { 2 * percent } else { (4 * percent).ceil_div(3) }
+    none => if has_head_start { fixed_head_start_slow_percent } else { fixed_slow_percent }
+  }
 }
 
 // A stretch counts only if it's short and the reader was there at both of its ends. So an absence
@@ -315,8 +359,15 @@ fn Trace.was_read(self, usual_ms: UsualMs) -> Bool { @first_percent(usual_ms) >=
 
 fn Trace.was_shown(self) -> Bool { @is_interrupted or @sitting is not none }
 
-fn Trace.reading(self, usual_ms: UsualMs, slow_percent: Int, has_given_up: Bool) -> Reading? {
+fn Trace.reading(
+  self,
+  usual_ms: UsualMs,
+  slow_percent: Int,
+  has_given_up: Bool,
+  is_cut_short: Bool,
+) -> Reading? {
   if @is_interrupted or @sitting is none { return none }
+  if is_cut_short and not @was_read(usual_ms) and not has_given_up { return none }
   Reading {
     pace: @pace(usual_ms, slow_percent),
     has_returned: @again_ms >= max(usual_ms * min_return_percent / 100, min_return_ms),

@@ -22,7 +22,7 @@ fn described(lines: Str, usual: [UsualMs] = four_paragraphs) -> Text {
 }
 
 test "time is shared by how much of each paragraph there was to read" {
-  expect described("active 20000 1 2:50 3:25", [10_000, 40_000, 40_000, 1_000])
+  expect described("active 20000 1 2:50 3:25; active 0 3", [10_000, 40_000, 40_000, 1_000])
     == "read 5000, skimmed 10000, skimmed 5000, -"
   expect described("active 10 1 2 3; active 5000; active 0 4")
     == "skimmed 3, skimmed 3, skimmed 4, skimmed 0"
@@ -211,6 +211,28 @@ test "only a paragraph that was read can be returned to" (seed: u64) {
 }
 
 // ## The first and last screens
+
+test "the first screen is the first that lists a paragraph, and its top may be any of them" {
+  opening = each("hidden 5", "active 5")
+  expect described("{opening}; active 30000 2 3; active 15000 4")
+    == "-, slow 15000, read 15000, slow 15000"
+}
+
+test "an idle screen can be the first or the last" {
+  expect described("active 60001 1; active 30000 2 3") == "-, slow 15000, slow 15000, -"
+  expect described("active 2000 1 2; active 60001 3") == "skimmed 1000, skimmed 1000, -, -"
+}
+
+test "the last screen is the last that lists a paragraph" {
+  expect described("active 2000 3 4; active 2000 1 2; active 5")
+    == "skimmed 1000, -, skimmed 1000, skimmed 1000"
+}
+
+test "below the top of the first screen, a pace is still at least 80%" {
+  (ms, pace) = each((1_599, Pace.read), (1_600, Pace.slow))
+  lines = "active 0 1 2; active {ms} 2; active 2000 3 4 5 6"
+  expect measured(lines, List.filled(6, UsualMs(1_000)))[1]?.pace == pace
+}
 
 type Few = Int where 1 <= it <= 4
 type Scrolls = Int where 0 <= it <= 20

@@ -151,19 +151,26 @@ spec fn paces(stretches: [Stretch], usual: [UsualMs], count: Int) -> [Int] {
 }
 
 // The higher middle of some numbers is within a limit just when more than half of them are.
+spec fn is_pace_within(all_paces: [Int], limit: Int) -> Bool {
+  80 <= limit and 2 * all_paces.count(pace => pace <= limit) > all_paces.size
+}
+
 spec fn is_slow(percent: Int, all_paces: [Int], has_head_start: Bool) -> Bool {
   if all_paces.size < 5 {
     return percent >= if has_head_start { 225 } else { 150 }
   }
 
-  limit = if has_head_start { percent / 2 } else { 3 * percent / 4 }
-  80 <= limit and 2 * all_paces.count(pace => pace <= limit) > all_paces.size
+  is_pace_within(all_paces, if has_head_start { percent / 2 } else { 3 * percent / 4 })
 }
 
 // ## The first and last screens
 
 // The screen of the earliest stretch, among the first `count`, that lists any paragraph.
 spec fn first_screen(stretches: [Stretch], count: Int) -> [Sight] {
+  claim if result.is_empty() and count <= stretches.size {
+    every at in 0..count { stretches[at].screen.is_empty() }
+  }
+
   stretch = stretches.get(count - 1) else return []
   earlier = first_screen(stretches, count - 1)
   if earlier.is_empty() { stretch.screen } else { earlier }
@@ -179,11 +186,15 @@ spec fn shows_below_top(screen: [Sight], position: Int) -> Bool {
   any i in 1..screen.size { screen[i].position == position }
 }
 
-// Whether the visit would count as a skimmer of a paragraph below the top of its last screen.
-spec fn is_unreached(stretches: [Stretch], usual: [UsualMs], position: Int) -> Bool {
+// Whether a paragraph is below the top of the last screen, and got too little time to be read.
+spec fn is_skimmed_below_top(stretches: [Stretch], usual: [UsualMs], position: Int) -> Bool {
   shows_below_top(last_screen(stretches, stretches.size), position)
     and percent_taken(stretches, usual, position) < 40
-    and not stops_at(stretches, usual, position)
+}
+
+// Someone who gave up there counts as a reader, and not as a skimmer.
+spec fn is_unreached(stretches: [Stretch], usual: [UsualMs], position: Int) -> Bool {
+  is_skimmed_below_top(stretches, usual, position) and not stops_at(stretches, usual, position)
 }
 
 // The time that was shared to such paragraphs, among the top `count`.
@@ -195,4 +206,30 @@ spec fn unreached_ms(stretches: [Stretch], usual: [UsualMs], count: Int) -> Int 
     } else {
       0
     }
+}
+
+proof fn time_is_told_or_unreached(
+  stretches: [Stretch],
+  usual: [UsualMs],
+  traces: [Trace],
+  readings: [Reading?],
+  count: Size,
+) {
+  require count <= traces.size, count <= readings.size
+  require every position in 0..count {
+    traces[position].first_ms + traces[position].again_ms
+      == (readings[position]?.ms else 0)
+        + if is_unreached(stretches, usual, position) {
+          progress(stretches, usual, position, stretches.size).first_ms
+        } else {
+          0
+        }
+  }
+
+  claim credited_ms(traces[..count])
+    == total_ms(readings[..count]) + unreached_ms(stretches, usual, count)
+
+  if count > 0 {
+    time_is_told_or_unreached(stretches, usual, traces, readings, count - 1)
+  }
 }

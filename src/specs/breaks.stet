@@ -19,7 +19,7 @@ pub proof fn idle_time_is_ignored(a: [Stretch], b: [Stretch], usual: [UsualMs]) 
   }
 
   paces_agree(a, b, usual, usual.size)
-  last_screens_agree(a, b, a.size)
+  end_screens_agree(a, b, a.size)
 }
 
 spec fn differ_only_in_idle_time(a: [Stretch], b: [Stretch]) -> Bool {
@@ -59,7 +59,7 @@ pub proof fn rereading_is_ignored(
 
 // Nor is it slow reading, and it changes no pace: if all that follows a break is going back over
 // what had been read, with no more idling at a paragraph, then every reading stays as it was,
-// apart from where the reader gave up, which goes by the last screen.
+// apart from what goes by the last screen: where the reader gave up, and what they hadn't reached.
 pub proof fn rereading_changes_no_pace(earlier: [Stretch], whole: [Stretch], usual: [UsualMs]) {
   require can_be_measured(earlier, usual.size), can_be_measured(whole, usual.size)
   require earlier.is_prefix_of(whole), is_idle(earlier, earlier.size - 1)
@@ -70,8 +70,12 @@ pub proof fn rereading_changes_no_pace(earlier: [Stretch], whole: [Stretch], usu
   }
 
   claim every position in 0..usual.size {
-    without_giving_up(measure(whole, usual)[position])
-      == without_giving_up(measure(earlier, usual)[position])
+    if is_skimmed_below_top(earlier, usual, position) {
+      measure(whole, usual)[position]?.pace is none | some(:skimmed)
+    } else {
+      without_giving_up(measure(whole, usual)[position])
+        == without_giving_up(measure(earlier, usual)[position])
+    }
   }
 
   prove every position in 0..usual.size {
@@ -88,6 +92,8 @@ pub proof fn rereading_changes_no_pace(earlier: [Stretch], whole: [Stretch], usu
   }
 
   paces_agree(earlier, whole, usual, usual.size)
+  end_screens_agree(earlier, whole, earlier.size)
+  end_screens_after_more(whole, earlier.size, whole.size)
 }
 
 spec fn without_giving_up(found: Reading?) -> Reading? {

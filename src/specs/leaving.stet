@@ -36,7 +36,7 @@ pub proof fn idling_never_causes_giving_up(a: [Stretch], b: [Stretch], usual: [U
     if is_given_up(measure(b, usual)[position]) { is_given_up(measure(a, usual)[position]) }
   }
 
-  last_screens_agree(a, b, a.size)
+  end_screens_agree(a, b, a.size)
   idling_reads_no_more(a, b, usual, usual.size)
 }
 
@@ -58,13 +58,25 @@ proof fn empty_screens_are_passed_over(stretches: [Stretch], start: Size, count:
   if count > start { empty_screens_are_passed_over(stretches, start, count - 1) }
 }
 
-proof fn last_screens_agree(a: [Stretch], b: [Stretch], count: Size) {
+proof fn end_screens_agree(a: [Stretch], b: [Stretch], count: Size) {
   require count <= a.size, count <= b.size
   require every at in 0..count { a[at].screen == b[at].screen }
 
+  claim first_screen(a, count) == first_screen(b, count)
   claim last_screen(a, count) == last_screen(b, count)
 
-  if count > 0 { last_screens_agree(a, b, count - 1) }
+  if count > 0 { end_screens_agree(a, b, count - 1) }
+}
+
+proof fn end_screens_after_more(stretches: [Stretch], start: Size, count: Size) {
+  require start <= count <= stretches.size
+
+  claim first_screen(stretches, count) == first_screen(stretches, start)
+    or every at in 0..start { stretches[at].screen.is_empty() }
+  claim last_screen(stretches, count) == last_screen(stretches, start)
+    or any at in start..count { last_screen(stretches, count) == stretches[at].screen }
+
+  if count > start { end_screens_after_more(stretches, start, count - 1) }
 }
 
 proof fn idling_reads_no_more(a: [Stretch], b: [Stretch], usual: [UsualMs], count: Size) {

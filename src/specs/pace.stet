@@ -54,18 +54,17 @@ pub proof fn idle_paragraphs_set_no_pace(a: [Stretch], b: [Stretch], usual: [Usu
   }
 
   paces_agree(a, b, usual, usual.size)
-  last_screens_agree(a, b, a.size)
+  end_screens_agree(a, b, a.size)
 }
 
 // ## Lemmas
 
-proof fn median_speaks_for_most(in_order: [Int], percent: Int) {
+proof fn median_speaks_for_most(in_order: [Int], limit: Int) {
   require in_order.size > 0
   require every i in 0..in_order.size, k in i..in_order.size { in_order[i] <= in_order[k] }
 
   spec middle = in_order.size / 2
-  claim (4 * in_order[middle] <= 3 * percent)
-    == (2 * in_order.count(pace => 4 * pace <= 3 * percent) > in_order.size)
+  claim (in_order[middle] <= limit) == (2 * in_order.count(pace => pace <= limit) > in_order.size)
 }
 
 proof fn paces_agree(a: [Stretch], b: [Stretch], usual: [UsualMs], count: Size) {
