@@ -775,6 +775,41 @@ test "nobody is a skimmer below the top of the last screen" {
   })
 }
 
+// ## Rereading
+
+test "reading on after a jump back is rereading, as far as the reader had passed" {
+  with_server(() => {
+    (parts, slow, returned) = each(
+      ("2 2 2 2 2 4 / 2 2 2 2 2", "0% 0% 0% 0% 0% 100%", "100% 100% 100% 100% 100% 0%"),
+      (
+        "2 2 2 2 2 2 / active 2000 2 / active 2000 3 / active 2000 4",
+        "0% 0% 0% 0% 0% 0%",
+        "0% 100% 100% 100% 0% 0%",
+      ),
+      ("2 2 1 / active 1000 1 / active 1000 3", "0% 0% 0% - - -", "100% 0% 0% - - -"),
+    )
+    publish_samples("A B C D E F")
+    forward(report_of(1, "v", parts))
+    expect column("SHOW post", "slow") == slow
+    expect column("SHOW post", "returned") == returned
+  })
+}
+
+test "going back to a paragraph is a return if under half of it had stayed on screen" {
+  with_server(() => {
+    (percent, row) = each(
+      (1, "1 0 0% 100% 0% 100% 4.0s"),
+      (49, "1 0 0% 100% 0% 100% 4.7s"),
+      (50, "1 0 100% 0% 0% 100% 4.7s"),
+    )
+    publish_samples("A B C D E F")
+    rest = "active 2000 2 / active 2000 4 / active 2000 5 / active 2000 6"
+    forward(report_of(1, "v", "2 2 / active 2000 2:{percent} 3 / {rest}"))
+    expect row_of(2) == row
+    expect column("SHOW post", "struggled") == "0% 100% 0% 0% 0% 0%"
+  })
+}
+
 // ## The server against a plain list
 // Each paragraph is one word, which usually takes a second. A page shows one at a time, from the
 // top down. The model keeps each page's latest report, and adds them all up afresh for each reply.
