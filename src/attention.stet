@@ -1,5 +1,5 @@
 // Works out from one visit's stretches how the reader took each paragraph.
-part specs/attention, specs/breaks, specs/leaving, specs/pace
+part specs/attention, specs/breaks, specs/leaving, specs/pace, specs/rereading
 
 import ./names { max_paragraphs, Position }
 import ./paragraphs { UsualMs }

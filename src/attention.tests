@@ -261,6 +261,50 @@ test "a steady reader skims nothing and is slow at nothing, however tall the scr
   if found.size >= 5 or percent <= 100 { expect not found.has(:slow) }
 }
 
+// ## Rereading
+
+fn percent_of(screen: [Sight], position: Int) -> Int {
+  screen.first_where(sight => sight.position == position)?.percent else 0
+}
+
+// This reader jumps about, and never takes a break. Every share of the time is a whole number.
+fn restless_visit(seed: u64) -> List<Stretch> {
+  var rng = random.new(seed)
+  List.filled_by(20, _ => {
+    var screen = List<Sight>()
+    for position in 0..4 {
+      if rng.below(5) < 2 {
+        screen.push(Sight { position, percent: [1, 20, 49, 50, 100, 100][rng.below(6)] })
+      }
+    }
+
+    Stretch { activity: :active, ms: rng.below(120) * screen.sum(sight => sight.percent), screen }
+  })
+}
+
+test "time is rereading just where the ticket's words say" (seed: u64) {
+  opening = Stretch { activity: :active, ms: 0, screen: [Sight { position: 0, percent: 100 }] }
+  stretches = [opening] + restless_visit(seed)
+  for position, found in measure(stretches, four_paragraphs) {
+    var first_ms = 0, again_ms = 0, passed_with = List<Int>(), is_rereading = false
+    for stretch in stretches {
+      top = stretch.screen.first() else continue
+      shown = percent_of(stretch.screen, position)
+      if passed_with.any(percent => shown > percent) { is_rereading = true }
+      has_later = stretch.screen.any(sight => sight.position > position)
+      if first_ms >= 4_000 and has_later and top.position >= position and shown < 50 {
+        passed_with.push(shown)
+      }
+
+      ms = stretch.ms * shown / stretch.screen.sum(sight => sight.percent)
+      if is_rereading { again_ms += ms } else { first_ms += ms }
+    }
+
+    expect (found?.pace == :slow) == (first_ms >= 15_000)
+    expect (found?.has_returned == true) == (again_ms >= 2_500)
+  }
+}
+
 // ## Giving up
 
 // The numbers of the paragraphs that were given up at.
