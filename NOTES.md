@@ -31,6 +31,7 @@
     none.
 14. A visit gives up at one paragraph at most, and only as the report that counts for it says.
 15. Someone who had the last paragraph on screen gave up nowhere.
+16. Time spent rereading never counts toward being slow, or toward a reader's pace.
 
 ## Other rules
 - A tab is idle after a minute with no scroll, key, pointer or touch, or whenever a pause doesn't
@@ -69,6 +70,8 @@
 - A visit's first or last screen may be an idle one. Where a visit says nothing of a paragraph below
   the top of its last screen, that time goes to no other, and a later copy may count in its place.
 - A return takes at least a second. Going back to a paragraph that was only skimmed isn't one.
+- A screen passes a paragraph only if that had been read before the stretch began. If several screens
+  pass it, rereading starts at one that shows more of it than the least of them did.
 - After a break, a paragraph that had been read gets no more time, and one that had only been
   skimmed is measured afresh. A visit has one pace, so what's first read after a break can change
   whether the reader was slow before it. Someone who comes back from a break and then leaves can

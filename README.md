@@ -70,9 +70,12 @@ Publishing that text again makes a new revision, whose parts are matched as any 
   its other words at 240 a minute, or 120 in a code block. **time** is the average that it got.
 - **skimmers** gave it under 40% of the usual time, and **readers** gave it more. But anyone who gave
   up there is a reader.
-- Of the readers, the **slow** took too long the first time through, those who **returned** scrolled
-  back up and gave it another 25%, and those who **left** gave up there. Anyone who did any of those
+- Of the readers, the **slow** took too long the first time through, those who **returned** gave it
+  another 25% in rereading, and those who **left** gave up there. Anyone who did any of those
   **struggled**, once.
+- A reader has **passed** a paragraph once they've read it, and a screen lists a later one, no earlier
+  one, and under half of it, or none. When a later screen shows more of it than that one did, all its
+  time from then on is **rereading**. Until then, the first time through goes on.
 - Too long is judged by the reader's own **pace**. Each paragraph that a visit read, and didn't skim
   or leave idle, took a percentage of its usual time, rounded down. With five or more, the pace is
   their median (the higher of two middles), but at least 80%, and slow is from four thirds of it.
@@ -176,6 +179,10 @@ minutes, and they may stay in the data folder's files for another day.
 - **Skimming below the top of the last screen isn't seen,** since a report can't tell it from a
   paragraph that the reader never reached, or had no need to scroll. So an article's last paragraphs
   may stay `too_few`, or be judged only by their slower readers.
+- **Going back to a paragraph is rereading only if it had been passed.** If half of it or more stayed on
+  screen, or the reader only went up from it, a report can't tell a second reading from a long first
+  one, so it can count as slow. And any time on screen after going back counts as rereading, so a
+  paragraph that only shares that screen can look returned to.
 - **Spacing that changes what the Markdown means is an edit,** and starts new figures. That's making
   or unmaking a heading, wrapping a fence onto the start of a line, indenting a closing one by four,
   or writing `![a] (b)` for a picture. It goes unseen if each paragraph keeps its words and pictures

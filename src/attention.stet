@@ -3,7 +3,7 @@ part specs/attention, specs/breaks, specs/leaving, specs/pace, specs/rereading
 
 import ./names { max_paragraphs, Position }
 import ./paragraphs { UsualMs }
-import ./report { Ms, Sight, Stretch }
+import ./report { Ms, Percent, Sight, Stretch }
 
 const max_pause_ms = 60_000
 
@@ -19,6 +19,9 @@ const min_paragraphs_to_give_up = 3
 
 const min_return_ms = 1_000  // Less than this is only scrolling past.
 
+// With less than this left at the top of the screen, the reader has moved on from a paragraph.
+const min_current_percent = 50
+
 pub type Pace = skimmed | read | slow
 
 // What one visit shows about one paragraph. `pace` is for the first time through, and `ms` includes
@@ -29,7 +32,8 @@ pub data Reading { pace: Pace, has_returned: Bool, has_given_up: Bool = false, m
 type Trace {
   first_ms: Size = 0,
   again_ms: Size = 0,
-  sitting: Size? = none,  // The sitting that its time is from, if it has been seen.
+  sitting: Size? = none,        // The sitting that its time is from, if it has been seen.
+  passed_percent: Int? = none,  // The least of it that was on a screen which had passed it.
   is_revisited: Bool = false,
   is_interrupted: Bool = false,
 }
@@ -40,6 +44,7 @@ spec fn credited_ms(traces: [Trace]) -> Int { traces.sum(trace => trace.first_ms
 spec fn Trace.follows(self, progress: Progress, sitting: Int) -> Bool {
   @first_ms == progress.first_ms
     and @again_ms == progress.again_ms
+    and @passed_percent == progress.passed_percent
     and @is_revisited == progress.is_revisited
     and (@sitting == sitting) == progress.is_in_sitting
     and (@sitting else 0) <= sitting
@@ -100,83 +105,7 @@ pub fn measure(stretches: [Stretch], usual: [UsualMs]) -> List<Reading?> {
     every reading in result { not is_given_up(reading) }
   }
 
-  var traces = List.filled(usual.size, Trace {})
-  var sitting: Size = 0  // A sitting lasts from one break to the next, and is named by its start.
-  var previous_top = 0
-  for at, stretch in stretches {
-    invariant traces.size == usual.size
-    invariant credited_ms(traces) <= busy_ms(stretches, at)
-    invariant every position in 0..usual.size {
-      traces[position].is_interrupted == any k in 0..at {
-        is_idle(stretches, k) and shows(stretches[k].screen, position)
-      }
-    }
-
-    invariant every position in 0..usual.size {
-      traces[position].is_interrupted
-        or (traces[position].sitting is not none)
-          == any k in 0..at { shows(stretches[k].screen, position) }
-    }
-
-    invariant every position in 0..usual.size {
-      traces[position].sitting is not none
-        or traces[position].first_ms + traces[position].again_ms == 0
-    }
-
-    spec is_unbroken = every k in 0..at { not is_idle(stretches, k) }
-
-    invariant if is_unbroken {
-      sitting == 0 and every position in 0..usual.size { (traces[position].sitting else 0) == 0 }
-    }
-
-    invariant if is_unbroken { credited_ms(traces) == busy_ms(stretches, at) }
-
-    invariant sitting <= at and previous_top == top_before(stretches, at)
-    invariant every position in 0..usual.size {
-      traces[position].follows(progress(stretches, usual, position, at), sitting)
-    }
-
-    if is_attended(stretches, at) {
-      prove every i in 0..stretch.screen.size { stretch.screen[i].position >= i }
-      shares = share(stretch.ms, stretch.screen, usual)
-      spec earlier = traces
-      for i, sight in stretch.screen {
-        invariant credited_ms(traces) <= busy_ms(stretches, at) + shares[..i].sum()
-        invariant every position in 0..usual.size {
-          (traces[position].sitting is not none)
-            == (earlier[position].sitting is not none or shows(stretch.screen[..i], position))
-        }
-
-        invariant every position in 0..usual.size {
-          traces[position].sitting is not none
-            or traces[position].first_ms + traces[position].again_ms == 0
-        }
-
-        invariant if is_unbroken {
-          credited_ms(traces) == busy_ms(stretches, at) + shares[..i].sum()
-        }
-
-        invariant every position in 0..usual.size {
-          if shows(stretch.screen[..i], position) {
-            traces[position].follows(progress(stretches, usual, position, at + 1), sitting)
-          } else {
-            traces[position] == earlier[position]
-          }
-        }
-
-        prove stretch.screen.find_where(each => each.position == sight.position) == i
-        prove not shows(stretch.screen[..i], sight.position)
-        is_from_below = sight.position < previous_top
-        traces[sight.position].credit(shares[i], usual[sight.position], sitting, is_from_below)
-      }
-
-      if stretch.screen.first() is some(top) { previous_top = top.position }
-    } else {
-      sitting = at + 1
-      interrupt(edit traces, stretch.screen)
-    }
-  }
-
+  traces = follow(stretches, usual)
   var percents = List<Int>()
   for position, trace in traces {
     invariant percents == paces(stretches, usual, position)
@@ -209,11 +138,118 @@ pub fn measure(stretches: [Stretch], usual: [UsualMs]) -> List<Reading?> {
     ),
   )
 
+  proof no_time_is_added(traces, readings, usual.size)
   proof if every at in 0..stretches.size { not is_idle(stretches, at) } {
     time_is_told_or_unreached(stretches, usual, traces, readings, usual.size)
   }
 
   readings
+}
+
+// Goes through the stretches in order, and returns what's then known about each paragraph.
+fn follow(stretches: [Stretch], usual: [UsualMs]) -> List<Trace> {
+  proved require can_be_measured(stretches, usual.size)
+
+  claim never panics
+  claim terminates
+  claim result.size == usual.size
+  claim credited_ms(result) <= busy_ms(stretches, stretches.size)
+  claim if every at in 0..stretches.size { not is_idle(stretches, at) } {
+    credited_ms(result) == busy_ms(stretches, stretches.size)
+  }
+
+  claim every position, trace in result {
+    trace.is_interrupted == was_left_idle(stretches, position)
+      and trace.was_shown() == was_shown(stretches, position)
+      and (trace.sitting is not none or trace.first_ms + trace.again_ms == 0)
+      and trace.first_ms == progress(stretches, usual, position, stretches.size).first_ms
+      and trace.again_ms == progress(stretches, usual, position, stretches.size).again_ms
+  }
+
+  var traces = List.filled(usual.size, Trace {})
+  var sitting: Size = 0  // A sitting lasts from one break to the next, and is named by its start.
+  var previous_top: Size = 0
+  for at, stretch in stretches {
+    invariant traces.size == usual.size
+    invariant credited_ms(traces) <= busy_ms(stretches, at)
+    invariant every position in 0..usual.size {
+      traces[position].is_interrupted == any k in 0..at {
+        is_idle(stretches, k) and shows(stretches[k].screen, position)
+      }
+    }
+
+    invariant every position in 0..usual.size {
+      traces[position].is_interrupted
+        or (traces[position].sitting is not none)
+          == any k in 0..at { shows(stretches[k].screen, position) }
+    }
+
+    invariant every position in 0..usual.size {
+      traces[position].sitting is not none
+        or traces[position].first_ms + traces[position].again_ms == 0
+    }
+
+    spec is_unbroken = every k in 0..at { not is_idle(stretches, k) }
+
+    invariant if is_unbroken {
+      sitting == 0 and every position in 0..usual.size { (traces[position].sitting else 0) == 0 }
+    }
+
+    invariant if is_unbroken { credited_ms(traces) == busy_ms(stretches, at) }
+
+    invariant sitting <= at
+    invariant every position in 0..usual.size {
+      if position < previous_top and traces[position].can_be_passed(usual[position], sitting) {
+        traces[position].passed_percent == 0
+      }
+    }
+
+    invariant every position in 0..usual.size {
+      traces[position].follows(progress(stretches, usual, position, at), sitting)
+    }
+
+    if is_attended(stretches, at) {
+      prove every i in 0..stretch.screen.size { stretch.screen[i].position >= i }
+      pass(edit traces, stretch.screen, usual, sitting, previous_top)
+      shares = share(stretch.ms, stretch.screen, usual)
+      spec earlier = traces
+      for i, sight in stretch.screen {
+        invariant credited_ms(traces) <= busy_ms(stretches, at) + shares[..i].sum()
+        invariant every position in 0..usual.size {
+          (traces[position].sitting is not none)
+            == (earlier[position].sitting is not none or shows(stretch.screen[..i], position))
+        }
+
+        invariant every position in 0..usual.size {
+          traces[position].sitting is not none
+            or traces[position].first_ms + traces[position].again_ms == 0
+        }
+
+        invariant if is_unbroken {
+          credited_ms(traces) == busy_ms(stretches, at) + shares[..i].sum()
+        }
+
+        invariant every position in 0..usual.size {
+          if shows(stretch.screen[..i], position) {
+            traces[position].follows(progress(stretches, usual, position, at + 1), sitting)
+          } else {
+            traces[position] == earlier[position]
+          }
+        }
+
+        prove stretch.screen.find_where(each => each.position == sight.position) == i
+        prove not shows(stretch.screen[..i], sight.position)
+        traces[sight.position].credit(shares[i], usual[sight.position], sitting, sight.percent)
+      }
+
+      if stretch.screen.first() is some(top) { previous_top = top.position }
+    } else {
+      sitting = at + 1
+      interrupt(edit traces, stretch.screen)
+    }
+  }
+
+  traces
 }
 
 // Returns for each paragraph whether the screen lists it, other than at its top.
@@ -297,6 +333,44 @@ fn interrupt(edit traces: [Trace], screen: [Sight]) {
   for sight in screen { traces[sight.position].is_interrupted = true }
 }
 
+// Notes the paragraphs that this screen has passed. Those above `previous_top` are already noted.
+fn pass(
+  edit traces: [Trace],
+  screen: [Sight],
+  usual: [UsualMs],
+  sitting: Size,
+  previous_top: Size,
+) {
+  proved require traces.size == usual.size and every sight in screen { sight.position < usual.size }
+  proved require every i in 1..screen.size { screen[0].position < screen[i].position }
+
+  claim never panics
+  claim traces.size == usual.size and credited_ms(traces) == credited_ms(old traces)
+  claim every position, earlier in old traces {
+    traces[position]
+      == if position >= previous_top
+          and is_past(screen, position)
+          and earlier.can_be_passed(usual[position], sitting) {
+            Trace {
+              ..earlier,
+              passed_percent: min(percent_shown(screen, position), earlier.passed_percent else 100),
+            }
+          } else {
+            earlier
+          }
+  }
+
+  top = screen.first() else return
+  is_top_passed = screen.size > 1 and top.percent < min_current_percent
+  for position in previous_top..top.position + Int(is_top_passed) {
+    edit trace = traces[position]
+    if trace.can_be_passed(usual[position], sitting) {
+      percent = if position == top.position { top.percent } else { 0 }
+      trace.passed_percent = min(percent, trace.passed_percent else 100)
+    }
+  }
+}
+
 // Shares a stretch among the paragraphs on screen, by how much of each there was to read. What one
 // share loses by rounding is carried to the next.
 fn share(ms: Ms, screen: [Sight], usual: [UsualMs]) -> List<Size> {
@@ -336,8 +410,8 @@ fn share(ms: Ms, screen: [Sight], usual: [UsualMs]) -> List<Size> {
   shares
 }
 
-// `is_from_below` says that the reader has just scrolled up to this paragraph.
-fn Trace.credit(edit self, ms: Size, usual_ms: UsualMs, sitting: Size, is_from_below: Bool) {
+// `percent` is how much of the paragraph is on screen.
+fn Trace.credit(edit self, ms: Size, usual_ms: UsualMs, sitting: Size, percent: Percent) {
   claim @first_ms + @again_ms <= old @first_ms + old @again_ms + ms
 
   if @sitting != sitting {
@@ -348,9 +422,13 @@ fn Trace.credit(edit self, ms: Size, usual_ms: UsualMs, sitting: Size, is_from_b
     @first_ms = 0
   }
 
-  // Going back to something that was only skimmed is reading it for the first time.
-  if is_from_below and @was_read(usual_ms) { @is_revisited = true }
+  if @passed_percent is some(least) and percent > least { @is_revisited = true }
   if @is_revisited { @again_ms += ms } else { @first_ms += ms }
+}
+
+// Going back to something that was only skimmed is reading it for the first time.
+fn Trace.can_be_passed(self, usual_ms: UsualMs, sitting: Size) -> Bool {
+  @sitting == sitting and @was_read(usual_ms)
 }
 
 fn Trace.first_percent(self, usual_ms: UsualMs) -> Size { @first_ms * 100 / usual_ms }

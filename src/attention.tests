@@ -263,6 +263,23 @@ test "a steady reader skims nothing and is slow at nothing, however tall the scr
 
 // ## Rereading
 
+test "a return is to more of a paragraph than the least that it was passed with" {
+  down = "active 9000 1; active 0 1:40 2"
+  expect described("{down}; active 0 1:10 2; active 9000 1:30")
+    == "read 18000 again, skimmed 0, -, -"
+  expect described("{down}; active 9000 1:40") == "slow 18000, skimmed 0, -, -"
+}
+
+test "a paragraph isn't passed by a screen that lists no later one, or lists an earlier one" {
+  screen = each("2:10", "1 2:10 3", "1 3", "1", "")
+  expect measured("active 9000 2; active 0 {screen}; active 9000 2", four_paragraphs)[1]
+    == Reading { pace: :slow, has_returned: false, ms: 18_000 }
+}
+
+test "a paragraph isn't passed by the screen on which it comes to be read" {
+  expect described("active 14000 1:40 2; active 6000 1") == "read 10000, read 10000, -, -"
+}
+
 fn percent_of(screen: [Sight], position: Int) -> Int {
   screen.first_where(sight => sight.position == position)?.percent else 0
 }

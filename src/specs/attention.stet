@@ -74,6 +74,7 @@ spec fn portion_ms(ms: Int, screen: [Sight], usual: [UsualMs], i: Int) -> Int {
 spec data Progress {
   first_ms: Int = 0,
   again_ms: Int = 0,
+  passed_percent: Int? = none,
   is_revisited: Bool = false,
   is_in_sitting: Bool = false,  // It has had time since the latest break.
 }
@@ -93,16 +94,6 @@ spec fn Progress.is_told_by(
     and reading.has_returned == (@again_ms >= usual_ms / 4 and @again_ms >= 1_000)
 }
 
-// The top paragraph of the latest screen before `at` that had any, and wasn't idle.
-spec fn top_before(stretches: [Stretch], at: Int) -> Int {
-  stretch = stretches.get(at - 1) else return 0
-  if is_idle(stretches, at - 1) or stretch.screen.is_empty() {
-    return top_before(stretches, at - 1)
-  }
-
-  stretch.screen[0].position
-}
-
 // How far the reader has got with a paragraph after the first `count` stretches.
 spec fn progress(stretches: [Stretch], usual: [UsualMs], position: Int, count: Int) -> Progress {
   claim if result.is_revisited {
@@ -111,26 +102,39 @@ spec fn progress(stretches: [Stretch], usual: [UsualMs], position: Int, count: I
     result.again_ms == 0
   }
 
+  claim if result.passed_percent is some(least) {
+    0 <= least < 50 and usual.get(position) is some(usual_ms) and result.was_read(usual_ms)
+  }
+
   at = count - 1
   stretch = stretches.get(at) else return Progress {}
   usual_ms = usual.get(position) else return Progress {}
   earlier = progress(stretches, usual, position, at)
   if is_idle(stretches, at) { return Progress { ..earlier, is_in_sitting: false } }
-  i = stretch.screen.find_where(sight => sight.position == position) else return earlier
-
-  ms = portion_ms(stretch.ms, stretch.screen, usual, i)
+  found = stretch.screen.find_where(sight => sight.position == position)
+  ms = if found is some(i) { portion_ms(stretch.ms, stretch.screen, usual, i) } else { 0 }
   if not earlier.was_read(usual_ms) {
-    Progress {
+    if found is none { return earlier }
+    return Progress {
       ..earlier,
       first_ms: ms + if earlier.is_in_sitting { earlier.first_ms } else { 0 },
       is_in_sitting: true,
     }
-  } else if not earlier.is_in_sitting {
-    earlier
-  } else if earlier.is_revisited or position < top_before(stretches, at) {
-    Progress { ..earlier, again_ms: earlier.again_ms + ms, is_revisited: true }
+  }
+
+  if not earlier.is_in_sitting { return earlier }
+  shown = percent_shown(stretch.screen, position)
+  least = earlier.passed_percent else 100
+  passed_percent: Int? = if is_past(stretch.screen, position) {
+    min(shown, least)
   } else {
-    Progress { ..earlier, first_ms: earlier.first_ms + ms }
+    earlier.passed_percent
+  }
+
+  if earlier.is_revisited or shown > least {
+    Progress { ..earlier, passed_percent, again_ms: earlier.again_ms + ms, is_revisited: true }
+  } else {
+    Progress { ..earlier, passed_percent, first_ms: earlier.first_ms + ms }
   }
 }
 
@@ -206,6 +210,19 @@ spec fn unreached_ms(stretches: [Stretch], usual: [UsualMs], count: Int) -> Int 
     } else {
       0
     }
+}
+
+// ## Lemmas
+
+proof fn no_time_is_added(traces: [Trace], readings: [Reading?], count: Size) {
+  require count <= traces.size, count <= readings.size
+  require every position in 0..count {
+    (readings[position]?.ms else 0) <= traces[position].first_ms + traces[position].again_ms
+  }
+
+  claim total_ms(readings[..count]) <= credited_ms(traces[..count])
+
+  if count > 0 { no_time_is_added(traces, readings, count - 1) }
 }
 
 proof fn time_is_told_or_unreached(

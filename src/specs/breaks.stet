@@ -144,7 +144,6 @@ proof fn progress_needs_only_own_stretches(
       and (is_idle(a, at) or a[at].ms == b[at].ms or not shows(a[at].screen, position))
   }
 
-  claim top_before(a, count) == top_before(b, count)
   claim progress(a, usual, position, count) == progress(b, usual, position, count)
 
   if count > 0 {
