@@ -717,6 +717,34 @@ test "nothing is hard where every reader leaves the tab idle and never comes bac
   })
 }
 
+// Sends two reports of one visit in either order, with or without a restart between them.
+fn forward_both(a: Str, b: Str) {
+  (first, second) = each((a, b), (b, a))
+  forward(report_of(1, "v", first))
+  if each(false, true) {
+    power_loss()
+    start([])
+  }
+
+  forward(report_of(1, "v", second))
+}
+
+test "a page that's hidden and closed in the same millisecond is seen to give up" {
+  with_server(() => {
+    publish_samples("A B C D E F")
+    forward_both("2 2 2 / quiet 2000 4 / hidden 0", "2 2 2 2")
+    expect row_of(4, "later") == "1 0 0% 0% 100% 100% 2.0s"
+  })
+}
+
+test "of two reports that differ only by a final hidden 0, the one that has it stands" {
+  with_server(() => {
+    publish_samples("A B C D E F")
+    forward_both("2 2 2 2 / hidden 0", "2 2 2 2")
+    expect row_of(4, "later") == "0 0 - - - - -"
+  })
+}
+
 // ## The first and last screens
 
 // Publishes paragraphs of 40 words, and has twenty readers take just the usual time over each.
