@@ -171,7 +171,8 @@ test "reports that are lost, repeated or reordered leave what the last would alo
 }
 
 // Returns every report that a page might send in one visit, in order. It may report during a
-// stretch or at its end, and often no time has passed since it last did.
+// stretch or at its end, and often no time has passed since it last did. In the end it's closed,
+// which hides it first.
 fn reports_of_a_page(edit rng: random.Rng) -> List<Text> {
   var reports = List<Text>(), ended = "1 v"
   for _ in 0..1 + rng.below(5) {
@@ -184,7 +185,8 @@ fn reports_of_a_page(edit rng: random.Rng) -> List<Text> {
     reports.push(ended)
   }
 
-  reports
+  rest = "{1_000 * rng.below(3)}{["", " 1", " 2 3"][rng.below(3)]}"
+  reports + ["{ended}; quiet {rest}", "{ended}; quiet {rest}; hidden 0", "{ended}; active {rest}"]
 }
 
 test "of any two reports from a page, the one that it sent later stands" (seed: u64) {
@@ -197,6 +199,7 @@ test "of any two reports from a page, the one that it sent later stands" (seed: 
       for arrivals in [[earlier, later], [later, earlier]] {
         var blog = Blog.of(["a", "b", "c"])
         for lines in arrivals { _ = blog.hear(lines) }
+        for lines in arrivals { expect blog.hear(lines) == :repeated }
         for position in 0..3 {
           expect blog.tally_at(1, position) == alone.tally_at(1, position)
         }
