@@ -81,7 +81,9 @@
 - A paragraph at 0% may be out of order, repeated, on a `hidden` line or past the revision's end.
   Its number still has to be a whole one from 1 to 1,000.
 - Of two reports that cover the same length of a visit, the one in which more happened stands. That
-  counts each stretch, and an `active` one twice. If they're still level, the first to arrive does.
+  counts each stretch, and an `active` one twice. If they're level, one that ends in an `active`
+  stretch beats one that ends in `hidden 0`. Otherwise the first to arrive stands, as does one that was
+  saved by a build without that rule.
 - While 500,000 visits are remembered, reports of new ones are dropped and counted as `no_room`. So
   is every datagram while the data is within 88 MB of 70% of the memory limit, since the rest is
   kept for the author.

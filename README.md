@@ -159,8 +159,9 @@ if it weren't listed. Other numbers are whole. None has a sign or an exponent, s
 A page may report as often as it likes, and each report has the whole visit so far. The one that it
 sent last counts, in whatever order they arrive. Have it report as soon as it's hidden, ending in
 `hidden 0`. When the reader closes or leaves the page, have it end in an `active` stretch instead, with
-no `hidden` one after it, or they can't be seen to give up. To keep within a datagram, end a stretch
-at most about once a second.
+no `hidden` one after it, or they can't be seen to give up. That report counts even if it comes in the
+same millisecond as the one of being hidden. To keep within a datagram, end a stretch at most about
+once a second.
 
 A stretch is **idle** unless it's `active` and lasts at most a minute. So is one that comes just
 after a `quiet` one or just before a `hidden` one. A visit says nothing about a paragraph that was on
@@ -201,6 +202,9 @@ minutes, and they may stay in the data folder's files for another day.
 - **An ending that few scroll to, such as footnotes, looks like giving up.**
 - **A reader who leaves the tab idle or hidden, and never comes back, isn't seen to give up,** since an
   idle tab is never evidence of a difficult passage.
+- **Of two reports that differ only by a final `hidden 0`, the one that has it stands,** since nothing
+  says which was sent last. So when the page is hidden, have it report the stretch that this ends as
+  `quiet`, or its closing report won't count.
 - **Whenever fewer than five paragraphs set a visit's pace, slow starts at 150%.** So someone who
   takes twice the usual time over five is slow at none, but is slow at the first four if the tab is
   then left idle on the fifth.

@@ -34,6 +34,7 @@ data Visit {
   event_count: Int = 0,
   marks: List<Mark>,
   is_in_headcounts: Bool = false,  // A build that had no COMPARE added it only to the tallies.
+  is_just_hidden: Bool = false,    // Its report ended in `hidden 0`.
 }
 
 type VisitKey = (Slug, RevisionNumber, VisitId)
@@ -183,6 +184,8 @@ fn Evidence.record(
       and visit.heard == now
       and visit.duration_ms == latest.stretches.sum(stretch => stretch.ms)
       and visit.event_count == events_in(latest)
+      and visit.is_just_hidden
+        == (latest.stretches.last()?.activity == :hidden and latest.stretches.last()?.ms == 0)
   }
 
   claim every counter: Counter {
@@ -265,7 +268,12 @@ fn Evidence.record(
   known = @visits.get(key)
   match known {
     some(visit) => {
-      if (duration_ms, event_count) <= (visit.duration_ms, visit.event_count) { return :repeated }
+      // A page that's closed is hidden first. It then reports its last stretch as `active`, in
+      // place of `quiet` and `hidden 0`, which makes just as many events.
+      extent = (duration_ms, event_count)
+      known_extent = (visit.duration_ms, visit.event_count)
+      is_closing = extent == known_extent and visit.is_just_hidden and latest.ends_active()
+      if extent <= known_extent and not is_closing { return :repeated }
       @count(slug, revision, visit.marks, -1)
       if visit.is_in_headcounts {
         @count_heads(slug, latest.revision, revision, visit.marks, -1)
@@ -277,7 +285,15 @@ fn Evidence.record(
   marks = marks_for(revision, latest)
   @count(slug, revision, marks, 1)
   @count_heads(slug, latest.revision, revision, marks, 1)
-  @visits.put(key, Visit { heard: now, duration_ms, event_count, marks, is_in_headcounts: true })
+  @visits.put(key, Visit {
+    heard: now,
+    duration_ms,
+    event_count,
+    marks,
+    is_in_headcounts: true,
+    is_just_hidden: latest.is_just_hidden(),
+  })
+
   if known is none { :new_visit } else { :updated_visit }
 }
 

@@ -56,6 +56,17 @@ test "of two reports that cover the same time, the first stands unless more happ
   expect blog.tally_at(1, 0) == Tally { readers: 1, slow: 1, struggled: 1, ms: 2_000 }
 }
 
+test "only a closing report wins a tie, and only against one of just being hidden" {
+  (first, second) = each(
+    ("quiet 1995 1; hidden 5", "active 2000 1"),
+    ("quiet 2000 1; hidden 0", "quiet 2000 1; quiet 0 1"),
+    ("quiet 2000 1; quiet 0 1", "active 2000 1"),
+  )
+  var blog = Blog.of(["a"])
+  expect blog.hear("1 v; {first}") == :new_visit
+  expect blog.hear("1 v; {second}") == :repeated
+}
+
 test "a report that can't be used changes no tally, and is counted" {
   var blog = Blog.of(["a"])
   (lines, outcome) = each(

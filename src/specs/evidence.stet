@@ -97,8 +97,9 @@ spec fn events_in(latest: Report) -> Int {
 
 spec fn goes_further(latest: Report, visit: Visit) -> Bool {
   duration_ms = latest.stretches.sum(stretch => stretch.ms)
-  duration_ms > visit.duration_ms
-    or (duration_ms == visit.duration_ms and events_in(latest) > visit.event_count)
+  if duration_ms != visit.duration_ms { return duration_ms > visit.duration_ms }
+  if events_in(latest) != visit.event_count { return events_in(latest) > visit.event_count }
+  visit.is_just_hidden and latest.stretches.last()?.activity == :active
 }
 
 spec fn Evidence.outcome_for(self, articles: Articles, latest: Report, room: Size) -> Outcome {
