@@ -284,6 +284,20 @@ test "making or unmaking a heading is an edit where it changes the paragraphs" {
   })
 }
 
+test "rewrapping a quote keeps its figures and its usual time" {
+  with_server(() => {
+    _ = publish("> A closure captures its nearby\n> variables by reference.")
+    send_visits(20, 1, "6")
+    for gap in ["\n> ", " "] {
+      expect publish("> A closure captures{gap}its nearby variables by reference.")
+        == "OK 1\nrevision 1 paragraphs 1"
+      expect verdicts("SHOW post") == ["20 2.3s hard -"]
+    }
+
+    expect publish(samples["B"]) == "OK 1\nrevision 2 paragraphs 1"
+  })
+}
+
 test "only what has been published can be shown" {
   with_server(() => {
     expect ask("ARTICLES") == "OK 0"
