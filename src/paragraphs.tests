@@ -289,3 +289,38 @@ test "any edit to a picture but its spacing changes the fingerprint" {
   expect only(edited).fingerprint() != only("![a](c) d").fingerprint()
   expect only("<img a>").fingerprint() != only("<imga>").fingerprint()
 }
+
+// ## Quotes
+
+// Each of these has what comes before a quote's first word, and how many quotes deep that word is.
+const quote_openings: List<(Text, Size)> = [
+  ("> ", 1),
+  (">", 1),
+  ("   >\t", 1),
+  ("> > ", 2),
+  (">>> ", 3),
+  ("She said:\n> ", 1),
+  ("If i<n, use <a href=b>this</a>:\n> ", 1),
+  ("- > ", 1),
+  ("> 1. > ", 2),
+  ("1. > One\n2. Two\n   > ", 1),
+  ("> One\n>\n> ", 1),
+  ("> One\n> > ", 2),
+]
+
+// A later line may repeat all of the marks, some or none. But it needs them all if its own text
+// starts with a ">".
+test "a quote is the same as on one line, however its marks fall" (opening: u8, parts: List<Part>) {
+  (start, depth) = pick(quote_openings, opening)
+  body = written([Part.words(0)] + parts)
+  lines = body.lines()
+  var markdown = "{start}{lines[0]}"
+  for line in lines[1..] {
+    count = if line.trim().starts_with(">") { depth } else { depth - Sim.below(depth + 1) }
+    markdown.add("\n{some_lines([">", "> ", "  > ", ">\t"], count).join("")}{line}")
+  }
+
+  on_one_line = only("{start}{lines.join(" ")}")
+  expect split(markdown) == [on_one_line]
+  expect on_one_line.text.ends_with(unicode.words(body).join(" "))
+}
