@@ -32,6 +32,7 @@
 14. A visit gives up at one paragraph at most, and only as the report that counts for it says.
 15. Someone who had the last paragraph on screen gave up nowhere.
 16. Time spent rereading never counts toward being slow, or toward a reader's pace.
+17. Rewrapping a quote changes neither its usual time nor its history.
 
 ## Other rules
 - A tab is idle after a minute with no scroll, key, pointer or touch, or whenever a pause doesn't
@@ -59,6 +60,10 @@
 - A heading's or an underline's marks count as words. Space after an underline is ignored, and a
   line that's indented by a tab is neither. An underline with no text right above it, or with a `#`
   heading there, is a paragraph by itself.
+- A quote keeps its `>` marks where it opens, at any indent or after a list's markers, and they count
+  as words. Later lines may repeat all, some or none of them. Going deeper, or parting a quote with a
+  line of nothing but marks, adds a mark and is an edit. So is `> a` in place of `>a` on its first line.
+  A `>` that closes an `<img`, `<a` or `</a` tag opens no quote, even at the start of a line.
 - Words are counted at spaces and at the edges of pictures, so a period just after one is a word,
   and so is a whole passage of Chinese. No paragraph's usual time is under a second.
 - As in Markdown, a backslash makes the next mark plain text, and backticks make code only if a run

@@ -55,7 +55,8 @@ line need no blank line, if they're indented by at most three spaces:
 - An **underline** is nothing but three or more `=`, or three or more `-`. It's the last line of its
   paragraph.
 
-A list or a quote stays one with the text that it touches.
+A list or a quote stays one with the text that it touches. A quote is the same paragraph, with the
+usual time that it has on one line, however it's wrapped and whichever of its later lines repeat the `>`.
 
 Paragraphs are numbered from 1, and the page has to number them in the same way, so publish only
 what it shows, with no front matter. An article may have 1 MiB, 1,000 paragraphs and 1,000
@@ -186,9 +187,13 @@ minutes, and they may stay in the data folder's files for another day.
   paragraph that only shares that screen can look returned to.
 - **Spacing that changes what the Markdown means is an edit,** and starts new figures. That's making
   or unmaking a heading, wrapping a fence onto the start of a line, indenting a closing one by four,
-  or writing `![a] (b)` for a picture. It goes unseen if each paragraph keeps its words and pictures
-  and stays in or out of a fenced block, as when a lone `# Title` is indented by four spaces. No
-  other spacing is an edit.
+  parting a quote with a lone `>`, or writing `![a] (b)` for a picture. It goes unseen if each
+  paragraph keeps its words and pictures and stays in or out of a fenced block, as when a lone
+  `# Title` is indented by four spaces.
+- **Putting a space or a line break where there was none is an edit,** as in Chinese or a table, unless
+  it's in or beside a picture.
+- **A quote that an earlier build saved on several lines starts afresh once,** when it's next published.
+  It's matched as any rewrite is.
 - **Indenting code, or naming another language after its fence, is no edit.** So mending a Python
   sample's indentation makes no revision, and you can't see whether it helped.
 - **Older figures were judged at a fixed pace,** with slow from 150% for everyone. They stay in SHOW

@@ -13,7 +13,8 @@ pub type Kind = prose | code
 // saved/ records a case that's no longer read, so it has to be named here.
 pub Kind is Bytes { removed = ["picture"] }
 
-// `text` has one space between words, so wrapping or indenting it again doesn't change it.
+// `text` has one space between words, and a quote's marks only where it opens. So wrapping or
+// indenting it again doesn't change it.
 pub data Paragraph { kind: Kind, text: Text }
 
 // Paragraphs have the same fingerprint if they have the same kind, words and pictures.
@@ -27,6 +28,7 @@ const picture_ms = 10_000
 const min_usual_ms = 1_000  // Even a heading of one word takes a glance.
 
 const max_indent = 3  // With more spaces before it, a line is no heading or underline.
+const blanks = ascii_set(" \t")
 
 pub fn Paragraph.fingerprint(self) -> Fingerprint {
   claim result == sha256.sha256(
@@ -95,10 +97,11 @@ fn Paragraph.pieces(self) -> List<Piece> {
 // code block is one paragraph, whatever it holds.
 pub fn split(markdown: Str) -> List<Paragraph> {
   // **Wrapping.** A paragraph's text is just its words, wherever its lines break and however much
-  // space is between them.
+  // space is between them. Marks that only carry on a quote are no words.
   claim are_blocks(result, layout(markdown.lines(), markdown.lines().size).finished())
 
   var found = List<Paragraph>(), words = List<Str>(), open_fence: Fence? = none
+  var quote_depth: Size = 0
   lines = markdown.lines()
   for at, line in lines {
     spec so_far = layout(lines, at)
@@ -106,8 +109,10 @@ pub fn split(markdown: Str) -> List<Paragraph> {
     invariant are_blocks(found, so_far.blocks)
     invariant words.map(word => word.bytes) == so_far.words
     invariant open_fence == so_far.fence and (open_fence is none or open_fence?.marks.size != 0)
+    invariant quote_depth == so_far.quote_depth
 
     trimmed = unicode.trim(line)
+    depth_above = replace(edit quote_depth, 0)  // Only a plain line of prose leaves a quote open.
     if open_fence is some(fence) {
       if fence.is_closed_by(line) {
         found.push(code_block(words))
@@ -124,9 +129,14 @@ pub fn split(markdown: Str) -> List<Paragraph> {
         end_prose(edit found, edit words)
         words.extend(unicode.words(trimmed))
         end_prose(edit found, edit words)
-      } else {
+      } else if is_underline(line) {
         words.extend(unicode.words(trimmed))
-        if is_underline(line) { end_prose(edit found, edit words) }
+        end_prose(edit found, edit words)
+      } else {
+        own = unquoted(line, depth_above)
+        closes_tag = own.depth > depth_above and ends_in_tag(words)
+        quote_depth = if closes_tag { depth_above } else { own.depth }
+        words.extend(unicode.words(unicode.trim(own.text)))
       }
     }
   }
@@ -169,6 +179,77 @@ fn is_underline(line: [u8]) -> Bool {
   start <= max_indent
     and end - start >= 3
     and (line.skip(start, "=") == end or line.skip(start, "-") == end)
+}
+
+// A line without the marks that only carry on a quote, and how many quotes are open after it.
+data Unquoted { text: Str, depth: Size }
+
+// `depth` is how many quotes were open above the line.
+fn unquoted(line: Str, depth: Size) -> Unquoted {
+  claim never panics
+  claim terminates
+
+  // **Quotes.** A line that repeats all of the marks, some or none is left with just what follows
+  // them. Outside a quote, it loses only its indent.
+  claim every end in 0..=line.size {
+    if has_quote_marks(line, end, depth) { result.text.bytes == line.bytes[end..] }
+  }
+
+  var start = line.bytes.skip(0, blanks), marks: Size = 0
+  while marks < depth and line.get(start) == '>' {
+    decreases line.size - start
+    invariant marks <= start <= line.size and marks <= depth
+    invariant line.get(start) is not some(' ' | '\t')
+    invariant every i in 0..start { line[i] is ' ' | '\t' | '>' }
+    invariant marks == line.bytes[..start].count(c => c == '>')
+
+    start = line.bytes.skip(start + 1, blanks)
+    marks += 1
+  }
+
+  // A quote's blank line parts two of its paragraphs, so the next line opens it again.
+  text = line[start..]
+  if text.is_empty() { return Unquoted { text, depth: 0 } }
+
+  var rest = text
+  while (rest.strip_prefix(">") else without_list_marker(rest)) is some(inner) {
+    decreases rest.size
+    invariant marks + rest.size <= line.size
+
+    if rest.starts_with(">") { marks += 1 }
+    rest = inner.trim_start()
+  }
+
+  // As in Markdown, a line may leave out marks, unless it opens a quote or a list's item.
+  Unquoted { text, depth: if rest.size < text.size { marks } else { depth } }
+}
+
+// Returns whether the words stop inside a tag that a picture may have. Its `>` is no quote's mark,
+// even if it's wrapped onto the start of a line.
+fn ends_in_tag(words: [Str]) -> Bool {
+  claim result == is_in_tag(words.map(word => word.bytes), words.size)
+
+  for at, word in reverse words {
+    invariant is_in_tag(words.map(each => each.bytes), words.size)
+      == is_in_tag(words.map(each => each.bytes), at)
+
+    if leaves_tag_open(word) is some(is_open) { return is_open }
+  }
+
+  false
+}
+
+// This is none if the word neither opens such a tag nor closes any.
+fn leaves_tag_open(word: [u8]) -> Bool? {
+  claim never panics
+  claim terminates
+
+  if word.cut_last('<').1 is some(name)
+      and ["img", "a", "/a"].any(tag => name.equals_no_case_ascii(tag)) {
+    return true
+  }
+
+  if word.has('>') { false } else { none }
 }
 
 // The three or more backticks or tildes that opened a code block, and the column that they start

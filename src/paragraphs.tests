@@ -140,6 +140,16 @@ fn Shape.lines(self) -> List<Text> {
   }
 }
 
+// Only the first of a paragraph's quoted lines keeps its mark.
+fn quoted_once(words: Str) -> Text {
+  (above, quote) = words.cut_text("> # Quote")
+  if quote is some(rest) {
+    "{above}> # Quote{rest.replace("> # Quote", "# Quote")}"
+  } else {
+    copy words
+  }
+}
+
 test "a paragraph is the same whatever stands above or below it" (shapes: List<Shape>) {
   var lines = List<Text>(), expected = List<Text>()
   for i, shape in shapes {
@@ -148,7 +158,7 @@ test "a paragraph is the same whatever stands above or below it" (shapes: List<S
     body = shape.lines()
     words = unicode.words(body.join(" ")).join(" ")
     lines.append(if shape is :code { ["~~~"] + body + ["~~~"] } else { body })
-    expected.push(if shape is :code { "code: {words}" } else { "prose: {words}" })
+    expected.push(if shape is :code { "code: {words}" } else { "prose: {quoted_once(words)}" })
   }
 
   expect outline(lines.join(sim.one_of(["\n", "\r\n"]))) == expected
@@ -291,6 +301,32 @@ test "any edit to a picture but its spacing changes the fingerprint" {
 }
 
 // ## Quotes
+
+test "a quote keeps its marks where it opens, goes deeper or starts another paragraph" {
+  (markdown, text) = each(
+    ("She said:\n> a\n>b\nc\n> d\n>", "She said: > a b c d"),
+    ("> a\n> > b\n>> c", "> a > b c"),
+    ("> a\n>\n> b\n> c", "> a > b c"),
+    ("- > a\n  > b\n- c\n  > d\n  > e", "- > a b - c > d e"),
+    ("> if a\n> > b or c\n> < d", "> if a > b or c < d"),
+  )
+  expect only(markdown).text == text
+}
+
+test "a quote ends with its paragraph" {
+  between = each("", "# Title", "---", "```\n```")
+  expect outline("> a\n{between}\n> b").last() == "prose: > b"
+}
+
+test "a mark in code, or at the end of a picture's tag, is no quote's" {
+  expect only("```\n> a\n> b\n```").text == "> a > b"
+  expect usual("<a href=b\n><img src=a\n/></a\n>") == 10_000
+}
+
+test "a space where there was none is an edit" {
+  (before, after) = each(("> 闭包", "> 闭\n> 包"), ("|a|b|", "| a | b |"), (">a", "> a"))
+  expect only(after).fingerprint() != only(before).fingerprint()
+}
 
 // Each of these has what comes before a quote's first word, and how many quotes deep that word is.
 const quote_openings: List<(Text, Size)> = [
