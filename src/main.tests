@@ -570,6 +570,26 @@ test "reports for two revisions that arrive at once each count once, on their ow
   })
 }
 
+test "linking to the same site, or showing pictures from one folder, makes no rewrite" {
+  with_server(() => {
+    (before, after, changes) = each(
+      (
+        "Lifetimes are explained in [the book](https://doc.rust-lang.org/book/ch10-03.html).",
+        "Install cargo by [these steps](https://doc.rust-lang.org/book/ch01-01.html).",
+        "added dropped",
+      ),
+      (
+        "![Stack](https://blog.example.com/images/2027/stack.png)",
+        "![My cat](https://blog.example.com/images/2027/cat.png)",
+        "added dropped",
+      ),
+      ("![The stack](a.png)", "![The stack](b.png)", "rewritten"),
+    )
+    for markdown in [before, after] { _ = publish(markdown) }
+    expect column("COMPARE post 1 2", "change") == changes
+  })
+}
+
 test "a comparison that can't be made is refused, and the connection stays open" {
   with_server(() => {
     for text in ["a", "b", "c", "d"] { _ = publish(text) }
