@@ -59,3 +59,43 @@ fn Draft.markdown(self) -> Text {
 test "shared words make a rewrite in any form, but code is one only of code" (a: Draft, b: Draft) {
   expect (original_of(b.markdown(), a.markdown()) == 0) == (a.is_code == b.is_code)
 }
+
+// ## Targets
+
+const targets: List<Text> = [
+  "https://example.com/red/green/a.html",
+  "https://example.com/red/green/b.html",
+  "/red/green_(blue)/a.png",
+  `{{ site.url }}/red.png "Pink :) [or](gray) blue"`,
+  `blue\)/pink`,
+  "about",
+]
+
+// A sample has "@" for a word, and "#" for a target.
+const links: List<Text> = [
+  "@", "[@](#)", "![@](#)", "[the [@] one](#),", "[![@](#)](#)", "[`@`](#)",
+]
+
+data Link { form: u8, word: u8, target: u8 }
+
+// Returns the links in Markdown, and the same in plain words, with one standing in for each target.
+fn with_stand_ins(drawn: [Link]) -> (Text, Text) {
+  var markdown = "the", plain = "the"
+  for link in drawn {
+    word = ["red", "green", "blue", "pink", "gray"][Int(link.word) % 5]
+    sample = links[Int(link.form) % links.size].replace("@", word)
+    index = Int(link.target) % targets.size
+    markdown.add(" {sample.replace("#", targets[index])}")
+    plain.add(" {sample.replace("(#)", " target{index} ")}")
+  }
+
+  (markdown, plain)
+}
+
+test "a target is matched just as one word in its place would be" (a: List<Link>, b: List<Link>) {
+  (before, plain_before) = with_stand_ins(a)
+  (after, plain_after) = with_stand_ins(b)
+  expect original_of(after, before) == original_of(plain_after, plain_before)
+  expect key_words(paragraphs.split(after)[0]).size
+    == key_words(paragraphs.split(plain_after)[0]).size
+}
