@@ -49,8 +49,9 @@
   the three paragraphs that giving up takes. An earlier copy of the last paragraph isn't the last.
 - A new paragraph is a rewrite of the most similar one of its kind (a code block, or anything else)
   that the same revision dropped, if they share a third of their words, leaving out common English
-  ones. Here the words in a picture or a link count too. Both halves of a split are rewrites of the
-  whole, and a merge is a rewrite of its closest part.
+  ones. Here the words in a picture or a link count too. All that's in its `](…)` is one word, even with
+  a title, whatever its case or spacing. In code, nothing is a link. Both halves of a split are
+  rewrites of the whole, and a merge is a rewrite of its closest part.
 - In SHOW and HISTORY, a rewrite is compared with the latest earlier wording that had 20 readers.
   COMPARE takes the wording that the old side has, however few read it.
 - In COMPARE, each copy of a dropped paragraph has a row, with its own number and its own excerpt.

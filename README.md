@@ -194,6 +194,10 @@ minutes, and they may stay in the data folder's files for another day.
   it's in or beside a picture.
 - **A quote that an earlier build saved on several lines starts afresh once,** when it's next published.
   It's matched as any rewrite is.
+- **In matching rewrites, the whole target in a link's or a picture's `](…)` is one word.** So a picture
+  with no text isn't a rewrite if its file is renamed, and two short paragraphs can still be matched by
+  the very same target. An address that's written any other way, as in `<img src=…>`, still counts as
+  several words. Matches that an earlier build made stay as they are.
 - **Indenting code, or naming another language after its fence, is no edit.** So mending a Python
   sample's indentation makes no revision, and you can't see whether it helped.
 - **Older figures were judged at a fixed pace,** with slow from 150% for everyone. They stay in SHOW

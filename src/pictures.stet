@@ -1,4 +1,5 @@
-// Finds the pictures in a paragraph of Markdown. README.md lists the ways of writing one.
+// Finds the pictures in a paragraph of Markdown, and the targets of its links and pictures.
+// README.md lists the ways of writing a picture.
 //
 // A paragraph may have a megabyte of marks that are never closed, so every search for a closing
 // mark gives up where the next such search would begin.
@@ -14,6 +15,7 @@ type Scan {
   text: [u8],
   last_runs: Map<Size, Size>,  // where the last run of backticks of each length starts
   pictures: List<Span> = [],
+  targets: List<Span> = [],   // what's in the parentheses of each `](…)`
   brackets: List<Span> = [],  // each `[` or `![` that's still open
   anchor: Span? = none,       // the latest `<a …>`
 }
@@ -33,7 +35,7 @@ pub fn separate(text: Str) -> List<Piece> {
   claim result.flat_map(piece => piece.bytes()) == text.bytes
 
   var pieces = List<Piece>(), start: Size = 0
-  found = find(text)
+  found = find(text).pictures
   for i, picture in found {
     invariant start == gap_start(found, i) and start <= text.size and pieces.size == 2 * i
     invariant every k in 0..i { is_cut_before(text, found, pieces, k) }
@@ -47,9 +49,12 @@ pub fn separate(text: Str) -> List<Piece> {
   pieces
 }
 
-fn find(text: [u8]) -> List<Span> {
+// Returns where the target of each link or picture is, in order. No two overlap.
+pub fn targets(text: Str) -> List<Span> { find(text).targets }
+
+fn find(text: [u8]) -> Scan {
   claim every spans: List<Span> {
-    if is_plain_layout(text, spans) { result == spans }
+    if is_plain_layout(text, spans) { result.pictures == spans }
   }
 
   var scan = Scan { text, last_runs: last_backtick_runs(text) }, at: Size = 0
@@ -61,7 +66,7 @@ fn find(text: [u8]) -> List<Span> {
     at = scan.read_mark(at + offset)
   }
 
-  scan.pictures
+  scan
 }
 
 // Returns where to read on from, as the other `read_` methods do.
@@ -117,10 +122,17 @@ fn Scan.read_opening_bracket(edit self, opening: Span) -> Size {
 
 fn Scan.read_closing_bracket(edit self, at: Size) -> Size {
   opening = @brackets.pop() else return at + 1
+  after_target = target_end(@text, at + 1)
+
+  // The scan goes on through a link's target, whose title may hold what looks like another.
+  if after_target is some(after) and at >= (@targets.last()?.end else 0) {
+    @targets.push(Span { start: at + 2, end: after - 1 })
+  }
+
   end = if @text[opening.start] == '!' {
-    target_end(@text, at + 1)
+    after_target
   } else if @has_only_a_picture(opening.end, at) {
-    target_end(@text, at + 1) else label_end(@text, at + 1)
+    after_target else label_end(@text, at + 1)
   } else {
     none
   }

@@ -38,11 +38,18 @@ const fragments: List<Text> = [
   "`", "``", "\\", " ", "é",
 ]
 
-test "the pieces of any jumble of marks make up the whole of it" (choices: List<u8>) {
+test "a jumble's pieces make up the whole of it, and its targets are in order" (choices: List<u8>) {
   text = choices.map(n => fragments[Int(n) % fragments.size]).join("")
   parts = separate(text).map(piece => match piece {
     :words(part) | :picture(part) => part
   })
 
   expect parts.join("") == text
+
+  var end = 0
+  for span in targets(text) {
+    expect end < span.start <= span.end
+    expect text[..span.start].ends_with("](") and text[span.end..].starts_with(")")
+    end = span.end
+  }
 }

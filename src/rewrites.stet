@@ -1,6 +1,7 @@
 // Finds the old paragraph that a new one is a rewrite of, by the words that they share.
 import unicode
 import ./paragraphs { Kind, Paragraph }
+import ./pictures
 
 // Any two English paragraphs share these, so they're no sign of a rewrite.
 const common_words: Set<Text> = Set.of(
@@ -51,12 +52,25 @@ pub fn Originals.closest_to(self, paragraph: Paragraph) -> Size? {
   best
 }
 
+// A link's or a picture's target is one word, since unrelated ones share a site or a folder.
 fn key_words(paragraph: Paragraph) -> Set<Text> {
-  var words = Set<Text>()
-  lower = unicode.lower(paragraph.text)
+  var words = Set<Text>(), start: Size = 0
+  if paragraph.kind is :prose {
+    for span in pictures.targets(paragraph.text) {
+      add_key_words(edit words, paragraph.text[start..span.start])
+      target = unicode.lower(paragraph.text[span.start..span.end]).replace(" ", "")
+      if not target.is_empty() { words.add(target) }
+      start = span.end
+    }
+  }
+
+  add_key_words(edit words, paragraph.text[start..])
+  words
+}
+
+fn add_key_words(edit words: Set<Text>, text: Str) {
+  lower = unicode.lower(text)
   for word in unicode.split_where(lower, c => not unicode.is_letter(c) and not c.is_digit()) {
     if not word.is_empty() and not common_words.has(word) { words.add(word) }
   }
-
-  words
 }

@@ -62,6 +62,19 @@ test "shared words make a rewrite in any form, but code is one only of code" (a:
 
 // ## Targets
 
+test "a target is the same word whatever its case and spacing, and an empty one is none" {
+  expect original_of("![Red]( Pics/A.png )", "![Blue](pics/a.png)") == 0
+  expect original_of("![Red]()", "![Blue]()") is none
+}
+
+test "what only looks like a target keeps its words" {
+  form = each("```\nf[i](@)\n```", "`f[i](@)`", `\[f](@)`, `[f\](@)`, "f](@)", "[f] (@)", "[f](@")
+  expect original_of(
+    form.replace("@", "red, green"),
+    form.replace("@", "green, red").replace("f", "g"),
+  ) == 0
+}
+
 const targets: List<Text> = [
   "https://example.com/red/green/a.html",
   "https://example.com/red/green/b.html",

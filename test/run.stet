@@ -32,6 +32,13 @@ fn crowded_paragraphs() -> List<(Text, Text)> {
     ("#".repeat(1 << 20), "1.0s"),
     ("=".repeat(1 << 20), "1.0s"),
     ("![](".repeat(250_000), "1.0s"),
+    ("[](".repeat(340_000), "1.0s"),
+    ("[](a)".repeat(200_000), "1.0s"),
+    (`[]( "a`.repeat(159_999), "40000.0s"),
+    (">a\n".repeat(340_000), "85000.0s"),
+    (">a\n>\n".repeat(200_000), "50000.0s"),
+    ("{">".repeat(500_000)}{"\na".repeat(249_999)}", "62500.0s"),
+    ("<img\n>".repeat(170_000), "1700000.0s"),
     (`![]( "a`.repeat(139_999), "35000.0s"),
     ("[<img>][".repeat(124_999), "1281240.0s"),
     ("<img/".repeat(200_000), "1.0s"),
