@@ -21,6 +21,10 @@ fn numbers(count: Int, separator: Str) -> Text {
   List.filled_by(count, i => "{i + 1}").join(separator)
 }
 
+// The lines of a visit that skims this many paragraphs. It ends at the top, since nothing is saved
+// of skimming further down the last screen.
+fn skimming(count: Int) -> Text { "active {count} {numbers(count, " ")}\nactive 0 1" }
+
 // Returns whether STATUS comes to count this many datagrams within ten seconds.
 fn comes_to(port: net.Port, total: Int) -> Bool {
   deadline = Clock.monotonic() + 10s
@@ -37,10 +41,10 @@ fn comes_to(port: net.Port, total: Int) -> Bool {
 fn send_steadily(port: net.Port, web: net.Socket, visits: Int, widths: [Int]) {
   var sent = 0
   for width in widths {
-    screen = numbers(width, " ")
+    lines = skimming(width)
     burst_size = if width <= 200 { 100 } else { 25 }  // A burst has to fit in the system's buffer.
     for visit in 0..visits {
-      _ = Udp.write(web, "scroll/1 post 1 v{visit}\nactive {width} {screen}")
+      _ = Udp.write(web, "scroll/1 post 1 v{visit}\n{lines}")
       sent += 1
       if sent % burst_size == 0 and not comes_to(port, sent) { panic("STATUS missed a report") }
     }
@@ -49,13 +53,13 @@ fn send_steadily(port: net.Port, web: net.Socket, visits: Int, widths: [Int]) {
 
 // This keeps as many batches on their way as there can be, so the system drops some datagrams.
 fn send_at_once(port: net.Port, web: net.Socket, revisions: Int = 1) {
-  screen = numbers(1_000, " ")
+  lines = skimming(1_000)
   deadline = Clock.monotonic() + 2m
   var sent = 0
   while ask(port, "STATUS").contains("no_room 0") {
     if Clock.monotonic() > deadline { panic("no report was turned away") }
     for _ in 0..2_000 {
-      _ = Udp.write(web, "scroll/1 post {1 + sent % revisions} v{sent}\nactive 1000 {screen}")
+      _ = Udp.write(web, "scroll/1 post {1 + sent % revisions} v{sent}\n{lines}")
       sent += 1
     }
   }

@@ -13,10 +13,11 @@ fn largest_article(draft: Str) -> Text {
   List.filled_by(1_000, i => "{draft}{i} {words}").join("\n\n").pad_end(1 << 20)
 }
 
-// This has every paragraph on screen for a minute at a time.
+// This has every paragraph on screen for a minute at a time. It ends at the top, so it skims them
+// all.
 fn largest_report() -> Text {
   stretch = "\nactive 60000 {List.filled_by(1_000, i => "{i + 1}").join(" ")}"
-  "scroll/1 post 2 large{stretch.repeat(16)}".pad_end(max_datagram_size)
+  "scroll/1 post 2 large{stretch.repeat(16)}\nactive 0 1".pad_end(max_datagram_size)
 }
 
 // Each of these is one paragraph of about 1 MiB, with its usual time. The marks that are never
