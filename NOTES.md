@@ -1,10 +1,9 @@
 # Notes
 
 ## Open questions
-- Should a visit give up at a paragraph that it left idle? The ticket on giving up makes no exception,
-  but rule 3 outranks it, so such a visit gave up nowhere. That includes `2 2 2 2` followed by
-  `hidden 0`, since a stretch just before a `hidden` one is idle. So a page that reports being closed
-  as being hidden shows nobody giving up. Counting those would take a narrower meaning of idle.
+- Is it all right that trouble on the first screen is now often missed? With the simulated readers of
+  src/tally.tests, a second or third paragraph that takes three times as long is `fine`, with 23% and
+  14% struggling. It's built as the ticket on the first screen says, and README.md gives the limit.
 
 ## Rules that must always hold
 1. The time shared among paragraphs never exceeds the time the page was visible, whatever fractions
@@ -38,6 +37,7 @@
 - A tab is idle after a minute with no scroll, key, pointer or touch, or whenever a pause doesn't
   end in one. A shorter absence that ends in a scroll looks just like slow reading, so no paragraph
   is judged on a few readers. Someone who stares at one screen for longer isn't measured there.
+  A stretch just before `hidden 0` is idle too, so nobody gives up at its paragraphs.
 - Identical paragraphs in an article share one history.
 - A paragraph is unchanged if only its spacing differs: how much space is between its words, or
   whether there's any in or beside a picture. A code block's fence lines are no part of it. Any other

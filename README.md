@@ -59,8 +59,11 @@ A list or a quote stays one with the text that it touches. A quote is the same p
 usual time that it has on one line, however it's wrapped and whichever of its later lines repeat the `>`.
 
 Paragraphs are numbered from 1, and the page has to number them in the same way, so publish only
-what it shows, with no front matter. An article may have 1 MiB, 1,000 paragraphs and 1,000
-revisions. Its name is up to 200 characters of ASCII with no spaces.
+what it shows. **Remove link definitions, HTML comments and front matter before you publish.** They'd
+take numbers, and with one at the end, those who finish the article would seem to give up.
+
+An article may have 1 MiB, 1,000 paragraphs and 1,000 revisions. Its name is up to 200 characters of
+ASCII with no spaces.
 
 A revision keeps its paragraphs and their numbers, even if an earlier build split it differently.
 Publishing that text again makes a new revision, whose parts are matched as any rewrites are.
@@ -208,12 +211,18 @@ minutes, and they may stay in the data folder's files for another day.
   So comparing with them may say `hurt`, in SHOW's rewrite or in COMPARE. If one of their visits has a
   later report accepted, that replaces the earlier one as usual. The build that saved them can't open
   the data again afterwards.
+- **Figures stay as they were judged,** even if that was before today's rules for the first and last
+  screens and for rereading. So comparing with them may say `helped` or `hurt`. Here too a later report
+  replaces its visit's earlier one, and the older build can't open the data again.
 - **An ending that few scroll to, such as footnotes, looks like giving up.**
+- **A glance at the first screen can count as giving up.** Its time is shared among all that's there, so
+  eight seconds on five short paragraphs counts as reading them, and as giving up at the third.
 - **A reader who leaves the tab idle or hidden, and never comes back, isn't seen to give up,** since an
   idle tab is never evidence of a difficult passage.
 - **Of two reports that differ only by a final `hidden 0`, the one that has it stands,** since nothing
   says which was sent last. So when the page is hidden, have it report the stretch that this ends as
   `quiet`, or its closing report won't count.
+- **Leaving one paragraph idle can make a reader slow at others,** since it drops out of their pace.
 - **Whenever fewer than five paragraphs set a visit's pace, slow starts at 150%.** So someone who
   takes twice the usual time over five is slow at none, but is slow at the first four if the tab is
   then left idle on the fifth.
@@ -232,26 +241,27 @@ minutes, and they may stay in the data folder's files for another day.
 
 **Proved about a visit,** once its report has been parsed:
 - It adds no more time to the paragraphs than its page was visible. If it had no idle stretch, all of
-  its time with a paragraph on screen is shared out, though later copies of a paragraph lose theirs.
-- It's measured at just those paragraphs that it showed and never left idle. Their time, and whether
-  they were skimmed, slow, returned to or given up at, match a second, plainer writing of the rules.
+  its time with a paragraph on screen is shared out. But later copies of a paragraph lose theirs, and
+  so does one that it would have skimmed below the top of its last screen.
+- It says nothing of that one, and is measured at just the others that it showed and never left idle.
+  Their time, and whether they were skimmed, slow, returned to or given up at, match a second, plainer
+  writing of the rules.
 - It gives up at one paragraph at most, as the report that counts for it says, and nowhere if it had
   the last paragraph on screen. Where it's counted as giving up, it's one reader who struggled.
 - It gives up nowhere if its last screen was idle. Idling on the same screens never makes it give up
   where it hadn't. But someone who comes back from a break and then leaves can give up.
-- Someone who reads five or more paragraphs, all at one pace, is slow at none.
+- Someone who reads five or more paragraphs, all at one pace by their shares of the time, is slow at
+  none. A share needn't be the time that their eyes spent there.
+- Once a reader goes back to a paragraph that they'd passed, its first time through gets no more time.
+  So rereading never counts toward being slow, or toward their pace.
 - A paragraph that was left idle has no part in the pace. But leaving it out can make the reader
   slow at others.
 - How long a tab was idle makes no difference. Rereading after a break adds no time or return to a
   paragraph that had been read, and time from before and after a break is never added together.
 
-These proofs share a mistake with the code. When a reader jumps back and then reads on, the second
-reading of the paragraphs further down counts as the first time through. So slow and pace can be wrong
-for that reader, even at one steady pace (bug 1 in REVIEWS.md).
-
 **Proved about counting reports:**
-- While a visit is remembered, it counts once, by the report that goes furthest into it. That isn't
-  always the one that the page sent last (bug 2 in REVIEWS.md).
+- While a visit is remembered, it counts once, by the report that goes furthest into it. NOTES.md
+  gives the rule for two that cover the same time.
 - A report is dropped only if an earlier one of its visit went as far, or for the reasons in NOTES.md.
   Then it changes no paragraph's figures.
 - What a visit shows of a paragraph goes to the figures for those words, and to no others. Of
@@ -282,8 +292,8 @@ for that reader, even at one steady pace (bug 1 in REVIEWS.md).
   under a heading as between blank lines, whatever the headings beside them say.
 - Rewrapping or spacing the same words gives the same paragraphs, unless it adds or removes a blank
   line or a fence, or makes, unmakes or rewraps a heading or an underline. A word here is whatever
-  stands between spaces, even a `>`. So rewrapping a quote or a passage of Chinese isn't covered,
-  and does start new figures (bug 3 in REVIEWS.md).
+  stands between spaces, apart from the `>` marks that carry on a quote, however many of them a line
+  repeats. Only the first of the rewrapped lines may open or end a quote.
 - Space in or beside a picture changes neither a paragraph's history nor its usual time, so long as
   the same pictures are found.
 
@@ -293,9 +303,13 @@ Those about saved data start from an empty data folder, and nothing checks an ol
 **Only tested:** the rest. That includes:
 - Getting a datagram or a command to the proved code, and the reply back. What a datagram parses to,
   such as leaving out paragraphs at 0%.
-- Telling what's a word or an opening fence, and how far a fence is indented. Finding any other
-  picture, such as one with a title or a link. That any other edit starts new figures.
-- Which paragraph a rewrite or a revert is matched with, and whether an edit `helped` or `hurt`.
+- That the report which counts is the one that the page sent last, even as it's closed.
+- That a steady reader is neither slow nor a skimmer on a screen of several paragraphs.
+- Telling what's a word or an opening fence, how far a fence is indented, and where a quote opens or
+  ends. Finding any other picture, such as one with a title or a link. That any other edit starts new
+  figures.
+- Which paragraph a rewrite or a revert is matched with, including that a target is one word, and
+  whether an edit `helped` or `hurt`.
 - Percentages, averages, the other verdicts, the usual, rewrite and paragraph columns, and laying out
   the tables.
 - Which visits are forgotten after two days, turning reports away when memory is short, and surviving
@@ -314,7 +328,7 @@ room to publish, so give it at least 256 MB.
 | In src/ | |
 |-|-|
 | main, talk, intake | Starting up, the author's connections, and the UDP socket |
-| paragraphs, pictures | Splitting Markdown, each paragraph's usual time, and finding its pictures |
+| paragraphs, pictures | Splitting Markdown, each paragraph's usual time, and finding its pictures and targets |
 | rewrites, articles, changes | Matching rewrites, the stored revisions, and pairing up two revisions' paragraphs |
 | report, attention | Parsing a report, and what one visit shows |
 | tally, evidence | A paragraph's totals, verdict and effect, and the stored totals, headcounts and visits |
