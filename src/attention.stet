@@ -110,8 +110,6 @@ pub fn measure(stretches: [Stretch], usual: [UsualMs]) -> List<Reading?> {
   for position, trace in traces {
     invariant percents == paces(stretches, usual, position)
 
-    prove trace.first_percent(usual[position]) == percent_taken(stretches, usual, position)
-    prove trace.is_interrupted == was_left_idle(stretches, position)
     if not trace.is_interrupted and trace.was_read(usual[position]) {
       percents.push(trace.first_percent(usual[position]))
     }

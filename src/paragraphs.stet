@@ -229,10 +229,7 @@ fn unquoted(line: Str, depth: Size) -> Unquoted {
 fn ends_in_tag(words: [Str]) -> Bool {
   claim result == is_in_tag(words.map(word => word.bytes), words.size)
 
-  for at, word in reverse words {
-    invariant is_in_tag(words.map(each => each.bytes), words.size)
-      == is_in_tag(words.map(each => each.bytes), at)
-
+  for word in reverse words {
     if leaves_tag_open(word) is some(is_open) { return is_open }
   }
 

@@ -14,8 +14,6 @@ pub proof fn idle_time_is_ignored(a: [Stretch], b: [Stretch], usual: [UsualMs]) 
 
   prove every position in 0..usual.size {
     progress(a, usual, position, a.size) == progress(b, usual, position, a.size)
-  } by {
-    progress_needs_only_own_stretches(a, b, usual, position, a.size)
   }
 
   paces_agree(a, b, usual, usual.size)

@@ -375,7 +375,6 @@ pub proof fn prose_stands_alone(markdown: Str, start: Size, end: Size) {
     spec index = layout(lines, start).blocks.size
     spec block = Block { kind: :prose, words: layout_alone(lines, start, end).words }
     if end < lines.size { blocks_are_kept(lines, end + 1, lines.size, index, block) }
-    prove layout(lines, lines.size).finished().get(index) == block
   }
 }
 

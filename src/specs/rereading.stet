@@ -129,7 +129,6 @@ proof fn first_times_agree(
       }
     } by {
       passing_is_remembered(a, usual, position, passed, back, count - 1)
-      passing_is_remembered(a, usual, position, passed, back, count)
     }
   }
 }
