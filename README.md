@@ -56,7 +56,8 @@ line need no blank line, if they're indented by at most three spaces:
   paragraph.
 
 A list or a quote stays one with the text that it touches. A quote is the same paragraph, with the
-usual time that it has on one line, however it's wrapped and whichever of its later lines repeat the `>`.
+usual time that it has on one line, however it's wrapped and whichever of its later lines repeat
+the `>`.
 
 Paragraphs are numbered from 1, and the page has to number them in the same way, so publish only
 what it shows. **Remove link definitions, HTML comments and front matter before you publish.** They'd
@@ -195,8 +196,8 @@ minutes, and they may stay in the data folder's files for another day.
   `# Title` is indented by four spaces.
 - **Putting a space or a line break where there was none is an edit,** as in Chinese or a table, unless
   it's in or beside a picture.
-- **A quote that an earlier build saved on several lines starts afresh once,** when it's next published.
-  It's matched as any rewrite is.
+- **A quote that an earlier build saved on several lines starts afresh once,** when it's next
+  published. It's matched as any rewrite is.
 - **In matching rewrites, the whole target in a link's or a picture's `](…)` is one word.** So a picture
   with no text isn't a rewrite if its file is renamed, and two short paragraphs can still be matched by
   the very same target. An address that's written any other way, as in `<img src=…>`, still counts as
