@@ -64,7 +64,8 @@
 - A quote keeps its `>` marks where it opens, at any indent or after a list's markers, and they count
   as words. Later lines may repeat all, some or none of them. Going deeper, or parting a quote with a
   line of nothing but marks, adds a mark and is an edit. So is `> a` in place of `>a` on its first line.
-  A `>` that closes an `<img`, `<a` or `</a` tag opens no quote, even at the start of a line.
+  A `>` that closes an `<img`, `<a` or `</a` tag opens no quote, even at the start of a line. As in
+  Markdown, a list's item that leaves out a quote's marks ends that quote.
 - Words are counted at spaces and at the edges of pictures, so a period just after one is a word,
   and so is a whole passage of Chinese. No paragraph's usual time is under a second.
 - As in Markdown, a backslash makes the next mark plain text, and backticks make code only if a run

@@ -140,14 +140,15 @@ fn Shape.lines(self) -> List<Text> {
   }
 }
 
-// Only the first of a paragraph's quoted lines keeps its mark.
-fn quoted_once(words: Str) -> Text {
-  (above, quote) = words.cut_text("> # Quote")
-  if quote is some(rest) {
-    "{above}> # Quote{rest.replace("> # Quote", "# Quote")}"
-  } else {
-    copy words
+// Only a quote's first line keeps its mark, and a list's item ends the quote.
+fn quoted_once(lines: [Text]) -> List<Text> {
+  var kept = List<Text>(), is_quoting = false
+  for line in lines {
+    kept.push(if is_quoting { line.trim_prefix("> ") } else { line })
+    is_quoting = line.starts_with("> ") or (is_quoting and not line.starts_with("- "))
   }
+
+  kept
 }
 
 test "a paragraph is the same whatever stands above or below it" (shapes: List<Shape>) {
@@ -156,9 +157,10 @@ test "a paragraph is the same whatever stands above or below it" (shapes: List<S
     would_join = shapes.get(i - 1) == :prose and shape is :prose | :underlined
     if would_join or Sim.below(3) == 0 { lines.push("") }
     body = shape.lines()
-    words = unicode.words(body.join(" ")).join(" ")
+    kept = if shape is :code { body } else { quoted_once(body) }
+    words = unicode.words(kept.join(" ")).join(" ")
     lines.append(if shape is :code { ["~~~"] + body + ["~~~"] } else { body })
-    expected.push(if shape is :code { "code: {words}" } else { "prose: {quoted_once(words)}" })
+    expected.push(if shape is :code { "code: {words}" } else { "prose: {words}" })
   }
 
   expect outline(lines.join(sim.one_of(["\n", "\r\n"]))) == expected
@@ -308,6 +310,7 @@ test "a quote keeps its marks where it opens, goes deeper or starts another para
     ("> a\n> > b\n>> c", "> a > b c"),
     ("> a\n>\n> b\n> c", "> a > b c"),
     ("- > a\n  > b\n- c\n  > d\n  > e", "- > a b - c > d e"),
+    ("> a\n- b\n> c", "> a - b > c"),
     ("> if a\n> > b or c\n> < d", "> if a > b or c < d"),
   )
   expect only(markdown).text == text
