@@ -1,18 +1,18 @@
 import random
 import ./report { Activity }
+import ./shorthand { report_of }
 
 // Each of these paragraphs usually takes ten seconds.
 const four_paragraphs: List<UsualMs> = [10_000, 10_000, 10_000, 10_000]
 
-// Measures a report's lines, which have "; " between them.
-fn measured(lines: Str, usual: [UsualMs]) -> List<Reading?> {
-  parsed = report.parse("scroll/1 post 1 v\n{lines.replace("; ", "\n")}") else panic("a bad report")
+fn measured(parts: Str, usual: [UsualMs]) -> List<Reading?> {
+  parsed = report.parse(report_of(parts)) else panic("a bad report")
   measure(parsed.stretches, usual)
 }
 
 // Describes each paragraph's reading, apart from giving up.
-fn described(lines: Str, usual: [UsualMs] = four_paragraphs) -> Text {
-  measured(lines, usual)
+fn described(parts: Str, usual: [UsualMs] = four_paragraphs) -> Text {
+  measured(parts, usual)
     .map(found => match found {
       none => "-"
       some(reading) =>
@@ -22,27 +22,22 @@ fn described(lines: Str, usual: [UsualMs] = four_paragraphs) -> Text {
 }
 
 test "time is shared by how much of each paragraph there was to read" {
-  expect described("active 20000 1 2:50 3:25; active 0 3", [10_000, 40_000, 40_000, 1_000])
+  expect described("active 20000 1 2:50 3:25 / active 0 3", [10_000, 40_000, 40_000, 1_000])
     == "read 5000, skimmed 10000, skimmed 5000, -"
-  expect described("active 10 1 2 3; active 5000; active 0 4")
+  expect described("active 10 1 2 3 / active 5000 / active 0 4")
     == "skimmed 3, skimmed 3, skimmed 4, skimmed 0"
 }
 
 test "skimming is under 40% of the usual time, and in a short visit slow is from 150%" {
-  expect described("active 3999 1; active 4000 2; active 14999 3; active 15000 4")
+  expect described("active 3999 1 / active 4000 2 / active 14999 3 / active 15000 4")
     == "skimmed 3999, read 4000, read 14999, slow 15000"
 }
 
-// The lines of a visit that gives each paragraph these seconds in turn.
-fn lines_for(seconds: Str) -> Text {
-  times = seconds.words().map(word => (1_000.0 * (word.to_float() else panic("no time"))).round())
-  List.filled_by(times.size, i => "active {times[i]} {i + 1}").join("; ")
-}
-
-// Describes such a visit, where 2 is the usual time.
-fn paces_for(seconds: Str, ending: Str = "") -> Text {
-  usual = List.filled(seconds.words().count(), UsualMs(2_000))
-  readings = described("{lines_for(seconds)}{ending}", usual)
+// Says whether each paragraph was skimmed, read or slow. The visit starts with the seconds that it
+// gives each one, and 2 is the usual time.
+fn paces_for(parts: Str) -> Text {
+  paragraph_count = parts.cut('/').0.words().count()
+  readings = described(parts, List.filled(paragraph_count, UsualMs(2_000)))
   readings.split_text(", ").map(reading => copy reading.cut(' ').0).join(" ")
 }
 
@@ -63,73 +58,73 @@ test "what was skimmed or left idle has no part in a reader's pace" {
   expect paces_for("4 4 4 4 0.5 0.5") == "slow slow slow slow skimmed skimmed"
   expect paces_for("4 4 4 4 0.8 0.5") == "read read read read read skimmed"
   expect paces_for("3 3 3 4 4 70") == "read read read slow slow -"
-  expect paces_for("3 3 3 4 4 4", "; quiet 5 6") == "read read read slow slow -"
+  expect paces_for("3 3 3 4 4 4 / quiet 5 6") == "read read read slow slow -"
 }
 
 test "a return has no part in a reader's pace" {
-  expect paces_for("2 2 2 3 3", "; active 9000 2; active 9000 1") == "read read read slow slow"
+  expect paces_for("2 2 2 3 3 / active 9000 2 / active 9000 1") == "read read read slow slow"
 }
 
 test "a visit has one pace, even with a break in it" {
-  expect paces_for("4 4 4 4 0", "; hidden 5; active 9000 1") == "slow slow slow slow -"
-  expect paces_for("4 4 4 4 0", "; quiet 5; active 5; active 4000 5") == "read read read read read"
+  expect paces_for("4 4 4 4 0 / hidden 5 / active 9000 1") == "slow slow slow slow -"
+  expect paces_for("4 4 4 4 0 / quiet 5 / active 5 / active 4000 5") == "read read read read read"
 }
 
 test "a pause of over a minute is idle, unless the reader shows signs of life" {
-  expect described("active 60000 1; active 60001 2; active 50000 3; active 50000 3")
+  expect described("active 60000 1 / active 60001 2 / active 50000 3 / active 50000 3")
     == "slow 60000, -, slow 100000, -"
 }
 
 test "an idle stretch sets aside all that was on screen, and the rest of the visit counts" {
-  expect described("active 9000 1; active 9000 2; active 3600000 2:1 3; active 9000 4")
+  expect described("active 9000 1 / active 9000 2 / active 3600000 2:1 3 / active 9000 4")
     == "read 9000, -, -, read 9000"
 }
 
 test "a pause that the reader didn't end is idle, however short" {
-  expect described("active 9000 1; quiet 30000 2") == "read 9000, -, -, -"
-  expect described("active 9000 1; active 30000 2; hidden 5") == "read 9000, -, -, -"
+  expect described("active 9000 1 / quiet 30000 2") == "read 9000, -, -, -"
+  expect described("active 9000 1 / active 30000 2 / hidden 5") == "read 9000, -, -, -"
 }
 
 test "an absence that's reported in pieces is idle to its end" {
-  expect described("quiet 30000 1; quiet 30000 1; active 30000 1 2; active 9000 3")
+  expect described("quiet 30000 1 / quiet 30000 1 / active 30000 1 2 / active 9000 3")
     == "-, -, read 9000, -"
 }
 
 test "a tab that's opened in the background is measured from when it's shown" {
-  expect described("hidden 3600000; active 9000 1") == "read 9000, -, -, -"
+  expect described("hidden 3600000 / active 9000 1") == "read 9000, -, -, -"
 }
 
 test "scrolling up to reread a paragraph is a return, and scrolling past one isn't" {
-  down = "active 9000 1; active 9000 2; active 9000 3"
-  expect described("{down}; active 300 2; active 8000 1; active 300 2; active 9000 4")
+  down = "active 9000 1 / active 9000 2 / active 9000 3"
+  expect described("{down} / active 300 2 / active 8000 1 / active 300 2 / active 9000 4")
     == "read 17000 again, read 9600, read 9000, read 9000"
 }
 
 test "a return takes a quarter of the usual time, and at least a second" {
-  expect described("active 9000 1; active 9000 2; active 0 3; active 2500 2; active 2499 1")
+  expect described("active 9000 1 / active 9000 2 / active 0 3 / active 2500 2 / active 2499 1")
     == "read 11499, read 11500 again, skimmed 0, -"
-  expect described("active 900 1; active 0 2; active 999 1", [1_000, 1_000])
+  expect described("active 900 1 / active 0 2 / active 999 1", [1_000, 1_000])
     == "read 1899, skimmed 0"
 }
 
 test "a return is noticed across a screen with no paragraphs" {
-  expect described("active 9000 1; active 9000 2; active 2000; active 9000 1")
+  expect described("active 9000 1 / active 9000 2 / active 2000 / active 9000 1")
     == "read 18000 again, read 9000, -, -"
 }
 
 test "looking ahead and then starting from the top is no return" {
-  expect described("active 200 1; active 200 2; active 200 3; active 9000 1; active 9000 2")
+  expect described("active 200 1 / active 200 2 / active 200 3 / active 9000 1 / active 9000 2")
     == "read 9200, read 9200, skimmed 200, -"
 }
 
 test "picking up the thread after a break is neither a return nor slow reading" {
-  pause = each("active 600000 3", "quiet 5 3; active 5 3", "active 5 3; hidden 5")
-  expect described("active 9000 1; active 9000 2; {pause}; active 30000 2; active 30000 1")
+  pause = each("active 600000 3", "quiet 5 3 / active 5 3", "active 5 3 / hidden 5")
+  expect described("active 9000 1 / active 9000 2 / {pause} / active 30000 2 / active 30000 1")
     == "read 9000, read 9000, -, -"
 }
 
 test "what was only skimmed before a break is measured afresh" {
-  expect described("active 3000 1; active 600000 2; active 14000 1") == "read 14000, -, -, -"
+  expect described("active 3000 1 / active 600000 2 / active 14000 1") == "read 14000, -, -, -"
 }
 
 // Stretches that are drawn evenly seldom add up to a return, so this makes most of them active and
@@ -189,9 +184,9 @@ type Gaze = Int where 0 <= it <= 70  // This is in tenths of a usual time of ten
 // Each paragraph is on screen once, by itself, and over a minute there is idle.
 test "a reader is slow just where the ticket's words say" (gazes: [Gaze; 9], jitter_ms: u8) {
   times = gazes.map(gaze => 1_000 * gaze + jitter_ms)
-  lines = List.filled_by(9, i => "active {times[i]} {i + 1}").join("; ")
+  parts = List.filled_by(9, i => "active {times[i]} {i + 1}").join(" / ")
   percents = times.filter(ms => 4_000 <= ms <= 60_000).map(ms => ms / 100).sorted()
-  readings = described(lines, List.filled(9, UsualMs(10_000)))
+  readings = described(parts, List.filled(9, UsualMs(10_000)))
   for i, reading in readings.split_text(", ").list() {
     is_slow = times[i] <= 60_000
       and if percents.size < 5 {
@@ -214,24 +209,24 @@ test "only a paragraph that was read can be returned to" (seed: u64) {
 
 test "the first screen is the first that lists a paragraph, and its top may be any of them" {
   opening = each("hidden 5", "active 5")
-  expect described("{opening}; active 30000 2 3; active 15000 4")
+  expect described("{opening} / active 30000 2 3 / active 15000 4")
     == "-, slow 15000, read 15000, slow 15000"
 }
 
 test "an idle screen can be the first or the last" {
-  expect described("active 60001 1; active 30000 2 3") == "-, slow 15000, slow 15000, -"
-  expect described("active 2000 1 2; active 60001 3") == "skimmed 1000, skimmed 1000, -, -"
+  expect described("active 60001 1 / active 30000 2 3") == "-, slow 15000, slow 15000, -"
+  expect described("active 2000 1 2 / active 60001 3") == "skimmed 1000, skimmed 1000, -, -"
 }
 
 test "the last screen is the last that lists a paragraph" {
-  expect described("active 2000 3 4; active 2000 1 2; active 5")
+  expect described("active 2000 3 4 / active 2000 1 2 / active 5")
     == "skimmed 1000, -, skimmed 1000, skimmed 1000"
 }
 
 test "below the top of the first screen, a pace is still at least 80%" {
   (ms, pace) = each((1_599, Pace.read), (1_600, Pace.slow))
-  lines = "active 0 1 2; active {ms} 2; active 2000 3 4 5 6"
-  expect measured(lines, List.filled(6, UsualMs(1_000)))[1]?.pace == pace
+  parts = "active 0 1 2 / active {ms} 2 / active 2000 3 4 5 6"
+  expect measured(parts, List.filled(6, UsualMs(1_000)))[1]?.pace == pace
 }
 
 type Few = Int where 1 <= it <= 4
@@ -264,20 +259,20 @@ test "a steady reader skims nothing and is slow at nothing, however tall the scr
 // ## Rereading
 
 test "a return is to more of a paragraph than the least that it was passed with" {
-  down = "active 9000 1; active 0 1:40 2"
-  expect described("{down}; active 0 1:10 2; active 9000 1:30")
+  down = "active 9000 1 / active 0 1:40 2"
+  expect described("{down} / active 0 1:10 2 / active 9000 1:30")
     == "read 18000 again, skimmed 0, -, -"
-  expect described("{down}; active 9000 1:40") == "slow 18000, skimmed 0, -, -"
+  expect described("{down} / active 9000 1:40") == "slow 18000, skimmed 0, -, -"
 }
 
 test "a paragraph isn't passed by a screen that lists no later one, or lists an earlier one" {
   screen = each("2:10", "1 2:10 3", "1 3", "1", "")
-  expect measured("active 9000 2; active 0 {screen}; active 9000 2", four_paragraphs)[1]
+  expect measured("active 9000 2 / active 0 {screen} / active 9000 2", four_paragraphs)[1]
     == Reading { pace: :slow, has_returned: false, ms: 18_000 }
 }
 
 test "a paragraph isn't passed by the screen on which it comes to be read" {
-  expect described("active 14000 1:40 2; active 6000 1") == "read 10000, read 10000, -, -"
+  expect described("active 14000 1:40 2 / active 6000 1") == "read 10000, read 10000, -, -"
 }
 
 fn percent_of(screen: [Sight], position: Int) -> Int {
@@ -335,8 +330,8 @@ fn given_up(readings: [Reading?]) -> List<Int> {
 }
 
 // The same, for a visit to six paragraphs that usually take two seconds each.
-fn given_up_after(seconds: Str, ending: Str = "") -> List<Int> {
-  given_up(measured("{lines_for(seconds)}{ending}", List.filled(6, UsualMs(2_000))))
+fn given_up_after(parts: Str) -> List<Int> {
+  given_up(measured(parts, List.filled(6, UsualMs(2_000))))
 }
 
 test "giving up takes three paragraphs that were read, and weren't skimmed or left idle" {
@@ -346,40 +341,40 @@ test "giving up takes three paragraphs that were read, and weren't skimmed or le
   expect given_up_after("2 2 0.799") == []
   expect given_up_after("2 2 0.5") == []
   expect given_up_after("2 70 2 0.5") == []
-  expect given_up_after("2 2", "; active 2000 1") == []
+  expect given_up_after("2 2 / active 2000 1") == []
 }
 
 test "someone who had the last paragraph on screen gave up nowhere" {
   expect given_up_after("2 2 2 2 2 0.1") == []
-  expect given_up_after("2 2 2 2 2 2", "; active 500 3") == []
-  glimpse = each("active 0 6:1", "active 90000 6", "quiet 5 6; active 5")
-  expect given_up_after("2 2 2", "; {glimpse}; active 2000 4") == []
+  expect given_up_after("2 2 2 2 2 2 / active 500 3") == []
+  glimpse = each("active 0 6:1", "active 90000 6", "quiet 5 6 / active 5")
+  expect given_up_after("2 2 2 / {glimpse} / active 2000 4") == []
 }
 
 test "a visit gives up at the middle of its last screen, or the later of two middles" {
   screen = each("6000 3 4 5", "4000 3 4", "4000 3 4 5:0 6:0", "6000 3 4:1 5", "4000 1 2 4 5")
-  expect given_up_after("2 2", "; active {screen}") == [4]
+  expect given_up_after("2 2 / active {screen}") == [4]
 }
 
 test "the last screen is the last that lists a paragraph, even if that's further up" {
-  expect given_up_after("2 2 2 2", "; active 500") == [4]
-  expect given_up_after("2 2 2 2", "; active 500 2") == [2]
-  expect given_up_after("2 2 2 2", "; active 500; hidden 0") == [4]
+  expect given_up_after("2 2 2 2 / active 500") == [4]
+  expect given_up_after("2 2 2 2 / active 500 2") == [2]
+  expect given_up_after("2 2 2 2 / active 500 / hidden 0") == [4]
 }
 
 test "a tab that's left idle at the end gave up nowhere" {
-  ending = each("active 60001 5", "quiet 5 5", "active 5 5; hidden 0", "quiet 5; active 5 5")
-  expect given_up_after("2 2 2 2", "; {ending}") == []
+  ending = each("active 60001 5", "quiet 5 5", "active 5 5 / hidden 0", "quiet 5 / active 5 5")
+  expect given_up_after("2 2 2 2 / {ending}") == []
 }
 
 test "nobody gives up at a paragraph that they left idle, even if they came back to close it" {
-  expect given_up_after("2 2 2 70", "; active 500 4") == []
-  expect given_up_after("2 2 2 70", "; active 500 3 4 5") == []
+  expect given_up_after("2 2 2 70 / active 500 4") == []
+  expect given_up_after("2 2 2 70 / active 500 3 4 5") == []
 }
 
 test "someone who comes back from a break can still give up" {
   expect given_up_after("2 2 2 70 2") == [5]
-  expect given_up_after("2 2 2 70", "; active 500 2") == [2]
+  expect given_up_after("2 2 2 70 / active 500 2") == [2]
 }
 
 const seven_paragraphs: List<UsualMs> = List.filled(7, UsualMs(4_000))

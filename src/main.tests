@@ -4,6 +4,7 @@ import tasks
 import server/scenarios {
   move_clock, power_loss, send_sigterm, set_disk_fault, start, udp_connect_to, wait, write_bytes,
 }
+import ./shorthand { report_of }
 
 with scenarios
 
@@ -428,24 +429,6 @@ fn publish_samples(names: Str) {
   expect publish(texts.join("\n\n")).starts_with("OK")
 }
 
-// The report of a visit whose parts have " / " between them. A part is a line of the report, or the
-// seconds that it gives each paragraph in turn, from the top.
-fn report_of(revision: Int, id: Str, parts: Str) -> Text {
-  var report = "scroll/1 post {revision} {id}"
-  for part in parts.split_text(" / ") {
-    if part[0].is_letter() {
-      report.add("\n{part}")
-      continue
-    }
-
-    for i, word in part.words().list() {
-      report.add("\nactive {(1_000.0 * (word.to_float() else panic("no time"))).round()} {i + 1}")
-    }
-  }
-
-  report
-}
-
 // Returns one column of a table, with spaces between its cells.
 fn column(command: Str, heading: Str, connection: Str = "author") -> Text {
   reply = ask(command, connection)
@@ -465,7 +448,7 @@ test "each reader is judged by their own pace" {
       ("3 3 3 4 4 70", "0% 0% 0% 100% 100% -", "0 0 0 0 0 0"),
     )
     publish_samples("A B C D E F")
-    forward(report_of(1, "v", seconds))
+    forward(report_of(seconds))
     expect column("SHOW post", "slow") == slow
     expect column("SHOW post", "skimmers") == skimmers
   })
@@ -476,7 +459,7 @@ test "each reader is judged by their own pace" {
 // Sends `count` visits that are alike but for their ids.
 fn send_visits(count: Int, revision: Int, seconds: Str) {
   for i in 0..count {
-    forward(report_of(revision, "{seconds.replace(" ", "-")}/{i}", seconds))
+    forward(report_of(seconds, revision, "{seconds.replace(" ", "-")}/{i}"))
   }
 }
 
@@ -543,9 +526,9 @@ test "a side has its last revision's paragraphs, and its own revisions' visits h
 test "a visit is compared by its last report, even once it's forgotten" {
   with_server(() => {
     for names in ["A B C D E F", "A B2 C D E F"] { publish_samples(names) }
-    forward(report_of(1, "v", "4 4"))
+    forward(report_of("4 4"))
     expect compared("1 2")[0] == "1 1 same 1 100% 0 - too_few"
-    for seconds in ["4 4 4 4 4 4", "4 4"] { forward(report_of(1, "v", seconds)) }
+    for seconds in ["4 4 4 4 4 4", "4 4"] { forward(report_of(seconds)) }
     expect compared("1 2")[0] == "1 1 same 1 0% 0 - too_few"
 
     move_clock(49h)
@@ -561,7 +544,7 @@ test "reports for two revisions that arrive at once each count once, on their ow
     for names in ["A B", "B A"] { publish_samples(names) }
     set_disk_fault(:slow(1s))
     _ = simulate(only: [], () => tasks.map_index(8, i => {
-      forward(report_of(1 + i % 2, "v{i / 4}", ["2", "2 6"][i / 2 % 2]), "web-{i}")
+      forward(report_of(["2", "2 6"][i / 2 % 2], revision: 1 + i % 2, id: "v{i / 4}"), "web-{i}")
     }))
 
     set_disk_fault(:ok)
@@ -634,7 +617,7 @@ fn shares_left(connection: Str = "author") -> Text {
 test "the author sees where a reader gave up" {
   with_server(() => {
     publish_samples("A B C D E F")
-    forward(report_of(1, "v", "2 2 2 2"))
+    forward(report_of("2 2 2 2"))
     expect ask("SHOW post") == """
       OK 7
       #  readers  skimmers  slow  returned  left  struggled  time  usual  verdict  rewrite  paragraph
@@ -655,20 +638,20 @@ test "the author sees where a reader gave up" {
 
 test "a visit gives up at its last screen, if it read three paragraphs and never saw the last" {
   with_server(() => {
-    (seconds, ending, left, skimmers) = each(
-      ("2 2 2", "", "3: 100%", "0 0 0 0 0 0"),
-      ("2 2 2 0.5", "", "4: 100%", "0 0 0 0 0 0"),
-      ("2 2 0.5", "", "", "0 0 1 0 0 0"),
-      ("2 2 2 2 2 0.1", "", "", "0 0 0 0 0 1"),
-      ("2 2 2 2 2 2", "\nactive 500 3", "", "0 0 0 0 0 0"),
-      ("2 2", "\nactive 6000 3 4 5", "4: 100%", "0 0 0 0 0 0"),
-      ("2 2", "\nactive 4000 3 4", "4: 100%", "0 0 0 0 0 0"),
-      ("2 2", "\nactive 4000 3 4 5:0 6:0", "4: 100%", "0 0 0 0 0 0"),
-      ("2 2 2 2", "\nactive 500", "4: 100%", "0 0 0 0 0 0"),
-      ("2 2 2 2", "\nactive 500 2", "2: 100%", "0 0 0 0 0 0"),
+    (parts, left, skimmers) = each(
+      ("2 2 2", "3: 100%", "0 0 0 0 0 0"),
+      ("2 2 2 0.5", "4: 100%", "0 0 0 0 0 0"),
+      ("2 2 0.5", "", "0 0 1 0 0 0"),
+      ("2 2 2 2 2 0.1", "", "0 0 0 0 0 1"),
+      ("2 2 2 2 2 2 / active 500 3", "", "0 0 0 0 0 0"),
+      ("2 2 / active 6000 3 4 5", "4: 100%", "0 0 0 0 0 0"),
+      ("2 2 / active 4000 3 4", "4: 100%", "0 0 0 0 0 0"),
+      ("2 2 / active 4000 3 4 5:0 6:0", "4: 100%", "0 0 0 0 0 0"),
+      ("2 2 2 2 / active 500", "4: 100%", "0 0 0 0 0 0"),
+      ("2 2 2 2 / active 500 2", "2: 100%", "0 0 0 0 0 0"),
     )
     publish_samples("A B C D E F")
-    forward(report_of(1, "v", seconds) + ending)
+    forward(report_of(parts))
     expect shares_left() == left
     expect column("SHOW post", "skimmers") == skimmers
   })
@@ -682,7 +665,7 @@ test "giving up changes no time, and nobody's pace" {
       ("4 4 4 4 0.5", 5, "1 0 0% 0% 100% 100% 0.5s", "100% 100% 100% 100% 0% -"),
     )
     publish_samples("A B C D E F")
-    forward(report_of(1, "v", seconds))
+    forward(report_of(seconds))
     expect row_of(number) == row
     expect column("SHOW post", "slow") == slow
   })
@@ -691,14 +674,14 @@ test "giving up changes no time, and nobody's pace" {
 test "a visit gives up only as its last report says, even after a restart" {
   with_server(() => {
     publish_samples("A B C D E F")
-    for seconds in ["2 2 2 0.5", "2 2 2 0.5 2", "2 2 2 0.5"] { forward(report_of(1, "v", seconds)) }
+    for seconds in ["2 2 2 0.5", "2 2 2 0.5 2", "2 2 2 0.5"] { forward(report_of(seconds)) }
     expect shares_left() == "5: 100%"
     expect row_of(4) == "0 1 - - - - 0.5s"
 
     power_loss()
     start([])
     expect shares_left("later") == "5: 100%"
-    forward(report_of(1, "v", "2 2 2 0.5 2 2"))
+    forward(report_of("2 2 2 0.5 2 2"))
     expect shares_left("later") == ""
     expect column("SHOW post", "struggled", "later") == "0% 0% 0% - 0% 0%"
   })
@@ -709,7 +692,7 @@ test "reports that arrive at once leave each visit giving up where its last one 
     publish_samples("A B C D E F")
     set_disk_fault(:slow(1s))
     _ = simulate(only: [], () => tasks.map_index(6, i => {
-      forward(report_of(1, "v{i % 2}", "2 2 2{" 2".repeat(i / 2 + i % 2)}"), "web-{i}")
+      forward(report_of("2 2 2{" 2".repeat(i / 2 + i % 2)}", id: "v{i % 2}"), "web-{i}")
     }))
 
     set_disk_fault(:ok)
@@ -744,9 +727,9 @@ test "a rewrite that readers no longer leave at has helped" {
 
 test "nothing is hard where every reader leaves the tab idle and never comes back" {
   with_server(() => {
-    ending = each("active 90000 4", "quiet 5000 4", "active 2000 4\nhidden 0")
+    ending = each("active 90000 4", "quiet 5000 4", "active 2000 4 / hidden 0")
     publish_samples("A B C D E F")
-    for i in 0..20 { forward("{report_of(1, "v{i}", "2 2 2")}\n{ending}") }
+    for i in 0..20 { forward(report_of("2 2 2 / {ending}", id: "v{i}")) }
     expect column("SHOW post", "struggled") == "0% 0% 0% - - -"
   })
 }
@@ -754,13 +737,13 @@ test "nothing is hard where every reader leaves the tab idle and never comes bac
 // Sends two reports of one visit in either order, with or without a restart between them.
 fn forward_both(a: Str, b: Str) {
   (first, second) = each((a, b), (b, a))
-  forward(report_of(1, "v", first))
+  forward(report_of(first))
   if each(false, true) {
     power_loss()
     start([])
   }
 
-  forward(report_of(1, "v", second))
+  forward(report_of(second))
 }
 
 test "a page that's hidden and closed in the same millisecond is seen to give up" {
@@ -790,7 +773,7 @@ fn publish_and_read_steadily(revision: Int, count: Size) {
     "active {if top == 0 { 60_000 } else { 10_000 }} {screen}"
   })
 
-  for i in 0..20 { forward(report_of(revision, "v{i}", lines.join(" / "))) }
+  for i in 0..20 { forward(report_of(lines.join(" / "), revision, "v{i}")) }
 }
 
 test "steady readers make nothing hard or skimmed, and an introduction neither helps nor hurts" {
@@ -817,7 +800,7 @@ test "below the top of the first screen, slow is from twice the pace, or from 22
       ("3 2 2 2 2 2", "100% 0% 0% 0% 0% 0%"),
     )
     publish_samples("A B C D E F")
-    forward(report_of(1, "v", parts))
+    forward(report_of(parts))
     expect column("SHOW post", "slow") == slow
   })
 }
@@ -830,7 +813,7 @@ test "nobody is a skimmer below the top of the last screen" {
       ("2 2 2 / active 1000 4 5", "1 1 1 0 1 0", "0 0 0 1 0 0", "5: 100%"),
     )
     publish_samples("A B C D E F")
-    forward(report_of(1, "v", parts))
+    forward(report_of(parts))
     expect column("SHOW post", "readers") == readers
     expect column("SHOW post", "skimmers") == skimmers
     expect shares_left() == left
@@ -851,7 +834,7 @@ test "reading on after a jump back is rereading, as far as the reader had passed
       ("2 2 1 / active 1000 1 / active 1000 3", "0% 0% 0% - - -", "100% 0% 0% - - -"),
     )
     publish_samples("A B C D E F")
-    forward(report_of(1, "v", parts))
+    forward(report_of(parts))
     expect column("SHOW post", "slow") == slow
     expect column("SHOW post", "returned") == returned
   })
@@ -866,7 +849,7 @@ test "going back to a paragraph is a return if under half of it had stayed on sc
     )
     publish_samples("A B C D E F")
     rest = "active 2000 2 / active 2000 4 / active 2000 5 / active 2000 6"
-    forward(report_of(1, "v", "2 2 / active 2000 2:{percent} 3 / {rest}"))
+    forward(report_of("2 2 / active 2000 2:{percent} 3 / {rest}"))
     expect row_of(2) == row
     expect column("SHOW post", "struggled") == "0% 100% 0% 0% 0% 0%"
   })
