@@ -4,6 +4,7 @@ import tasks
 import server/scenarios {
   move_clock, power_loss, send_sigterm, set_disk_fault, start, udp_connect_to, wait, write_bytes,
 }
+import /test/support/tables { Table }
 import ./shorthand { report_of }
 
 with scenarios
@@ -30,6 +31,17 @@ fn forward(datagram: Str, sender: Str = "web") {
 // Returns the lines of STATUS whose count isn't 0.
 fn outcomes(connection: Str = "author") -> Text {
   ask("STATUS", connection).lines()[1..].filter(line => not line.ends_with(" 0")).join(", ")
+}
+
+fn table_for(command: Str, connection: Str = "author") -> Table {
+  Table.of_reply(ask(command, connection))
+}
+
+fn show(connection: Str = "author") -> Table { table_for("SHOW post", connection) }
+
+// Returns one column of a reply, with spaces between its cells.
+fn column(command: Str, heading: Str, connection: Str = "author") -> Text {
+  table_for(command, connection).column(heading).join(" ")
 }
 
 test "only a change to the words makes a new revision" {
@@ -142,7 +154,10 @@ test "a tab that's hidden just as a stretch ends is idle, whichever report comes
       forward("scroll/1 post 1 v\nactive 50000 1{ending}")
     }
 
-    expect figures("SHOW post") == ["0 0 - a"]
+    expect show().has_columns("""
+      readers  skimmers  time  paragraph
+      0        0         -     a
+      """)
   })
 }
 
@@ -150,15 +165,18 @@ const eight_words_each = "{frame}\n\nEvery return pops a frame off the stack."
 
 test "a fraction or a sliver doesn't spoil a visit" {
   with_server(() => {
-    (lines, expected) = each(
-      ("active 2000 1 2:0", "1 0 2.0s Each, 0 0 - Every"),
-      ("active 2000.5 1", "1 0 2.0s Each, 0 0 - Every"),
-      ("active 2000 1:100.0000001", "1 0 2.0s Each, 0 0 - Every"),
-      ("quiet 90000 1 2:0\nactive 100 1\nactive 2000 2", "0 0 - Each, 1 0 2.0s Every"),
+    (parts, readers, times) = each(
+      ("active 2000 1 2:0", "1 0", "2.0s -"),
+      ("active 2000.5 1", "1 0", "2.0s -"),
+      ("active 2000 1:100.0000001", "1 0", "2.0s -"),
+      ("quiet 90000 1 2:0 / active 100 1 / active 2000 2", "0 1", "- 2.0s"),
     )
     _ = publish(eight_words_each)
-    forward("scroll/1 post 1 v\n{lines}")
-    expect figures("SHOW post").join(", ") == expected
+    forward(report_of(parts))
+    expect column("SHOW post", "readers") == readers
+    expect column("SHOW post", "skimmers") == "0 0"
+    expect column("SHOW post", "time") == times
+    expect column("SHOW post", "paragraph") == "Each Every"
   })
 }
 
@@ -166,8 +184,12 @@ test "a fraction is dropped before a reader is judged, or a repeat is looked for
   with_server(() => {
     _ = publish(eight_words_each)
     forward("scroll/1 post 1 v\nactive 2999.9 1:99.7 2:0.4")
-    expect figures("SHOW post") == ["1 0 3.0s Each", "0 0 - Every"]
-    expect ask("SHOW post").lines()[2].words().get(3) == "0%"  // 3000 would be slow.
+    expect show().has_columns("""
+      readers  skimmers  time  paragraph
+      1        0         3.0s  Each
+      0        0         -     Every
+      """)
+    expect show().row_has(1, "slow 0%")  // 3000 would be slow.
 
     forward("scroll/1 post 1 v\nactive 2999 1:99")
     expect outcomes() == "new_visit 1, repeated 1"
@@ -226,19 +248,14 @@ test "a paragraph keeps its history when it moves below a code block" {
     _ = publish("Alpha\n\n{code}\n\nBeta")
     forward("scroll/1 post 1 v\nactive 1000 1")
     _ = publish("{code}\n\nBeta\n\nAlpha")
-    expect figures("SHOW post")[1..] == ["0 0 - Beta", "1 0 1.0s Alpha"]
+    expect column("SHOW post", "#") == "1 2 3"
+    expect show().row_has(2, "readers 0, skimmers 0, time -, paragraph Beta")
+    expect show().row_has(3, "readers 1, skimmers 0, time 1.0s, paragraph Alpha")
   })
 }
 
 const closure = "A closure captures the variables around it by reference."
 const frame = "Each call pushes a frame on the stack."
-
-// Returns each row's readers, usual time, verdict and rewrite.
-fn verdicts(command: Str) -> List<Text> {
-  reply = ask(command)
-  rows = reply.lines()[2..].map(line => line.words().list())
-  rows.map(cells => "{cells[1]} {cells[8]} {cells[9]} {cells[10]}")
-}
 
 test "a paragraph keeps its figures when it moves to or from a heading, or that's reworded" {
   with_server(() => {
@@ -247,14 +264,29 @@ test "a paragraph keeps its figures when it moves to or from a heading, or that'
       forward("scroll/1 post 1 v{i}\nactive 500 1\nactive 6000 2\nactive 2000 3")
     }
 
-    expect verdicts("SHOW post") == ["20 1.0s fine -", "20 2.3s hard -", "20 2.0s fine -"]
+    expect show().has_columns("""
+      readers  usual  verdict  rewrite
+      20       1.0s   fine     -
+      20       2.3s   hard     -
+      20       2.0s   fine     -
+      """)
 
     expect publish("## Closures\n{frame}\n\n{closure}") == "OK 1\nrevision 2 paragraphs 3"
-    expect verdicts("SHOW post") == ["20 1.0s fine -", "20 2.0s fine -", "20 2.3s hard -"]
+    expect show().has_columns("""
+      readers  usual  verdict  rewrite
+      20       1.0s   fine     -
+      20       2.0s   fine     -
+      20       2.3s   hard     -
+      """)
 
     expect publish("## Closures\n\n{frame}\n\n{closure}") == "OK 1\nrevision 2 paragraphs 3"
     expect publish("## Captures\n{frame}\n\n{closure}") == "OK 1\nrevision 3 paragraphs 3"
-    expect verdicts("SHOW post") == ["0 1.0s too_few -", "20 2.0s fine -", "20 2.3s hard -"]
+    expect show().has_columns("""
+      readers  usual  verdict  rewrite
+      0        1.0s   too_few  -
+      20       2.0s   fine     -
+      20       2.3s   hard     -
+      """)
   })
 }
 
@@ -267,12 +299,24 @@ test "a revision that was saved with a heading and its text as one keeps its num
     }
 
     expect publish("## Closures\n{closure}\n\n{frame}") == "OK 1\nrevision 2 paragraphs 3"
-    expect figures("SHOW post") == ["0 0 - ##", "0 0 - A", "21 0 2.0s Each"]
-    reply = ask("HISTORY post 2")
-    expect reply.lines()[2..].map(line => line.words().list()[..2].join(" ")) == ["1 21", "2 0"]
+    expect show().has_columns("""
+      readers  skimmers  time  paragraph
+      0        0         -     ##
+      0        0         -     A
+      21       0         2.0s  Each
+      """)
+    expect table_for("HISTORY post 2").has_columns("""
+      since  readers
+      1      21
+      2      0
+      """)
 
     forward("scroll/1 post 1 late\nactive 6000 1\nactive 2000 2")
-    expect figures("SHOW post 1") == ["22 0 6.0s ##", "22 0 2.0s Each"]
+    expect table_for("SHOW post 1").has_columns("""
+      readers  skimmers  time  paragraph
+      22       0         6.0s  ##
+      22       0         2.0s  Each
+      """)
   })
 }
 
@@ -292,7 +336,10 @@ test "rewrapping a quote keeps its figures and its usual time" {
     for gap in ["\n> ", " "] {
       expect publish("> A closure captures{gap}its nearby variables by reference.")
         == "OK 1\nrevision 1 paragraphs 1"
-      expect verdicts("SHOW post") == ["20 2.3s hard -"]
+      expect show().has_columns("""
+        readers  usual  verdict  rewrite
+        20       2.3s   hard     -
+        """)
     }
 
     expect publish(samples["B"]) == "OK 1\nrevision 2 paragraphs 1"
@@ -352,14 +399,13 @@ test "a picture with a caption isn't hard for readers who give it its usual time
 test "adding a caption or a picture keeps the earlier wording in the history" {
   with_server(() => {
     (before, added, usual_times) = each(
-      ("![The stack](stack.png)", "\n*Figure 1: two frames*", "1 10.0s, 2 11.0s"),
-      ("Each call pushes a frame on the stack.", " ![Frames](f.png)", "1 2.0s, 2 12.0s"),
+      ("![The stack](stack.png)", "\n*Figure 1: two frames*", "10.0s 11.0s"),
+      ("Each call pushes a frame on the stack.", " ![Frames](f.png)", "2.0s 12.0s"),
     )
     _ = publish(before)
     _ = publish("{before}{added}")
-    reply = ask("HISTORY post 1")
-    rows = reply.lines()[2..].map(line => line.words().list())
-    expect rows.map(cells => "{cells[0]} {cells[8]}").join(", ") == usual_times
+    expect column("HISTORY post 1", "since") == "1 2"
+    expect column("HISTORY post 1", "usual") == usual_times
   })
 }
 
@@ -397,16 +443,13 @@ test "reports that share a change with bad ones, or race with a revision, all co
 
     set_disk_fault(:ok)
     wait(30s)
-    expect figures("SHOW post") == ["0 0 - b", "4 0 1.0s a"]
+    expect show().has_columns("""
+      readers  skimmers  time  paragraph
+      0        0         -     b
+      4        0         1.0s  a
+      """)
     expect outcomes().ends_with("unknown_paragraph 4")
   })
-}
-
-// Returns each row's readers, skimmers, time and words.
-fn figures(command: Str, connection: Str = "author") -> List<Text> {
-  reply = ask(command, connection)
-  rows = reply.lines()[2..].map(line => line.words().list())
-  rows.map(cells => "{cells[1]} {cells[2]} {cells[7]} {cells[11]}")
 }
 
 // ## Pace
@@ -427,14 +470,6 @@ const samples: Map<Text, Text> = Map.of_pairs([
 fn publish_samples(names: Str) {
   texts = names.words().map(name => samples.get(name) else panic("no such sample"))
   expect publish(texts.join("\n\n")).starts_with("OK")
-}
-
-// Returns one column of a table, with spaces between its cells.
-fn column(command: Str, heading: Str, connection: Str = "author") -> Text {
-  reply = ask(command, connection)
-  rows = reply.lines()[1..].map(line => line.words().list())
-  at = rows[0].find(heading) else panic("no such heading")
-  rows[1..].map(cells => cells[at]).join(" ")
 }
 
 test "each reader is judged by their own pace" {
@@ -463,19 +498,13 @@ fn send_visits(count: Int, revision: Int, seconds: Str) {
   }
 }
 
-// Returns COMPARE's rows, without their excerpts.
-fn compared(sides: Str, connection: Str = "author") -> List<Text> {
-  reply = ask("COMPARE post {sides}", connection)
-  reply.lines()[2..].map(line => line.words().list()[..8].join(" "))
-}
-
 test "the author sees that an edit helped a paragraph that it didn't change" {
   with_server(() => {
     publish_samples("A B C D E F")
     send_visits(20, 1, "2 6 2 6 2 2")
     publish_samples("A B2 G D C E")
     send_visits(20, 2, "4 4 4 4 4 4")
-    expect verdicts("SHOW post")[3] == "40 2.0s hard -"
+    expect show().row_has(4, "readers 40, usual 2.0s, verdict hard, rewrite -")
     expect column("SHOW post", "struggled") == "0% 0% 0% 50% 0% 0%"
 
     expected = """
@@ -504,8 +533,11 @@ test "it takes more to say that an unchanged paragraph got easier" {
     send_visits(20 - slow, 1, "2 2")
     publish_samples("A B2")
     send_visits(20, 2, "2 2")
-    expect compared("1 2")
-      == ["1 1 same 20 {share} 20 0% {effect}", "2 2 rewritten 20 {share} 20 0% helped"]
+    expect table_for("COMPARE post 1 2").has_columns("""
+      #  was  change     old_readers  old_struggled  new_readers  new_struggled  effect
+      1  1    same       20           {share}        20           0%             {effect}
+      2  2    rewritten  20           {share}        20           0%             helped
+      """)
   })
 }
 
@@ -513,27 +545,40 @@ test "a side has its last revision's paragraphs, and its own revisions' visits h
   with_server(() => {
     for names in ["A B", "A B2", "A B3", "A B"] { publish_samples(names) }
     for revision in 1..=4 { send_visits(10, revision, "2 2") }
-    rewritten = "2 2 rewritten 10 0% 10 0% too_few"
     for sides in ["1 3", "3 4"] {
-      expect compared(sides) == ["1 1 same 10 0% 10 0% too_few", rewritten]
+      expect table_for("COMPARE post {sides}").has_columns("""
+        #  was  change     old_readers  old_struggled  new_readers  new_struggled  effect
+        1  1    same       10           0%             10           0%             too_few
+        2  2    rewritten  10           0%             10           0%             too_few
+        """)
     }
 
-    expect compared("1-2 3-4") == ["1 1 same 20 0% 20 0% unclear", rewritten]
-    expect compared("1 2-4") == ["1 1 same 10 0% 30 0% too_few", "2 2 same 10 0% 10 0% too_few"]
+    expect table_for("COMPARE post 1-2 3-4").has_columns("""
+      #  was  change     old_readers  old_struggled  new_readers  new_struggled  effect
+      1  1    same       20           0%             20           0%             unclear
+      2  2    rewritten  10           0%             10           0%             too_few
+      """)
+    expect table_for("COMPARE post 1 2-4").has_columns("""
+      #  was  change  old_readers  old_struggled  new_readers  new_struggled  effect
+      1  1    same    10           0%             30           0%             too_few
+      2  2    same    10           0%             10           0%             too_few
+      """)
   })
 }
 
 test "a visit is compared by its last report, even once it's forgotten" {
   with_server(() => {
     for names in ["A B C D E F", "A B2 C D E F"] { publish_samples(names) }
+    rest = "# 1, was 1, change same, new_readers 0, new_struggled -, effect too_few"
     forward(report_of("4 4"))
-    expect compared("1 2")[0] == "1 1 same 1 100% 0 - too_few"
+    expect table_for("COMPARE post 1 2").row_has(1, "old_readers 1, old_struggled 100%, {rest}")
     for seconds in ["4 4 4 4 4 4", "4 4"] { forward(report_of(seconds)) }
-    expect compared("1 2")[0] == "1 1 same 1 0% 0 - too_few"
+    expect table_for("COMPARE post 1 2").row_has(1, "old_readers 1, old_struggled 0%, {rest}")
 
     move_clock(49h)
     wait(11m, jumps: 2)
-    expect compared("1 2", "later")[0] == "1 1 same 1 0% 0 - too_few"
+    expect table_for("COMPARE post 1 2", "later")
+      .row_has(1, "old_readers 1, old_struggled 0%, {rest}")
     forward("scroll/1 post 1 v\nactive 1")
     expect outcomes("later") == "new_visit 2, updated_visit 1, repeated 1"  // It was forgotten.
   })
@@ -549,7 +594,11 @@ test "reports for two revisions that arrive at once each count once, on their ow
 
     set_disk_fault(:ok)
     wait(30s)
-    expect compared("1 2") == ["1 2 same 2 100% 2 0% too_few", "2 1 same 2 0% 2 100% too_few"]
+    expect table_for("COMPARE post 1 2").has_columns("""
+      #  was  change  old_readers  old_struggled  new_readers  new_struggled  effect
+      1  2    same    2            100%           2            0%             too_few
+      2  1    same    2            0%             2            100%           too_few
+      """)
   })
 }
 
@@ -585,7 +634,11 @@ test "a comparison that can't be made is refused, and the connection stays open"
     }
 
     expect ask("COMPARE other 5 1").starts_with("ERR no_article ")
-    expect compared("1 2") == ["1 - added - - 0 - -", "- 1 dropped 0 - - - -"]
+    expect table_for("COMPARE post 1 2").has_columns("""
+      #  was  change   old_readers  old_struggled  new_readers  new_struggled  effect
+      1  -    added    -            -              0            -              -
+      -  1    dropped  0            -              -            -              -
+      """)
   })
 }
 
@@ -599,15 +652,10 @@ test "a side that isn't one or two revision numbers closes the connection" {
 
 // ## Giving up
 
-// Returns a paragraph's row in SHOW, from its readers to its time.
-fn row_of(number: Int, connection: Str = "author") -> Text {
-  ask("SHOW post", connection).lines()[1 + number].words().list()[1..8].join(" ")
-}
-
 // Returns the numbers of the paragraphs whose `left` isn't 0%, each with that share.
 fn shares_left(connection: Str = "author") -> Text {
   var found = List<Text>()
-  for i, share in column("SHOW post", "left", connection).words().list() {
+  for i, share in show(connection).column("left") {
     if share != "0%" and share != "-" { found.push("{i + 1}: {share}") }
   }
 
@@ -659,14 +707,15 @@ test "a visit gives up at its last screen, if it read three paragraphs and never
 
 test "giving up changes no time, and nobody's pace" {
   with_server(() => {
-    (seconds, number, row, slow) = each(
-      ("2 2 2 0.5", 4, "1 0 0% 0% 100% 100% 0.5s", "0% 0% 0% 0% - -"),
-      ("2 2 2 6", 4, "1 0 100% 0% 100% 100% 6.0s", "0% 0% 0% 100% - -"),
-      ("4 4 4 4 0.5", 5, "1 0 0% 0% 100% 100% 0.5s", "100% 100% 100% 100% 0% -"),
+    (seconds, number, time, slow) = each(
+      ("2 2 2 0.5", 4, "0.5s", "0% 0% 0% 0% - -"),
+      ("2 2 2 6", 4, "6.0s", "0% 0% 0% 100% - -"),
+      ("4 4 4 4 0.5", 5, "0.5s", "100% 100% 100% 100% 0% -"),
     )
     publish_samples("A B C D E F")
     forward(report_of(seconds))
-    expect row_of(number) == row
+    expect show().row_has(number, "readers 1, skimmers 0, time {time}")
+    expect show().row_has(number, "returned 0%, left 100%, struggled 100%")
     expect column("SHOW post", "slow") == slow
   })
 }
@@ -676,7 +725,8 @@ test "a visit gives up only as its last report says, even after a restart" {
     publish_samples("A B C D E F")
     for seconds in ["2 2 2 0.5", "2 2 2 0.5 2", "2 2 2 0.5"] { forward(report_of(seconds)) }
     expect shares_left() == "5: 100%"
-    expect row_of(4) == "0 1 - - - - 0.5s"
+    expect show()
+      .row_has(4, "readers 0, skimmers 1, slow -, returned -, left -, struggled -, time 0.5s")
 
     power_loss()
     start([])
@@ -705,12 +755,17 @@ test "a paragraph that half of its readers leave at is hard, until an edit keeps
   with_server(() => {
     publish_samples("A B C D E F")
     for seconds in ["2 2 2 2", "2 2 2 2 2 2"] { send_visits(10, 1, seconds) }
-    expect verdicts("SHOW post")[3] == "20 2.0s hard -" and shares_left() == "4: 50%"
+    expect show().row_has(4, "readers 20, usual 2.0s, verdict hard, rewrite -")
+    expect shares_left() == "4: 50%"
 
     publish_samples("A B2 C D E F")
     send_visits(20, 2, "2 2 2 2 2 2")
-    expect compared("1 2")[3] == "4 4 same 20 50% 20 0% helped"
-    expect verdicts("SHOW post")[3] == "40 2.0s fine -" and shares_left() == "4: 25%"
+    expect table_for("COMPARE post 1 2")
+      .row_has(4, "# 4, was 4, change same, old_readers 20, old_struggled 50%")
+    expect table_for("COMPARE post 1 2")
+      .row_has(4, "new_readers 20, new_struggled 0%, effect helped")
+    expect show().row_has(4, "readers 40, usual 2.0s, verdict fine, rewrite -")
+    expect shares_left() == "4: 25%"
   })
 }
 
@@ -721,7 +776,11 @@ test "a rewrite that readers no longer leave at has helped" {
     publish_samples("A C D B2 E")
     send_visits(20, 2, "2 2 2 2 2")
     expect column("HISTORY post 4", "left") == "100% 0%"
-    expect verdicts("HISTORY post 4") == ["20 2.0s hard -", "20 2.0s fine helped"]
+    expect table_for("HISTORY post 4").has_columns("""
+      readers  usual  verdict  rewrite
+      20       2.0s   hard     -
+      20       2.0s   fine     helped
+      """)
   })
 }
 
@@ -750,7 +809,10 @@ test "a page that's hidden and closed in the same millisecond is seen to give up
   with_server(() => {
     publish_samples("A B C D E F")
     forward_both("2 2 2 / quiet 2000 4 / hidden 0", "2 2 2 2")
-    expect row_of(4, "later") == "1 0 0% 0% 100% 100% 2.0s"
+    expect show("later").row_has(
+      4,
+      "readers 1, skimmers 0, slow 0%, returned 0%, left 100%, struggled 100%, time 2.0s",
+    )
   })
 }
 
@@ -758,7 +820,8 @@ test "of two reports that differ only by a final hidden 0, the one that has it s
   with_server(() => {
     publish_samples("A B C D E F")
     forward_both("2 2 2 2 / hidden 0", "2 2 2 2")
-    expect row_of(4, "later") == "0 0 - - - - -"
+    expect show("later")
+      .row_has(4, "readers 0, skimmers 0, slow -, returned -, left -, struggled -, time -")
   })
 }
 
@@ -781,8 +844,12 @@ test "steady readers make nothing hard or skimmed, and an introduction neither h
     publish_and_read_steadily(1, count: 20)
     expect column("SHOW post", "verdict") == "{"fine ".repeat(18)}too_few too_few"
     expect column("SHOW post", "slow") == "{"0% ".repeat(18)}- -"
-    expect row_of(6) == "20 0 0% 0% 0% 0% 18.3s"
-    for number in [19, 20] { expect row_of(number) == "0 0 - - - - -" }
+    expect show()
+      .row_has(6, "readers 20, skimmers 0, slow 0%, returned 0%, left 0%, struggled 0%, time 18.3s")
+    for number in [19, 20] {
+      expect show()
+        .row_has(number, "readers 0, skimmers 0, slow -, returned -, left -, struggled -, time -")
+    }
 
     publish_and_read_steadily(2, count: 23)
     expect column("COMPARE post 1 2", "effect") == "- - - {"unclear ".repeat(18)}too_few too_few"
@@ -842,15 +909,15 @@ test "reading on after a jump back is rereading, as far as the reader had passed
 
 test "going back to a paragraph is a return if under half of it had stayed on screen" {
   with_server(() => {
-    (percent, row) = each(
-      (1, "1 0 0% 100% 0% 100% 4.0s"),
-      (49, "1 0 0% 100% 0% 100% 4.7s"),
-      (50, "1 0 100% 0% 0% 100% 4.7s"),
+    (percent, cells) = each(
+      (1, "slow 0%, returned 100%, time 4.0s"),
+      (49, "slow 0%, returned 100%, time 4.7s"),
+      (50, "slow 100%, returned 0%, time 4.7s"),
     )
     publish_samples("A B C D E F")
     rest = "active 2000 2 / active 2000 4 / active 2000 5 / active 2000 6"
     forward(report_of("2 2 / active 2000 2:{percent} 3 / {rest}"))
-    expect row_of(2) == row
+    expect show().row_has(2, "readers 1, skimmers 0, left 0%, {cells}")
     expect column("SHOW post", "struggled") == "0% 100% 0% 0% 0% 0%"
   })
 }
@@ -878,31 +945,34 @@ fn share_of_readers(count: Int, looks: [Look]) -> Text {
 
 fn count_readers(looks: [Look]) -> Int { looks.count(look => look.ms >= 400 or look.has_left) }
 
-fn expected_figures(word: Str, revisions: [List<Str>], pages: [Page]) -> Text {
+const figure_headings: List<Text> = ["readers", "skimmers", "left", "time", "paragraph"]
+
+fn expected_figures(word: Str, revisions: [List<Str>], pages: [Page]) -> List<Text> {
   looks = pages.filter_map(page => page.look_at(word, revisions))
   readers = count_readers(looks)
-  average = if looks.is_empty() {
+  left = share_of_readers(looks.count(look => look.has_left), looks)
+  time = if looks.is_empty() {
     "-"
   } else {
     "{(F64(looks.sum(look => look.ms) / looks.size) / 1_000.0).to_fixed(1)}s"
   }
 
-  "{readers} {looks.size - readers} {average} {word}"
-}
-
-fn expected_left(word: Str, revisions: [List<Str>], pages: [Page]) -> Text {
-  looks = pages.filter_map(page => page.look_at(word, revisions))
-  share_of_readers(looks.count(look => look.has_left), looks)
+  ["{readers}", "{looks.size - readers}", left, time, word]
 }
 
 // A word's readers and the share who struggled, among the pages that showed a side's revisions.
-fn expected_heads(word: Str, side: (Int, Int), revisions: [List<Str>], pages: [Page]) -> Text {
-  if not revisions[side.1 - 1].has(word) { return "- -" }
+fn expected_heads(
+  word: Str,
+  side: (Int, Int),
+  revisions: [List<Str>],
+  pages: [Page],
+) -> List<Text> {
+  if not revisions[side.1 - 1].has(word) { return ["-", "-"] }
   looks = pages
     .filter(page => side.0 <= page.revision <= side.1)
     .filter_map(page => page.look_at(word, revisions))
   struggled = looks.count(look => look.ms >= 1_500 or look.has_left)
-  "{count_readers(looks)} {share_of_readers(struggled, looks)}"
+  ["{count_readers(looks)}", share_of_readers(struggled, looks)]
 }
 
 // Splits the revisions after `last_old`, and checks the figures that COMPARE gives the two sides.
@@ -910,9 +980,9 @@ fn check_comparison(last_old: Int, revisions: [List<Str>], pages: [Page], author
   sides = [(1, last_old), (last_old + 1, revisions.size)]
   newest = revisions[revisions.size - 1]
   words = newest + revisions[last_old - 1].filter(word => not newest.has(word))
-  rows = compared(sides.map(side => "{side.0}-{side.1}").join(" "), author)
-  expect rows.map(row => row.words().list()[3..7].join(" "))
-    == words.map(word => sides.map(side => expected_heads(word, side, revisions, pages)).join(" "))
+  found = table_for("COMPARE post 1-{last_old} {last_old + 1}-{revisions.size}", author)
+  expect found.only(["old_readers", "old_struggled", "new_readers", "new_struggled"]).rows
+    == words.map(word => sides.flat_map(side => expected_heads(word, side, revisions, pages)))
 }
 
 // The reader goes on to the next paragraph, or leaves the tab idle at the one that they're on.
@@ -958,10 +1028,9 @@ test "the tables agree with a plain list through moves, repeats and power cuts" 
 
       number = 1 + rng.below(revisions.size)
       expected = revisions[number - 1].map(word => expected_figures(word, revisions, pages))
-      expect figures("SHOW post {number}", author) == expected
-      expect figures("HISTORY post 2 {number}", author) == expected[1..2]
-      expect column("SHOW post {number}", "left", author)
-        == revisions[number - 1].map(word => expected_left(word, revisions, pages)).join(" ")
+      expect table_for("SHOW post {number}", author).only(figure_headings).rows == expected
+      expect table_for("HISTORY post 2 {number}", author).only(figure_headings).rows
+        == expected[1..2]
       if number < revisions.size { check_comparison(number, revisions, pages, author) }
     }
   })

@@ -6,6 +6,7 @@ import net
 import settings
 import tasks
 import ./support/collector { ask, start }
+import ./support/tables { Table }
 
 fn publish(port: net.Port, slug: Str, markdown: Str) {
   reply = ask(port, "PUBLISH {slug} {markdown.size}\n{markdown}")
@@ -90,8 +91,8 @@ fn try_flood(
   flood(web)
 
   // Each visit skims the first paragraph.
-  top_row = ask(port, "SHOW post").lines()[2].words().list()
-  if (top_row[2].to_int() else 0) < min_visits { panic("too few visits were counted: {top_row}") }
+  visits = Table.of_reply(ask(port, "SHOW post")).cell(1, "skimmers")
+  if (visits.to_int() else 0) < min_visits { panic("too few visits were counted: {visits}") }
   for first_word in [0, 100_000] { publish(port, "other", costliest_article(first_word)) }
   if exec.stop(server, :term, 10s) is not :exited(0) { panic("it didn't stop cleanly") }
 }

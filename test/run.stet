@@ -4,6 +4,7 @@ import exec
 import net
 import settings
 import ./support/collector { ask, expect_reply, start }
+import ./support/tables { Table }
 
 const max_datagram_size = 65_507
 
@@ -88,11 +89,13 @@ fn main() {
 
   shown = ask(port, "SHOW post")
   if shown.lines().size != 1_002 { panic("SHOW should have a row for each paragraph") }
-  if shown.lines()[8].words().list()[..3] != ["7", "1000", "1"] { panic("the tally is wrong") }
+  if not Table.of_reply(shown).row_has(7, "# 7, readers 1000, skimmers 1") {
+    panic("the tally is wrong")
+  }
 
   compared = ask(port, "COMPARE post 1 2")
   if compared.count(" rewritten ") != 1_000 { panic("COMPARE should match each paragraph") }
-  if compared.lines()[8].words().list()[5] != "1000" { panic("the headcount is wrong") }
+  if not Table.of_reply(compared).row_has(7, "new_readers 1000") { panic("the headcount is wrong") }
 
   _ = exec.stop(server, :kill, 10s)
   restarted = start(port)
