@@ -22,10 +22,35 @@ fn publish(markdown: Str, connection: Str = "author") -> Text {
   ask("PUBLISH post {markdown.size}\n{markdown}", connection)
 }
 
+// Each of these usually takes 2.0s.
+const samples: Map<Text, Text> = Map.of_pairs([
+  ("A", "Each call pushes a frame on the stack."),
+  ("B", "A closure captures its nearby variables by reference."),
+  ("B2", "A closure borrows its nearby variables by reference."),
+  ("B3", "A closure borrows nearby variables until it ends."),
+  ("C", "Every value has exactly one owner at once."),
+  ("D", "Traits describe behavior that many types can share."),
+  ("E", "Macros expand into code before the compiler runs."),
+  ("F", "Tests live beside the modules that they check."),
+  ("G", "Cargo fetches and builds all of your dependencies."),
+])
+
+// Returns the Markdown for some samples, such as "A B".
+fn article_of(names: Str) -> Text { names.words().map(name => samples[name]).join("\n\n") }
+
+fn publish_samples(names: Str) { expect publish(article_of(names)).starts_with("OK") }
+
 // Sends a datagram, as the web server would, and checks that nothing comes back.
 fn forward(datagram: Str, sender: Str = "web") {
   udp_connect_to(sender, 8091)
   expect write_bytes(sender, datagram, 100ms).bytes().is_empty()
+}
+
+// Sends `count` visits that are alike but for their ids. `parts` is as in `report_of`.
+fn send_visits(count: Int, parts: Str, revision: Int = 1) {
+  for i in 0..count {
+    forward(report_of(parts, revision, "{parts.replace(" ", "-")}/{i}"))
+  }
 }
 
 // Returns the lines of STATUS whose count isn't 0.
@@ -42,6 +67,16 @@ fn show(connection: Str = "author") -> Table { table_for("SHOW post", connection
 // Returns one column of a reply, with spaces between its cells.
 fn column(command: Str, heading: Str, connection: Str = "author") -> Text {
   table_for(command, connection).column(heading).join(" ")
+}
+
+// Returns the numbers of the paragraphs whose `left` isn't 0%, each with that share.
+fn shares_left(connection: Str = "author") -> Text {
+  var found = List<Text>()
+  for i, share in show(connection).column("left") {
+    if share != "0%" and share != "-" { found.push("{i + 1}: {share}") }
+  }
+
+  found.join(", ")
 }
 
 test "only a change to the words makes a new revision" {
@@ -161,8 +196,6 @@ test "a tab that's hidden just as a stretch ends is idle, whichever report comes
   })
 }
 
-const eight_words_each = "{frame}\n\nEvery return pops a frame off the stack."
-
 test "a fraction or a sliver doesn't spoil a visit" {
   with_server(() => {
     (parts, readers, times) = each(
@@ -171,7 +204,7 @@ test "a fraction or a sliver doesn't spoil a visit" {
       ("active 2000 1:100.0000001", "1 0", "2.0s -"),
       ("quiet 90000 1 2:0 / active 100 1 / active 2000 2", "0 1", "- 2.0s"),
     )
-    _ = publish(eight_words_each)
+    publish_samples("A C")
     forward(report_of(parts))
     expect column("SHOW post", "readers") == readers
     expect column("SHOW post", "skimmers") == "0 0"
@@ -182,7 +215,7 @@ test "a fraction or a sliver doesn't spoil a visit" {
 
 test "a fraction is dropped before a reader is judged, or a repeat is looked for" {
   with_server(() => {
-    _ = publish(eight_words_each)
+    publish_samples("A C")
     forward("scroll/1 post 1 v\nactive 2999.9 1:99.7 2:0.4")
     expect show().has_columns("""
       readers  skimmers  time  paragraph
@@ -254,38 +287,32 @@ test "a paragraph keeps its history when it moves below a code block" {
   })
 }
 
-const closure = "A closure captures the variables around it by reference."
-const frame = "Each call pushes a frame on the stack."
-
 test "a paragraph keeps its figures when it moves to or from a heading, or that's reworded" {
   with_server(() => {
-    expect publish("## Closures\n{closure}\n\n{frame}") == "OK 1\nrevision 1 paragraphs 3"
-    for i in 0..20 {
-      forward("scroll/1 post 1 v{i}\nactive 500 1\nactive 6000 2\nactive 2000 3")
-    }
-
+    expect publish("## Closures\n{article_of("B A")}") == "OK 1\nrevision 1 paragraphs 3"
+    send_visits(20, "0.5 6 2")
     expect show().has_columns("""
-      readers  usual  verdict  rewrite
-      20       1.0s   fine     -
-      20       2.3s   hard     -
-      20       2.0s   fine     -
+      readers  usual  verdict  rewrite  paragraph
+      20       1.0s   fine     -        ##
+      20       2.0s   hard     -        A
+      20       2.0s   fine     -        Each
       """)
 
-    expect publish("## Closures\n{frame}\n\n{closure}") == "OK 1\nrevision 2 paragraphs 3"
+    expect publish("## Closures\n{article_of("A B")}") == "OK 1\nrevision 2 paragraphs 3"
     expect show().has_columns("""
-      readers  usual  verdict  rewrite
-      20       1.0s   fine     -
-      20       2.0s   fine     -
-      20       2.3s   hard     -
+      readers  usual  verdict  rewrite  paragraph
+      20       1.0s   fine     -        ##
+      20       2.0s   fine     -        Each
+      20       2.0s   hard     -        A
       """)
 
-    expect publish("## Closures\n\n{frame}\n\n{closure}") == "OK 1\nrevision 2 paragraphs 3"
-    expect publish("## Captures\n{frame}\n\n{closure}") == "OK 1\nrevision 3 paragraphs 3"
+    expect publish("## Closures\n\n{article_of("A B")}") == "OK 1\nrevision 2 paragraphs 3"
+    expect publish("## Captures\n{article_of("A B")}") == "OK 1\nrevision 3 paragraphs 3"
     expect show().has_columns("""
-      readers  usual  verdict  rewrite
-      0        1.0s   too_few  -
-      20       2.0s   fine     -
-      20       2.3s   hard     -
+      readers  usual  verdict  rewrite  paragraph
+      0        1.0s   too_few  -        ##
+      20       2.0s   fine     -        Each
+      20       2.0s   hard     -        A
       """)
   })
 }
@@ -293,12 +320,10 @@ test "a paragraph keeps its figures when it moves to or from a heading, or that'
 test "a revision that was saved with a heading and its text as one keeps its numbers" {
   with_server(() => {
     // This saves just what an earlier build did for the text that's published below.
-    _ = publish("## Closures {closure}\n\n{frame}")
-    for i in 0..21 {
-      forward("scroll/1 post 1 v{i}\nactive 6000 1\nactive 2000 2")
-    }
+    _ = publish("## Closures {article_of("B A")}")
+    send_visits(21, "6 2")
 
-    expect publish("## Closures\n{closure}\n\n{frame}") == "OK 1\nrevision 2 paragraphs 3"
+    expect publish("## Closures\n{article_of("B A")}") == "OK 1\nrevision 2 paragraphs 3"
     expect show().has_columns("""
       readers  skimmers  time  paragraph
       0        0         -     ##
@@ -311,7 +336,7 @@ test "a revision that was saved with a heading and its text as one keeps its num
       2      0
       """)
 
-    forward("scroll/1 post 1 late\nactive 6000 1\nactive 2000 2")
+    forward(report_of("6 2", id: "late"))
     expect table_for("SHOW post 1").has_columns("""
       readers  skimmers  time  paragraph
       22       0         6.0s  ##
@@ -332,7 +357,7 @@ test "making or unmaking a heading is an edit where it changes the paragraphs" {
 test "rewrapping a quote keeps its figures and its usual time" {
   with_server(() => {
     _ = publish("> A closure captures its nearby\n> variables by reference.")
-    send_visits(20, 1, "6")
+    send_visits(20, "6")
     for gap in ["\n> ", " "] {
       expect publish("> A closure captures{gap}its nearby variables by reference.")
         == "OK 1\nrevision 1 paragraphs 1"
@@ -342,7 +367,7 @@ test "rewrapping a quote keeps its figures and its usual time" {
         """)
     }
 
-    expect publish(samples["B"]) == "OK 1\nrevision 2 paragraphs 1"
+    expect publish(article_of("B")) == "OK 1\nrevision 2 paragraphs 1"
   })
 }
 
@@ -362,17 +387,14 @@ test "only what has been published can be shown" {
 test "the author sees that a rewrite helped" {
   with_server(() => {
     _ = publish("Monads compose effectful computations.")
-    for i in 0..20 {
-      forward("scroll/1 post 1 v{i}\nactive {if i < 12 { 2_000 } else { 1_000 }} 1")
-    }
+    send_visits(12, "2")
+    send_visits(8, "1")
 
     _ = publish("Hello.\n\nMonads chain computations.")
     expect ask("SHOW post").contains("too_few  too_few  Monads chain")
 
-    for i in 0..20 {
-      forward("scroll/1 post 2 w{i}\nactive {if i < 2 { 2_000 } else { 1_000 }} 2")
-    }
-
+    send_visits(2, "active 2000 2", revision: 2)
+    send_visits(18, "active 1000 2", revision: 2)
     expect ask("SHOW post").contains("fine     helped   Monads chain")
     expect ask("HISTORY post 2") == """
       OK 3
@@ -387,7 +409,7 @@ test "the author sees that a rewrite helped" {
 test "a picture with a caption isn't hard for readers who give it its usual time" {
   with_server(() => {
     _ = publish("![The stack](stack.png)\n*Figure 1: two frames*")
-    for i in 0..20 { forward("scroll/1 post 1 v{i}\nactive 11000 1") }
+    send_visits(20, "11")
     expect ask("SHOW post") == """
       OK 2
       #  readers  skimmers  slow  returned  left  struggled   time  usual  verdict  rewrite  paragraph
@@ -454,24 +476,6 @@ test "reports that share a change with bad ones, or race with a revision, all co
 
 // ## Pace
 
-// Each of these usually takes 2.0s.
-const samples: Map<Text, Text> = Map.of_pairs([
-  ("A", frame),
-  ("B", "A closure captures its nearby variables by reference."),
-  ("B2", "A closure borrows its nearby variables by reference."),
-  ("B3", "A closure borrows nearby variables until it ends."),
-  ("C", "Every value has exactly one owner at once."),
-  ("D", "Traits describe behavior that many types can share."),
-  ("E", "Macros expand into code before the compiler runs."),
-  ("F", "Tests live beside the modules that they check."),
-  ("G", "Cargo fetches and builds all of your dependencies."),
-])
-
-fn publish_samples(names: Str) {
-  texts = names.words().map(name => samples.get(name) else panic("no such sample"))
-  expect publish(texts.join("\n\n")).starts_with("OK")
-}
-
 test "each reader is judged by their own pace" {
   with_server(() => {
     (seconds, slow, skimmers) = each(
@@ -491,19 +495,12 @@ test "each reader is judged by their own pace" {
 
 // ## Comparing revisions
 
-// Sends `count` visits that are alike but for their ids.
-fn send_visits(count: Int, revision: Int, seconds: Str) {
-  for i in 0..count {
-    forward(report_of(seconds, revision, "{seconds.replace(" ", "-")}/{i}"))
-  }
-}
-
 test "the author sees that an edit helped a paragraph that it didn't change" {
   with_server(() => {
     publish_samples("A B C D E F")
-    send_visits(20, 1, "2 6 2 6 2 2")
+    send_visits(20, "2 6 2 6 2 2")
     publish_samples("A B2 G D C E")
-    send_visits(20, 2, "4 4 4 4 4 4")
+    send_visits(20, "4 4 4 4 4 4", revision: 2)
     expect show().row_has(4, "readers 40, usual 2.0s, verdict hard, rewrite -")
     expect column("SHOW post", "struggled") == "0% 0% 0% 50% 0% 0%"
 
@@ -529,10 +526,10 @@ test "it takes more to say that an unchanged paragraph got easier" {
   with_server(() => {
     (slow, share, effect) = each((7, "35%", "unclear"), (8, "40%", "helped"))
     publish_samples("A B")
-    send_visits(slow, 1, "6 6")
-    send_visits(20 - slow, 1, "2 2")
+    send_visits(slow, "6 6")
+    send_visits(20 - slow, "2 2")
     publish_samples("A B2")
-    send_visits(20, 2, "2 2")
+    send_visits(20, "2 2", revision: 2)
     expect table_for("COMPARE post 1 2").has_columns("""
       #  was  change     old_readers  old_struggled  new_readers  new_struggled  effect
       1  1    same       20           {share}        20           0%             {effect}
@@ -544,7 +541,7 @@ test "it takes more to say that an unchanged paragraph got easier" {
 test "a side has its last revision's paragraphs, and its own revisions' visits however late" {
   with_server(() => {
     for names in ["A B", "A B2", "A B3", "A B"] { publish_samples(names) }
-    for revision in 1..=4 { send_visits(10, revision, "2 2") }
+    for revision in 1..=4 { send_visits(10, "2 2", revision) }
     for sides in ["1 3", "3 4"] {
       expect table_for("COMPARE post {sides}").has_columns("""
         #  was  change     old_readers  old_struggled  new_readers  new_struggled  effect
@@ -652,16 +649,6 @@ test "a side that isn't one or two revision numbers closes the connection" {
 
 // ## Giving up
 
-// Returns the numbers of the paragraphs whose `left` isn't 0%, each with that share.
-fn shares_left(connection: Str = "author") -> Text {
-  var found = List<Text>()
-  for i, share in show(connection).column("left") {
-    if share != "0%" and share != "-" { found.push("{i + 1}: {share}") }
-  }
-
-  found.join(", ")
-}
-
 test "the author sees where a reader gave up" {
   with_server(() => {
     publish_samples("A B C D E F")
@@ -754,12 +741,12 @@ test "reports that arrive at once leave each visit giving up where its last one 
 test "a paragraph that half of its readers leave at is hard, until an edit keeps them" {
   with_server(() => {
     publish_samples("A B C D E F")
-    for seconds in ["2 2 2 2", "2 2 2 2 2 2"] { send_visits(10, 1, seconds) }
+    for seconds in ["2 2 2 2", "2 2 2 2 2 2"] { send_visits(10, seconds) }
     expect show().row_has(4, "readers 20, usual 2.0s, verdict hard, rewrite -")
     expect shares_left() == "4: 50%"
 
     publish_samples("A B2 C D E F")
-    send_visits(20, 2, "2 2 2 2 2 2")
+    send_visits(20, "2 2 2 2 2 2", revision: 2)
     expect table_for("COMPARE post 1 2")
       .row_has(4, "# 4, was 4, change same, old_readers 20, old_struggled 50%")
     expect table_for("COMPARE post 1 2")
@@ -772,9 +759,9 @@ test "a paragraph that half of its readers leave at is hard, until an edit keeps
 test "a rewrite that readers no longer leave at has helped" {
   with_server(() => {
     publish_samples("A C D B E")
-    send_visits(20, 1, "2 2 2 0.5")
+    send_visits(20, "2 2 2 0.5")
     publish_samples("A C D B2 E")
-    send_visits(20, 2, "2 2 2 2 2")
+    send_visits(20, "2 2 2 2 2", revision: 2)
     expect column("HISTORY post 4", "left") == "100% 0%"
     expect table_for("HISTORY post 4").has_columns("""
       readers  usual  verdict  rewrite
@@ -788,7 +775,7 @@ test "nothing is hard where every reader leaves the tab idle and never comes bac
   with_server(() => {
     ending = each("active 90000 4", "quiet 5000 4", "active 2000 4 / hidden 0")
     publish_samples("A B C D E F")
-    for i in 0..20 { forward(report_of("2 2 2 / {ending}", id: "v{i}")) }
+    send_visits(20, "2 2 2 / {ending}")
     expect column("SHOW post", "struggled") == "0% 0% 0% - - -"
   })
 }
