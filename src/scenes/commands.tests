@@ -1,7 +1,7 @@
 // The author's commands: what's accepted, what's refused, and what a reply promises.
 import tasks
 import server/scenarios { power_loss, set_disk_fault, start, write_bytes }
-import /src/main { ask, publish, with_server }
+import /src/main { ask, forward, outcomes, publish, with_server }
 
 with scenarios
 
@@ -26,6 +26,25 @@ test "a line that isn't a command closes the connection, and the lines after it 
     expect reply.is_closed()
     expect publish("b") == "OK 1\nrevision 1 paragraphs 1"
     expect write_bytes("author", "QUIT\n", 1s).is_closed()
+  })
+}
+
+test "blank lines are passed over, a line may end in CR LF, and a command is in capitals" {
+  with_server(() => {
+    reply = write_bytes("author", "\r\n  \r\nARTICLES\r\narticles\r\nSTATUS\r\n", 1s)
+    expect reply.bytes()
+      == "OK 0\nERR unknown_command the command or one of its arguments isn't valid\n"
+    expect reply.is_closed()
+  })
+}
+
+test "an article's name may have 200 characters, and a visit's id 64" {
+  with_server(() => {
+    name = "n".repeat(200)
+    expect ask("PUBLISH {name} 1\na") == "OK 1\nrevision 1 paragraphs 1"
+    forward("scroll/1 {name} 1 {"v".repeat(64)}\nactive 1000 1")
+    expect outcomes() == "new_visit 1"
+    expect ask("PUBLISH {name}n 1\na").starts_with("ERR unknown_command ")
   })
 }
 

@@ -1,7 +1,8 @@
 // What counts as an edit, and how a paragraph's figures follow it from one revision to the next.
 import server/scenarios
 import /src/main {
-  article_of, ask, column, forward, publish, send_visits, show, table_for, with_server,
+  article_of, ask, column, forward, publish, publish_samples, send_visits, show, table_for,
+  with_server,
 }
 import /src/shorthand { report_of }
 
@@ -47,6 +48,18 @@ test "rewrapping a quote keeps its figures and its usual time" {
     }
 
     expect publish(article_of("B")) == "OK 1\nrevision 2 paragraphs 1"
+  })
+}
+
+test "indenting code or changing its fence is no edit, and prose is no rewrite of code" {
+  with_server(() => {
+    _ = publish("```python\nif done:\n    return total\n```")
+    send_visits(20, "active 5000 1")
+    expect publish("~~~ruby\nif done:\nreturn total\n~~~") == "OK 1\nrevision 1 paragraphs 1"
+    expect show().row_has(1, "readers 20, usual 2.0s, verdict hard")
+
+    expect publish("if done: return total") == "OK 1\nrevision 2 paragraphs 1"
+    expect column("COMPARE post 1 2", "change") == "added dropped"
   })
 }
 
@@ -165,6 +178,20 @@ test "the author sees that a rewrite helped" {
           2       20         0   10%        0%    0%        10%  1.1s   1.0s  fine     helped   Monads chain computations.
       """
     expect ask("HISTORY post 1 1").starts_with("OK 2\n")
+  })
+}
+
+test "the author sees that a rewrite hurt" {
+  with_server(() => {
+    publish_samples("B")
+    send_visits(20, "active 2000 1")
+    publish_samples("B2")
+    send_visits(20, "active 6000 1", revision: 2)
+    expect show().row_has(1, "readers 20, verdict hard, rewrite hurt")
+    expect table_for("COMPARE post 1 2").has_columns("""
+      #  was  change     old_readers  old_struggled  new_readers  new_struggled  effect
+      1  1    rewritten  20           0%             20           100%           hurt
+      """)
   })
 }
 

@@ -24,6 +24,15 @@ test "each reader is judged by their own pace" {
   })
 }
 
+test "a paragraph is skimmed if most of twenty visitors skim it" {
+  with_server(() => {
+    publish_samples("A")
+    send_visits(11, "active 500 1")
+    send_visits(9, "active 2000 1")
+    expect show().row_has(1, "readers 9, skimmers 11, time 1.2s, verdict skimmed")
+  })
+}
+
 test "a picture with a caption isn't hard for readers who give it its usual time" {
   with_server(() => {
     _ = publish("![The stack](stack.png)\n*Figure 1: two frames*")

@@ -1,7 +1,9 @@
 // Taking in reports: which of them count, however they arrive and whatever fails.
 import tasks
 import server/scenarios { move_clock, power_loss, send_sigterm, set_disk_fault, start, wait }
-import /src/main { ask, column, forward, outcomes, publish, publish_samples, show, with_server }
+import /src/main {
+  article_of, ask, column, forward, outcomes, publish, publish_samples, show, with_server,
+}
 import /src/shorthand { report_of }
 
 with scenarios
@@ -56,6 +58,20 @@ test "a fraction is dropped before a reader is judged, or a repeat is looked for
 
     forward("scroll/1 post 1 v\nactive 2999 1:99")
     expect outcomes() == "new_visit 1, repeated 1"
+  })
+}
+
+test "the same id is another visit for each revision, and for each article" {
+  with_server(() => {
+    for names in ["A B", "B A"] { publish_samples(names) }
+    _ = ask("PUBLISH other {article_of("A B").size}\n{article_of("A B")}")
+    for page in ["post 1", "post 2", "other 1"] {
+      forward("scroll/1 {page} v\nactive 2000 1\nactive 2000 2")
+    }
+
+    expect outcomes() == "new_visit 3"
+    expect column("SHOW post", "readers") == "2 2"
+    expect column("SHOW other", "readers") == "1 1"
   })
 }
 

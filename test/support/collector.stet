@@ -3,21 +3,26 @@ import exec
 import net
 import tasks
 
+// Returns the collector's command line.
+pub fn command(arguments: [Text]) -> exec.Command {
+  exec.any_program(Env.get("PROGRAM") else panic("PROGRAM isn't set"), arguments)
+}
+
+// The same number serves for both ports, since one is UDP and the other TCP.
+pub fn arguments_for(port: net.Port, folder: Str) -> List<Text> {
+  ["--reports", "127.0.0.1:{port}", "--author-port", "{port}", "--data", folder]
+}
+
 pub fn start(port: net.Port, folder: Str = "data", settings: List<exec.EnvVar> = []) -> exec.Child {
-  program = Env.get("PROGRAM") else panic("PROGRAM isn't set")
-  arguments: List<Text> = [
-    "--reports",
-    "127.0.0.1:{port}",
-    "--author-port",
-    "{port}",
-    "--data",
-    folder,
-  ]
   options = exec.Start { output: :pipe, error: :inherit, settings }
-  :started(server) = exec.start(exec.any_program(program, arguments), options)
+  :started(server) = exec.start(command(arguments_for(port, folder)), options)
     else panic("the collector didn't start")
   if Exec.stream(server, :output)?.next() is none { panic("the collector isn't ready") }
   server
+}
+
+pub fn stop(take server: exec.Child) {
+  if exec.stop(server, :term, 10s) is not :exited(0) { panic("it didn't stop cleanly") }
 }
 
 pub fn ask(port: net.Port, command: Str) -> Text {
