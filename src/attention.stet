@@ -1,6 +1,7 @@
 // Works out from one visit's stretches how the reader took each paragraph.
 part specs/attention, specs/breaks, specs/leaving, specs/pace, specs/rereading
 
+import server/store
 import ./names { max_paragraphs, Position }
 import ./paragraphs { UsualMs }
 import ./report { Ms, Percent, Sight, Stretch }
@@ -10,7 +11,7 @@ const max_pause_ms = 60_000
 // These are percentages of a paragraph's usual reading time.
 const min_read_percent = 40
 const fixed_slow_percent = 150  // This and the next are for a reader whose own pace isn't known.
-const fixed_head_start_slow_percent = 225
+const fixed_first_screen_slow_percent = 225
 const min_pace_percent = 80
 const min_return_percent = 25
 
@@ -22,11 +23,14 @@ const min_return_ms = 1_000  // Less than this is only scrolling past.
 // With less than this left at the top of the screen, the reader has moved on from a paragraph.
 const min_current_percent = 50
 
-pub type Pace = skimmed | read | slow
+// How a reader took a paragraph the first time through.
+pub type FirstTime = skimmed | read | slow
 
-// What one visit shows about one paragraph. `pace` is for the first time through, and `ms` includes
-// any returns. Giving up changes neither. The flags stand together so that they share a word.
-pub data Reading { pace: Pace, has_returned: Bool, has_given_up: Bool = false, ms: Size }
+// What one visit shows about one paragraph. `ms` includes any rereading. Giving up changes neither
+// that nor `first_time`. The flags stand together so that they share a word.
+pub data Reading { first_time: FirstTime, has_returned: Bool, has_given_up: Bool = false, ms: Size }
+
+pub Reading is store.Row { first_time as "pace" }  // That's its name in data that's already saved.
 
 // What's known about a paragraph partway through a visit.
 type Trace {
@@ -35,7 +39,7 @@ type Trace {
   sitting: Size? = none,        // The sitting that its time is from, if it has been seen.
   passed_percent: Int? = none,  // The least of it that was on a screen which had passed it.
   is_revisited: Bool = false,
-  is_interrupted: Bool = false,
+  was_left_idle: Bool = false,
 }
 
 spec fn credited_ms(traces: [Trace]) -> Int { traces.sum(trace => trace.first_ms + trace.again_ms) }
@@ -55,8 +59,8 @@ pub fn fits(stretches: [Stretch], paragraph_count: Size) -> Bool {
   stretches.all(stretch => stretch.screen.all(sight => sight.position < paragraph_count))
 }
 
-// Returns a reading for each paragraph, or none if it wasn't seen, its reading was interrupted, or
-// the reader may not have reached it. `usual` has each paragraph's usual reading time.
+// Returns a reading for each paragraph, or none if it wasn't seen, it was left idle, or the reader
+// may not have reached it. `usual` has each paragraph's usual reading time.
 pub fn measure(stretches: [Stretch], usual: [UsualMs]) -> List<Reading?> {
   require fits(stretches, usual.size)
   proved require can_be_measured(stretches, usual.size)
@@ -90,8 +94,8 @@ pub fn measure(stretches: [Stretch], usual: [UsualMs]) -> List<Reading?> {
       progress(stretches, usual, position, stretches.size).is_told_by(
         reading,
         usual[position],
-        paces(stretches, usual, usual.size),
-        shows_below_top(first_screen(stretches, stretches.size), position),
+        percents_read(stretches, usual, usual.size),
+        shows_below_top(first_screen_of(stretches, stretches.size), position),
       ) and reading.has_given_up == stops_at(stretches, usual, position)
     }
   }
@@ -108,31 +112,31 @@ pub fn measure(stretches: [Stretch], usual: [UsualMs]) -> List<Reading?> {
   traces = follow(stretches, usual)
   var percents = List<Int>()
   for position, trace in traces {
-    invariant percents == paces(stretches, usual, position)
+    invariant percents == percents_read(stretches, usual, position)
 
-    if not trace.is_interrupted and trace.was_read(usual[position]) {
+    if not trace.was_left_idle and trace.was_read(usual[position]) {
       percents.push(trace.first_percent(usual[position]))
     }
   }
 
   pace = own_pace(percents)
-  opening = stretches.first_where(stretch => not stretch.screen.is_empty())?.screen[..] else []
-  ending = stretches.last_where(stretch => not stretch.screen.is_empty())?.screen[..] else []
-  prove opening == first_screen(stretches, stretches.size)
-  prove ending == last_screen(stretches, stretches.size)
-  given_up_at = where_given_up(ending, traces, read_count: percents.size)
+  first_screen = stretches.first_where(stretch => not stretch.screen.is_empty())?.screen[..] else []
+  last_screen = stretches.last_where(stretch => not stretch.screen.is_empty())?.screen[..] else []
+  prove first_screen == first_screen_of(stretches, stretches.size)
+  prove last_screen == last_screen_of(stretches, stretches.size)
+  given_up_at = where_given_up(last_screen, traces, read_count: percents.size)
 
   // Below the top of the first screen, a paragraph gets a full share before any scrolling, and more
   // as it moves up. Below the top of the last, it never gets to move up.
-  has_head_start = below_top(opening, usual.size)
-  is_cut_short = below_top(ending, usual.size)
+  is_below_top_of_first = below_top(first_screen, usual.size)
+  is_below_top_of_last = below_top(last_screen, usual.size)
   readings = List.filled_by(
     usual.size,
     position => traces[position].reading(
       usual[position],
-      slow_percent: min_slow_percent(pace, has_head_start[position]),
+      slow_percent: min_slow_percent(pace, is_below_top_of_first[position]),
       has_given_up: given_up_at == position,
-      is_cut_short: is_cut_short[position],
+      is_below_top_of_last: is_below_top_of_last[position],
     ),
   )
 
@@ -157,7 +161,7 @@ fn follow(stretches: [Stretch], usual: [UsualMs]) -> List<Trace> {
   }
 
   claim every position, trace in result {
-    trace.is_interrupted == was_left_idle(stretches, position)
+    trace.was_left_idle == was_left_idle(stretches, position)
       and trace.was_shown() == was_shown(stretches, position)
       and (trace.sitting is not none or trace.first_ms + trace.again_ms == 0)
       and trace.first_ms == progress(stretches, usual, position, stretches.size).first_ms
@@ -171,13 +175,13 @@ fn follow(stretches: [Stretch], usual: [UsualMs]) -> List<Trace> {
     invariant traces.size == usual.size
     invariant credited_ms(traces) <= busy_ms(stretches, at)
     invariant every position in 0..usual.size {
-      traces[position].is_interrupted == any k in 0..at {
+      traces[position].was_left_idle == any k in 0..at {
         is_idle(stretches, k) and shows(stretches[k].screen, position)
       }
     }
 
     invariant every position in 0..usual.size {
-      traces[position].is_interrupted
+      traces[position].was_left_idle
         or (traces[position].sitting is not none)
           == any k in 0..at { shows(stretches[k].screen, position) }
     }
@@ -206,7 +210,10 @@ fn follow(stretches: [Stretch], usual: [UsualMs]) -> List<Trace> {
       traces[position].follows(progress(stretches, usual, position, at), sitting)
     }
 
-    if is_attended(stretches, at) {
+    if is_idle_stretch(stretches, at) {
+      sitting = at + 1
+      leave_idle(edit traces, stretch.screen)
+    } else {
       prove every i in 0..stretch.screen.size { stretch.screen[i].position >= i }
       pass(edit traces, stretch.screen, usual, sitting, previous_top)
       shares = share(stretch.ms, stretch.screen, usual)
@@ -241,9 +248,6 @@ fn follow(stretches: [Stretch], usual: [UsualMs]) -> List<Trace> {
       }
 
       if stretch.screen.first() is some(top) { previous_top = top.position }
-    } else {
-      sitting = at + 1
-      interrupt(edit traces, stretch.screen)
     }
   }
 
@@ -264,18 +268,18 @@ fn below_top(screen: [Sight], paragraph_count: Size) -> List<Bool> {
 
 // Returns the middle of the last screen, if the reader got into the article and never saw its end.
 // If that paragraph was left idle, it gets no reading, so the visit gives up nowhere.
-fn where_given_up(ending: [Sight], traces: [Trace], read_count: Size) -> Position? {
+fn where_given_up(last_screen: [Sight], traces: [Trace], read_count: Size) -> Position? {
   claim never panics
   claim every position: Int {
     (result == position)
       == (read_count >= 3
         and traces.last() is some(end)
         and not end.was_shown()
-        and is_middle(ending, position))
+        and is_middle(last_screen, position))
   }
 
   if read_count < min_paragraphs_to_give_up or (try traces.last()).was_shown() { return none }
-  ending.get(ending.size / 2)?.position
+  last_screen.get(last_screen.size / 2)?.position
 }
 
 // Returns a reader's pace, if it's known. `percents` has what they took for each paragraph that
@@ -294,7 +298,7 @@ fn own_pace(percents: [Int]) -> Int? {
   in_order = percents.sorted()
   median = in_order[percents.size / 2]
   prove every limit: Int {
-    (median <= limit) == (2 * percents.count(pace => pace <= limit) > percents.size)
+    (median <= limit) == (2 * percents.count(percent => percent <= limit) > percents.size)
   } by {
     median_speaks_for_most(in_order, limit)
   }
@@ -303,32 +307,32 @@ fn own_pace(percents: [Int]) -> Int? {
 }
 
 // Returns the percentage of a paragraph's usual time from which a reader is slow.
-fn min_slow_percent(pace: Int?, has_head_start: Bool) -> Int {
+fn min_slow_percent(pace: Int?, is_below_top_of_first: Bool) -> Int {
   match pace {
-    some(percent) => if has_head_start { 2 * percent } else { (4 * percent).ceil_div(3) }
-    none => if has_head_start { fixed_head_start_slow_percent } else { fixed_slow_percent }
+    some(percent) => if is_below_top_of_first { 2 * percent } else { (4 * percent).ceil_div(3) }
+    none => if is_below_top_of_first { fixed_first_screen_slow_percent } else { fixed_slow_percent }
   }
 }
 
-// A stretch counts only if it's short and the reader was there at both of its ends. So an absence
-// doesn't count even if the page reports it in small pieces, or the screen locks partway through.
-fn is_attended(stretches: [Stretch], at: Size) -> Bool {
-  stretches[at].activity is :active
-    and stretches[at].ms <= max_pause_ms
-    and stretches.get(at - 1)?.activity != :quiet
-    and stretches.get(at + 1)?.activity != :hidden
+// A stretch is idle unless it's short and the reader was there at both of its ends. So an absence
+// is idle even if the page reports it in small pieces, or the screen locks partway through.
+fn is_idle_stretch(stretches: [Stretch], at: Size) -> Bool {
+  stretches[at].activity is not :active
+    or stretches[at].ms > max_pause_ms
+    or stretches.get(at - 1)?.activity == :quiet
+    or stretches.get(at + 1)?.activity == :hidden
 }
 
 // Nobody knows how much of an idle stretch was reading. Counting any of it could make its
 // paragraphs look hard, and counting none could make them look skimmed, so they're set aside.
-fn interrupt(edit traces: [Trace], screen: [Sight]) {
+fn leave_idle(edit traces: [Trace], screen: [Sight]) {
   claim credited_ms(traces) == credited_ms(old traces)
   claim every position in 0..traces.size {
-    traces[position].is_interrupted
-      == ((old traces)[position].is_interrupted or shows(screen, position))
+    traces[position].was_left_idle
+      == ((old traces)[position].was_left_idle or shows(screen, position))
   }
 
-  for sight in screen { traces[sight.position].is_interrupted = true }
+  for sight in screen { traces[sight.position].was_left_idle = true }
 }
 
 // Notes the paragraphs that this screen has passed. Those above `previous_top` are already noted.
@@ -433,26 +437,26 @@ fn Trace.first_percent(self, usual_ms: UsualMs) -> Size { @first_ms * 100 / usua
 
 fn Trace.was_read(self, usual_ms: UsualMs) -> Bool { @first_percent(usual_ms) >= min_read_percent }
 
-fn Trace.was_shown(self) -> Bool { @is_interrupted or @sitting is not none }
+fn Trace.was_shown(self) -> Bool { @was_left_idle or @sitting is not none }
 
 fn Trace.reading(
   self,
   usual_ms: UsualMs,
   slow_percent: Int,
   has_given_up: Bool,
-  is_cut_short: Bool,
+  is_below_top_of_last: Bool,
 ) -> Reading? {
-  if @is_interrupted or @sitting is none { return none }
-  if is_cut_short and not @was_read(usual_ms) and not has_given_up { return none }
+  if @was_left_idle or @sitting is none { return none }
+  if is_below_top_of_last and not @was_read(usual_ms) and not has_given_up { return none }
   Reading {
-    pace: @pace(usual_ms, slow_percent),
+    first_time: @first_time(usual_ms, slow_percent),
     has_returned: @again_ms >= max(usual_ms * min_return_percent / 100, min_return_ms),
     ms: @first_ms + @again_ms,
     has_given_up,
   }
 }
 
-fn Trace.pace(self, usual_ms: UsualMs, slow_percent: Int) -> Pace {
+fn Trace.first_time(self, usual_ms: UsualMs, slow_percent: Int) -> FirstTime {
   if not @was_read(usual_ms) {
     :skimmed
   } else if @first_percent(usual_ms) < slow_percent {

@@ -16,7 +16,7 @@ fn described(parts: Str, usual: [UsualMs] = four_paragraphs) -> Text {
     .map(found => match found {
       none => "-"
       some(reading) =>
-        "{reading.pace.name} {reading.ms}{if reading.has_returned { " again" } else { "" }}"
+        "{reading.first_time.name} {reading.ms}{if reading.has_returned { " again" } else { "" }}"
     })
     .join(", ")
 }
@@ -35,39 +35,39 @@ test "skimming is under 40% of the usual time, and in a short visit slow is from
 
 // Says whether each paragraph was skimmed, read or slow. The visit starts with the seconds that it
 // gives each one, and 2 is the usual time.
-fn paces_for(parts: Str) -> Text {
+fn first_times(parts: Str) -> Text {
   paragraph_count = parts.cut('/').0.words().count()
   readings = described(parts, List.filled(paragraph_count, UsualMs(2_000)))
   readings.split_text(", ").map(reading => copy reading.cut(' ').0).join(" ")
 }
 
 test "with five paragraphs read, slow is from four thirds of their higher median" {
-  expect paces_for("4 4 4 4 4 4") == "read read read read read read"
-  expect paces_for("2 2 2 4 4 4") == "read read read read read read"
-  expect paces_for("3 3 3 3 4 3.98") == "read read read read slow read"
-  expect paces_for("4 2 4 2 2") == "slow read slow read read"
+  expect first_times("4 4 4 4 4 4") == "read read read read read read"
+  expect first_times("2 2 2 4 4 4") == "read read read read read read"
+  expect first_times("3 3 3 3 4 3.98") == "read read read read slow read"
+  expect first_times("4 2 4 2 2") == "slow read slow read read"
 }
 
 test "a reader's pace is at least 80%, and each percentage is rounded down" {
-  expect paces_for("1 1 1 1 2.14 2.12") == "read read read read slow read"
-  expect paces_for("1 1 1 1 2.14 2.139") == "read read read read slow read"
-  expect paces_for("3.019 3.019 3.019 4 3.999") == "read read read slow read"
+  expect first_times("1 1 1 1 2.14 2.12") == "read read read read slow read"
+  expect first_times("1 1 1 1 2.14 2.139") == "read read read read slow read"
+  expect first_times("3.019 3.019 3.019 4 3.999") == "read read read slow read"
 }
 
 test "what was skimmed or left idle has no part in a reader's pace" {
-  expect paces_for("4 4 4 4 0.5 0.5") == "slow slow slow slow skimmed skimmed"
-  expect paces_for("4 4 4 4 0.8 0.5") == "read read read read read skimmed"
-  expect paces_for("3 3 3 4 4 70") == "read read read slow slow -"
-  expect paces_for("3 3 3 4 4 4 / quiet 5 6") == "read read read slow slow -"
+  expect first_times("4 4 4 4 0.5 0.5") == "slow slow slow slow skimmed skimmed"
+  expect first_times("4 4 4 4 0.8 0.5") == "read read read read read skimmed"
+  expect first_times("3 3 3 4 4 70") == "read read read slow slow -"
+  expect first_times("3 3 3 4 4 4 / quiet 5 6") == "read read read slow slow -"
 }
 
 test "a return has no part in a reader's pace" {
-  expect paces_for("2 2 2 3 3 / active 9000 2 / active 9000 1") == "read read read slow slow"
+  expect first_times("2 2 2 3 3 / active 9000 2 / active 9000 1") == "read read read slow slow"
 }
 
 test "a visit has one pace, even with a break in it" {
-  expect paces_for("4 4 4 4 0 / hidden 5 / active 9000 1") == "slow slow slow slow -"
-  expect paces_for("4 4 4 4 0 / quiet 5 / active 5 / active 4000 5") == "read read read read read"
+  expect first_times("4 4 4 4 0 / hidden 5 / active 9000 1") == "slow slow slow slow -"
+  expect first_times("4 4 4 4 0 / quiet 5 / active 5 / active 4000 5") == "read read read read read"
 }
 
 test "a pause of over a minute is idle, unless the reader shows signs of life" {
@@ -171,7 +171,7 @@ test "after a break, only giving up changes a paragraph that was read" (first: u
   earlier = random_visit(first) + [Stretch { activity: :active, ms: 600_000, screen: [] }]
   later = measure(earlier + random_visit(second), four_paragraphs)
   for position, found in measure(earlier, four_paragraphs) {
-    if found is some(reading) and reading.pace is not :skimmed {
+    if found is some(reading) and reading.first_time is not :skimmed {
       if later[position] is some(after) {
         expect Reading { ..after, has_given_up: reading.has_given_up } == reading
       }
@@ -201,7 +201,7 @@ test "a reader is slow just where the ticket's words say" (gazes: [Gaze; 9], jit
 
 test "only a paragraph that was read can be returned to" (seed: u64) {
   for found in measure(random_visit(seed), four_paragraphs) {
-    if found is some(reading) and reading.has_returned { expect reading.pace is not :skimmed }
+    if found is some(reading) and reading.has_returned { expect reading.first_time is not :skimmed }
   }
 }
 
@@ -224,9 +224,9 @@ test "the last screen is the last that lists a paragraph" {
 }
 
 test "below the top of the first screen, a pace is still at least 80%" {
-  (ms, pace) = each((1_599, Pace.read), (1_600, Pace.slow))
+  (ms, expected) = each((1_599, FirstTime.read), (1_600, FirstTime.slow))
   parts = "active 0 1 2 / active {ms} 2 / active 2000 3 4 5 6"
-  expect measured(parts, List.filled(6, UsualMs(1_000)))[1]?.pace == pace
+  expect measured(parts, List.filled(6, UsualMs(1_000)))[1]?.first_time == expected
 }
 
 type Few = Int where 1 <= it <= 4
@@ -249,7 +249,7 @@ test "a steady reader skims nothing and is slow at nothing, however tall the scr
   })
 
   readings = measure(stretches, List.filled(height + scrolls * step, UsualMs(1_000)))
-  found = readings.filter_map(reading => reading?.pace)
+  found = readings.filter_map(reading => reading?.first_time)
   expect found.size > scrolls * step and not found.has(:skimmed)
 
   // With fewer than five, the reader's own pace isn't known.
@@ -268,7 +268,7 @@ test "a return is to more of a paragraph than the least that it was passed with"
 test "a paragraph isn't passed by a screen that lists no later one, or lists an earlier one" {
   screen = each("2:10", "1 2:10 3", "1 3", "1", "")
   expect measured("active 9000 2 / active 0 {screen} / active 9000 2", four_paragraphs)[1]
-    == Reading { pace: :slow, has_returned: false, ms: 18_000 }
+    == Reading { first_time: :slow, has_returned: false, ms: 18_000 }
 }
 
 test "a paragraph isn't passed by the screen on which it comes to be read" {
@@ -312,7 +312,7 @@ test "time is rereading just where the ticket's words say" (seed: u64) {
       if is_rereading { again_ms += ms } else { first_ms += ms }
     }
 
-    expect (found?.pace == :slow) == (first_ms >= 15_000)
+    expect (found?.first_time == :slow) == (first_ms >= 15_000)
     expect (found?.has_returned == true) == (again_ms >= 2_500)
   }
 }
@@ -391,7 +391,7 @@ test "a visit gives up just where the ticket's words say, unless that was left i
     .map(stretch => stretch.screen.map(sight => sight.position + 1))
     .filter(numbers => not numbers.is_empty())
   var expected = List<Int>()
-  if readings.count(found => found?.pace is some(:read | :slow)) >= 3
+  if readings.count(found => found?.first_time is some(:read | :slow)) >= 3
       and not screens.any(numbers => numbers.has(7)) {
     var middle = copy screens[screens.size - 1]
     while middle.size > 2 { middle = copy middle[1..middle.size - 1] }

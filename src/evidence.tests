@@ -278,7 +278,7 @@ test "a later report replaces its visit's in the headcount, which outlasts the v
 // Saves a new visit as a build that had no COMPARE did, which was slow at each paragraph.
 fn Blog.save_older_visit(edit self, id: VisitId) {
   revision = @articles.revisions.get(("post", 1)) else panic("no such revision")
-  reading = Reading { pace: :slow, has_returned: false, ms: 2_000 }
+  reading = Reading { first_time: :slow, has_returned: false, ms: 2_000 }
   marks = List.filled_by(revision.slots.size, position => Mark { position, reading })
   @evidence.count("post", revision, marks, 1)
   visit = Visit { heard: start, duration_ms: 2_000 * marks.size, event_count: 2, marks }

@@ -38,12 +38,12 @@ pub spec fn worth(reading: Reading, figure: Figure) -> Int {
   claim result >= 0
 
   match figure {
-    :skimmers => Int(reading.pace is :skimmed and not reading.has_given_up)
-    :readers => Int(reading.pace is :read | :slow or reading.has_given_up)
-    :slow => Int(reading.pace is :slow)
+    :skimmers => Int(reading.first_time is :skimmed and not reading.has_given_up)
+    :readers => Int(reading.first_time is :read | :slow or reading.has_given_up)
+    :slow => Int(reading.first_time is :slow)
     :returned => Int(reading.has_returned)
     :left => Int(reading.has_given_up)
-    :struggled => Int(reading.pace is :slow or reading.has_returned or reading.has_given_up)
+    :struggled => Int(reading.first_time is :slow or reading.has_returned or reading.has_given_up)
     :ms => reading.ms
   }
 }
@@ -54,17 +54,19 @@ pub fn Tally.count(edit self, reading: Reading, sign: Sign) {
   }
 
   if is_reader(reading) { @readers += sign } else { @skimmers += sign }
-  if reading.pace is :slow { @slow += sign }
+  if reading.first_time is :slow { @slow += sign }
   if reading.has_returned { @returned += sign }
   if reading.has_given_up { @left += sign }
   if has_struggled(reading) { @struggled += sign }
   @ms += sign * reading.ms
 }
 
-fn is_reader(reading: Reading) -> Bool { reading.pace is not :skimmed or reading.has_given_up }
+fn is_reader(reading: Reading) -> Bool {
+  reading.first_time is not :skimmed or reading.has_given_up
+}
 
 fn has_struggled(reading: Reading) -> Bool {
-  reading.pace is :slow or reading.has_returned or reading.has_given_up
+  reading.first_time is :slow or reading.has_returned or reading.has_given_up
 }
 
 // The part of a tally that an edit is judged by.

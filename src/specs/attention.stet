@@ -85,12 +85,13 @@ spec fn Progress.is_told_by(
   self,
   reading: Reading,
   usual_ms: UsualMs,
-  all_paces: [Int],
-  has_head_start: Bool,
+  percents: [Int],
+  is_below_top_of_first: Bool,
 ) -> Bool {
   reading.ms == @first_ms + @again_ms
-    and (reading.pace is :skimmed) == not @was_read(usual_ms)
-    and (reading.pace is :slow) == is_slow(100 * @first_ms / usual_ms, all_paces, has_head_start)
+    and (reading.first_time is :skimmed) == not @was_read(usual_ms)
+    and (reading.first_time is :slow)
+      == is_slow(100 * @first_ms / usual_ms, percents, is_below_top_of_first)
     and reading.has_returned == (@again_ms >= usual_ms / 4 and @again_ms >= 1_000)
 }
 
@@ -147,43 +148,43 @@ spec fn percent_taken(stretches: [Stretch], usual: [UsualMs], position: Int) -> 
 }
 
 // That percentage for each of the top `count` paragraphs, apart from the skimmed and the idle.
-spec fn paces(stretches: [Stretch], usual: [UsualMs], count: Int) -> [Int] {
+spec fn percents_read(stretches: [Stretch], usual: [UsualMs], count: Int) -> [Int] {
   if count <= 0 { return [] }
-  above = paces(stretches, usual, count - 1)
+  above = percents_read(stretches, usual, count - 1)
   percent = percent_taken(stretches, usual, count - 1)
   if percent < 40 or was_left_idle(stretches, count - 1) { above } else { above + [percent] }
 }
 
 // The higher middle of some numbers is within a limit just when more than half of them are.
-spec fn is_pace_within(all_paces: [Int], limit: Int) -> Bool {
-  80 <= limit and 2 * all_paces.count(pace => pace <= limit) > all_paces.size
+spec fn is_pace_within(percents: [Int], limit: Int) -> Bool {
+  80 <= limit and 2 * percents.count(percent => percent <= limit) > percents.size
 }
 
-spec fn is_slow(percent: Int, all_paces: [Int], has_head_start: Bool) -> Bool {
-  if all_paces.size < 5 {
-    return percent >= if has_head_start { 225 } else { 150 }
+spec fn is_slow(percent: Int, percents: [Int], is_below_top_of_first: Bool) -> Bool {
+  if percents.size < 5 {
+    return percent >= if is_below_top_of_first { 225 } else { 150 }
   }
 
-  is_pace_within(all_paces, if has_head_start { percent / 2 } else { 3 * percent / 4 })
+  is_pace_within(percents, if is_below_top_of_first { percent / 2 } else { 3 * percent / 4 })
 }
 
 // ## The first and last screens
 
 // The screen of the earliest stretch, among the first `count`, that lists any paragraph.
-spec fn first_screen(stretches: [Stretch], count: Int) -> [Sight] {
+spec fn first_screen_of(stretches: [Stretch], count: Int) -> [Sight] {
   claim if result.is_empty() and count <= stretches.size {
     every at in 0..count { stretches[at].screen.is_empty() }
   }
 
   stretch = stretches.get(count - 1) else return []
-  earlier = first_screen(stretches, count - 1)
+  earlier = first_screen_of(stretches, count - 1)
   if earlier.is_empty() { stretch.screen } else { earlier }
 }
 
 // The same, for the latest.
-spec fn last_screen(stretches: [Stretch], count: Int) -> [Sight] {
+spec fn last_screen_of(stretches: [Stretch], count: Int) -> [Sight] {
   stretch = stretches.get(count - 1) else return []
-  if stretch.screen.is_empty() { last_screen(stretches, count - 1) } else { stretch.screen }
+  if stretch.screen.is_empty() { last_screen_of(stretches, count - 1) } else { stretch.screen }
 }
 
 spec fn shows_below_top(screen: [Sight], position: Int) -> Bool {
@@ -192,7 +193,7 @@ spec fn shows_below_top(screen: [Sight], position: Int) -> Bool {
 
 // Whether a paragraph is below the top of the last screen, and got too little time to be read.
 spec fn is_skimmed_below_top(stretches: [Stretch], usual: [UsualMs], position: Int) -> Bool {
-  shows_below_top(last_screen(stretches, stretches.size), position)
+  shows_below_top(last_screen_of(stretches, stretches.size), position)
     and percent_taken(stretches, usual, position) < 40
 }
 

@@ -16,7 +16,7 @@ pub proof fn idle_time_is_ignored(a: [Stretch], b: [Stretch], usual: [UsualMs]) 
     progress(a, usual, position, a.size) == progress(b, usual, position, a.size)
   }
 
-  paces_agree(a, b, usual, usual.size)
+  percents_agree(a, b, usual, usual.size)
   end_screens_agree(a, b, a.size)
 }
 
@@ -41,11 +41,12 @@ pub proof fn rereading_is_ignored(
     position < usual.size
   require earlier.is_prefix_of(whole), is_idle(earlier, earlier.size - 1)
 
-  claim if measure(earlier, usual)[position] is some(reading) and reading.pace is not :skimmed {
+  claim if measure(earlier, usual)[position] is some(reading)
+      and reading.first_time is not :skimmed {
     if measure(whole, usual)[position] is some(later) {
       later.ms == reading.ms
         and later.has_returned == reading.has_returned
-        and later.pace is not :skimmed
+        and later.first_time is not :skimmed
     }
   }
 
@@ -69,7 +70,7 @@ pub proof fn rereading_changes_no_pace(earlier: [Stretch], whole: [Stretch], usu
 
   claim every position in 0..usual.size {
     if is_skimmed_below_top(earlier, usual, position) {
-      measure(whole, usual)[position]?.pace is none | some(:skimmed)
+      measure(whole, usual)[position]?.first_time is none | some(:skimmed)
     } else {
       without_giving_up(measure(whole, usual)[position])
         == without_giving_up(measure(earlier, usual)[position])
@@ -89,7 +90,7 @@ pub proof fn rereading_changes_no_pace(earlier: [Stretch], whole: [Stretch], usu
     unseen_has_no_time(earlier, usual, position, earlier.size)
   }
 
-  paces_agree(earlier, whole, usual, usual.size)
+  percents_agree(earlier, whole, usual, usual.size)
   end_screens_agree(earlier, whole, earlier.size)
   end_screens_after_more(whole, earlier.size, whole.size)
 }

@@ -9,9 +9,9 @@ spec fn is_middle(screen: [Sight], position: Int) -> Bool {
 }
 
 spec fn stops_at(stretches: [Stretch], usual: [UsualMs], position: Int) -> Bool {
-  paces(stretches, usual, usual.size).size >= 3
+  percents_read(stretches, usual, usual.size).size >= 3
     and not was_shown(stretches, usual.size - 1)
-    and is_middle(last_screen(stretches, stretches.size), position)
+    and is_middle(last_screen_of(stretches, stretches.size), position)
 }
 
 spec fn is_given_up(reading: Reading?) -> Bool { reading is some(found) and found.has_given_up }
@@ -53,7 +53,7 @@ proof fn empty_screens_are_passed_over(stretches: [Stretch], start: Size, count:
   require start <= count <= stretches.size
   require every at in start..count { stretches[at].screen.is_empty() }
 
-  claim last_screen(stretches, count) == last_screen(stretches, start)
+  claim last_screen_of(stretches, count) == last_screen_of(stretches, start)
 
   if count > start { empty_screens_are_passed_over(stretches, start, count - 1) }
 }
@@ -62,8 +62,8 @@ proof fn end_screens_agree(a: [Stretch], b: [Stretch], count: Size) {
   require count <= a.size, count <= b.size
   require every at in 0..count { a[at].screen == b[at].screen }
 
-  claim first_screen(a, count) == first_screen(b, count)
-  claim last_screen(a, count) == last_screen(b, count)
+  claim first_screen_of(a, count) == first_screen_of(b, count)
+  claim last_screen_of(a, count) == last_screen_of(b, count)
 
   if count > 0 { end_screens_agree(a, b, count - 1) }
 }
@@ -71,10 +71,10 @@ proof fn end_screens_agree(a: [Stretch], b: [Stretch], count: Size) {
 proof fn end_screens_after_more(stretches: [Stretch], start: Size, count: Size) {
   require start <= count <= stretches.size
 
-  claim first_screen(stretches, count) == first_screen(stretches, start)
+  claim first_screen_of(stretches, count) == first_screen_of(stretches, start)
     or every at in 0..start { stretches[at].screen.is_empty() }
-  claim last_screen(stretches, count) == last_screen(stretches, start)
-    or any at in start..count { last_screen(stretches, count) == stretches[at].screen }
+  claim last_screen_of(stretches, count) == last_screen_of(stretches, start)
+    or any at in start..count { last_screen_of(stretches, count) == stretches[at].screen }
 
   if count > start { end_screens_after_more(stretches, start, count - 1) }
 }
@@ -82,7 +82,7 @@ proof fn end_screens_after_more(stretches: [Stretch], start: Size, count: Size) 
 proof fn idling_reads_no_more(a: [Stretch], b: [Stretch], usual: [UsualMs], count: Size) {
   require is_idler(b, a), count <= usual.size
 
-  claim paces(b, usual, count).size <= paces(a, usual, count).size
+  claim percents_read(b, usual, count).size <= percents_read(a, usual, count).size
 
   if count > 0 {
     idling_reads_no_more(a, b, usual, count - 1)

@@ -1,7 +1,9 @@
 // The harm that judging readers by their own pace must never do.
 part of attention
 
-spec fn is_read(reading: Reading?) -> Bool { reading is some(found) and found.pace is not :skimmed }
+spec fn is_read(reading: Reading?) -> Bool {
+  reading is some(found) and found.first_time is not :skimmed
+}
 
 // Someone who reads five or more paragraphs, all at one pace, is slow at none.
 pub proof fn even_pace_is_never_slow(stretches: [Stretch], usual: [UsualMs], percent: Int) {
@@ -13,7 +15,7 @@ pub proof fn even_pace_is_never_slow(stretches: [Stretch], usual: [UsualMs], per
     }
   }
 
-  claim every position in 0..usual.size { measure(stretches, usual)[position]?.pace != :slow }
+  claim every position in 0..usual.size { measure(stretches, usual)[position]?.first_time != :slow }
 
   spec readings = measure(stretches, usual)
   prove every position in 0..usual.size {
@@ -24,7 +26,7 @@ pub proof fn even_pace_is_never_slow(stretches: [Stretch], usual: [UsualMs], per
     unseen_has_no_time(stretches, usual, position, stretches.size)
   }
 
-  paces_are_even(stretches, usual, readings, percent, usual.size)
+  percents_are_even(stretches, usual, readings, percent, usual.size)
 }
 
 // A paragraph that was left idle has no part in a reader's pace: however long they spent on screens
@@ -53,7 +55,7 @@ pub proof fn idle_paragraphs_set_no_pace(a: [Stretch], b: [Stretch], usual: [Usu
     }
   }
 
-  paces_agree(a, b, usual, usual.size)
+  percents_agree(a, b, usual, usual.size)
   end_screens_agree(a, b, a.size)
 }
 
@@ -64,22 +66,23 @@ proof fn median_speaks_for_most(in_order: [Int], limit: Int) {
   require every i in 0..in_order.size, k in i..in_order.size { in_order[i] <= in_order[k] }
 
   spec middle = in_order.size / 2
-  claim (in_order[middle] <= limit) == (2 * in_order.count(pace => pace <= limit) > in_order.size)
+  claim (in_order[middle] <= limit)
+    == (2 * in_order.count(percent => percent <= limit) > in_order.size)
 }
 
-proof fn paces_agree(a: [Stretch], b: [Stretch], usual: [UsualMs], count: Size) {
+proof fn percents_agree(a: [Stretch], b: [Stretch], usual: [UsualMs], count: Size) {
   require every position in 0..count {
     was_left_idle(a, position) == was_left_idle(b, position)
       and (was_left_idle(a, position)
         or percent_taken(a, usual, position) == percent_taken(b, usual, position))
   }
 
-  claim paces(a, usual, count) == paces(b, usual, count)
+  claim percents_read(a, usual, count) == percents_read(b, usual, count)
 
-  if count > 0 { paces_agree(a, b, usual, count - 1) }
+  if count > 0 { percents_agree(a, b, usual, count - 1) }
 }
 
-proof fn paces_are_even(
+proof fn percents_are_even(
   stretches: [Stretch],
   usual: [UsualMs],
   readings: [Reading?],
@@ -94,11 +97,12 @@ proof fn paces_are_even(
       and (not is_read(readings[position]) or percent_taken(stretches, usual, position) == percent)
   }
 
-  claim paces(stretches, usual, count).size == readings[..count].count(reading => is_read(reading))
-  claim every pace in paces(stretches, usual, count) { pace == percent and pace >= 40 }
+  claim percents_read(stretches, usual, count).size
+    == readings[..count].count(reading => is_read(reading))
+  claim every found in percents_read(stretches, usual, count) { found == percent and found >= 40 }
 
   if count > 0 {
-    paces_are_even(stretches, usual, readings, percent, count - 1)
+    percents_are_even(stretches, usual, readings, percent, count - 1)
   }
 }
 

@@ -56,7 +56,7 @@ pub proof fn rereading_is_never_slow(a: [Stretch], b: [Stretch], usual: [UsualMs
     differ_only_in_rereading(a, b, usual)
 
   claim every position in 0..usual.size {
-    measure(a, usual)[position]?.pace == measure(b, usual)[position]?.pace
+    measure(a, usual)[position]?.first_time == measure(b, usual)[position]?.first_time
   }
 
   prove every position in 0..usual.size {
@@ -65,7 +65,7 @@ pub proof fn rereading_is_never_slow(a: [Stretch], b: [Stretch], usual: [UsualMs
     first_times_agree(a, b, usual, position, a.size)
   }
 
-  paces_agree(a, b, usual, usual.size)
+  percents_agree(a, b, usual, usual.size)
   end_screens_agree(a, b, a.size)
 }
 
