@@ -1,5 +1,5 @@
 // Works out from one visit's stretches how the reader took each paragraph.
-part specs/attention, specs/breaks, specs/leaving, specs/pace, specs/rereading
+part specs/attention, specs/breaks, specs/leaving, specs/pace, specs/rereading, specs/traces
 
 import server/store
 import ./names { max_paragraphs, Position }
@@ -40,18 +40,6 @@ type Trace {
   passed_percent: Int? = none,  // The least of it that was on a screen which had passed it.
   is_revisited: Bool = false,
   was_left_idle: Bool = false,
-}
-
-spec fn credited_ms(traces: [Trace]) -> Int { traces.sum(trace => trace.first_ms + trace.again_ms) }
-
-// Whether a trace holds what the rules say, while the reader is in this sitting.
-spec fn Trace.follows(self, progress: Progress, sitting: Int) -> Bool {
-  @first_ms == progress.first_ms
-    and @again_ms == progress.again_ms
-    and @passed_percent == progress.passed_percent
-    and @is_revisited == progress.is_revisited
-    and (@sitting == sitting) == progress.is_in_sitting
-    and (@sitting else 0) <= sitting
 }
 
 // Returns whether the stretches show only paragraphs that exist.
@@ -170,88 +158,140 @@ fn follow(stretches: [Stretch], usual: [UsualMs]) -> List<Trace> {
 
   var traces = List.filled(usual.size, Trace {})
   var sitting: Size = 0  // A sitting lasts from one break to the next, and is named by its start.
-  var previous_top: Size = 0
+
+  // This changes no answer, and only saves time. A screen passes all that has been read above its
+  // top, so `pass` needn't go through those paragraphs again for the next one.
+  var passed_above: Size = 0
   for at, stretch in stretches {
-    invariant traces.size == usual.size
-    invariant credited_ms(traces) <= busy_ms(stretches, at)
-    invariant every position in 0..usual.size {
-      traces[position].was_left_idle == any k in 0..at {
-        is_idle(stretches, k) and shows(stretches[k].screen, position)
-      }
-    }
-
-    invariant every position in 0..usual.size {
-      traces[position].was_left_idle
-        or (traces[position].sitting is not none)
-          == any k in 0..at { shows(stretches[k].screen, position) }
-    }
-
-    invariant every position in 0..usual.size {
-      traces[position].sitting is not none
-        or traces[position].first_ms + traces[position].again_ms == 0
-    }
-
-    spec is_unbroken = every k in 0..at { not is_idle(stretches, k) }
-
-    invariant if is_unbroken {
-      sitting == 0 and every position in 0..usual.size { (traces[position].sitting else 0) == 0 }
-    }
-
-    invariant if is_unbroken { credited_ms(traces) == busy_ms(stretches, at) }
-
-    invariant sitting <= at
-    invariant every position in 0..usual.size {
-      if position < previous_top and traces[position].can_be_passed(usual[position], sitting) {
-        traces[position].passed_percent == 0
-      }
-    }
-
-    invariant every position in 0..usual.size {
-      traces[position].follows(progress(stretches, usual, position, at), sitting)
-    }
+    invariant traces.size == usual.size and sitting <= at
+    invariant have_the_time(traces, stretches, at, sitting)
+    invariant know_what_was_shown(traces, stretches, at)
+    invariant follow_the_rules(traces, stretches, usual, at, sitting)
+    invariant are_passed_above(traces, usual, sitting, passed_above)
 
     if is_idle_stretch(stretches, at) {
-      sitting = at + 1
       leave_idle(edit traces, stretch.screen)
-    } else {
-      prove every i in 0..stretch.screen.size { stretch.screen[i].position >= i }
-      pass(edit traces, stretch.screen, usual, sitting, previous_top)
-      shares = share(stretch.ms, stretch.screen, usual)
-      spec earlier = traces
-      for i, sight in stretch.screen {
-        invariant credited_ms(traces) <= busy_ms(stretches, at) + shares[..i].sum()
-        invariant every position in 0..usual.size {
-          (traces[position].sitting is not none)
-            == (earlier[position].sitting is not none or shows(stretch.screen[..i], position))
-        }
-
-        invariant every position in 0..usual.size {
-          traces[position].sitting is not none
-            or traces[position].first_ms + traces[position].again_ms == 0
-        }
-
-        invariant if is_unbroken {
-          credited_ms(traces) == busy_ms(stretches, at) + shares[..i].sum()
-        }
-
-        invariant every position in 0..usual.size {
-          if shows(stretch.screen[..i], position) {
-            traces[position].follows(progress(stretches, usual, position, at + 1), sitting)
-          } else {
-            traces[position] == earlier[position]
-          }
-        }
-
-        prove stretch.screen.find_where(each => each.position == sight.position) == i
-        prove not shows(stretch.screen[..i], sight.position)
-        traces[sight.position].credit(shares[i], usual[sight.position], sitting, sight.percent)
-      }
-
-      if stretch.screen.first() is some(top) { previous_top = top.position }
+      sitting = at + 1
+    } else if stretch.screen.first() is some(top) {
+      pass(edit traces, stretch.screen, usual, sitting, start: passed_above)
+      credit(edit traces, stretch, usual, sitting)
+      passed_above = top.position
     }
   }
 
   traces
+}
+
+// A stretch is idle unless it's short and the reader was there at both of its ends. So an absence
+// is idle even if the page reports it in small pieces, or the screen locks partway through.
+fn is_idle_stretch(stretches: [Stretch], at: Size) -> Bool {
+  claim result == is_idle(stretches, at)
+
+  stretches[at].activity is not :active
+    or stretches[at].ms > max_pause_ms
+    or stretches.get(at - 1)?.activity == :quiet
+    or stretches.get(at + 1)?.activity == :hidden
+}
+
+// Nobody knows how much of an idle stretch was reading. Counting any of it could make its
+// paragraphs look hard, and counting none could make them look skimmed, so they're set aside.
+fn leave_idle(edit traces: [Trace], screen: [Sight]) {
+  claim credited_ms(traces) == credited_ms(old traces)
+  claim every position in 0..traces.size {
+    traces[position].was_left_idle
+      == ((old traces)[position].was_left_idle or shows(screen, position))
+  }
+
+  for sight in screen { traces[sight.position].was_left_idle = true }
+}
+
+// Notes the paragraphs from `start` on that this screen has passed.
+fn pass(edit traces: [Trace], screen: [Sight], usual: [UsualMs], sitting: Size, start: Size) {
+  proved require traces.size == usual.size and every sight in screen { sight.position < usual.size }
+  proved require screen.size > 0
+  proved require every i in 1..screen.size { screen[0].position < screen[i].position }
+
+  claim never panics
+  claim traces.size == usual.size and credited_ms(traces) == credited_ms(old traces)
+  claim every position, earlier in old traces {
+    spec is_passed = position >= start
+      and is_past(screen, position)
+      and earlier.can_be_passed(usual[position], sitting)
+    spec passed_percent = min(percent_shown(screen, position), earlier.passed_percent else 100)
+    traces[position] == if is_passed { Trace { ..earlier, passed_percent } } else { earlier }
+  }
+
+  top = screen[0]
+  is_top_passed = screen.size > 1 and top.percent < min_current_percent
+  for position in start..top.position + Int(is_top_passed) {
+    edit trace = traces[position]
+    if trace.can_be_passed(usual[position], sitting) {
+      percent = if position == top.position { top.percent } else { 0 }
+      trace.passed_percent = min(percent, trace.passed_percent else 100)
+    }
+  }
+}
+
+// Gives each paragraph on screen its share of a stretch.
+fn credit(edit traces: [Trace], stretch: Stretch, usual: [UsualMs], sitting: Size) {
+  proved require traces.size == usual.size and stretch.ms <= max_pause_ms
+  proved require every sight in stretch.screen { sight.position < usual.size }
+  proved require stretch.screen.size > 0 and credited_ms(traces) + stretch.ms <= 86_400_000
+
+  claim never panics
+  claim traces.size == usual.size
+  claim are_credited(traces, old traces, stretch, usual, sitting, stretch.screen.size)
+  claim have_gained(traces, old traces, stretch.ms, sitting)
+
+  prove every i in 0..stretch.screen.size { stretch.screen[i].position >= i }
+  shares = share(stretch.ms, stretch.screen, usual)
+  for i, sight in stretch.screen {
+    invariant are_credited(traces, old traces, stretch, usual, sitting, i)
+    invariant have_gained(traces, old traces, shares[..i].sum(), sitting)
+
+    prove stretch.screen.find_where(each => each.position == sight.position) == i
+    edit trace = traces[sight.position]
+    trace = trace.credited(shares[i], sight.percent, usual[sight.position], sitting)
+  }
+}
+
+// Shares a stretch among the paragraphs on screen, by how much of each there was to read. What one
+// share loses by rounding is carried to the next.
+fn share(ms: Ms, screen: [Sight], usual: [UsualMs]) -> List<Size> {
+  proved require ms <= max_pause_ms and screen.size <= max_paragraphs
+  proved require every sight in screen { sight.position < usual.size }
+
+  claim never panics
+  claim result.size == screen.size
+  claim result.sum() == if screen.is_empty() { 0 } else { ms }
+  claim every i in 0..screen.size { result[i] == portion_ms(ms, screen, usual, i) }
+
+  weights = screen.map(sight => usual[sight.position] * sight.percent)
+  total = weights.sum()
+  var shares = List<Size>(), carry = 0
+  for at, weight in weights {
+    invariant shares.size == at
+    invariant if total > 0 {
+      0 <= carry < total and shares.sum() * total + carry == ms * weights[..at].sum()
+    }
+
+    invariant weights[..at].sum() == amount_to_read(screen[..at], usual)
+    invariant shares.sum() == ms_for_top(ms, screen, usual, at)
+    invariant every i in 0..at { shares[i] == portion_ms(ms, screen, usual, i) }
+
+    due = ms * weight + carry
+    shares.push(due / total)
+    carry = due % total
+    prove total == amount_to_read(screen, usual) and total > 0
+    prove weights[..at + 1].sum() == amount_to_read(screen[..at + 1], usual)
+    prove shares.sum() * total + carry == ms * weights[..at + 1].sum()
+    prove shares.sum() == ms_for_top(ms, screen, usual, at + 1)
+    prove shares[at] == portion_ms(ms, screen, usual, at) by {
+      unfold portion_ms(ms, screen, usual, at)
+    }
+  }
+
+  shares
 }
 
 // Returns for each paragraph whether the screen lists it, other than at its top.
@@ -314,118 +354,22 @@ fn min_slow_percent(pace: Int?, is_below_top_of_first: Bool) -> Int {
   }
 }
 
-// A stretch is idle unless it's short and the reader was there at both of its ends. So an absence
-// is idle even if the page reports it in small pieces, or the screen locks partway through.
-fn is_idle_stretch(stretches: [Stretch], at: Size) -> Bool {
-  stretches[at].activity is not :active
-    or stretches[at].ms > max_pause_ms
-    or stretches.get(at - 1)?.activity == :quiet
-    or stretches.get(at + 1)?.activity == :hidden
-}
+// Returns the trace after `ms` on a screen that showed `percent` of the paragraph.
+fn Trace.credited(self, ms: Size, percent: Percent, usual_ms: UsualMs, sitting: Size) -> Trace {
+  claim result.first_ms + result.again_ms <= @first_ms + @again_ms + ms
 
-// Nobody knows how much of an idle stretch was reading. Counting any of it could make its
-// paragraphs look hard, and counting none could make them look skimmed, so they're set aside.
-fn leave_idle(edit traces: [Trace], screen: [Sight]) {
-  claim credited_ms(traces) == credited_ms(old traces)
-  claim every position in 0..traces.size {
-    traces[position].was_left_idle
-      == ((old traces)[position].was_left_idle or shows(screen, position))
-  }
-
-  for sight in screen { traces[sight.position].was_left_idle = true }
-}
-
-// Notes the paragraphs that this screen has passed. Those above `previous_top` are already noted.
-fn pass(
-  edit traces: [Trace],
-  screen: [Sight],
-  usual: [UsualMs],
-  sitting: Size,
-  previous_top: Size,
-) {
-  proved require traces.size == usual.size and every sight in screen { sight.position < usual.size }
-  proved require every i in 1..screen.size { screen[0].position < screen[i].position }
-
-  claim never panics
-  claim traces.size == usual.size and credited_ms(traces) == credited_ms(old traces)
-  claim every position, earlier in old traces {
-    traces[position]
-      == if position >= previous_top
-          and is_past(screen, position)
-          and earlier.can_be_passed(usual[position], sitting) {
-            Trace {
-              ..earlier,
-              passed_percent: min(percent_shown(screen, position), earlier.passed_percent else 100),
-            }
-          } else {
-            earlier
-          }
-  }
-
-  top = screen.first() else return
-  is_top_passed = screen.size > 1 and top.percent < min_current_percent
-  for position in previous_top..top.position + Int(is_top_passed) {
-    edit trace = traces[position]
-    if trace.can_be_passed(usual[position], sitting) {
-      percent = if position == top.position { top.percent } else { 0 }
-      trace.passed_percent = min(percent, trace.passed_percent else 100)
-    }
-  }
-}
-
-// Shares a stretch among the paragraphs on screen, by how much of each there was to read. What one
-// share loses by rounding is carried to the next.
-fn share(ms: Ms, screen: [Sight], usual: [UsualMs]) -> List<Size> {
-  proved require ms <= max_pause_ms and screen.size <= max_paragraphs
-  proved require every sight in screen { sight.position < usual.size }
-
-  claim never panics
-  claim result.size == screen.size
-  claim result.sum() == if screen.is_empty() { 0 } else { ms }
-  claim every i in 0..screen.size { result[i] == portion_ms(ms, screen, usual, i) }
-
-  weights = screen.map(sight => usual[sight.position] * sight.percent)
-  total = weights.sum()
-  var shares = List<Size>(), carry = 0
-  for at, weight in weights {
-    invariant shares.size == at
-    invariant if total > 0 {
-      0 <= carry < total and shares.sum() * total + carry == ms * weights[..at].sum()
-    }
-
-    invariant weights[..at].sum() == amount_to_read(screen[..at], usual)
-    invariant shares.sum() == ms_for_top(ms, screen, usual, at)
-    invariant every i in 0..at { shares[i] == portion_ms(ms, screen, usual, i) }
-
-    due = ms * weight + carry
-    shares.push(due / total)
-    carry = due % total
-    prove total == amount_to_read(screen, usual) and total > 0
-    prove weights[..at + 1].sum() == amount_to_read(screen[..at + 1], usual)
-    prove shares.sum() * total + carry == ms * weights[..at + 1].sum()
-    prove shares.sum() == ms_for_top(ms, screen, usual, at + 1)
-    prove shares[at] == portion_ms(ms, screen, usual, at) by {
-      unfold portion_ms(ms, screen, usual, at)
-    }
-  }
-
-  shares
-}
-
-// `percent` is how much of the paragraph is on screen.
-fn Trace.credit(edit self, ms: Size, usual_ms: UsualMs, sitting: Size, percent: Percent) {
-  claim @first_ms + @again_ms <= old @first_ms + old @again_ms + ms
-
+  var trace = self
   if @sitting != sitting {
     // After a break, people go back to pick up the thread, however easy the text was. So what
     // they'd read gets no more time, and what they'd only skimmed starts again.
-    if @was_read(usual_ms) { return }
-    @sitting = sitting
-    @first_ms = 0
+    if @was_read(usual_ms) { return self }
+    trace.sitting = sitting
+    trace.first_ms = 0
   }
 
-  if @passed_percent is some(least) and percent > least { @is_revisited = true }
-  if @is_revisited { @again_ms += ms } else { @first_ms += ms }
+  if @passed_percent is some(least) and percent > least { trace.is_revisited = true }
+  if trace.is_revisited { trace.again_ms += ms } else { trace.first_ms += ms }
+  trace
 }
 
 // Going back to something that was only skimmed is reading it for the first time.
