@@ -1,5 +1,5 @@
 // What the reports have shown: a tally for each paragraph, and what each recent visit added to it.
-part specs/evidence, specs/headcounts
+part visit, specs/evidence, specs/headcounts
 
 import server/store
 import ./articles { Articles, Revision }
@@ -25,17 +25,6 @@ pub type Outcome =
   | unknown_paragraph
   | too_old  // The page had been open for over a day.
   | no_room  // There are too many recent visits to remember another, or memory is short.
-
-data Mark { position: Position, reading: Reading }
-
-data Visit {
-  heard: Moment,
-  duration_ms: Ms,
-  event_count: Int = 0,
-  marks: List<Mark>,
-  is_in_headcounts: Bool = false,  // A build that had no COMPARE added it only to the tallies.
-  is_just_hidden: Bool = false,    // Its report ended in `hidden 0`.
-}
 
 type VisitKey = (Slug, RevisionNumber, VisitId)
 
@@ -262,18 +251,12 @@ fn Evidence.record(
   revision = articles.revisions.get((slug, latest.revision)) else return :unknown_revision
   if not attention.fits(latest.stretches, revision.slots.size) { return :unknown_paragraph }
   duration_ms = latest.duration_ms() else return :too_old
-  event_count = latest.event_count()
 
   key: VisitKey = (slug, latest.revision, latest.visit)
   known = @visits.get(key)
   match known {
     some(visit) => {
-      // A page that's closed is hidden first. It then reports its last stretch as `active`, in
-      // place of `quiet` and `hidden 0`, which makes just as many events.
-      extent = (duration_ms, event_count)
-      known_extent = (visit.duration_ms, visit.event_count)
-      is_closing = extent == known_extent and visit.is_just_hidden and latest.ends_active()
-      if extent <= known_extent and not is_closing { return :repeated }
+      if not visit.is_replaced_by(latest, duration_ms) { return :repeated }
       @count(slug, revision, visit.marks, -1)
       if visit.is_in_headcounts {
         @count_heads(slug, latest.revision, revision, visit.marks, -1)
@@ -285,15 +268,7 @@ fn Evidence.record(
   marks = marks_for(revision, latest)
   @count(slug, revision, marks, 1)
   @count_heads(slug, latest.revision, revision, marks, 1)
-  @visits.put(key, Visit {
-    heard: now,
-    duration_ms,
-    event_count,
-    marks,
-    is_in_headcounts: true,
-    is_just_hidden: latest.is_just_hidden(),
-  })
-
+  @visits.put(key, Visit(latest, duration_ms, marks, heard: now))
   if known is none { :new_visit } else { :updated_visit }
 }
 

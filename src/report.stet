@@ -34,19 +34,6 @@ pub fn Report.duration_ms(self) -> Ms? {
   total
 }
 
-// Counts the times that a stretch began, or that the reader ended one. Of a page's reports that
-// cover the same time, the later has more, unless it says that a page that was just hidden is
-// closed.
-pub fn Report.event_count(self) -> Int {
-  @stretches.size + @stretches.count(stretch => stretch.activity is :active)
-}
-
-pub fn Report.is_just_hidden(self) -> Bool {
-  @stretches.last() is some(end) and end.activity is :hidden and end.ms == 0
-}
-
-pub fn Report.ends_active(self) -> Bool { @stretches.last()?.activity == :active }
-
 pub fn parse(datagram: [u8]) -> Report? {
   claim never panics
   claim terminates
