@@ -1,5 +1,5 @@
 // What the reports have shown: a tally for each paragraph, and what each recent visit added to it.
-part visit, specs/evidence, specs/headcounts
+part visit, specs/evidence, specs/headcounts, specs/recording
 
 import server/store
 import ./articles { Articles, Revision }
@@ -153,7 +153,7 @@ pub fn Evidence.forget_visits(edit self, now: Moment, limit: Size) -> Size {
   keys.size
 }
 
-// Of a visit's reports, the one that its page sent last counts, in place of the others.
+// Counts a report in place of its visit's earlier one, if it's the one that stands.
 fn Evidence.record(
   edit self,
   articles: Articles,
@@ -161,75 +161,21 @@ fn Evidence.record(
   now: Moment,
   room: Size,
 ) -> Outcome {
-  // **Acceptance.** A report is dropped only for the reasons in NOTES.md, and then changes nothing.
-  claim result == (old self).outcome_for(articles, latest, room)
-  claim if result is not :new_visit | :updated_visit { identical(self, old self) }
-
-  // **Counting once.** A report that's accepted takes the place of its visit's earlier one.
+  // A report is dropped only for the reasons that `outcome_for` gives, and then changes nothing.
   spec is_accepted = result is :new_visit | :updated_visit
-  claim if is_accepted {
-    @visits.differs_only_at(old @visits, key_of(latest))
-      and @visits.row(key_of(latest)) is some(visit)
-      and visit.heard == now
-      and visit.duration_ms == latest.stretches.sum(stretch => stretch.ms)
-      and visit.event_count == events_in(latest)
-      and visit.is_just_hidden
-        == (latest.stretches.last()?.activity == :hidden and latest.stretches.last()?.ms == 0)
-  }
+  claim result == (old self).outcome_for(articles, latest, room)
+  claim if not is_accepted { identical(self, old self) }
 
-  claim every counter: Counter {
-    @total(counter) - @added_by(articles, key_of(latest), counter)
-      == (old self).total(counter) - (old self).added_by(articles, key_of(latest), counter)
-  }
-
-  // **History.** The visit then counts toward each paragraph's words by their reading, and toward
-  // nothing else.
-  claim if is_accepted {
-    articles.revisions.row((latest.slug, latest.revision)) is some(revision)
-      and every counter: Counter {
-        @added_by(articles, key_of(latest), counter)
-          == if counter.slug == latest.slug {
-            due(readings_of(revision, latest), revision, counter, revision.slots.size)
-          } else {
-            0
-          }
-      }
-  }
-
-  // **Revisions.** It counts only for the revision that its page showed. There, each wording's
-  // headcount changes just as its tally does, except that an older build's visit was never in it.
+  // specs/recording.stet has each of these rules in full.
+  claim if is_accepted { @remembers(old self, latest, now) }
+  claim @counts_once(old self, articles, latest)
+  claim if is_accepted { @counts_for_its_words(articles, latest) }
   claim @headcounts.differs_only_at(old @headcounts, (latest.slug, latest.revision))
-  claim if is_accepted { @visits.row(key_of(latest))?.is_in_headcounts == true }
-  claim if is_accepted and (old self).is_valid(articles) {
-    every fingerprint: Fingerprint, figure: HeadFigure {
-      spec counter = Counter { slug: latest.slug, fingerprint, figure }
-      @heads_for(articles, latest.slug, latest.revision, fingerprint, figure)
-          - (old self).heads_for(articles, latest.slug, latest.revision, fingerprint, figure)
-        == @total(counter)
-          - (old self).total(counter)
-          + (old self).added_by_older_build(articles, key_of(latest), counter)
-    }
-  }
+  claim if is_accepted { @counts_for_its_revision(old self, articles, latest) }
+  claim if is_accepted { @adds_only_visible_time(old self, latest) }
 
-  // **Time.** All that the visit has then added, with its earlier report taken back, is no more
-  // than its page was visible.
-  claim if is_accepted {
-    @tallies.sum_change(old @tallies, tally => tally.ms) is some(added_ms)
-      and @visit_ms(key_of(latest)) == (old self).visit_ms(key_of(latest)) + added_ms
-      and @visit_ms(key_of(latest)) <= attention.visible_ms(latest.stretches)
-  }
-
-  // A report adds no more time to all of the tallies than its page was visible.
-  claim @tallies.sum_change(old @tallies, tally => tally.ms) is some(added_ms)
-    and added_ms <= attention.visible_ms(latest.stretches)
-
-  // **Repeats.** A report that goes no further than an earlier one of its visit changes no tally.
-  claim if (old @visits).row(key_of(latest)) is some(visit) and not goes_further(latest, visit) {
-    identical(@tallies, old @tallies)
-  }
-
-  // **Batches.** A panic would lose the other reports in this change. It only takes back what's
-  // there, so all that's left is a figure too large for a Size, and the store's own check.
+  // A panic would lose the other reports in this change. It only takes back what's there, so all
+  // that's left is a figure too large for a Size, and the store's own check.
   claim if (old self).is_valid(articles) { @is_valid(articles) }
   claim never panics except [
     no_such_slot,
@@ -269,6 +215,13 @@ fn Evidence.record(
   @count(slug, revision, marks, 1)
   @count_heads(slug, latest.revision, revision, marks, 1)
   @visits.put(key, Visit(latest, duration_ms, marks, heard: now))
+
+  // This step makes the proof of `is_valid` quicker and steadier.
+  prove every counter: Counter {
+    @total(counter) - @remembered(articles, counter)
+      == (old self).total(counter) - (old self).remembered(articles, counter)
+  }
+
   if known is none { :new_visit } else { :updated_visit }
 }
 

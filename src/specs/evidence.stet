@@ -91,32 +91,6 @@ spec fn due(readings: [Reading?], revision: Revision, counter: Counter, count: I
   worth(reading, counter.figure)
 }
 
-spec fn events_in(latest: Report) -> Int {
-  latest.stretches.size + latest.stretches.count(stretch => stretch.activity is :active)
-}
-
-spec fn goes_further(latest: Report, visit: Visit) -> Bool {
-  duration_ms = latest.stretches.sum(stretch => stretch.ms)
-  if duration_ms != visit.duration_ms { return duration_ms > visit.duration_ms }
-  if events_in(latest) != visit.event_count { return events_in(latest) > visit.event_count }
-  visit.is_just_hidden and latest.stretches.last()?.activity == :active
-}
-
-spec fn Evidence.outcome_for(self, articles: Articles, latest: Report, room: Size) -> Outcome {
-  revision = articles.revisions.row((latest.slug, latest.revision)) else return :unknown_revision
-  if any stretch in latest.stretches {
-    any sight in stretch.screen { sight.position >= revision.slots.size }
-  } {
-    return :unknown_paragraph
-  }
-
-  if latest.stretches.sum(stretch => stretch.ms) > 86_400_000 { return :too_old }
-  match @visits.row(key_of(latest)) {
-    some(visit) => if goes_further(latest, visit) { :updated_visit } else { :repeated }
-    none => if @visits.count_in(:all) < room { :new_visit } else { :no_room }
-  }
-}
-
 // Whether counting some marks would find their paragraphs, and leave no figure below zero.
 spec fn Evidence.can_count(
   self,
