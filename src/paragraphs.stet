@@ -230,23 +230,10 @@ fn ends_in_tag(words: [Str]) -> Bool {
   claim result == is_in_tag(words.map(word => word.bytes), words.size)
 
   for word in reverse words {
-    if leaves_tag_open(word) is some(is_open) { return is_open }
+    if pictures.leaves_tag_open(word) is some(is_open) { return is_open }
   }
 
   false
-}
-
-// This is none if the word neither opens such a tag nor closes any.
-fn leaves_tag_open(word: [u8]) -> Bool? {
-  claim never panics
-  claim terminates
-
-  if word.cut_last('<').1 is some(name)
-      and ["img", "a", "/a"].any(tag => name.equals_no_case_ascii(tag)) {
-    return true
-  }
-
-  if word.has('>') { false } else { none }
 }
 
 // The three or more backticks or tildes that opened a code block, and the column that they start

@@ -10,6 +10,15 @@ pub type Piece = words(Str) | picture(Str)
 
 pub data Span { start: Size, end: Size }
 
+// The HTML tags that a picture may have.
+table Tag  | opening: Str {
+  image    | "<img"
+  link     | "<a"
+  link_end | "</a"
+}
+
+data Found { pictures: List<Span>, targets: List<Span> }
+
 // What's known partway through a paragraph.
 type Scan {
   text: [u8],
@@ -52,7 +61,21 @@ pub fn separate(text: Str) -> List<Piece> {
 // Returns where the target of each link or picture is, in order. No two overlap.
 pub fn targets(text: Str) -> List<Span> { find(text).targets }
 
-fn find(text: [u8]) -> Scan {
+// Returns whether a word stops inside one of a picture's tags. It's none if the word neither opens
+// such a tag nor closes any.
+pub fn leaves_tag_open(word: [u8]) -> Bool? {
+  claim never panics
+  claim terminates
+
+  if word.find_last('<') is some(start)
+      and Tag.all.any(tag => word[start..].equals_no_case_ascii(tag.opening)) {
+    return true
+  }
+
+  if word.has('>') { false } else { none }
+}
+
+fn find(text: [u8]) -> Found {
   claim every spans: List<Span> {
     if is_plain_layout(text, spans) { result.pictures == spans }
   }
@@ -66,7 +89,7 @@ fn find(text: [u8]) -> Scan {
     at = scan.read_mark(at + offset)
   }
 
-  scan
+  Found { pictures: take scan.pictures, targets: take scan.targets }
 }
 
 // Returns where to read on from, as the other `read_` methods do.
@@ -141,19 +164,19 @@ fn Scan.read_closing_bracket(edit self, at: Size) -> Size {
 }
 
 fn Scan.read_tag(edit self, at: Size) -> Size {
-  if tag_end(@text, at, "<img") is some(end) { return @add_picture(at, end) }
-  if tag_end(@text, at, "<a") is some(end) {
-    @anchor = Span { start: at, end }
-    return end
+  (tag, end) = tag_at(@text, at) else return at + 1
+  match tag {
+    :image => @add_picture(at, end)
+    :link => {
+      @anchor = Span { start: at, end }
+      end
+    }
+    :link_end => if @anchor is some(anchor) and @has_only_a_picture(anchor.end, at) {
+      @add_picture(anchor.start, end)
+    } else {
+      at + 1
+    }
   }
-
-  if tag_end(@text, at, "</a") is some(end)
-      and @anchor is some(anchor)
-      and @has_only_a_picture(anchor.end, at) {
-    return @add_picture(anchor.start, end)
-  }
-
-  at + 1
 }
 
 fn Scan.has_only_a_picture(self, start: Size, end: Size) -> Bool {
@@ -238,6 +261,19 @@ fn label_end(text: [u8], start: Size) -> Size? {
   if text.get(start) != '[' { return none }
   closing = start + 1 + try text[start + 1..].find_in(brackets)
   if text[closing] == ']' { closing + 1 } else { none }
+}
+
+// Returns which of a picture's tags is at `start`, and its end.
+fn tag_at(text: [u8], start: Size) -> (Tag, Size)? {
+  claim every span: Span {
+    if span.start == start and is_plain_tag(text, span) { result == (Tag.image, span.end) }
+  }
+
+  for tag in Tag.all {
+    if tag_end(text, start, tag.opening) is some(end) { return (tag, end) }
+  }
+
+  none
 }
 
 // Returns the end of an HTML tag at `start`, if it begins with `opening`, such as "<img".

@@ -197,7 +197,7 @@ spec fn has_quote_marks(line: [u8], end: Int, depth: Int) -> Bool {
 spec fn is_in_tag(words: [[u8]], count: Int) -> Bool {
   word = words.get(count - 1) else return false
   if word.size > Size.max_items() { return false }  // No word is so long.
-  leaves_tag_open(word) else is_in_tag(words, count - 1)
+  pictures.leaves_tag_open(word) else is_in_tag(words, count - 1)
 }
 
 // The words that a line adds to a block, in which this fence or this many quotes are open.
