@@ -1,8 +1,10 @@
+import ./splitting
+
 // Publishes each text in turn, and describes the lineage of each paragraph of the last.
 fn lineages(texts: [Str]) -> List<Text> {
   var articles = Articles()
   for text in texts {
-    _ = articles.publish("post", paragraphs.split(text.replace("|", "\n\n")))
+    _ = articles.publish("post", splitting.split(text.replace("|", "\n\n")))
   }
 
   articles.revision("post", none).slots.map(slot => {
@@ -28,9 +30,9 @@ test "undoing a rewrite brings back the earlier lineage" {
 test "an article has at most 1000 revisions" {
   var articles = Articles()
   for n in 1..=1_000 {
-    expect articles.publish("post", paragraphs.split("take {n}")) == n
+    expect articles.publish("post", splitting.split("take {n}")) == n
   }
 
-  expect articles.publish("post", paragraphs.split("take 1000")) == 1_000
-  expect articles.publish("post", paragraphs.split("more")) fails Refusal.full
+  expect articles.publish("post", splitting.split("take 1000")) == 1_000
+  expect articles.publish("post", splitting.split("more")) fails Refusal.full
 }

@@ -1,9 +1,10 @@
 import random
+import ./splitting
 
 fn published(texts: [Text]) -> Articles {
   var articles = Articles()
   for text in texts {
-    _ = articles.publish("post", paragraphs.split(text.replace("|", "\n\n")))
+    _ = articles.publish("post", splitting.split(text.replace("|", "\n\n")))
   }
 
   articles

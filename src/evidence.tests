@@ -1,5 +1,6 @@
 import random
 import ./shorthand { report_of }
+import ./splitting
 
 const start = Moment.epoch()
 
@@ -13,7 +14,7 @@ fn Blog.of(words: [Str]) -> Blog {
 }
 
 fn Blog.publish(edit self, words: [Str]) -> RevisionNumber {
-  @articles.publish("post", paragraphs.split(words.join("\n\n"))) catch _ { panic("refused") }
+  @articles.publish("post", splitting.split(words.join("\n\n"))) catch _ { panic("refused") }
 }
 
 fn Blog.hear(edit self, parts: Str, revision: Int = 1, id: Str = "v") -> Outcome {
@@ -131,7 +132,7 @@ test "each copy of a paragraph counts toward a reader's pace" {
 
 test "articles don't share histories" {
   var blog = Blog.of(["a"])
-  _ = blog.articles.publish("other", paragraphs.split("a"))
+  _ = blog.articles.publish("other", splitting.split("a"))
   expect blog.receive("scroll/1 other 1 v\nactive 1000 1") == :new_visit
   expect blog.tally_at(1, 0) == Tally {}
 }
@@ -246,7 +247,7 @@ fn Blog.heads(self, word: Str, first: RevisionNumber, last: RevisionNumber) -> (
     panic("refused")
   }
 
-  found = try sums.get(paragraphs.split(word)[0].fingerprint())
+  found = try sums.get(splitting.split(word)[0].fingerprint())
   (found.readers, found.struggled)
 }
 
@@ -322,7 +323,7 @@ test "a wording's headcounts add up to its tally" (seed: u64) {
     if rng.below(10) == 0 { _ = blog.evidence.forget_visits(start + 49h, limit: 1) }
     for word in words {
       parts = shown.keys().filter_map(number => blog.heads(word, number, number))
-      tally = blog.evidence.tally("post", paragraphs.split(word)[0].fingerprint())
+      tally = blog.evidence.tally("post", splitting.split(word)[0].fingerprint())
       expect (parts.sum(it => it.0), parts.sum(it => it.1)) == (tally.readers, tally.struggled)
     }
   }

@@ -1,170 +1,9 @@
 import codec
 import sim
+import unicode
+import ./splitting { split }
 
-fn outline(markdown: Str) -> List<Text> {
-  split(markdown).map(paragraph => "{paragraph.kind.name}: {paragraph.text}")
-}
-
-fn only(markdown: Str) -> Paragraph { split(markdown)[0] }
-
-test "blank lines separate paragraphs" {
-  expect outline("\n# Title\r\n\r\nOne\n  two.\n \n\n![A cat](cat.png)")
-    == ["prose: # Title", "prose: One two.", "prose: ![A cat](cat.png)"]
-  expect outline(" \n\u{a0}\n").is_empty()
-}
-
-test "a code block is one paragraph, up to its own closing fence or the end" {
-  expect outline("See:\n```c\na;\n\nb;\n```\nDone.")
-    == ["prose: See:", "code: a; b;", "prose: Done."]
-  expect outline("````\n```\n~~~~\n````\n~~~\nx\n\ny") == ["code: ``` ~~~~", "code: x y"]
-  expect outline("```x``` is code.\n\n~~Gone~~") == ["prose: ```x``` is code.", "prose: ~~Gone~~"]
-}
-
-test "as in Markdown, a fence that's wrapped onto the start of a line opens a code block" {
-  expect outline("Type ``` and go on.") == ["prose: Type ``` and go on."]
-  expect outline("Type\n``` and\ngo on.") == ["prose: Type", "code: go on."]
-}
-
-test "a heading is a paragraph by itself, and an underline ends one" {
-  expect outline("One\n# Two\n### Three\nFour")
-    == ["prose: One", "prose: # Two", "prose: ### Three", "prose: Four"]
-  expect outline("Title\n=====\nOne two") == ["prose: Title =====", "prose: One two"]
-  expect outline("# One\n---\nTwo") == ["prose: # One", "prose: ---", "prose: Two"]
-}
-
-test "a list, a quote, code and other marks stay one with the text that they touch" {
-  markdown = each(
-    "Steps:\n- one\n- two",
-    "She said:\n> one\n> two",
-    "```\n# One\n---\nTwo\n```",
-    "One\n#include <a>\n####### Two\n    # Three\n--\nFour",
-  )
-  expect split(markdown).size == 1
-}
-
-// Each of these has what comes before an opening fence, and the indentation of the lines after it.
-const margins: List<(Text, Text)> = [
-  ("", ""),
-  ("   ", "   "),
-  ("\t", "    "),
-  ("- ", "  "),
-  ("*   ", "    "),
-  ("+\t", "\t"),
-  ("1. ", "   "),
-  ("  10) ", "      "),
-  ("- 2. ", "     "),
-  ("123456789.\t", "\t\t\t"),
-]
-
-// Markdown shows all of these as code. "@" stands for the block's own fence.
-const code_lines: List<Text> = [
-  "", "a b", "    @", "\t\t@", "      @@", "@ a", "- @", "1. @", "``", "~~",
-]
-
-const prose_lines: List<Text> = [
-  "Words.", "- An item", "1. ```a``` is code", "-``` a", "1.~~~", "1 ~~~", ". ~~~", "a. ~~~",
-  "- See ~~~", "1234567890. ~~~",
-]
-
-type Drawn = prose(u8) | code(margin: u8, fence: u8, lines: List<u8>, closing_indent: u8)
-
-fn pick<T: Copy + Owned>(samples: [T], n: u8) -> T { samples[Int(n) % samples.size] }
-
-test "each code block is one paragraph, in a list or not, whatever it holds" (blocks: List<Drawn>) {
-  var markdown = "", expected = List<Text>()
-  for block in blocks {
-    match block {
-      :prose(n) => {
-        markdown.add("{pick(prose_lines, n)}\n\n")
-        expected.push("prose: {pick(prose_lines, n)}")
-      }
-      :code(margin, n, lines, closing_indent) => {
-        (opening, indent) = pick(margins, margin)
-        fence = ["```", "~~~", "````"][Int(n) % 3]
-        code = lines.map(line => "{indent}{pick(code_lines, line).replace("@", fence)}\n").join("")
-        closing = "{indent}{" ".repeat(Int(closing_indent) % 4)}{fence}"
-        markdown.add("{opening}{fence}sh\n{code}{closing}\n\n")
-        expected.push("code: {code.words().list().join(" ")}")
-      }
-    }
-  }
-
-  expect outline(markdown) == expected
-}
-
-const headings: List<Text> = ["# One", "###### Six #", "#", "##\tTab", "# ---", "## ```"]
-const underlines: List<Text> = ["===", "---", "==========", "-----"]
-
-// None of these is a heading or an underline, so each is one with the text that it touches.
-const plain_lines: List<Text> = [
-  "Words.",
-  "#include <a>",
-  "####### Seven",
-  "    # Four",
-  "\t# Tab",
-  "\u{a0}# A",
-  "#\u{a0}A",
-  `\# A`,
-  "a # b",
-  "- # Item",
-  "> # Quote",
-  "--",
-  "==",
-  "    ---",
-  " \t===",
-  "=-=",
-  "- - -",
-  "--- a",
-  "a ===",
-  "***",
-  "___",
-]
-
-type Shape = heading | prose | underlined | code
-
-// Returns one of the samples, with spaces before and after it that Markdown ignores.
-fn marked_line(samples: [Text]) -> Text {
-  "{" ".repeat(Sim.below(4))}{sim.one_of(samples)}{sim.one_of(["", " ", "\t "])}"
-}
-
-fn some_lines(samples: [Text], count: Size) -> List<Text> {
-  List.filled_by(count, _ => sim.one_of(samples))
-}
-
-fn Shape.lines(self) -> List<Text> {
-  match self {
-    :heading => [marked_line(headings)]
-    :prose => some_lines(plain_lines, 1 + Sim.below(3))
-    :underlined => some_lines(plain_lines, Sim.below(3)) + [marked_line(underlines)]
-    :code => some_lines(headings + underlines + plain_lines, Sim.below(4))
-  }
-}
-
-// Only a quote's first line keeps its mark, and a list's item ends the quote.
-fn quoted_once(lines: [Text]) -> List<Text> {
-  var kept = List<Text>(), is_quoting = false
-  for line in lines {
-    kept.push(if is_quoting { line.trim_prefix("> ") } else { line })
-    is_quoting = line.starts_with("> ") or (is_quoting and not line.starts_with("- "))
-  }
-
-  kept
-}
-
-test "a paragraph is the same whatever stands above or below it" (shapes: List<Shape>) {
-  var lines = List<Text>(), expected = List<Text>()
-  for i, shape in shapes {
-    would_join = shapes.get(i - 1) == :prose and shape is :prose | :underlined
-    if would_join or Sim.below(3) == 0 { lines.push("") }
-    body = shape.lines()
-    kept = if shape is :code { body } else { quoted_once(body) }
-    words = unicode.words(kept.join(" ")).join(" ")
-    lines.append(if shape is :code { ["~~~"] + body + ["~~~"] } else { body })
-    expected.push(if shape is :code { "code: {words}" } else { "prose: {words}" })
-  }
-
-  expect outline(lines.join(sim.one_of(["\n", "\r\n"]))) == expected
-}
+pub fn only(markdown: Str) -> Paragraph { split(markdown)[0] }
 
 test "a fingerprint ignores spacing, and nothing else" {
   original = only("if a < b").fingerprint()
@@ -192,7 +31,7 @@ test "the usual time depends on the kind and the number of words" {
   expect only(each("Hi", "```\n```")).usual_ms() == 1_000
 }
 
-fn usual(markdown: Str) -> Int { only(markdown).usual_ms() }
+pub fn usual(markdown: Str) -> Int { only(markdown).usual_ms() }
 
 test "a picture takes ten seconds, with a caption, a link, other words or another picture" {
   expect usual("![The stack](stack.png)\n*Figure 1: two frames*") == 11_000
@@ -242,7 +81,7 @@ const word_samples: List<Text> = [
   "a[i] < b, it's :)",
 ]
 
-type Part = picture(u8) | words(u8)
+pub type Part = picture(u8) | words(u8)
 
 fn Part.sample(self) -> Text {
   match self {
@@ -254,7 +93,7 @@ fn Part.sample(self) -> Text {
 const gaps: List<Text> = [" ", "   ", "\t", "\n", "  \r\n    ", "\u{a0}"]
 
 // Writes out the parts, wrapped and spaced at random. A picture needs no space beside it.
-fn written(parts: [Part]) -> Text {
+pub fn written(parts: [Part]) -> Text {
   var outline = "", markdown = ""
   for i, part in parts {
     if i > 0 {
@@ -300,66 +139,4 @@ test "any edit to a picture but its spacing changes the fingerprint" {
   edited = each("![b](c) d", "![a](b) d", "[![a](c)](c) d", "![a] (c) d", "![a](c)", "d")
   expect only(edited).fingerprint() != only("![a](c) d").fingerprint()
   expect only("<img a>").fingerprint() != only("<imga>").fingerprint()
-}
-
-// ## Quotes
-
-test "a quote keeps its marks where it opens, goes deeper or starts another paragraph" {
-  (markdown, text) = each(
-    ("She said:\n> a\n>b\nc\n> d\n>", "She said: > a b c d"),
-    ("> a\n> > b\n>> c", "> a > b c"),
-    ("> a\n>\n> b\n> c", "> a > b c"),
-    ("- > a\n  > b\n- c\n  > d\n  > e", "- > a b - c > d e"),
-    ("> a\n- b\n> c", "> a - b > c"),
-    ("> if a\n> > b or c\n> < d", "> if a > b or c < d"),
-  )
-  expect only(markdown).text == text
-}
-
-test "a quote ends with its paragraph" {
-  between = each("", "# Title", "---", "```\n```")
-  expect outline("> a\n{between}\n> b").last() == "prose: > b"
-}
-
-test "a mark in code, or at the end of a picture's tag, is no quote's" {
-  expect only("```\n> a\n> b\n```").text == "> a > b"
-  expect usual("<a href=b\n><img src=a\n/></a\n>") == 10_000
-}
-
-test "a space where there was none is an edit" {
-  (before, after) = each(("> 闭包", "> 闭\n> 包"), ("|a|b|", "| a | b |"), (">a", "> a"))
-  expect only(after).fingerprint() != only(before).fingerprint()
-}
-
-// Each of these has what comes before a quote's first word, and how many quotes deep that word is.
-const quote_openings: List<(Text, Size)> = [
-  ("> ", 1),
-  (">", 1),
-  ("   >\t", 1),
-  ("> > ", 2),
-  (">>> ", 3),
-  ("She said:\n> ", 1),
-  ("If i<n, use <a href=b>this</a>:\n> ", 1),
-  ("- > ", 1),
-  ("> 1. > ", 2),
-  ("1. > One\n2. Two\n   > ", 1),
-  ("> One\n>\n> ", 1),
-  ("> One\n> > ", 2),
-]
-
-// A later line may repeat all of the marks, some or none. But it needs them all if its own text
-// starts with a ">".
-test "a quote is the same as on one line, however its marks fall" (opening: u8, parts: List<Part>) {
-  (start, depth) = pick(quote_openings, opening)
-  body = written([Part.words(0)] + parts)
-  lines = body.lines()
-  var markdown = "{start}{lines[0]}"
-  for line in lines[1..] {
-    count = if line.trim().starts_with(">") { depth } else { depth - Sim.below(depth + 1) }
-    markdown.add("\n{some_lines([">", "> ", "  > ", ">\t"], count).join("")}{line}")
-  }
-
-  on_one_line = only("{start}{lines.join(" ")}")
-  expect split(markdown) == [on_one_line]
-  expect on_one_line.text.ends_with(unicode.words(body).join(" "))
 }

@@ -1,5 +1,7 @@
+import ./splitting
+
 fn original_of(markdown: Str, dropped: Str) -> Size? {
-  Originals(paragraphs.split(dropped)).closest_to(paragraphs.split(markdown)[0])
+  Originals(splitting.split(dropped)).closest_to(splitting.split(markdown)[0])
 }
 
 const article = """
@@ -109,6 +111,6 @@ test "a target is matched just as one word in its place would be" (a: List<Link>
   (before, plain_before) = with_stand_ins(a)
   (after, plain_after) = with_stand_ins(b)
   expect original_of(after, before) == original_of(plain_after, plain_before)
-  expect key_words(paragraphs.split(after)[0]).size
-    == key_words(paragraphs.split(plain_after)[0]).size
+  expect key_words(splitting.split(after)[0]).size
+    == key_words(splitting.split(plain_after)[0]).size
 }

@@ -1,4 +1,4 @@
-import ./paragraphs
+import ./splitting
 
 fn is_allowed(before: State, after: State) -> Bool {
   var tx = saved_state.fake_tx("", Moment.epoch())
@@ -9,8 +9,8 @@ fn is_allowed(before: State, after: State) -> Bool {
 test "a change may add a revision, but not remove or replace one" {
   empty = State {}
   var first = copy empty, other = copy empty
-  _ = first.articles.publish("post", paragraphs.split("a"))
-  _ = other.articles.publish("post", paragraphs.split("b"))
+  _ = first.articles.publish("post", splitting.split("a"))
+  _ = other.articles.publish("post", splitting.split("b"))
   expect is_allowed(empty, first)
   expect not is_allowed(first, empty)
   expect not is_allowed(first, other)

@@ -7,6 +7,7 @@ import server/saved_state
 import ./names { parse_position, parse_revision, parse_side, Position, RevisionNumber, Side, Slug }
 import ./paragraphs { max_article_size }
 import ./refusal { Refusal }
+import ./splitting
 import ./state { database, State }
 import ./views
 
@@ -84,7 +85,7 @@ fn answer(state: State, question: Question) -> List<Text> {
 fn publish(slug: Slug, markdown: [u8]) -> Text {
   claim if result.starts_with("OK") { saved_state.Database.change returned _ }
 
-  content = paragraphs.split(markdown.utf8() else return refused(:bad_article))
+  content = splitting.split(markdown.utf8() else return refused(:bad_article))
   number = database.change(rules.no_caller(), (state, _) => {
     state.publish(slug, content)
   }) catch e {
