@@ -9,7 +9,17 @@ const blanks = ascii_set(" \t")
 // A line without the marks that only carry on a quote, and how many quotes are open after it.
 pub data Unquoted { text: Str, depth: Size }
 
-// `depth` is how many quotes were open above the line.
+// Reads a line of prose. `depth` is how many quotes were open above it, and `words_above` has its
+// paragraph's words so far.
+pub fn read_line(line: Str, depth: Size, words_above: [Str]) -> Unquoted {
+  own = unquoted(line, depth)
+
+  // The `>` that ends a picture's tag opens no quote, even if it's wrapped onto the start of a
+  // line.
+  if own.depth > depth and ends_in_tag(words_above) { Unquoted { ..own, depth } } else { own }
+}
+
+// The same, going by the line alone.
 pub fn unquoted(line: Str, depth: Size) -> Unquoted {
   claim never panics
   claim terminates
@@ -49,9 +59,8 @@ pub fn unquoted(line: Str, depth: Size) -> Unquoted {
   Unquoted { text, depth: if rest.size < text.size { marks } else { depth } }
 }
 
-// Returns whether the words stop inside a tag that a picture may have. Its `>` is no quote's mark,
-// even if it's wrapped onto the start of a line.
-pub fn ends_in_tag(words: [Str]) -> Bool {
+// Returns whether the words stop inside one of a picture's tags.
+fn ends_in_tag(words: [Str]) -> Bool {
   claim result == is_in_tag(words.map(word => word.bytes), words.size)
 
   for word in reverse words {

@@ -5,9 +5,19 @@ import unicode
 import ./fences { Fence, opening_fence }
 import ./margins { column_of, without_indent }
 import ./paragraphs { Kind, Paragraph }
-import ./quotes { ends_in_tag, is_in_tag, unquoted }
+import ./quotes { is_in_tag, unquoted }
 
 const max_indent = 3  // With more spaces before it, a line is no heading or underline.
+
+// The paragraph that's being read. Prose may be inside some quotes, and may have no words yet.
+type Open = prose(quote_depth: Size) | code(Fence)
+
+// What's known partway through an article.
+type Splitter {
+  found: List<Paragraph> = [],
+  open: Open = :prose(0),
+  words: List<Str> = [],  // those of the open paragraph
+}
 
 // Blank lines separate paragraphs, a heading is one by itself, and an underline ends one. A fenced
 // code block is one paragraph, whatever it holds.
@@ -16,65 +26,71 @@ pub fn split(markdown: Str) -> List<Paragraph> {
   // space is between them. Marks that only carry on a quote are no words.
   claim are_blocks(result, layout(markdown.lines(), markdown.lines().size).finished())
 
-  var found = List<Paragraph>(), words = List<Str>(), open_fence: Fence? = none
-  var quote_depth: Size = 0
+  var splitter = Splitter {}
   lines = markdown.lines()
   for at, line in lines {
-    spec so_far = layout(lines, at)
+    invariant splitter.agrees_with(layout(lines, at))
 
-    invariant are_blocks(found, so_far.blocks)
-    invariant words.map(word => word.bytes) == so_far.words
-    invariant open_fence == so_far.fence and (open_fence is none or open_fence?.marks.size != 0)
-    invariant quote_depth == so_far.quote_depth
-
-    trimmed = unicode.trim(line)
-    depth_above = replace(edit quote_depth, 0)  // Only a plain line of prose leaves a quote open.
-    if open_fence is some(fence) {
-      if fence.is_closed_by(line) {
-        found.push(code_block(words))
-        words.clear()
-        open_fence = none
-      } else {
-        words.extend(unicode.words(trimmed))
-      }
-    } else {
-      open_fence = opening_fence(line)
-      if open_fence is not none or trimmed.is_empty() {
-        end_prose(edit found, edit words)
-      } else if is_heading(line) {
-        end_prose(edit found, edit words)
-        words.extend(unicode.words(trimmed))
-        end_prose(edit found, edit words)
-      } else if is_underline(line) {
-        words.extend(unicode.words(trimmed))
-        end_prose(edit found, edit words)
-      } else {
-        own = unquoted(line, depth_above)
-        closes_tag = own.depth > depth_above and ends_in_tag(words)
-        quote_depth = if closes_tag { depth_above } else { own.depth }
-        words.extend(unicode.words(unicode.trim(own.text)))
-      }
-    }
+    splitter.read_line(line)
   }
 
-  if open_fence is not none {
-    found.push(code_block(words))
-  } else {
-    end_prose(edit found, edit words)
-  }
-
-  found
+  splitter.end_paragraph()
+  splitter.found
 }
 
-fn code_block(words: [Str]) -> Paragraph { Paragraph { kind: :code, text: words.join(" ") } }
-
-// Makes a paragraph of the words so far, if there are any.
-fn end_prose(edit found: List<Paragraph>, edit words: List<Str>) {
-  if not words.is_empty() {
-    found.push(Paragraph { kind: :prose, text: words.join(" ") })
+fn Splitter.read_line(edit self, line: Str) {
+  from line
+  claim every model: Layout {
+    if (old self).agrees_with(model) { @agrees_with(model.with_line(line)) }
   }
 
-  words.clear()
+  match @open {
+    :code(fence) => if fence.is_closed_by(line) { @end_paragraph() } else { @add_words(line) }
+    :prose(quote_depth) => @read_prose(line, quote_depth)
+  }
+}
+
+fn Splitter.read_prose(edit self, line: Str, quote_depth: Size) {
+  from line
+
+  if opening_fence(line) is some(fence) {
+    @end_paragraph()
+    @open = :code(fence)
+  } else if unicode.trim(line).is_empty() {
+    @end_paragraph()
+  } else if is_heading(line) {
+    @end_paragraph()
+    @add_words(line)
+    @end_paragraph()
+  } else if is_underline(line) {
+    @add_words(line)
+    @end_paragraph()
+  } else {
+    own = quotes.read_line(line, quote_depth, words_above: @words)
+    @open = :prose(own.depth)
+    @add_words(own.text)
+  }
+}
+
+fn Splitter.add_words(edit self, text: Str) {
+  from text
+
+  @words.extend(unicode.words(unicode.trim(text)))
+}
+
+// A code block is a paragraph even if it has no words. Any quote ends with its paragraph.
+fn Splitter.end_paragraph(edit self) {
+  claim every model: Layout {
+    if (old self).agrees_with(model) { @agrees_with(Layout { blocks: model.finished() }) }
+  }
+
+  kind: Kind = if @open is :code(_) { :code } else { :prose }
+  if kind is :code or not @words.is_empty() {
+    @found.push(Paragraph { kind, text: @words.join(" ") })
+  }
+
+  @words.clear()
+  @open = :prose(0)
 }
 
 // A heading is a line such as "## Closures".

@@ -96,25 +96,34 @@ spec fn is_plain(line: Str, open_fence: Fence?) -> Bool {
     and (open_fence is not none or not (has_heading_marks(line) or has_underline_marks(line)))
 }
 
+spec fn Layout.with_line(self, line: Str) -> Layout {
+  if is_plain(line, @fence) {
+    @with_plain_line(line)
+  } else if is_edge(line, @fence) {
+    Layout { blocks: @finished(), fence: if @fence is none { opening_fence(line) } else { none } }
+  } else {
+    @with_marked_line(line_words(line), is_heading: has_heading_marks(line))
+  }
+}
+
 spec fn layout(lines: [Str], count: Int) -> Layout {
   line = lines.get(count - 1) else return Layout {}
-  earlier = layout(lines, count - 1)
-  if is_plain(line, earlier.fence) {
-    earlier.with_plain_line(line)
-  } else if is_edge(line, earlier.fence) {
-    Layout {
-      blocks: earlier.finished(),
-      fence: if earlier.fence is none { opening_fence(line) } else { none },
-    }
-  } else {
-    earlier.with_marked_line(line_words(line), is_heading: has_heading_marks(line))
-  }
+  layout(lines, count - 1).with_line(line)
 }
 
 spec fn are_blocks(found: [Paragraph], blocks: [Block]) -> Bool {
   found.size == blocks.size and every i, block in blocks {
     found[i].kind == block.kind and found[i].text.bytes == block.words.join(" ")
   }
+}
+
+spec fn Splitter.agrees_with(self, model: Layout) -> Bool {
+  are_blocks(@found, model.blocks)
+    and @words.map(word => word.bytes) == model.words
+    and match @open {
+      :prose(depth) => model.fence is none and model.quote_depth == depth
+      :code(fence) => model.fence == fence and fence.marks.size != 0 and model.quote_depth == 0
+    }
 }
 
 // ## Wrapping
