@@ -1,5 +1,6 @@
 // Works out from one visit's stretches how the reader took each paragraph.
-part specs/attention, specs/breaks, specs/leaving, specs/pace, specs/rereading, specs/traces
+part specs/attention, specs/attention_lemmas, specs/traces
+part specs/breaks, specs/leaving, specs/pace, specs/rereading
 
 import server/store
 import ./names { max_paragraphs, Position }

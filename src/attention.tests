@@ -182,7 +182,10 @@ test "after a break, only giving up changes a paragraph that was read" (first: u
 type Gaze = Int where 0 <= it <= 70  // This is in tenths of a usual time of ten seconds.
 
 // Each paragraph is on screen once, by itself, and over a minute there is idle.
-test "a reader is slow just where the ticket's words say" (gazes: [Gaze; 9], jitter_ms: u8) {
+test "a reader is slow from four thirds of their pace, or else from 150%" (
+  gazes: [Gaze; 9],
+  jitter_ms: u8,
+) {
   times = gazes.map(gaze => 1_000 * gaze + jitter_ms)
   parts = List.filled_by(9, i => "active {times[i]} {i + 1}").join(" / ")
   percents = times.filter(ms => 4_000 <= ms <= 60_000).map(ms => ms / 100).sorted()
@@ -294,7 +297,7 @@ fn restless_visit(seed: u64) -> List<Stretch> {
   })
 }
 
-test "time is rereading just where the ticket's words say" (seed: u64) {
+test "time is rereading once a paragraph has been passed and gone back to" (seed: u64) {
   opening = Stretch { activity: :active, ms: 0, screen: [Sight { position: 0, percent: 100 }] }
   stretches = [opening] + restless_visit(seed)
   for position, found in measure(stretches, four_paragraphs) {
@@ -384,7 +387,7 @@ fn visit_to_seven(seed: u64) -> List<Stretch> {
   random_visit(seed, if seed % 2 == 0 { 6 } else { 7 })
 }
 
-test "a visit gives up just where the ticket's words say, unless that was left idle" (seed: u64) {
+test "a visit that stops early gives up mid-screen, unless that was left idle" (seed: u64) {
   stretches = visit_to_seven(seed)
   readings = measure(stretches, seven_paragraphs)
   screens = stretches

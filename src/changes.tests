@@ -52,7 +52,7 @@ test "two rewrites of one wording aren't matched with each other" {
   expect compared(["red fox", "red hen", "red fox", "fox den"], 2) == "1 - added, - 1 dropped"
 }
 
-// This follows the ticket's words, with lists and no maps.
+// This follows README.md's rules for COMPARE's rows, with lists and no maps.
 fn model(articles: Articles, before: Revision, after: Revision) -> List<Text> {
   olds = before.slots.map(slot => slot.fingerprint)
   var rows = List<Text>(), matched = List<Fingerprint>()

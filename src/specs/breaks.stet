@@ -1,5 +1,6 @@
 // The harm that a break must never do. These claims are about `measure`'s answers alone, so they'd
-// fail if `progress` and the code shared a mistake.
+// fail if `progress` and the code shared a mistake. rereading.stet has the rule for rereading with
+// no break.
 part of attention
 
 // How long a tab was left idle changes no reading.
@@ -30,7 +31,7 @@ spec fn differ_only_in_idle_time(a: [Stretch], b: [Stretch]) -> Bool {
 
 // Whatever follows a break, a paragraph that had been read keeps its time or is set aside. So
 // picking up the thread is never a return.
-pub proof fn rereading_is_ignored(
+pub proof fn rereading_after_a_break_adds_no_time(
   earlier: [Stretch],
   whole: [Stretch],
   usual: [UsualMs],
@@ -59,7 +60,11 @@ pub proof fn rereading_is_ignored(
 // Nor is it slow reading, and it changes no pace: if all that follows a break is going back over
 // what had been read, with no more idling at a paragraph, then every reading stays as it was,
 // apart from what goes by the last screen: where the reader gave up, and what they hadn't reached.
-pub proof fn rereading_changes_no_pace(earlier: [Stretch], whole: [Stretch], usual: [UsualMs]) {
+pub proof fn rereading_after_a_break_changes_no_pace(
+  earlier: [Stretch],
+  whole: [Stretch],
+  usual: [UsualMs],
+) {
   require can_be_measured(earlier, usual.size), can_be_measured(whole, usual.size)
   require earlier.is_prefix_of(whole), is_idle(earlier, earlier.size - 1)
   require every at in earlier.size..whole.size, position in 0..usual.size {
@@ -129,27 +134,6 @@ spec fn on_screen_ms(stretches: [Stretch], position: Int, start: Int, end: Int) 
 
 // ## Lemmas
 
-proof fn progress_needs_only_own_stretches(
-  a: [Stretch],
-  b: [Stretch],
-  usual: [UsualMs],
-  position: Int,
-  count: Size,
-) {
-  require count <= a.size, count <= b.size
-  require every at in 0..count {
-    is_idle(a, at) == is_idle(b, at)
-      and (is_idle(a, at) or a[at].screen == b[at].screen)
-      and (is_idle(a, at) or a[at].ms == b[at].ms or not shows(a[at].screen, position))
-  }
-
-  claim progress(a, usual, position, count) == progress(b, usual, position, count)
-
-  if count > 0 {
-    progress_needs_only_own_stretches(a, b, usual, position, count - 1)
-  }
-}
-
 proof fn progress_stops(
   stretches: [Stretch],
   usual: [UsualMs],
@@ -164,6 +148,17 @@ proof fn progress_stops(
   claim progress(stretches, usual, position, count) == progress(stretches, usual, position, start)
 
   if count > start { progress_stops(stretches, usual, position, start, count - 1) }
+}
+
+proof fn end_screens_after_more(stretches: [Stretch], start: Size, count: Size) {
+  require start <= count <= stretches.size
+
+  claim first_screen_of(stretches, count) == first_screen_of(stretches, start)
+    or every at in 0..start { stretches[at].screen.is_empty() }
+  claim last_screen_of(stretches, count) == last_screen_of(stretches, start)
+    or any at in start..count { last_screen_of(stretches, count) == stretches[at].screen }
+
+  if count > start { end_screens_after_more(stretches, start, count - 1) }
 }
 
 proof fn progress_is_from_one_side(

@@ -58,27 +58,6 @@ proof fn empty_screens_are_passed_over(stretches: [Stretch], start: Size, count:
   if count > start { empty_screens_are_passed_over(stretches, start, count - 1) }
 }
 
-proof fn end_screens_agree(a: [Stretch], b: [Stretch], count: Size) {
-  require count <= a.size, count <= b.size
-  require every at in 0..count { a[at].screen == b[at].screen }
-
-  claim first_screen_of(a, count) == first_screen_of(b, count)
-  claim last_screen_of(a, count) == last_screen_of(b, count)
-
-  if count > 0 { end_screens_agree(a, b, count - 1) }
-}
-
-proof fn end_screens_after_more(stretches: [Stretch], start: Size, count: Size) {
-  require start <= count <= stretches.size
-
-  claim first_screen_of(stretches, count) == first_screen_of(stretches, start)
-    or every at in 0..start { stretches[at].screen.is_empty() }
-  claim last_screen_of(stretches, count) == last_screen_of(stretches, start)
-    or any at in start..count { last_screen_of(stretches, count) == stretches[at].screen }
-
-  if count > start { end_screens_after_more(stretches, start, count - 1) }
-}
-
 proof fn idling_reads_no_more(a: [Stretch], b: [Stretch], usual: [UsualMs], count: Size) {
   require is_idler(b, a), count <= usual.size
 

@@ -70,18 +70,6 @@ proof fn median_speaks_for_most(in_order: [Int], limit: Int) {
     == (2 * in_order.count(percent => percent <= limit) > in_order.size)
 }
 
-proof fn percents_agree(a: [Stretch], b: [Stretch], usual: [UsualMs], count: Size) {
-  require every position in 0..count {
-    was_left_idle(a, position) == was_left_idle(b, position)
-      and (was_left_idle(a, position)
-        or percent_taken(a, usual, position) == percent_taken(b, usual, position))
-  }
-
-  claim percents_read(a, usual, count) == percents_read(b, usual, count)
-
-  if count > 0 { percents_agree(a, b, usual, count - 1) }
-}
-
 proof fn percents_are_even(
   stretches: [Stretch],
   usual: [UsualMs],
@@ -104,10 +92,4 @@ proof fn percents_are_even(
   if count > 0 {
     percents_are_even(stretches, usual, readings, percent, count - 1)
   }
-}
-
-proof fn unseen_has_no_time(stretches: [Stretch], usual: [UsualMs], position: Int, count: Size) {
-  claim was_shown(stretches, position) or progress(stretches, usual, position, count).first_ms == 0
-
-  if count > 0 { unseen_has_no_time(stretches, usual, position, count - 1) }
 }
