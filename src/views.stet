@@ -11,26 +11,33 @@ import ./tally { Headcount, HeadFigure, rewrite_margin, Tally, unchanged_margin 
 
 const excerpt_width = 32
 
-const number_headings: List<Text> = [
-  "readers", "skimmers", "slow", "returned", "left", "struggled", "time", "usual",
-]
+// The columns of SHOW and HISTORY, after the first, which says what each row is for. A column's
+// name is its heading.
+table FigureColumn | align: unicode.Align {
+  readers          | :right
+  skimmers         | :right
+  slow             | :right
+  returned         | :right
+  left             | :right
+  struggled        | :right
+  time             | :right
+  usual            | :right
+  verdict          | :left
+  rewrite          | :left
+  paragraph        | :left
+}
 
-const headings: List<Text> = number_headings + ["verdict", "rewrite", "paragraph"]
-
-const comparison_headings: List<Text> = [
-  "#", "was", "change", "old_readers", "old_struggled", "new_readers", "new_struggled", "effect",
-  "paragraph",
-]
-
-const comparison_alignments: List<unicode.Align> = [
-  :right,
-  :right,
-  :left,
-  :right,
-  :right,
-  :right,
-  :right,
-]
+table ComparisonColumn | heading: Str    | align: unicode.Align {
+  now                  | "#"             | :right
+  was                  | "was"           | :right
+  change               | "change"        | :left
+  old_readers          | "old_readers"   | :right
+  old_struggled        | "old_struggled" | :right
+  new_readers          | "new_readers"   | :right
+  new_struggled        | "new_struggled" | :right
+  effect               | "effect"        | :left
+  paragraph            | "paragraph"     | :left
+}
 
 pub fn article_list(state: State) -> List<Text> {
   state.articles.all_latest().map((slug, number) => "{slug} {number}")
@@ -42,8 +49,8 @@ pub fn status(state: State) -> List<Text> {
 
 // Has a row for each paragraph of a revision, with all that's known of it from any revision.
 pub fn show(state: State, slug: Slug, number: RevisionNumber?) -> List<Text> {
-  claim if succeeds { last aligned returned result }
-  claim before aligned(rows) {
+  claim if succeeds { last figure_lines returned result }
+  claim before figure_lines(rows) {
     state.articles.revision(slug, number) returns revision
       and rows.size == 1 + revision.slots.size
       and every i, slot in revision.slots {
@@ -53,7 +60,7 @@ pub fn show(state: State, slug: Slug, number: RevisionNumber?) -> List<Text> {
 
   claim if state.is_valid() { articles.broken_lineage never called }
 
-  var rows: List<List<Text>> = [["#"] + headings]
+  var rows: List<List<Text>> = [figure_headings("#")]
   slots = state.articles.revision(slug, number).slots
   for position, slot in slots {
     invariant every i in 0..position {
@@ -63,10 +70,10 @@ pub fn show(state: State, slug: Slug, number: RevisionNumber?) -> List<Text> {
     lineage = state.articles.lineage(slug, slot.fingerprint)
     tallies = lineage.map(fingerprint => state.evidence.tally(slug, fingerprint))
     wording = state.articles.wording(slug, slot.fingerprint)
-    rows.push(["{position + 1}"] + cells(wording.paragraph, tallies[0], tallies[1..]))
+    rows.push(["{position + 1}"] + figure_cells(wording.paragraph, tallies[0], tallies[1..]))
   }
 
-  aligned(rows)
+  figure_lines(rows)
 }
 
 // Has a row for each wording that led to a paragraph, oldest first.
@@ -76,8 +83,8 @@ pub fn history(
   position: Position,
   number: RevisionNumber?,
 ) -> List<Text> {
-  claim if succeeds { last aligned returned result }
-  claim before aligned(rows) {
+  claim if succeeds { last figure_lines returned result }
+  claim before figure_lines(rows) {
     state.articles.revision(slug, number) returns revision
       and revision.slots.get(position) is some(slot)
       and any Articles.lineage(_, _, _) returned chain {
@@ -98,7 +105,7 @@ pub fn history(
 
   slots = state.articles.revision(slug, number).slots
   slot = slots.get(position) else fail Refusal.no_paragraph
-  var rows: List<List<Text>> = [["since"] + headings]
+  var rows: List<List<Text>> = [figure_headings("since")]
   lineage = state.articles.lineage(slug, slot.fingerprint)
   tallies = lineage.map(fingerprint => state.evidence.tally(slug, fingerprint))
   for i, fingerprint in reverse lineage {
@@ -113,10 +120,10 @@ pub fn history(
     }
 
     wording = state.articles.wording(slug, fingerprint)
-    rows.push(["{wording.since}"] + cells(wording.paragraph, tallies[i], tallies[i + 1..]))
+    rows.push(["{wording.since}"] + figure_cells(wording.paragraph, tallies[i], tallies[i + 1..]))
   }
 
-  aligned(rows)
+  figure_lines(rows)
 }
 
 // Has a row for each paragraph of the new side, and then for each one that it dropped.
@@ -143,7 +150,7 @@ pub fn compare(state: State, slug: Slug, old_side: Side, new_side: Side) -> List
   after = state.articles.revision(slug, new_side.last)
   old_counts = state.evidence.headcounts_for(state.articles, slug, old_side)
   new_counts = state.evidence.headcounts_for(state.articles, slug, new_side)
-  var rows: List<List<Text>> = [comparison_headings]
+  var rows: List<List<Text>> = [ComparisonColumn.all.map(column => copy column.heading)]
   for pair in changes.pairs(state.articles, slug, before, after) {
     old_words = pair.was.map(position => before.slots[position].fingerprint)
     new_words = pair.now.map(position => after.slots[position].fingerprint)
@@ -158,7 +165,7 @@ pub fn compare(state: State, slug: Slug, old_side: Side, new_side: Side) -> List
     )
   }
 
-  table_lines(rows, comparison_alignments)
+  table_lines(rows, ComparisonColumn.all.map(column => column.align))
 }
 
 // Whether `found` is what a side's own visits showed of the words at this place in its last
@@ -181,7 +188,6 @@ spec fn is_sum_for(
     }
 }
 
-// Returns what goes under `comparison_headings`.
 fn comparison_cells(
   pair: Pair,
   before: Headcount?,
@@ -189,21 +195,21 @@ fn comparison_cells(
   paragraph: Paragraph,
 ) -> List<Text> {
   margin = if pair.change is :same { unchanged_margin } else { rewrite_margin }
-  [
-    pair.now.map(position => "{position + 1}") else "-",
-    pair.was.map(position => "{position + 1}") else "-",
-    pair.change.name,
-    before.map(count => "{count.readers}") else "-",
-    before.map(count => percent(count.struggled, count.readers)) else "-",
-    after.map(count => "{count.readers}") else "-",
-    after.map(count => percent(count.struggled, count.readers)) else "-",
-    if before is some(earlier) and after is some(later) {
-      later.effect(earlier, margin).name
+  ComparisonColumn.all.map(column => match column {
+    :now => pair.now.map(position => "{position + 1}") else "-"
+    :was => pair.was.map(position => "{position + 1}") else "-"
+    :change => copy pair.change.name
+    :old_readers => before.map(count => "{count.readers}") else "-"
+    :old_struggled => before.map(count => percent(count.struggled, count.readers)) else "-"
+    :new_readers => after.map(count => "{count.readers}") else "-"
+    :new_struggled => after.map(count => percent(count.struggled, count.readers)) else "-"
+    :effect => if before is some(earlier) and after is some(later) {
+      copy later.effect(earlier, margin).name
     } else {
       "-"
-    },
-    excerpt(paragraph),
-  ]
+    }
+    :paragraph => excerpt(paragraph)
+  })
 }
 
 // Whether a row starts with `label`, and has this tally's figures under their headings.
@@ -220,21 +226,29 @@ spec fn tells(row: [Text], label: Int, tally: Tally) -> Bool {
     and row[9] == tally.verdict().name
 }
 
-// Returns what goes under `headings`. `earlier` is for the earlier wordings, newest first.
-fn cells(paragraph: Paragraph, tally: Tally, earlier: [Tally]) -> List<Text> {
-  [
-    "{tally.readers}",
-    "{tally.skimmers}",
-    percent(tally.slow, tally.readers),
-    percent(tally.returned, tally.readers),
-    percent(tally.left, tally.readers),
-    percent(tally.struggled, tally.readers),
-    average_time(tally),
-    seconds(paragraph.usual_ms()),
-    tally.verdict().name,
-    if earlier.is_empty() { "-" } else { tally.effect(earlier).name },
-    excerpt(paragraph),
-  ]
+fn figure_headings(first: Text) -> List<Text> {
+  [first] + FigureColumn.all.map(column => copy column.name)
+}
+
+// `earlier` is for the earlier wordings, newest first.
+fn figure_cells(paragraph: Paragraph, tally: Tally, earlier: [Tally]) -> List<Text> {
+  FigureColumn.all.map(column => match column {
+    :readers => "{tally.readers}"
+    :skimmers => "{tally.skimmers}"
+    :slow => percent(tally.slow, tally.readers)
+    :returned => percent(tally.returned, tally.readers)
+    :left => percent(tally.left, tally.readers)
+    :struggled => percent(tally.struggled, tally.readers)
+    :time => average_time(tally)
+    :usual => seconds(paragraph.usual_ms())
+    :verdict => copy tally.verdict().name
+    :rewrite => if earlier.is_empty() { "-" } else { copy tally.effect(earlier).name }
+    :paragraph => excerpt(paragraph)
+  })
+}
+
+fn figure_lines(rows: [List<Text>]) -> List<Text> {
+  table_lines(rows, [unicode.Align.right] + FigureColumn.all.map(column => column.align))
 }
 
 fn excerpt(paragraph: Paragraph) -> Text { unicode.truncate(paragraph.text, excerpt_width) }
@@ -249,10 +263,6 @@ fn average_time(tally: Tally) -> Text {
 }
 
 fn seconds(ms: Size) -> Text { "{(F64(ms) / 1_000.0).to_fixed(1)}s" }
-
-fn aligned(rows: [List<Text>]) -> List<Text> {
-  table_lines(rows, List.filled(1 + number_headings.size, unicode.Align.right))
-}
 
 fn table_lines(rows: [List<Text>], alignments: [unicode.Align]) -> List<Text> {
   unicode.format_table(rows, alignments).lines().map(line => copy line)
