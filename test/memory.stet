@@ -5,7 +5,7 @@ import exec
 import net
 import settings
 import tasks
-import ./support/collector { ask, start }
+import ./support/collector { ask, start, stop }
 import ./support/tables { Table }
 
 fn publish(port: net.Port, slug: Str, markdown: Str) {
@@ -94,7 +94,7 @@ fn try_flood(
   visits = Table.of_reply(ask(port, "SHOW post")).cell(1, "skimmers")
   if (visits.to_int() else 0) < min_visits { panic("too few visits were counted: {visits}") }
   for first_word in [0, 100_000] { publish(port, "other", costliest_article(first_word)) }
-  if exec.stop(server, :term, 10s) is not :exited(0) { panic("it didn't stop cleanly") }
+  stop(server)
 }
 
 fn main() {

@@ -3,7 +3,7 @@
 import exec
 import net
 import settings
-import ./support/collector { ask, expect_reply, start }
+import ./support/collector { ask, expect_reply, start, stop }
 import ./support/tables { Table }
 
 const max_datagram_size = 65_507
@@ -101,5 +101,5 @@ fn main() {
   restarted = start(port)
   if ask(port, "SHOW post") != shown { panic("the figures didn't survive a kill") }
   if ask(port, "COMPARE post 1 2") != compared { panic("the headcounts didn't survive a kill") }
-  if exec.stop(restarted, :term, 10s) is not :exited(0) { panic("it didn't stop cleanly") }
+  stop(restarted)
 }

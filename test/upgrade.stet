@@ -1,9 +1,10 @@
 // Starts the built collector on data that earlier builds saved. Their paragraphs usually take 2.0s.
-import exec
+import error
 import io
 import net
 import settings
-import ./support/collector { ask, expect_reply, start }
+import ./support/collector { ask, expect_reply, start, stop }
+import ./support/tables { Table }
 
 // This is from the last build that judged everyone at a fixed pace. It published two revisions of
 // six paragraphs, and then the visits v and w each gave every paragraph of the first four seconds.
@@ -13,50 +14,62 @@ const fixed_pace_files = embed "support/fixed_pace/"
 // visits v and w each gave the top four two seconds.
 const nobody_left_files = embed "support/nobody_left/"
 
-// Checks how a row of a table starts.
+// Runs `check` while the collector has these files as its data.
+fn with_data(port: net.Port, build: Str, files: [(Str, [u8])], check: fn() fails error.Error) {
+  folder: Path = "data/{build}"
+  io.make_folders(folder)
+  for (name, contents) in files { io.save("{folder}/{name}", contents) }
+  server = start(port, "data/{build}")
+  check()
+  stop(server)
+}
+
+// The saved visits gave `ms` to each of the top `count` paragraphs. This has w report the same
+// again, and v go on for one more line.
+fn report_again(port: net.Port, count: Size, ms: Int, next_line: Str) {
+  :ok(web) = Udp.connect("127.0.0.1", port) else panic("there's no UDP socket")
+  stretches = List.filled_by(count, i => "\nactive {ms} {i + 1}").join("")
+  _ = Udp.write(web, "scroll/1 post 1 w{stretches}")
+  _ = Udp.write(web, "scroll/1 post 1 v{stretches}\n{next_line}")
+  expect_reply(port, "STATUS", "updated_visit 1\nrepeated 1\n")
+}
+
 fn expect_row(port: net.Port, command: Str, number: Int, cells: Str) {
-  row = ask(port, command).lines()[1 + number].words().list().join(" ")
-  if not row.starts_with("{cells} ") { panic("{command} should give {cells}, but gave {row}") }
+  reply = ask(port, command)
+  if not Table.of_reply(reply).row_has(number, cells) {
+    panic("row {number} of {command} should have {cells}: {reply}")
+  }
 }
 
-fn try_fixed_pace(port: net.Port) {
-  io.make_folders("data")
-  for (name, contents) in fixed_pace_files { io.save("data/{name}", contents) }
-  server = start(port)
-  expect_row(port, "SHOW post", 1, "1 2 0 100%")
-  expect_row(port, "COMPARE post 1 2", 1, "1 1 same 0 - 0 - too_few")
-
-  :ok(web) = Udp.connect("127.0.0.1", port) else panic("there's no UDP socket")
-  stretches = List.filled_by(6, i => "\nactive 4000 {i + 1}").join("")
-  _ = Udp.write(web, "scroll/1 post 1 w{stretches}")
-  _ = Udp.write(web, "scroll/1 post 1 v{stretches}\nactive 100")
-  expect_reply(port, "STATUS", "updated_visit 1\nrepeated 1\n")
-  expect_row(port, "SHOW post", 1, "1 2 0 50%")
-  expect_row(port, "COMPARE post 1 2", 1, "1 1 same 1 0% 0 - too_few")
-  if exec.stop(server, :term, 10s) is not :exited(0) { panic("it didn't stop cleanly") }
+// Checks COMPARE's first row, which is for a paragraph that nobody has read in revision 2.
+fn expect_compared(port: net.Port, old_cells: Str) {
+  rest = "# 1, change same, new_readers 0, new_struggled -, effect too_few"
+  expect_row(port, "COMPARE post 1 2", 1, "{old_cells}, {rest}")
 }
 
-fn try_nobody_left(port: net.Port) {
-  io.make_folders("stayed")
-  for (name, contents) in nobody_left_files { io.save("stayed/{name}", contents) }
-  server = start(port, "stayed")
-  expect_row(port, "SHOW post", 4, "4 2 0 0% 0% 0% 0% 2.0s")
+fn check_fixed_pace(port: net.Port) {
+  expect_row(port, "SHOW post", 1, "# 1, readers 2, skimmers 0, slow 100%")
+  expect_compared(port, "was 1, old_readers 0, old_struggled -")
 
-  :ok(web) = Udp.connect("127.0.0.1", port) else panic("there's no UDP socket")
-  stretches = List.filled_by(4, i => "\nactive 2000 {i + 1}").join("")
-  _ = Udp.write(web, "scroll/1 post 1 w{stretches}")
-  _ = Udp.write(web, "scroll/1 post 1 v{stretches}\nactive 100 4")
-  expect_reply(port, "STATUS", "updated_visit 1\nrepeated 1\n")
-  expect_row(port, "SHOW post", 4, "4 2 0 0% 0% 50% 50%")
+  report_again(port, count: 6, ms: 4_000, next_line: "active 100")
+  expect_row(port, "SHOW post", 1, "# 1, readers 2, skimmers 0, slow 50%")
+  expect_compared(port, "was 1, old_readers 1, old_struggled 0%")
+}
+
+fn check_nobody_left(port: net.Port) {
+  unchanged = "# 4, readers 2, skimmers 0, slow 0%, returned 0%"
+  expect_row(port, "SHOW post", 4, "{unchanged}, left 0%, struggled 0%, time 2.0s")
+
+  report_again(port, count: 4, ms: 2_000, next_line: "active 100 4")
+  expect_row(port, "SHOW post", 4, "{unchanged}, left 50%, struggled 50%")
 
   markdown = "Traits describe behavior that many types can share."
   expect_reply(port, "PUBLISH post {markdown.size}\n{markdown}", "revision 2 ")
-  expect_row(port, "COMPARE post 1 2", 1, "1 4 same 2 50% 0 - too_few")
-  if exec.stop(server, :term, 10s) is not :exited(0) { panic("it didn't stop cleanly") }
+  expect_compared(port, "was 4, old_readers 2, old_struggled 50%")
 }
 
 fn main() {
   port = settings.port("PORT") else panic("PORT isn't set")
-  try_fixed_pace(port)
-  try_nobody_left(port)
+  with_data(port, "fixed_pace", fixed_pace_files, () => check_fixed_pace(port))
+  with_data(port, "nobody_left", nobody_left_files, () => check_nobody_left(port))
 }
