@@ -10,7 +10,7 @@ pub type Piece = words(Str) | picture(Str)
 
 pub data Span { start: Size, end: Size }
 
-// The HTML tags that a picture may have.
+// The HTML tags that a picture may have. `Scan.read_tag` says what each does.
 table Tag  | opening: Str {
   image    | "<img"
   link     | "<a"
@@ -164,19 +164,19 @@ fn Scan.read_closing_bracket(edit self, at: Size) -> Size {
 }
 
 fn Scan.read_tag(edit self, at: Size) -> Size {
-  (tag, end) = tag_at(@text, at) else return at + 1
-  match tag {
-    :image => @add_picture(at, end)
-    :link => {
-      @anchor = Span { start: at, end }
-      end
-    }
-    :link_end => if @anchor is some(anchor) and @has_only_a_picture(anchor.end, at) {
-      @add_picture(anchor.start, end)
-    } else {
-      at + 1
-    }
+  if tag_end(@text, at, Tag.image.opening) is some(end) { return @add_picture(at, end) }
+  if tag_end(@text, at, Tag.link.opening) is some(end) {
+    @anchor = Span { start: at, end }
+    return end
   }
+
+  if tag_end(@text, at, Tag.link_end.opening) is some(end)
+      and @anchor is some(anchor)
+      and @has_only_a_picture(anchor.end, at) {
+    return @add_picture(anchor.start, end)
+  }
+
+  at + 1
 }
 
 fn Scan.has_only_a_picture(self, start: Size, end: Size) -> Bool {
@@ -261,19 +261,6 @@ fn label_end(text: [u8], start: Size) -> Size? {
   if text.get(start) != '[' { return none }
   closing = start + 1 + try text[start + 1..].find_in(brackets)
   if text[closing] == ']' { closing + 1 } else { none }
-}
-
-// Returns which of a picture's tags is at `start`, and its end.
-fn tag_at(text: [u8], start: Size) -> (Tag, Size)? {
-  claim every span: Span {
-    if span.start == start and is_plain_tag(text, span) { result == (Tag.image, span.end) }
-  }
-
-  for tag in Tag.all {
-    if tag_end(text, start, tag.opening) is some(end) { return (tag, end) }
-  }
-
-  none
 }
 
 // Returns the end of an HTML tag at `start`, if it begins with `opening`, such as "<img".

@@ -45,37 +45,42 @@ fn Splitter.read_line(edit self, line: Str) {
   }
 
   match @open {
-    :code(fence) => if fence.is_closed_by(line) { @end_paragraph() } else { @add_words(line) }
+    :code(fence) => if fence.is_closed_by(line) {
+      @end_paragraph()
+    } else {
+      @add_words(unicode.trim(line))
+    }
     :prose(quote_depth) => @read_prose(line, quote_depth)
   }
 }
 
-fn Splitter.read_prose(edit self, line: Str, quote_depth: Size) {
+inline fn Splitter.read_prose(edit self, line: Str, quote_depth: Size) {
   from line
 
+  trimmed = unicode.trim(line)
   if opening_fence(line) is some(fence) {
     @end_paragraph()
     @open = :code(fence)
-  } else if unicode.trim(line).is_empty() {
+  } else if trimmed.is_empty() {
     @end_paragraph()
   } else if is_heading(line) {
     @end_paragraph()
-    @add_words(line)
+    @add_words(trimmed)
     @end_paragraph()
   } else if is_underline(line) {
-    @add_words(line)
+    @add_words(trimmed)
     @end_paragraph()
   } else {
     own = quotes.read_line(line, quote_depth, words_above: @words)
     @open = :prose(own.depth)
-    @add_words(own.text)
+    @add_words(unicode.trim(own.text))
   }
 }
 
 fn Splitter.add_words(edit self, text: Str) {
   from text
 
-  @words.extend(unicode.words(unicode.trim(text)))
+  @words.extend(unicode.words(text))
 }
 
 // A code block is a paragraph even if it has no words. Any quote ends with its paragraph.
