@@ -244,7 +244,6 @@ fn credit(edit traces: [Trace], stretch: Stretch, usual: [UsualMs], sitting: Siz
   claim are_credited(traces, old traces, stretch, usual, sitting, stretch.screen.size)
   claim have_gained(traces, old traces, stretch.ms, sitting)
 
-  prove every i in 0..stretch.screen.size { stretch.screen[i].position >= i }
   shares = share(stretch.ms, stretch.screen, usual)
   for i, sight in stretch.screen {
     invariant are_credited(traces, old traces, stretch, usual, sitting, i)

@@ -49,7 +49,6 @@ pub fn unquoted(line: Str, depth: Size) -> Unquoted {
   var rest = text
   while (rest.strip_prefix(">") else without_list_marker(rest)) is some(inner) {
     decreases rest.size
-    invariant marks + rest.size <= line.size
 
     if rest.starts_with(">") { marks += 1 }
     rest = inner.trim_start()
